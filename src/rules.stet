@@ -1,0 +1,92 @@
+// Which crops are allowed, and which of two is the better.
+import ./geometry { Side }
+import ./photos { Centre, Mark, Photo, centre_of }
+import ./shapes { Crop, Placement, Shape }
+
+pub fn keeps(crop: Crop, mark: Mark) -> Bool { crop.clear.contains(mark.rect) }
+pub fn shows(crop: Crop, mark: Mark) -> Bool { crop.frame.overlaps(mark.rect) }
+
+pub fn harms(crop: Crop, mark: Mark) -> Bool {
+  match mark.kind {
+    :required => not keeps(crop, mark)
+    :optional => shows(crop, mark) and not keeps(crop, mark)
+    :blemish => false
+  }
+}
+
+// What a mark adds to a crop's score.
+pub fn worth(crop: Crop, mark: Mark) -> Int {
+  match mark.kind {
+    :required => 0
+    :optional => if keeps(crop, mark) { mark.weight } else { 0 }
+    :blemish => if shows(crop, mark) { -mark.weight } else { 0 }
+  }
+}
+
+// One photo, to be cropped to one shape.
+pub data Job { photo: Photo, shape: Shape, focus: Centre }
+
+pub fn Job.new(take photo: Photo, shape: Shape) -> Job {
+  focus = photo.focus()
+  Job { photo, shape, focus }
+}
+
+pub fn Job.allows(self, at: Placement) -> Bool {
+  crop = @shape.crop(at)
+  crop.frame.width() >= @shape.min_width
+    and crop.frame.overlaps(@photo.image())
+    and not @photo.marks.any(mark => harms(crop, mark))
+}
+
+pub fn Job.is_padded(self, at: Placement) -> Bool {
+  not @photo.image().contains(@shape.crop(at).frame)
+}
+
+pub fn Job.score(self, at: Placement) -> Int {
+  crop = @shape.crop(at)
+  @photo.marks.sum(mark => worth(crop, mark))
+}
+
+// The share of a frame that the image fills. The rest is padding.
+pub data Fill { image_pixels: Int, frame_pixels: i128 }
+
+pub fn Fill.exceeds(self, other: Fill) -> Bool {
+  other.frame_pixels * @image_pixels > @frame_pixels * other.image_pixels
+}
+
+// How much of start..end is inside 0..side.
+fn length_inside(start: Int, end: Int, side: Side) -> Int { max(min(end, side) - max(start, 0), 0) }
+
+pub fn Job.fill(self, at: Placement) -> Fill {
+  frame = @shape.crop(at).frame
+  Fill {
+    image_pixels: length_inside(frame.left, frame.right, @photo.width)
+      * length_inside(frame.top, frame.bottom, @photo.height),
+    frame_pixels: i128(frame.width()) * frame.height(),
+  }
+}
+
+// How far the middle of the clear part is from the focus, across plus down.
+pub fn Job.off_centre(self, at: Placement) -> Int {
+  centre = centre_of(@shape.crop(at).clear)
+  (centre.x - @focus.x).abs() + (centre.y - @focus.y).abs()
+}
+
+// All that crops are compared by.
+pub data Rank { fill: Fill, score: Int, off_centre: Int, at: Placement }
+
+pub fn Job.rank(self, at: Placement) -> Rank {
+  Rank { fill: @fill(at), score: @score(at), off_centre: @off_centre(at), at }
+}
+
+// The first difference decides: less padding, a higher score, a larger size, better centring, and
+// then higher up and further left. So two different crops never tie.
+pub fn Rank.beats(self, other: Rank) -> Bool {
+  if @fill.exceeds(other.fill) { return true }
+  if other.fill.exceeds(@fill) { return false }
+  if @score != other.score { return @score > other.score }
+  if @at.scale != other.at.scale { return @at.scale > other.at.scale }
+  if @off_centre != other.off_centre { return @off_centre < other.off_centre }
+  if @at.y != other.at.y { return @at.y < other.at.y }
+  @at.x < other.at.x
+}
