@@ -1,0 +1,137 @@
+// Ranges of crop sizes and positions, and what can be said about all of their crops at once.
+import ./geometry { Rect }
+import ./photos { Mark }
+import ./rules { keeps, shows }
+import ./shapes { Crop, Offset, Placement, Scale, Shape }
+
+// Every placement whose scale, x and y are each from `first`'s to `last`'s.
+pub data Region { first: Placement, last: Placement } where is_at_most(first, last)
+
+pub fn is_at_most(a: Placement, b: Placement) -> Bool {
+  a.scale <= b.scale and a.x <= b.x and a.y <= b.y
+}
+
+// Each edge of a crop moves right or down as its scale, x or y grows. So the edges of every crop in
+// a region lie between those of its first and its last.
+pub data Bounds {
+  outer: Crop,  // This contains every crop, so no crop keeps or shows what it doesn't.
+  inner: Crop,  // Every crop keeps and shows what this does. Its edges may have crossed.
+}
+
+pub fn Region.bounds(self, shape: Shape) -> Bounds {
+  first = shape.crop(@first)
+  last = shape.crop(@last)
+  Bounds { outer: crop_between(first, last), inner: crop_between(last, first) }
+}
+
+fn crop_between(start: Crop, end: Crop) -> Crop {
+  Crop {
+    frame: rect_between(start.frame, end.frame),
+    caption: rect_between(start.caption, end.caption),
+    clear: rect_between(start.clear, end.clear),
+  }
+}
+
+fn rect_between(start: Rect, end: Rect) -> Rect {
+  Rect { left: start.left, top: start.top, right: end.right, bottom: end.bottom }
+}
+
+pub fn Bounds.always_harms(self, mark: Mark) -> Bool {
+  match mark.kind {
+    :required => not keeps(@outer, mark)
+    :optional => shows(@inner, mark) and not keeps(@outer, mark)
+    :blemish => false
+  }
+}
+
+pub fn Bounds.is_always_padded(self, image: Rect) -> Bool { not image.contains(@inner.frame) }
+
+pub fn Bounds.best_worth(self, mark: Mark) -> Int {
+  match mark.kind {
+    :required => 0
+    :optional => if keeps(@outer, mark) { mark.weight } else { 0 }
+    :blemish => if shows(@inner, mark) { -mark.weight } else { 0 }
+  }
+}
+
+// Where to divide a region. The first part ends at this value.
+type Cut = scale(Scale) | x(Offset) | y(Offset)
+
+// Divides a region in two, unless it's a single crop. Dividing again and again leads to ranges of
+// positions, for one size, in which each of these marks is wholly in or wholly out.
+pub fn Region.split(self, shape: Shape, image: Rect, marks: [Mark]) -> (Region, Region)? {
+  (end, start) = match try @choose_cut(shape, image, marks) {
+    :scale(scale) => (Placement { ..@last, scale }, Placement { ..@first, scale: scale + 1 })
+    :x(x) => (Placement { ..@last, x }, Placement { ..@first, x: x + 1 })
+    :y(y) => (Placement { ..@last, y }, Placement { ..@first, y: y + 1 })
+  }
+
+  (Region { first: @first, last: end }, Region { first: start, last: @last })
+}
+
+// Any cut gives the right answer, and this choice is only for speed. Positions are cut where an
+// edge of the crop crosses an edge of a mark or of the image, since nothing changes in between. Of
+// the ranges that are worth cutting, it takes the one that spans the most pixels.
+fn Region.choose_cut(self, shape: Shape, image: Rect, marks: [Mark]) -> Cut? {
+  Bounds { outer, inner } = @bounds(shape)
+  var across = Crossings { low: @first.x, high: @last.x }
+  var down = Crossings { low: @first.y, high: @last.y }
+  if not image.contains(outer.frame) {
+    across.add(outer.frame.left, inner.frame.left, image.left - 1)
+    across.add(inner.frame.right, outer.frame.right, image.right)
+    down.add(outer.frame.top, inner.frame.top, image.top - 1)
+    down.add(inner.frame.bottom, outer.frame.bottom, image.bottom)
+  }
+
+  for mark in marks {
+    rect = mark.rect
+    if mark.kind is not :blemish and keeps(outer, mark) and not keeps(inner, mark) {
+      across.add(outer.clear.left, inner.clear.left, rect.left)
+      across.add(inner.clear.right, outer.clear.right, rect.right - 1)
+      down.add(outer.clear.top, inner.clear.top, rect.top)
+      down.add(inner.clear.bottom, outer.clear.bottom, rect.bottom - 1)
+    }
+
+    if mark.kind is not :required and shows(outer, mark) and not shows(inner, mark) {
+      across.add(outer.frame.left, inner.frame.left, rect.right - 1)
+      across.add(inner.frame.right, outer.frame.right, rect.left)
+      down.add(outer.frame.top, inner.frame.top, rect.bottom - 1)
+      down.add(inner.frame.bottom, outer.frame.bottom, rect.top)
+    }
+  }
+
+  growth = (@last.scale - @first.scale) * max(shape.ratio.width, shape.ratio.height)
+  if across.best is some(x) and across.span() > growth and across.span() >= down.span() {
+    return :x(x)
+  }
+
+  if down.best is some(y) and down.span() > growth { return :y(y) }
+  if @first.scale < @last.scale { return :scale((@first.scale + @last.scale) / 2) }
+  if @first.x < @last.x { return :x((@first.x + @last.x).floor_div(2)) }
+  if @first.y < @last.y { return :y((@first.y + @last.y).floor_div(2)) }
+  none
+}
+
+// Finds the crossing that's nearest the middle of the positions low..=high, along one axis.
+type Crossings { low: Offset, high: Offset, best: Offset? = none }
+
+// An edge of the crop runs from `near` to `far` over the region, and it matters whether that edge
+// is past `line`. The smallest and the largest crops pass it at different positions.
+fn Crossings.add(edit self, near: Int, far: Int, line: Int) {
+  if not near <= line < far { return }
+  @consider(@low + (line - near))
+  @consider(@high - (far - line))
+}
+
+fn Crossings.consider(edit self, position: Int) {
+  if not @low <= position < @high { return }
+  if @best is some(best) and @off_middle(best) <= @off_middle(position) { return }
+  @best = position
+}
+
+fn Crossings.off_middle(self, position: Int) -> Int { (2 * position + 1 - @low - @high).abs() }
+
+// This is 0 if there's no crossing, as the range is then not worth cutting.
+fn Crossings.span(self) -> Int {
+  if @best is none { 0 } else { @high - @low }
+}
