@@ -1,0 +1,159 @@
+// A slow model for tests, which tries every frame on a tiny photo. It calls none of the real code.
+import random
+import ./geometry { Rect }
+import ./photos { Kind, Mark, Photo }
+import ./shapes { Edge, Ratio, Shape }
+
+type Small = Int where 1 <= it <= 7
+type Term = Int where 1 <= it <= 4
+type Light = Int where 0 <= it <= 3
+type Percent = Int where it is 0 | 15 | 25 | 34 | 50
+
+pub data Sketch { kind: Kind, x: Small, y: Small, width: Term, height: Term, weight: Light }
+
+pub data Scene {
+  width: Small,
+  height: Small,
+  sketches: List<Sketch>,
+  ratio: (Term, Term),
+  caption_percent: Percent,
+  caption_edge: Edge,
+  min_width: Term,
+}
+
+// Each sketch is moved and trimmed to fit the image.
+pub fn Scene.photo(self) -> Photo {
+  var marks = List<Mark>()
+  for index, sketch in @sketches {
+    left = sketch.x % @width
+    top = sketch.y % @height
+    right = min(left + sketch.width, @width)
+    bottom = min(top + sketch.height, @height)
+    rect = Rect { left, top, right, bottom }
+    marks.push(Mark { name: "{index}", kind: sketch.kind, rect, weight: sketch.weight })
+  }
+
+  Photo { width: @width, height: @height, marks }
+}
+
+pub fn Scene.shape(self) -> Shape {
+  Shape {
+    ratio: Ratio(@ratio.0, @ratio.1),
+    caption_percent: @caption_percent,
+    caption_edge: @caption_edge,
+    min_width: @min_width,
+  }
+}
+
+pub data Candidate { frame: Rect, caption: Rect, score: Int, padding: Int }
+
+fn pixels(rect: Rect) -> Int { (rect.right - rect.left) * (rect.bottom - rect.top) }
+
+fn shared_pixels(a: Rect, b: Rect) -> Int {
+  max(min(a.right, b.right) - max(a.left, b.left), 0)
+    * max(min(a.bottom, b.bottom) - max(a.top, b.top), 0)
+}
+
+// The score, or none if the crop isn't allowed.
+fn score_of(marks: [Mark], frame: Rect, caption: Rect) -> Int? {
+  var score = 0
+  for mark in marks {
+    in_frame = shared_pixels(mark.rect, frame)
+    is_whole = in_frame - shared_pixels(mark.rect, caption) == pixels(mark.rect)
+    match mark.kind {
+      :required => if not is_whole { return none }
+      :optional => if is_whole { score += mark.weight } else if in_frame > 0 { return none }
+      :blemish => if in_frame > 0 { score -= mark.weight }
+    }
+  }
+
+  score
+}
+
+// Every allowed crop up to this height.
+fn Scene.candidates(self, marks: [Mark], max_height: Int) -> List<Candidate> {
+  image = Rect { left: 0, top: 0, right: @width, bottom: @height }
+  var found = List<Candidate>()
+  for height in 1..=max_height {
+    width = height * @ratio.0 / @ratio.1
+    if width * @ratio.1 != height * @ratio.0 or width < @min_width { continue }
+
+    var strip = 0
+    while strip * 100 < height * @caption_percent { strip += 1 }
+    for top in 1 - height..@height {
+      for left in 1 - width..@width {
+        frame = Rect { left, top, right: left + width, bottom: top + height }
+        caption = match @caption_edge {
+          :top => Rect { ..frame, bottom: top + strip }
+          :bottom => Rect { ..frame, top: top + height - strip }
+        }
+
+        score = score_of(marks, frame, caption) else continue
+        padding = pixels(frame) - shared_pixels(frame, image)
+        found.push(Candidate { frame, caption, score, padding })
+      }
+    }
+  }
+
+  found
+}
+
+pub fn Scene.best(self) -> Candidate {
+  marks = @photo().marks
+  required = marks.filter(mark => mark.kind is :required)
+  weight = required.sum(mark => mark.weight)
+  (focus_x, focus_y) = if weight == 0 {
+    (@width, @height)
+  } else {
+    (
+      required.sum(mark => mark.weight * (mark.rect.left + mark.rect.right)) / weight,
+      required.sum(mark => mark.weight * (mark.rect.top + mark.rect.bottom)) / weight,
+    )
+  }
+
+  // This is taller than it takes to hold the whole image.
+  max_height = max(2 * @height, max(@width, @min_width) * @ratio.1 / @ratio.0) + 2 * @ratio.1
+  best = @candidates(marks, max_height).min_by(candidate => {
+    Candidate { frame, caption, score, padding } = candidate
+    clear_y = match @caption_edge {
+      :top => caption.bottom + frame.bottom
+      :bottom => frame.top + caption.top
+    }
+
+    off_centre = (frame.left + frame.right - focus_x).abs() + (clear_y - focus_y).abs()
+    share = F64(padding) / F64(pixels(frame))
+    (share, (-score, -pixels(frame), off_centre), (frame.top, frame.left))
+  })
+
+  best else panic("the whole image is always allowed")
+}
+
+// Whether any crop without padding is allowed, if these are the only marks.
+pub fn Scene.fits(self, marks: [Mark]) -> Bool {
+  @candidates(marks, @height).any(candidate => candidate.padding == 0)
+}
+
+// Generated values lean toward the smallest, so this draws evenly, for scenes with more going on.
+pub fn draw_scene(edit rng: random.Rng) -> Scene {
+  var sketches = List<Sketch>()
+  for _ in 0..rng.below(7) {
+    sketches.push(Sketch {
+      kind: Kind.all[rng.below(3)],
+      x: 1 + rng.below(7),
+      y: 1 + rng.below(7),
+      width: 1 + rng.below(3),
+      height: 1 + rng.below(3),
+      weight: rng.below(4),
+    })
+  }
+
+  Scene {
+    width: 2 + rng.below(6),
+    height: 2 + rng.below(6),
+    sketches,
+    ratio: (1 + rng.below(4), 1 + rng.below(4)),
+    caption_percent: [0, 15, 25, 34, 50][rng.below(5)],
+    caption_edge: Edge.all[rng.below(2)],
+    min_width: 1 + rng.below(3),
+  }
+}

@@ -1,0 +1,112 @@
+// Finds the best crop by branch and bound. A range of sizes and positions is dropped as a whole if
+// it always harms a subject or can't beat the best crop so far, and is otherwise split.
+import ./geometry { Side }
+import ./photos { Mark, centre_of }
+import ./regions { Region }
+import ./rules { Fill, Job, Rank, harms }
+import ./shapes { Offset, Placement }
+
+pub fn best_crop(job: Job) -> Placement {
+  // Starting from an unpadded crop, if there is one, saves looking at any that are padded.
+  subjects = job.photo.marks.filter(mark => mark.kind is not :blemish)
+  var best = job.rank(find_unpadded(job, subjects) else whole_image(job))
+  region = everywhere(job)
+  improve(job, region, best_hope(job, region), edit best)
+  best.at
+}
+
+// Finds any crop that needs no padding and harms none of these marks, in place of the photo's own.
+pub fn find_unpadded(job: Job, marks: [Mark]) -> Placement? {
+  find_unpadded_in(job, marks, everywhere(job))
+}
+
+// A crop with the whole image in its clear part, which harms nobody.
+fn whole_image(job: Job) -> Placement {
+  scale = job.shape.scale_to_hold(job.photo.width, job.photo.height)
+  Placement { scale, x: 0, y: -job.shape.crop(Placement { scale, x: 0, y: 0 }).clear.top }
+}
+
+// The crops that are worth trying. Any that's larger than `whole_image` has more padding.
+fn everywhere(job: Job) -> Region {
+  scale = whole_image(job).scale
+  Region {
+    first: Placement {
+      scale: job.shape.least_scale(),
+      x: 1 - job.shape.width(scale),
+      y: 1 - job.shape.height(scale),
+    },
+    last: Placement { scale, x: job.photo.width - 1, y: job.photo.height - 1 },
+  }
+}
+
+fn find_unpadded_in(job: Job, marks: [Mark], region: Region) -> Placement? {
+  image = job.photo.image()
+  bounds = region.bounds(job.shape)
+  if bounds.is_always_padded(image) or marks.any(mark => bounds.always_harms(mark)) { return none }
+
+  at = favourite(job, region)
+  crop = job.shape.crop(at)
+  if not job.is_padded(at) and not marks.any(mark => harms(crop, mark)) { return at }
+
+  (before, after) = try region.split(job.shape, image, marks)
+  find_unpadded_in(job, marks, before) else find_unpadded_in(job, marks, after)
+}
+
+// Replaces `best` with the region's best crop, if that's better. `hope` is the region's best_hope.
+fn improve(job: Job, region: Region, hope: Rank?, edit best: Rank) {
+  limit = hope else return
+  if not limit.beats(best) { return }
+  if job.allows(limit.at) {
+    rank = job.rank(limit.at)
+    if rank.beats(best) { best = rank }
+    if not limit.beats(best) { return }
+  }
+
+  image = job.photo.image()
+  if not job.is_padded(best.at) and region.bounds(job.shape).is_always_padded(image) { return }
+
+  // The more promising part goes first, since what it finds may rule out the other.
+  (before, after) = region.split(job.shape, image, job.photo.marks) else return
+  hope_before = best_hope(job, before)
+  hope_after = best_hope(job, after)
+  if hope_before is some(a) and hope_after is some(b) and b.beats(a) {
+    improve(job, after, hope_after, edit best)
+    improve(job, before, hope_before, edit best)
+  } else {
+    improve(job, before, hope_before, edit best)
+    improve(job, after, hope_after, edit best)
+  }
+}
+
+// A rank that no allowed crop in the region beats, or none if it's plain that none is allowed.
+fn best_hope(job: Job, region: Region) -> Rank? {
+  bounds = region.bounds(job.shape)
+  if job.photo.marks.any(mark => bounds.always_harms(mark)) { return none }
+
+  at = favourite(job, region)
+  most_shown = job.fill(at).image_pixels
+  if most_shown == 0 { return none }
+
+  least_frame = job.fill(region.first).frame_pixels
+  Rank {
+    fill: Fill { image_pixels: most_shown, frame_pixels: max(least_frame, most_shown) },
+    score: job.photo.marks.sum(mark => bounds.best_worth(mark)),
+    off_centre: job.off_centre(at),
+    at,
+  }
+}
+
+// The crop of the region's largest size that would be best if there were no marks.
+fn favourite(job: Job, region: Region) -> Placement {
+  Region { first, last } = region
+  crop = job.shape.crop(Placement { scale: last.scale, x: 0, y: 0 })
+  centre = centre_of(crop.clear)
+  x = least_padded((job.focus.x - centre.x).floor_div(2), crop.frame.width(), job.photo.width)
+  y = least_padded((job.focus.y - centre.y).floor_div(2), crop.frame.height(), job.photo.height)
+  Placement { scale: last.scale, x: x.clamp(first.x, last.x), y: y.clamp(first.y, last.y) }
+}
+
+// The position nearest to `wanted` at which a frame of this length covers the most of a side.
+fn least_padded(wanted: Int, length: Int, side: Side) -> Offset {
+  wanted.clamp(min(side - length, 0), max(side - length, 0))
+}
