@@ -1,0 +1,64 @@
+// Works out which subjects force a photo to be padded.
+import ./geometry { Rect }
+import ./photos { Mark }
+import ./rules { Job, harms }
+import ./search { find_unpadded }
+
+pub type Cause =
+  | image_too_small       // Not even an unmarked photo of this size could be cropped.
+  | subjects(List<Mark>)  // These force padding, and the rest of the photo's marks don't.
+
+// Returns none if the photo needs no padding.
+pub fn cause_of_padding(job: Job) -> Cause? {
+  if find_unpadded(job, []) is none { return :image_too_small }
+
+  found = conflicts(job)
+  if found.is_empty() { return none }
+  :subjects(job.photo.marks.filter(mark => found.any(conflict => conflict.has(mark))))
+}
+
+// There may be several separate conflicts, and settling only one of them wouldn't help.
+fn conflicts(job: Job) -> List<List<Mark>> {
+  var found = List<List<Mark>>(), rest = job.photo.marks
+  while find_conflict(job, rest) is some(conflict) {
+    rest.retain(mark => not conflict.has(mark))
+    found.push(conflict)
+  }
+
+  found
+}
+
+// Finds some of these marks that force padding together, but wouldn't without any one of them.
+fn find_conflict(job: Job, marks: [Mark]) -> List<Mark>? {
+  // Crop for the suspects alone, and add a subject that this harms, until no crop is left. Taking
+  // required subjects first leaves optional ones out of it unless they matter.
+  var suspects = List<Mark>()
+  while find_unpadded(job, suspects) is some(at) {
+    crop = job.shape.crop(at)
+    harmed = marks.filter(mark => harms(crop, mark))
+    suspects.push(
+      try harmed.max_by(mark => (mark.kind is :required, overhang(crop.clear, mark.rect)))
+    )
+  }
+
+  without_bystanders(job, suspects)
+}
+
+// How far a subject sticks out. Going by this blames the people at the ends of a row first.
+fn overhang(clear: Rect, subject: Rect) -> Int {
+  across = max(clear.left - subject.left, subject.right - clear.right)
+  down = max(clear.top - subject.top, subject.bottom - clear.bottom)
+  max(across, down)
+}
+
+// Drops each suspect that the others force padding without.
+fn without_bystanders(job: Job, take suspects: List<Mark>) -> List<Mark> {
+  var conflict = suspects, index = 0
+  while index < conflict.size {
+    var others = conflict
+    _ = others.remove(index)
+    if find_unpadded(job, others) is none { conflict = others } else { index += 1 }
+  }
+
+  conflict
+}

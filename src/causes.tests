@@ -1,0 +1,72 @@
+import random
+import ./model { Scene }
+import ./photos { Kind, Photo }
+import ./shapes { Ratio, Shape }
+
+fn subject(name: Str, kind: Kind, x: Int, width: Int) -> Mark {
+  Mark { name, kind, rect: Rect.at(x, 0, width, 100) }
+}
+
+// Who is blamed in a photo of 400 by 100, whose subjects are all as tall as it is.
+fn blamed_for_square(take marks: List<Mark>) -> List<Text> {
+  job = Job(Photo { width: 400, height: 100, marks }, Shape { ratio: Ratio(1, 1) })
+  :subjects(blamed) = cause_of_padding(job) else return []
+  blamed.map(mark => mark.name)
+}
+
+test "people who are too far apart are blamed, and not those between or beside them" {
+  expect blamed_for_square([
+    subject("Ann", :required, 100, 10),
+    subject("Bob", :required, 105, 10),
+    subject("dog", :optional, 90, 30),
+    subject("Cy", :required, 280, 10),
+    subject("Di", :required, 290, 10),
+    subject("Ed", :required, 195, 10),
+  ]) == ["Ann", "Bob", "Cy", "Di"]
+}
+
+test "an optional subject is blamed if every crop would slice it" {
+  ann = subject("Ann", :required, 100, 50)
+  expect blamed_for_square([ann, subject("bus", :optional, 149, 52)]) == ["Ann", "bus"]
+  expect blamed_for_square([ann, subject("bus", :optional, each(148, 150), 52)]) == []
+}
+
+test "a subject that's too wide is blamed alone" {
+  marks: List<Mark> = [subject("Ann", :required, 10, 10), subject("bus", :required, 0, 101)]
+  expect blamed_for_square(marks) == ["bus"]
+}
+
+test "nobody is blamed if the image is too small" {
+  photo = Photo { width: 400, height: 100, marks: [subject("Ann", :required, 0, 400)] }
+  expect cause_of_padding(Job(photo, Shape { ratio: Ratio(1, 1), min_width: 101 }))
+    == :image_too_small
+}
+
+fn expect_fair_blame(scene: Scene) {
+  job = Job(scene.photo(), scene.shape())
+  marks = job.photo.marks
+  match cause_of_padding(job) {
+    none => expect scene.fits(marks)
+    some(:image_too_small) => expect not scene.fits([])
+    some(:subjects(blamed)) => {
+      expect scene.fits(marks.filter(mark => not blamed.has(mark)))
+      found = conflicts(job)
+      expect is_same_set(blamed, found.flat_map(conflict => conflict))
+      for conflict in found {
+        expect not scene.fits(conflict)
+        expect conflict.all(spared => scene.fits(conflict.filter(mark => mark != spared)))
+      }
+    }
+  }
+}
+
+fn is_same_set(a: [Mark], b: [Mark]) -> Bool {
+  a.size == b.size and a.all(mark => b.has(mark)) and not a.is_empty()
+}
+
+test "blame agrees with trying every frame" (scene: Scene) { expect_fair_blame(scene) }
+
+test "blame agrees with trying every frame, on evenly drawn scenes" {
+  var rng = random.new(2)
+  for _ in 0..1000 { expect_fair_blame(model.draw_scene(edit rng)) }
+}
