@@ -1,0 +1,99 @@
+// These tests run the real main on a simulated machine.
+import server/scenarios { CommandResult, run_command, start_command }
+
+const picnic: [u8] = embed "../examples/picnic.json"
+
+fn with_tool(scene: fn()) {
+  scenarios.run(main, autostart: false, () => {
+    scenarios.write_file("picnic.json", picnic)
+    scene()
+  })
+}
+
+// The banner can't keep Ann without showing the bin, and the card can't hold her at all.
+const crowded = `
+  {"width": 30, "height": 10,
+   "marks": [
+     {"name": "Ann", "kind": "required", "x": 0, "y": 0, "width": 8, "height": 5},
+     {"name": "bin", "kind": "blemish", "x": 1, "y": 1, "width": 1, "height": 1, "weight": 2}],
+   "shapes": [
+     {"name": "banner", "ratio": "3:1", "caption_percent": 0},
+     {"name": "card", "ratio": "2:3", "caption_edge": "top"}]}
+  `
+
+test "the picnic is cropped to the three usual shapes" with scenarios {
+  expected = """
+    square: 3000x3000 at (650, 0), score 5
+      caption: 3000x450 at (650, 2550)
+      kept: Ann, Bob, dog
+      left out: kite
+
+    banner: 3999x1333 at (0, 808), score 5
+      caption: 3999x200 at (0, 1941)
+      kept: Ann, Bob, dog
+      left out: kite
+
+    card: 2150x3225 at (900, 0), score 0
+      padding: left 0, top 0, right 0, bottom 225
+      forced by: Ann, Bob
+      caption: 2150x484 at (900, 2741)
+      kept: Ann, Bob
+      left out: dog, kite
+
+    """
+  with_tool(() => {
+    expect run_command("picnic.json") == CommandResult { stdout: expected }
+    expect run_command(each("", "-"), input: picnic) == CommandResult { stdout: expected }
+  })
+}
+
+test "--json prints one line for a program to read" with scenarios {
+  expected = `{"crops":[{"shape":"banner","crop":{"x":0,"y":0,"width":30,"height":10},`
+    + `"score":-2,"kept":["Ann"],"left_out":[],"blemishes":["bin"]},`
+    + `{"shape":"card","crop":{"x":0,"y":-2,"width":8,"height":12},`
+    + `"caption":{"x":0,"y":-2,"width":8,"height":2},`
+    + `"score":-2,"kept":["Ann"],"left_out":[],"blemishes":["bin"],`
+    + `"padding":{"left":0,"top":2,"right":0,"bottom":0,"forced_by":["Ann"]}}]}`
+  with_tool(() => {
+    expect run_command("--json", input: crowded) == CommandResult { stdout: expected + "\n" }
+  })
+}
+
+test "an image that's too small is padded, and nobody is blamed" with scenarios {
+  input = `{"width": 5, "height": 7, `
+    + `"shapes": [{"name": "a", "ratio": "1:1", "min_width": 10, "caption_percent": 0}]}`
+  expected = """
+    a: 10x10 at (-3, -2), score 0
+      padding: left 3, top 2, right 2, bottom 1
+      the image is too small for this shape
+
+    """
+  with_tool(() => {
+    expect run_command("", input: input) == CommandResult { stdout: expected }
+  })
+}
+
+test "a name can't control the terminal" with scenarios {
+  input = crowded.replace("bin", `b\u001b[2J\n`).replace("card", `c\u001b`)
+  with_tool(() => {
+    stdout = run_command("", input: input).stdout
+    expect stdout.contains("  blemishes: b\u{fffd}[2J\u{fffd}\n")
+    expect stdout.contains("\nc\u{fffd}: 8x12")
+  })
+}
+
+test "each kind of mistake has its exit code" with scenarios {
+  with_tool(() => {
+    expect run_command("", input: `{"width": 1}`)
+      == CommandResult { exit_code: 1, stderr: "safecrop: height: is needed\n" }
+    expect run_command("", input: "")
+      == CommandResult { exit_code: 1, stderr: "safecrop: must be JSON, but is empty\n" }
+    expect run_command("x")
+      == CommandResult { exit_code: 2, stderr: "safecrop: \"x\": no such file or folder\n" }
+    expect run_command("--wrong").exit_code == 2
+
+    process = start_command("picnic.json")
+    process.close_output()
+    expect process.wait_for_exit(1m) == 3
+  })
+}

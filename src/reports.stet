@@ -1,0 +1,38 @@
+// Writes the choices out, for a person or for a program.
+import json { Json }
+import printf
+import ./choices { Area, Choice, Padding }
+
+data Report { crops: List<Choice> }
+
+Report is Json
+
+pub fn as_json(take crops: List<Choice>) -> Text { json.encode(Report { crops }) + "\n" }
+
+pub fn as_text(choices: [Choice]) -> Text { choices.map(describe).join("\n") }
+
+fn describe(choice: Choice) -> Text {
+  shape = printf.replace_control_chars(choice.shape)
+  var text = "{shape}: {describe_area(choice.crop)}, score {choice.score}\n"
+  if choice.padding is some(padding) { text.add(describe_padding(padding)) }
+  if choice.caption is some(caption) { text.add("  caption: {describe_area(caption)}\n") }
+  text.add(names_line("kept", choice.kept))
+  text.add(names_line("left out", choice.left_out))
+  text.add(names_line("blemishes", choice.blemishes))
+  text
+}
+
+fn describe_area(area: Area) -> Text { "{area.width}x{area.height} at ({area.x}, {area.y})" }
+
+fn describe_padding(padding: Padding) -> Text {
+  Padding { left, top, right, bottom, forced_by } = padding
+  amounts = "  padding: left {left}, top {top}, right {right}, bottom {bottom}\n"
+  if forced_by.is_empty() { return amounts + "  the image is too small for this shape\n" }
+  amounts + names_line("forced by", forced_by)
+}
+
+// Names may come from whoever uploaded the photo, so they mustn't control the terminal.
+fn names_line(label: Str, names: [Text]) -> Text {
+  if names.is_empty() { return "" }
+  "  {label}: {printf.replace_control_chars(names.join(", "))}\n"
+}
