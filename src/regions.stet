@@ -36,12 +36,17 @@ fn rect_between(start: Rect, end: Rect) -> Rect {
   Rect { left: start.left, top: start.top, right: end.right, bottom: end.bottom }
 }
 
-pub fn Bounds.always_harms(self, mark: Mark) -> Bool {
+// Whether each crop either keeps this mark or harms it.
+pub fn Bounds.has_to_keep(self, mark: Mark) -> Bool {
   match mark.kind {
-    :required => not keeps(@outer, mark)
-    :optional => shows(@inner, mark) and not keeps(@outer, mark)
+    :required => true
+    :optional => shows(@inner, mark)
     :blemish => false
   }
+}
+
+pub fn Bounds.always_harms(self, mark: Mark) -> Bool {
+  @has_to_keep(mark) and not keeps(@outer, mark)
 }
 
 pub fn Bounds.is_always_padded(self, image: Rect) -> Bool { not image.contains(@inner.frame) }
@@ -71,7 +76,7 @@ pub fn Region.split(self, shape: Shape, image: Rect, marks: [Mark]) -> (Region, 
 
 // Any cut gives the right answer, and this choice is only for speed. Positions are cut where an
 // edge of the crop crosses an edge of a mark or of the image, since nothing changes in between. Of
-// the ranges that are worth cutting, it takes the one that spans the most pixels.
+// the ranges that are worth cutting, it takes the longest.
 fn Region.choose_cut(self, shape: Shape, image: Rect, marks: [Mark]) -> Cut? {
   Bounds { outer, inner } = @bounds(shape)
   var across = Crossings { low: @first.x, high: @last.x }
@@ -100,12 +105,15 @@ fn Region.choose_cut(self, shape: Shape, image: Rect, marks: [Mark]) -> Cut? {
     }
   }
 
-  growth = (@last.scale - @first.scale) * max(shape.ratio.width, shape.ratio.height)
-  if across.best is some(x) and across.span() > growth and across.span() >= down.span() {
+  // One step of scale moves the right edge by ratio.width, and the bottom edge by ratio.height.
+  scales = @last.scale - @first.scale
+  steps_across = across.span().ceil_div(shape.ratio.width)
+  steps_down = down.span().ceil_div(shape.ratio.height)
+  if across.best is some(x) and steps_across > scales and steps_across >= steps_down {
     return :x(x)
   }
 
-  if down.best is some(y) and down.span() > growth { return :y(y) }
+  if down.best is some(y) and steps_down > scales { return :y(y) }
   if @first.scale < @last.scale { return :scale((@first.scale + @last.scale) / 2) }
   if @first.x < @last.x { return :x((@first.x + @last.x).floor_div(2)) }
   if @first.y < @last.y { return :y((@first.y + @last.y).floor_div(2)) }

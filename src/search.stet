@@ -2,7 +2,7 @@
 // it always harms a subject or can't beat the best crop so far, and is otherwise split.
 import ./geometry { Side }
 import ./photos { Mark, centre_of }
-import ./regions { Region }
+import ./regions { Bounds, Region }
 import ./rules { Fill, Job, Rank, harms }
 import ./shapes { Offset, Placement }
 
@@ -88,11 +88,39 @@ fn best_hope(job: Job, region: Region) -> Rank? {
   if most_shown == 0 { return none }
 
   least_frame = job.fill(region.first).frame_pixels
-  Rank {
-    fill: Fill { image_pixels: most_shown, frame_pixels: max(least_frame, most_shown) },
-    score: job.photo.marks.sum(mark => bounds.best_worth(mark)),
-    off_centre: job.off_centre(at),
-    at,
+  fill = Fill { image_pixels: most_shown, frame_pixels: max(least_frame, most_shown) }
+  score = job.photo.marks.sum(mark => bounds.best_worth(mark))
+  if fill_with_caption(job, region, bounds) is some(less) and fill.exceeds(less) {
+    // The best crop may be anywhere, so this claims better centring than any crop has.
+    return Rank { fill: less, score, off_centre: -1, at }
+  }
+
+  Rank { fill, score, off_centre: job.off_centre(at), at }
+}
+
+// A subject near the caption's edge of the image pushes the caption out into padding, by much the
+// same share at every size. Without this limit on the fill, each size would be tried by itself.
+fn fill_with_caption(job: Job, region: Region, bounds: Bounds) -> Fill? {
+  var room: Int? = none
+  for mark in job.photo.marks {
+    if not bounds.has_to_keep(mark) { continue }
+    beyond = rows_beyond(job, mark)
+    if room is some(least) and least <= beyond { continue }
+    room = beyond
+  }
+
+  height = job.shape.height(region.first.scale)
+  Fill {
+    image_pixels: (100 - job.shape.caption_percent) * height + 100 * try room,
+    frame_pixels: 100 * height,
+  }
+}
+
+// The rows of the image that the caption can cover without reaching this mark.
+fn rows_beyond(job: Job, mark: Mark) -> Int {
+  match job.shape.caption_edge {
+    :top => mark.rect.top
+    :bottom => job.photo.height - mark.rect.bottom
   }
 }
 

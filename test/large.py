@@ -1,0 +1,69 @@
+#!/usr/bin/env python3
+"""Runs the built program on the largest image, with a crowd of marks, and checks the rules."""
+import json
+import os
+import random
+import subprocess
+
+SIDE = 1_000_000
+SHAPES = [
+    {"name": "square", "ratio": "1:1", "caption_percent": 15},
+    {"name": "banner", "ratio": "1200:628", "caption_percent": 90, "caption_edge": "top"},
+    {"name": "card", "ratio": "2:3", "caption_percent": 15, "min_width": 1080},
+]
+rng = random.Random(1)
+
+
+def mark(name, kind, x, y, width, height):
+    area = {"x": x, "y": y, "width": width, "height": height}
+    return {"name": name, "kind": kind, "weight": rng.randint(0, 1_000_000), **area}
+
+
+def scattered(kind, count, largest):
+    marks = []
+    for index in range(count):
+        width, height = rng.randint(1, largest), rng.randint(1, largest)
+        x, y = rng.randint(0, SIDE - width), rng.randint(0, SIDE - height)
+        marks.append(mark(f"{kind} {index}", kind, x, y, width, height))
+    return marks
+
+
+def pixels(area):
+    return area["width"] * area["height"]
+
+
+def shared(a, b):
+    across = min(a["x"] + a["width"], b["x"] + b["width"]) - max(a["x"], b["x"])
+    down = min(a["y"] + a["height"], b["y"] + b["height"]) - max(a["y"], b["y"])
+    return max(across, 0) * max(down, 0)
+
+
+def check(marks, shapes=SHAPES):
+    request = json.dumps({"width": SIDE, "height": SIDE, "marks": marks, "shapes": shapes})
+    output = subprocess.check_output([os.environ["PROGRAM"], "--json"], input=request, text=True)
+    image = {"x": 0, "y": 0, "width": SIDE, "height": SIDE}
+    for shape, choice in zip(shapes, json.loads(output)["crops"], strict=True):
+        crop, caption = choice["crop"], choice["caption"]
+        width, height = map(int, shape["ratio"].split(":"))
+        assert crop["width"] * height == crop["height"] * width
+        assert caption["height"] * 100 >= crop["height"] * shape["caption_percent"]
+        assert ("padding" in choice) == (shared(crop, image) < pixels(crop))
+        for each in marks:
+            is_whole = shared(each, crop) - shared(each, caption) == pixels(each)
+            is_out = shared(each, crop) == 0
+            assert is_whole or each["kind"] == "blemish" or (is_out and each["kind"] == "optional")
+
+
+check(scattered("optional", 500, 10_000) + scattered("blemish", 500, 10_000))
+check(scattered("required", 300, 30_000) + scattered("optional", 700, 30_000))
+
+# Someone at the bottom edge needs the same share of padding at nearly every size.
+at_the_edge = mark("Ann", "required", 500_000, 900_000, 50_000, 100_000)
+check([at_the_edge] + scattered("optional", 100, 10_000) + scattered("blemish", 100, 10_000))
+
+# These make the largest frames that there can be.
+extremes = [
+    {"name": ratio, "ratio": ratio, "caption_percent": 90, "min_width": SIDE}
+    for ratio in ["1:1000000", "1000000:1", "999999:1000000"]
+]
+check([mark("all", "required", 0, 0, SIDE, SIDE)], extremes)
