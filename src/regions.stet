@@ -49,6 +49,14 @@ pub fn Bounds.always_harms(self, mark: Mark) -> Bool {
   @has_to_keep(mark) and not keeps(@outer, mark)
 }
 
+pub fn Bounds.may_harm(self, mark: Mark) -> Bool {
+  match mark.kind {
+    :required => not keeps(@inner, mark)
+    :optional => shows(@outer, mark) and not keeps(@inner, mark)
+    :blemish => false
+  }
+}
+
 pub fn Bounds.is_always_padded(self, image: Rect) -> Bool { not image.contains(@inner.frame) }
 
 pub fn Bounds.best_worth(self, mark: Mark) -> Int {

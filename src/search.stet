@@ -8,8 +8,7 @@ import ./shapes { Offset, Placement }
 
 pub fn best_crop(job: Job) -> Placement {
   // Starting from an unpadded crop, if there is one, saves looking at any that are padded.
-  subjects = job.photo.marks.filter(mark => mark.kind is not :blemish)
-  var best = job.rank(find_unpadded(job, subjects) else whole_image(job))
+  var best = job.rank(find_unpadded(job, job.photo.marks) else whole_image(job))
   region = everywhere(job)
   improve(job, region, best_hope(job, region), edit best)
   best.at
@@ -44,12 +43,13 @@ fn find_unpadded_in(job: Job, marks: [Mark], region: Region) -> Placement? {
   bounds = region.bounds(job.shape)
   if bounds.is_always_padded(image) or marks.any(mark => bounds.always_harms(mark)) { return none }
 
+  at_risk = marks.filter(mark => bounds.may_harm(mark))
   at = favourite(job, region)
   crop = job.shape.crop(at)
-  if not job.is_padded(at) and not marks.any(mark => harms(crop, mark)) { return at }
+  if not job.is_padded(at) and not at_risk.any(mark => harms(crop, mark)) { return at }
 
-  (before, after) = try region.split(job.shape, image, marks)
-  find_unpadded_in(job, marks, before) else find_unpadded_in(job, marks, after)
+  (before, after) = try region.split(job.shape, image, at_risk)
+  find_unpadded_in(job, at_risk, before) else find_unpadded_in(job, at_risk, after)
 }
 
 // Replaces `best` with the region's best crop, if that's better. `hope` is the region's best_hope.
