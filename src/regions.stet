@@ -1,14 +1,14 @@
 // Ranges of crop sizes and positions, and what can be said about all of their crops at once.
 import ./geometry { Rect }
 import ./photos { Mark }
-import ./rules { keeps, shows }
-import ./shapes { Crop, Offset, Placement, Scale, Shape }
+import ./rules { harms, keeps, shows, worth }
+import ./shapes { Crop, Offset, Placement, Scale, Shape, edges_grow, is_at_most }
 
 // Every placement whose scale, x and y are each from `first`'s to `last`'s.
 pub data Region { first: Placement, last: Placement } where is_at_most(first, last)
 
-pub fn is_at_most(a: Placement, b: Placement) -> Bool {
-  a.scale <= b.scale and a.x <= b.x and a.y <= b.y
+pub spec fn Region.has(self, at: Placement) -> Bool {
+  is_at_most(@first, at) and is_at_most(at, @last)
 }
 
 // Each edge of a crop moves right or down as its scale, x or y grows. So the edges of every crop in
@@ -67,12 +67,44 @@ pub fn Bounds.best_worth(self, mark: Mark) -> Int {
   }
 }
 
+// What the bounds say is true of each crop in the region.
+pub proof fn bounds_hold(region: Region, shape: Shape, at: Placement) {
+  require region.has(at)
+
+  spec bounds = region.bounds(shape)
+  spec crop = shape.crop(at)
+  claim every mark: Mark {
+    if bounds.always_harms(mark) { harms(crop, mark) }
+  }
+
+  claim every mark: Mark {
+    if harms(crop, mark) { bounds.may_harm(mark) }
+  }
+
+  claim every mark: Mark {
+    if bounds.has_to_keep(mark) { keeps(crop, mark) or harms(crop, mark) }
+  }
+
+  claim every mark: Mark { worth(crop, mark) <= bounds.best_worth(mark) }
+  claim every image: Rect {
+    if bounds.is_always_padded(image) { not image.contains(crop.frame) }
+  }
+
+  edges_grow(shape, region.first, at)
+  edges_grow(shape, at, region.last)
+}
+
 // Where to divide a region. The first part ends at this value.
 type Cut = scale(Scale) | x(Offset) | y(Offset)
 
 // Divides a region in two, unless it's a single crop. Dividing again and again leads to ranges of
 // positions, for one size, in which each of these marks is wholly in or wholly out.
 pub fn Region.split(self, shape: Shape, image: Rect, marks: [Mark]) -> (Region, Region)? {
+  claim (result is none) == (@first == @last)
+  claim if result is some((before, after)) {
+    every at: Placement { @has(at) == (before.has(at) or after.has(at)) }
+  }
+
   (end, start) = match try @choose_cut(shape, image, marks) {
     :scale(scale) => (Placement { ..@last, scale }, Placement { ..@first, scale: scale + 1 })
     :x(x) => (Placement { ..@last, x }, Placement { ..@first, x: x + 1 })

@@ -6,6 +6,8 @@ import ./geometry { Rect, Side, max_side }
 pub type Ratio { pub readonly width: Side, pub readonly height: Side }
 
 pub fn Ratio.new(width: Side, height: Side) -> Ratio {
+  claim result.width * height == result.height * width
+
   divisor = width.gcd(height)
   Ratio { width: width / divisor, height: height / divisor }
 }
@@ -32,8 +34,27 @@ pub type Offset = Int where -max_offset <= it <= max_offset
 // A crop's size, as a multiple of its shape's ratio, and its top left corner.
 pub data Placement { scale: Scale, x: Offset, y: Offset }
 
+pub fn is_at_most(a: Placement, b: Placement) -> Bool {
+  a.scale <= b.scale and a.x <= b.x and a.y <= b.y
+}
+
 // The frame is divided into the caption's strip and the clear part, where subjects may be.
 pub data Crop { frame: Rect, caption: Rect, clear: Rect }
+
+// The caption and the clear part are each as wide as the frame, and one ends where the other
+// begins.
+pub spec fn is_divided(crop: Crop, edge: Edge) -> Bool {
+  (upper, lower) = if edge is :top {
+    (crop.caption, crop.clear)
+  } else {
+    (crop.clear, crop.caption)
+  }
+
+  upper.left == lower.left == crop.frame.left
+    and upper.right == lower.right == crop.frame.right
+    and crop.frame.top == upper.top <= upper.bottom
+    and upper.bottom == lower.top <= lower.bottom == crop.frame.bottom
+}
 
 pub fn Shape.width(self, scale: Scale) -> Int { @ratio.width * scale }
 pub fn Shape.height(self, scale: Scale) -> Int { @ratio.height * scale }
@@ -44,6 +65,11 @@ fn Shape.caption_height(self, scale: Scale) -> Int {
 }
 
 pub fn Shape.crop(self, at: Placement) -> Crop {
+  claim result.frame.width() * @ratio.height == result.frame.height() * @ratio.width
+  claim result.frame.width() > 0 and result.frame.height() > 0
+  claim is_divided(result, @caption_edge)
+  claim 0 <= 100 * result.caption.height() - @caption_percent * result.frame.height() < 100
+
   frame = Rect.at(at.x, at.y, @width(at.scale), @height(at.scale))
   strip = @caption_height(at.scale)
   match @caption_edge {
@@ -63,7 +89,22 @@ pub fn Shape.least_scale(self) -> Scale { @min_width.ceil_div(@ratio.width) }
 
 // The smallest scale that's wide enough, and whose clear part can hold a whole image.
 pub fn Shape.scale_to_hold(self, width: Side, height: Side) -> Scale {
+  claim @width(result) >= max(width, @min_width)
+  claim @height(result) - @caption_height(result) >= height
+
   across = max(width, @min_width).ceil_div(@ratio.width)
   down = (100 * height).ceil_div((100 - @caption_percent) * @ratio.height)
   max(across, down)
+}
+
+// Each edge of a crop moves right or down as its scale, x or y grows.
+pub proof fn edges_grow(shape: Shape, a: Placement, b: Placement) {
+  require is_at_most(a, b)
+
+  claim edges_are_at_most(shape.crop(a).frame, shape.crop(b).frame)
+  claim edges_are_at_most(shape.crop(a).clear, shape.crop(b).clear)
+}
+
+pub spec fn edges_are_at_most(a: Rect, b: Rect) -> Bool {
+  a.left <= b.left and a.top <= b.top and a.right <= b.right and a.bottom <= b.bottom
 }
