@@ -1,7 +1,7 @@
 // Ranges of crop sizes and positions, and what can be said about all of their crops at once.
 import ./geometry { Rect }
 import ./photos { Mark }
-import ./rules { harms, keeps, shows, worth }
+import ./rules { keeps, shows }
 import ./shapes { Crop, Offset, Placement, Scale, Shape, edges_grow, is_at_most }
 
 // Every placement whose scale, x and y are each from `first`'s to `last`'s.
@@ -67,28 +67,18 @@ pub fn Bounds.best_worth(self, mark: Mark) -> Int {
   }
 }
 
-// What the bounds say is true of each crop in the region.
+// Whether this crop lies between the inner bound and the outer one.
+pub spec fn Bounds.hold_for(self, crop: Crop) -> Bool {
+  @outer.frame.contains(crop.frame)
+    and @outer.clear.contains(crop.clear)
+    and crop.frame.contains(@inner.frame)
+    and crop.clear.contains(@inner.clear)
+}
+
 pub proof fn bounds_hold(region: Region, shape: Shape, at: Placement) {
   require region.has(at)
 
-  spec bounds = region.bounds(shape)
-  spec crop = shape.crop(at)
-  claim every mark: Mark {
-    if bounds.always_harms(mark) { harms(crop, mark) }
-  }
-
-  claim every mark: Mark {
-    if harms(crop, mark) { bounds.may_harm(mark) }
-  }
-
-  claim every mark: Mark {
-    if bounds.has_to_keep(mark) { keeps(crop, mark) or harms(crop, mark) }
-  }
-
-  claim every mark: Mark { worth(crop, mark) <= bounds.best_worth(mark) }
-  claim every image: Rect {
-    if bounds.is_always_padded(image) { not image.contains(crop.frame) }
-  }
+  claim region.bounds(shape).hold_for(shape.crop(at))
 
   edges_grow(shape, region.first, at)
   edges_grow(shape, at, region.last)

@@ -38,6 +38,17 @@ pub fn Job.allows(self, at: Placement) -> Bool {
     and not @photo.marks.any(mark => harms(crop, mark))
 }
 
+// Whether this crop would be allowed, and need no padding, if these were the photo's marks.
+pub spec fn Job.fits(self, marks: [Mark], at: Placement) -> Bool {
+  @shape.width(at.scale) >= @shape.min_width
+    and not @is_padded(at)
+    and every mark in marks { not harms(@shape.crop(at), mark) }
+}
+
+pub spec fn Job.needs_padding(self, marks: [Mark]) -> Bool {
+  every at: Placement { not @fits(marks, at) }
+}
+
 pub fn Job.is_padded(self, at: Placement) -> Bool {
   not @photo.image().contains(@shape.crop(at).frame)
 }

@@ -2,7 +2,7 @@
 // it always harms a subject or can't beat the best crop so far, and is otherwise split.
 import ./geometry { Side }
 import ./photos { Mark, centre_of }
-import ./regions { Bounds, Region }
+import ./regions { Bounds, Region, bounds_hold }
 import ./rules { Fill, Job, Rank, harms }
 import ./shapes { Offset, Placement }
 
@@ -16,17 +16,27 @@ pub fn best_crop(job: Job) -> Placement {
 
 // Finds any crop that needs no padding and harms none of these marks, in place of the photo's own.
 pub fn find_unpadded(job: Job, marks: [Mark]) -> Placement? {
+  claim if result is some(at) { job.fits(marks, at) } else { job.needs_padding(marks) }
+
   find_unpadded_in(job, marks, everywhere(job))
 }
 
 // A crop with the whole image in its clear part, which harms nobody.
 fn whole_image(job: Job) -> Placement {
+  claim job.shape.crop(result).clear.contains(job.photo.image())
+  claim job.allows(result)
+
   scale = job.shape.scale_to_hold(job.photo.width, job.photo.height)
   Placement { scale, x: 0, y: -job.shape.crop(Placement { scale, x: 0, y: 0 }).clear.top }
 }
 
 // The crops that are worth trying. Any that's larger than `whole_image` has more padding.
 fn everywhere(job: Job) -> Region {
+  claim result.first.scale == job.shape.least_scale()
+  claim every at: Placement {
+    if job.fits([], at) { result.has(at) }
+  }
+
   scale = whole_image(job).scale
   Region {
     first: Placement {
@@ -39,8 +49,22 @@ fn everywhere(job: Job) -> Region {
 }
 
 fn find_unpadded_in(job: Job, marks: [Mark], region: Region) -> Placement? {
+  proved require region.first.scale >= job.shape.least_scale()
+  claim if result is some(at) { region.has(at) and job.fits(marks, at) }
+  claim if result is none {
+    every at: Placement {
+      if region.has(at) { not job.fits(marks, at) }
+    }
+  }
+
   image = job.photo.image()
   bounds = region.bounds(job.shape)
+  prove every at: Placement {
+    if region.has(at) { bounds.hold_for(job.shape.crop(at)) }
+  } by {
+    bounds_hold(region, job.shape, at)
+  }
+
   if bounds.is_always_padded(image) or marks.any(mark => bounds.always_harms(mark)) { return none }
 
   at_risk = marks.filter(mark => bounds.may_harm(mark))

@@ -85,7 +85,11 @@ pub fn Shape.crop(self, at: Placement) -> Crop {
 }
 
 // The smallest scale that's wide enough.
-pub fn Shape.least_scale(self) -> Scale { @min_width.ceil_div(@ratio.width) }
+pub fn Shape.least_scale(self) -> Scale {
+  claim every scale: Scale { (@width(scale) >= @min_width) == (scale >= result) }
+
+  @min_width.ceil_div(@ratio.width)
+}
 
 // The smallest scale that's wide enough, and whose clear part can hold a whole image.
 pub fn Shape.scale_to_hold(self, width: Side, height: Side) -> Scale {
