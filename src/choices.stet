@@ -34,7 +34,7 @@ pub fn choose(photo: Photo, name: Str, shape: Shape) -> Choice {
     shape: name,
     crop: area_of(crop.frame),
     caption: if shape.caption_percent > 0 { area_of(crop.caption) } else { none },
-    score: job.score(at),
+    score: Int(job.score(at)),
     kept: names_where(photo.marks, mark => mark.kind is not :blemish and keeps(crop, mark)),
     left_out: names_where(photo.marks, mark => mark.kind is :optional and not shows(crop, mark)),
     blemishes: names_where(photo.marks, mark => mark.kind is :blemish and shows(crop, mark)),

@@ -5,7 +5,9 @@ pub const max_side = 1_000_000
 pub type Side = Int where 1 <= it <= max_side
 
 // A padded frame reaches outside the image, and can be far larger than it.
-pub type Coordinate = Int where -100_000_000_000_000 <= it <= 100_000_000_000_000
+pub const max_coordinate = 100_000_000_000_000
+
+pub type Coordinate = Int where -max_coordinate <= it <= max_coordinate
 
 // `right` and `bottom` are the first column and row that aren't in it.
 pub data Rect { left: Coordinate, top: Coordinate, right: Coordinate, bottom: Coordinate }

@@ -1,5 +1,5 @@
 // A photo, and what has been marked in it.
-import ./geometry { Rect, Side }
+import ./geometry { Rect, Side, max_coordinate }
 
 pub type Kind = required | optional | blemish
 pub type Weight = Int where 0 <= it <= 1_000_000
@@ -18,7 +18,8 @@ pub fn is_in_image(rect: Rect, width: Side, height: Side) -> Bool {
 pub fn Photo.image(self) -> Rect { Rect.at(0, 0, @width, @height) }
 
 // A point in half pixels, since a centre may fall in the middle of one.
-pub data Centre { x: Int, y: Int }
+pub data Centre { x: HalfPixels, y: HalfPixels }
+pub type HalfPixels = Int where -2 * max_coordinate <= it <= 2 * max_coordinate
 
 pub fn centre_of(rect: Rect) -> Centre {
   Centre { x: rect.left + rect.right, y: rect.top + rect.bottom }

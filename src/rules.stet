@@ -53,20 +53,24 @@ pub fn Job.is_padded(self, at: Placement) -> Bool {
   not @photo.image().contains(@shape.crop(at).frame)
 }
 
-pub fn Job.score(self, at: Placement) -> Int {
+pub fn Job.score(self, at: Placement) -> i128 {
   crop = @shape.crop(at)
-  @photo.marks.sum(mark => worth(crop, mark))
+  @photo.marks.sum(mark => i128(worth(crop, mark)))
 }
 
 // The share of a frame that the image fills. The rest is padding.
-pub data Fill { image_pixels: Int, frame_pixels: i128 }
+pub data Fill { image_pixels: Int, frame_pixels: i128 } where 0 <= image_pixels and 0 < frame_pixels
 
 pub fn Fill.exceeds(self, other: Fill) -> Bool {
+  claim result == is_fuller(self, other)
+
   other.frame_pixels * @image_pixels > @frame_pixels * other.image_pixels
 }
 
 // How much of start..end is inside 0..side.
-fn length_inside(start: Int, end: Int, side: Side) -> Int { max(min(end, side) - max(start, 0), 0) }
+pub fn length_inside(start: Int, end: Int, side: Side) -> Int {
+  max(min(end, side) - max(start, 0), 0)
+}
 
 pub fn Job.fill(self, at: Placement) -> Fill {
   frame = @shape.crop(at).frame
@@ -84,7 +88,7 @@ pub fn Job.off_centre(self, at: Placement) -> Int {
 }
 
 // All that crops are compared by.
-pub data Rank { fill: Fill, score: Int, off_centre: Int, at: Placement }
+pub data Rank { fill: Fill, score: i128, off_centre: Int, at: Placement }
 
 pub fn Job.rank(self, at: Placement) -> Rank {
   Rank { fill: @fill(at), score: @score(at), off_centre: @off_centre(at), at }
@@ -93,6 +97,8 @@ pub fn Job.rank(self, at: Placement) -> Rank {
 // The first difference decides: less padding, a higher score, a larger size, better centring, and
 // then higher up and further left. So two different crops never tie.
 pub fn Rank.beats(self, other: Rank) -> Bool {
+  claim result == outranks(self, other)
+
   if @fill.exceeds(other.fill) { return true }
   if other.fill.exceeds(@fill) { return false }
   if @score != other.score { return @score > other.score }
@@ -100,4 +106,38 @@ pub fn Rank.beats(self, other: Rank) -> Bool {
   if @off_centre != other.off_centre { return @off_centre < other.off_centre }
   if @at.y != other.at.y { return @at.y < other.at.y }
   @at.x < other.at.x
+}
+
+pub spec fn is_fuller(a: Fill, b: Fill) -> Bool {
+  a.image_pixels * b.frame_pixels > b.image_pixels * a.frame_pixels
+}
+
+pub spec fn outranks(a: Rank, b: Rank) -> Bool {
+  is_fuller(a.fill, b.fill)
+    or (not is_fuller(b.fill, a.fill)
+      and (a.score, a.at.scale, b.off_centre, b.at.y, b.at.x)
+        > (b.score, b.at.scale, a.off_centre, a.at.y, a.at.x))
+}
+
+// If a is no better than b, and b is no better than c, then a is no better than c.
+pub proof fn ranks_are_ordered(a: Rank, b: Rank, c: Rank) {
+  claim if not outranks(a, b) and not outranks(b, c) { not outranks(a, c) }
+}
+
+pub proof fn fill_is_at_most_one(job: Job, at: Placement) {
+  claim job.fill(at).image_pixels <= job.fill(at).frame_pixels
+  claim (job.fill(at).image_pixels < job.fill(at).frame_pixels) == job.is_padded(at)
+}
+
+pub proof fn frames_grow(job: Job, small: Placement, large: Placement) {
+  require small.scale <= large.scale
+
+  claim job.fill(small).frame_pixels <= job.fill(large).frame_pixels
+
+  product_grows(
+    job.shape.width(small.scale),
+    job.shape.height(small.scale),
+    job.shape.width(large.scale),
+    job.shape.height(large.scale),
+  )
 }
