@@ -5,7 +5,7 @@ import ./geometry { Side }
 import ./photos { Mark, centre_of }
 import ./regions { Bounds, Region, bounds_hold }
 import ./rules {
-  Fill, Job, Rank, fill_is_at_most_one, frames_grow, is_fuller, length_inside, outranks, worth,
+  Fill, Job, Rank, fill_has_limits, frames_grow, is_fuller, length_inside, outranks, worth,
 }
 import ./shapes { Offset, Placement, edges_grow }
 

@@ -1,16 +1,40 @@
 // Finds the best crop by branch and bound. A range of sizes and positions is dropped as a whole if
 // it always harms a subject or can't beat the best crop so far, and is otherwise split.
-import ./hopes { best_hope, favourite }
+part proofs/search
+
+import ./hopes { best_hope, favourite, is_hope_for, is_unbeaten_in }
 import ./photos { Mark }
 import ./regions { Region, bounds_hold }
-import ./rules { Job, Rank, harms }
+import ./rules {
+  Job, Rank, fill_has_limits, frames_grow, harms, is_fuller, outranks, ranks_are_ordered,
+}
 import ./shapes { Placement }
 
 pub fn best_crop(job: Job) -> Placement {
+  claim job.allows(result)
+  claim every at: Placement {
+    if job.allows(at) { not outranks(job.rank(at), job.rank(result)) }
+  }
+
+  claim job.is_padded(result) == job.needs_padding(job.photo.marks)
+
   // Starting from an unpadded crop, if there is one, saves looking at any that are padded.
   var best = job.rank(find_unpadded(job, job.photo.marks) else whole_image(job))
   region = everywhere(job)
   improve(job, region, best_hope(job, region), edit best)
+  prove every at: Placement {
+    if job.allows(at) { not outranks(job.rank(at), best) }
+  } by {
+    nothing_better_elsewhere(job, best, at)
+  }
+
+  prove every at: Placement {
+    if job.fits(job.photo.marks, at) { not job.is_padded(best.at) }
+  } by {
+    unpadded_is_better(job, at, best.at)
+  }
+
+  prove job.is_padded(best.at) or job.fits(job.photo.marks, best.at)
   best.at
 }
 
@@ -78,6 +102,18 @@ fn find_unpadded_in(job: Job, marks: [Mark], region: Region) -> Placement? {
 
 // Replaces `best` with the region's best crop, if that's better. `hope` is the region's best_hope.
 fn improve(job: Job, region: Region, hope: Rank?, edit best: Rank) {
+  proved require is_hope_for(job, region, hope)
+  proved require job.allows(best.at) and best == job.rank(best.at)
+  claim job.allows(best.at) and best == job.rank(best.at)
+  claim not outranks(old best, best)
+  claim is_unbeaten_in(job, region, best)
+
+  prove every a: Rank, b: Rank, c: Rank {
+    if not outranks(a, b) and not outranks(b, c) { not outranks(a, c) }
+  } by {
+    ranks_are_ordered(a, b, c)
+  }
+
   limit = hope else return
   if not limit.beats(best) { return }
   if job.allows(limit.at) {
@@ -87,7 +123,16 @@ fn improve(job: Job, region: Region, hope: Rank?, edit best: Rank) {
   }
 
   image = job.photo.image()
-  if not job.is_padded(best.at) and region.bounds(job.shape).is_always_padded(image) { return }
+  if not job.is_padded(best.at) and region.bounds(job.shape).is_always_padded(image) {
+    prove every at: Placement {
+      if region.has(at) { not outranks(job.rank(at), best) }
+    } by {
+      bounds_hold(region, job.shape, at)
+      unpadded_is_better(job, best.at, at)
+    }
+
+    return
+  }
 
   // The more promising part goes first, since what it finds may rule out the other.
   (before, after) = region.split(job.shape, image, job.photo.marks) else return

@@ -85,8 +85,8 @@ proof fn limits_hold(job: Job, region: Region, other: Placement) {
   favourite_is_best(job, region, enlarged)
   at = favourite(job, region)
   frames_grow(job, region.first, other)
-  fill_is_at_most_one(job, other)
-  fill_is_at_most_one(job, at)
+  fill_has_limits(job, other)
+  fill_has_limits(job, at)
   shares_compare(job.fill(other), hoped_fill(job, region), job.fill(region.first).frame_pixels)
 }
 
