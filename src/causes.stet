@@ -10,17 +10,47 @@ pub type Cause =
 
 // Returns none if the photo needs no padding.
 pub fn cause_of_padding(job: Job) -> Cause? {
+  claim (result is not none) == job.needs_padding(job.photo.marks)
+  claim (result is some(:image_too_small)) == job.needs_padding([])
+  claim if result is some(:subjects(blamed)) {
+    blamed.all(mark => job.photo.marks.has(mark))
+      and job.needs_padding(blamed)
+      and not job.needs_padding(job.photo.marks.filter(mark => not blamed.has(mark)))
+  }
+
   if find_unpadded(job, []) is none { return :image_too_small }
 
   found = conflicts(job)
   if found.is_empty() { return none }
-  :subjects(job.photo.marks.filter(mark => found.any(conflict => conflict.has(mark))))
+  blamed = job.photo.marks.filter(mark => found.any(conflict => conflict.has(mark)))
+  proof more_marks_never_help(job, found[0], blamed)
+  proof more_marks_never_help(job, blamed, job.photo.marks)
+  proof more_marks_never_help(
+    job,
+    job.photo.marks.filter(mark => not blamed.has(mark)),
+    job.photo.marks.filter(mark => not found.any(conflict => conflict.has(mark))),
+  )
+
+  :subjects(blamed)
+}
+
+spec fn is_conflict_in(job: Job, marks: [Mark], conflict: [Mark]) -> Bool {
+  job.needs_padding(conflict) and every mark in conflict { marks.has(mark) }
 }
 
 // There may be several separate conflicts, and settling only one of them wouldn't help.
 fn conflicts(job: Job) -> List<List<Mark>> {
+  claim every conflict in result { is_conflict_in(job, job.photo.marks, conflict) }
+  claim not job.needs_padding(
+    job.photo.marks.filter(mark => not result.any(conflict => conflict.has(mark)))
+  )
+
   var found = List<List<Mark>>(), rest = job.photo.marks
   while find_conflict(job, rest) is some(conflict) {
+    invariant every each in found { is_conflict_in(job, job.photo.marks, each) }
+    invariant every mark in rest { job.photo.marks.has(mark) }
+    invariant every mark in job.photo.marks { rest.has(mark) or found.any(each => each.has(mark)) }
+
     rest.retain(mark => not conflict.has(mark))
     found.push(conflict)
   }
@@ -30,10 +60,18 @@ fn conflicts(job: Job) -> List<List<Mark>> {
 
 // Finds some of these marks that force padding together, but wouldn't without any one of them.
 fn find_conflict(job: Job, marks: [Mark]) -> List<Mark>? {
+  claim if result is some(conflict) {
+    is_conflict_in(job, marks, conflict)
+  } else {
+    not job.needs_padding(marks)
+  }
+
   // Crop for the suspects alone, and add a subject that this harms, until no crop is left. Taking
   // required subjects first leaves optional ones out of it unless they matter.
   var suspects = List<Mark>()
   while find_unpadded(job, suspects) is some(at) {
+    invariant every mark in suspects { marks.has(mark) }
+
     crop = job.shape.crop(at)
     harmed = marks.filter(mark => harms(crop, mark))
     suspects.push(
@@ -52,13 +90,24 @@ fn overhang(clear: Rect, subject: Rect) -> Int {
 }
 
 // Drops each suspect that the others force padding without.
-fn without_bystanders(job: Job, take suspects: List<Mark>) -> List<Mark> {
-  var conflict = suspects, index = 0
+fn without_bystanders(job: Job, suspects: [Mark]) -> List<Mark> {
+  proved require job.needs_padding(suspects)
+  claim is_conflict_in(job, suspects, result)
+
+  var conflict = copy suspects, index = 0
   while index < conflict.size {
+    invariant is_conflict_in(job, suspects, conflict)
+
     var others = conflict
     _ = others.remove(index)
     if find_unpadded(job, others) is none { conflict = others } else { index += 1 }
   }
 
   conflict
+}
+
+proof fn more_marks_never_help(job: Job, few: [Mark], many: [Mark]) {
+  require every mark in few { many.has(mark) }
+
+  claim if job.needs_padding(few) { job.needs_padding(many) }
 }
