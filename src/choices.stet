@@ -27,6 +27,26 @@ pub data Area { x: Int, y: Int, width: Int, height: Int }
 pub data Padding { left: Int, top: Int, right: Int, bottom: Int, forced_by: List<Text> }
 
 pub fn choose(photo: Photo, name: Str, shape: Shape) -> Choice {
+  // These are worded by pixels, and use none of the rules that the search goes by.
+  claim every mark in photo.marks {
+    match mark.kind {
+      :required => is_all_visible(result, mark.rect)
+      :optional => is_all_visible(result, mark.rect) or is_all_outside(result, mark.rect)
+      :blemish => true
+    }
+  }
+
+  claim result.crop.width * shape.ratio.height == result.crop.height * shape.ratio.width
+  claim result.crop.width >= shape.min_width
+  claim has_caption_strip(result, shape)
+
+  // The padding is just what the crop reaches beyond the image, and there's none unless it's
+  // needed.
+  claim has_exact_padding(result, photo)
+  claim (result.padding is not none) == Job(photo, shape).needs_padding(photo.marks)
+
+  claim result.crop == area_of(shape.crop(best_crop(Job(photo, shape))).frame)
+
   job = Job(photo, shape)
   at = best_crop(job)
   crop = shape.crop(at)
@@ -43,6 +63,9 @@ pub fn choose(photo: Photo, name: Str, shape: Shape) -> Choice {
 }
 
 fn area_of(rect: Rect) -> Area {
+  claim result.x == rect.left and result.x + result.width == rect.right
+  claim result.y == rect.top and result.y + result.height == rect.bottom
+
   Area { x: rect.left, y: rect.top, width: rect.width(), height: rect.height() }
 }
 
@@ -51,7 +74,9 @@ fn names_where(marks: [Mark], is_wanted: fn(Mark) -> Bool) -> List<Text> {
 }
 
 fn padding_for(job: Job, frame: Rect) -> Padding {
-  cause = cause_of_padding(job) else panic("the best crop is padded only if every crop is")
+  proved require job.needs_padding(job.photo.marks)
+
+  cause = cause_of_padding(job) else never
   Padding {
     left: max(-frame.left, 0),
     top: max(-frame.top, 0),
@@ -62,4 +87,38 @@ fn padding_for(job: Job, frame: Rect) -> Padding {
       :subjects(marks) => marks.map(mark => mark.name)
     },
   }
+}
+
+spec fn Area.has_pixel(self, x: Int, y: Int) -> Bool {
+  @x <= x < @x + @width and @y <= y < @y + @height
+}
+
+spec fn is_all_visible(choice: Choice, rect: Rect) -> Bool {
+  every x in rect.left..rect.right, y in rect.top..rect.bottom {
+    choice.crop.has_pixel(x, y) and not (choice.caption is some(strip) and strip.has_pixel(x, y))
+  }
+}
+
+spec fn is_all_outside(choice: Choice, rect: Rect) -> Bool {
+  every x in rect.left..rect.right, y in rect.top..rect.bottom { not choice.crop.has_pixel(x, y) }
+}
+
+spec fn has_caption_strip(choice: Choice, shape: Shape) -> Bool {
+  crop = choice.crop
+  strip = choice.caption else return shape.caption_percent == 0
+  strip.x == crop.x
+    and strip.width == crop.width
+    and 0 <= 100 * strip.height - shape.caption_percent * crop.height < 100
+    and strip.y
+      == if shape.caption_edge is :top { crop.y } else { crop.y + crop.height - strip.height }
+}
+
+spec fn has_exact_padding(choice: Choice, photo: Photo) -> Bool {
+  Area { x, y, width, height } = choice.crop
+  beyond = [-x, -y, x + width - photo.width, y + height - photo.height]
+  padding = choice.padding else return beyond.all(pixels => pixels <= 0)
+  padding.left == max(beyond[0], 0)
+    and padding.top == max(beyond[1], 0)
+    and padding.right == max(beyond[2], 0)
+    and padding.bottom == max(beyond[3], 0)
 }
