@@ -1,4 +1,6 @@
 // The shapes that a photo is shown in, and the crops that have those shapes.
+part proofs/shapes
+
 import ./geometry { Rect, Side, max_side }
 
 // Proportions in their lowest terms. So the sizes in whole pixels that match them exactly are just
@@ -7,9 +9,21 @@ pub type Ratio { pub readonly width: Side, pub readonly height: Side }
 
 pub fn Ratio.new(width: Side, height: Side) -> Ratio {
   claim result.width * height == result.height * width
+  claim every w: Int, h: Int {
+    if w * height == h * width { w % result.width == 0 }
+  }
 
   divisor = width.gcd(height)
-  Ratio { width: width / divisor, height: height / divisor }
+  ratio = Ratio { width: width / divisor, height: height / divisor }
+  proof lowest_terms(width, height, divisor, ratio.width, ratio.height)
+  prove every w: Int, h: Int {
+    if w * height == h * width { w % ratio.width == 0 }
+  } by {
+    prove w * ratio.height == h * ratio.width
+    is_multiple(ratio.width, ratio.height, w, h)
+  }
+
+  ratio
 }
 
 pub type Edge = top | bottom
