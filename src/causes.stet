@@ -24,7 +24,6 @@ pub fn cause_of_padding(job: Job) -> Cause? {
   if found.is_empty() { return none }
   blamed = job.photo.marks.filter(mark => found.any(conflict => conflict.has(mark)))
   proof more_marks_never_help(job, found[0], blamed)
-  proof more_marks_never_help(job, blamed, job.photo.marks)
   proof more_marks_never_help(
     job,
     job.photo.marks.filter(mark => not blamed.has(mark)),
@@ -47,7 +46,6 @@ fn conflicts(job: Job) -> List<List<Mark>> {
 
   var found = List<List<Mark>>(), rest = job.photo.marks
   while find_conflict(job, rest) is some(conflict) {
-    invariant every each in found { is_conflict_in(job, job.photo.marks, each) }
     invariant every mark in rest { job.photo.marks.has(mark) }
     invariant every mark in job.photo.marks { rest.has(mark) or found.any(each => each.has(mark)) }
 
@@ -70,8 +68,6 @@ fn find_conflict(job: Job, marks: [Mark]) -> List<Mark>? {
   // required subjects first leaves optional ones out of it unless they matter.
   var suspects = List<Mark>()
   while find_unpadded(job, suspects) is some(at) {
-    invariant every mark in suspects { marks.has(mark) }
-
     crop = job.shape.crop(at)
     harmed = marks.filter(mark => harms(crop, mark))
     suspects.push(
@@ -96,8 +92,6 @@ fn without_bystanders(job: Job, suspects: [Mark]) -> List<Mark> {
 
   var conflict = copy suspects, index = 0
   while index < conflict.size {
-    invariant is_conflict_in(job, suspects, conflict)
-
     var others = conflict
     _ = others.remove(index)
     if find_unpadded(job, others) is none { conflict = others } else { index += 1 }

@@ -7,7 +7,7 @@ import ./regions { Bounds, Region, bounds_hold }
 import ./rules {
   Fill, Job, Rank, fill_has_limits, frames_grow, is_fuller, length_inside, outranks, worth,
 }
-import ./shapes { Offset, Placement, edges_grow }
+import ./shapes { Offset, Placement }
 
 pub spec fn is_unbeaten_in(job: Job, region: Region, rank: Rank) -> Bool {
   every at: Placement {

@@ -128,11 +128,6 @@ pub proof fn fill_has_limits(job: Job, at: Placement) {
   claim job.fill(at).image_pixels <= job.fill(at).frame_pixels
   claim (job.fill(at).image_pixels < job.fill(at).frame_pixels) == job.is_padded(at)
   claim job.fill(at).image_pixels <= job.photo.width * job.photo.height
-
-  frame = job.shape.crop(at).frame
-  columns = length_inside(frame.left, frame.right, job.photo.width)
-  rows = length_inside(frame.top, frame.bottom, job.photo.height)
-  product_grows(columns, rows, job.photo.width, job.photo.height)
 }
 
 pub proof fn frames_grow(job: Job, small: Placement, large: Placement) {
@@ -141,12 +136,6 @@ pub proof fn frames_grow(job: Job, small: Placement, large: Placement) {
   claim job.fill(small).frame_pixels <= job.fill(large).frame_pixels
   claim if small.scale < large.scale { job.fill(small).frame_pixels < job.fill(large).frame_pixels }
 
-  product_grows(
-    job.shape.width(small.scale),
-    job.shape.height(small.scale),
-    job.shape.width(large.scale),
-    job.shape.height(large.scale),
-  )
   if small.scale < large.scale {
     product_grows(
       job.shape.width(small.scale) + 1,

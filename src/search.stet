@@ -108,6 +108,7 @@ fn improve(job: Job, region: Region, hope: Rank?, edit best: Rank) {
   claim not outranks(old best, best)
   claim is_unbeaten_in(job, region, best)
 
+  // `best` only gets better, so what couldn't beat it earlier can't beat it later.
   prove every a: Rank, b: Rank, c: Rank {
     if not outranks(a, b) and not outranks(b, c) { not outranks(a, c) }
   } by {

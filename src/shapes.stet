@@ -19,7 +19,6 @@ pub fn Ratio.new(width: Side, height: Side) -> Ratio {
   prove every w: Int, h: Int {
     if w * height == h * width { w % ratio.width == 0 }
   } by {
-    prove w * ratio.height == h * ratio.width
     is_multiple(ratio.width, ratio.height, w, h)
   }
 

@@ -42,7 +42,6 @@ proof fn larger_shows_more(job: Job, small: Placement, large: Placement) {
 
   claim job.fill(small).image_pixels <= job.fill(large).image_pixels
 
-  edges_grow(job.shape, small, large)
   product_grows(
     columns_shown(job, small),
     rows_shown(job, small),

@@ -27,6 +27,8 @@ proof fn nothing_better_elsewhere(job: Job, best: Rank, at: Placement) {
     prove job.fill(at).image_pixels <= job.fill(whole).image_pixels
     prove job.fill(at).frame_pixels > job.fill(whole).frame_pixels
     prove is_fuller(job.fill(whole), job.fill(at))
+
+    // The whole image beats this crop, and doesn't beat the best.
     ranks_are_ordered(job.rank(at), job.rank(whole), best)
   }
 }

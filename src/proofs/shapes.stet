@@ -15,7 +15,6 @@ proof fn lowest_terms(width: Side, height: Side, divisor: Int, p: Side, q: Side)
     if q % d == 0 {
       divides(divisor * d, p / d, width)
       divides(divisor * d, q / d, height)
-      prove divisor % (divisor * d) == 0
     }
   }
 }
@@ -35,16 +34,8 @@ proof fn is_multiple(p: Side, q: Side, w: Int, h: Int) {
 
   if p == q {
     divides(p, 1, p)
-    prove p == 1
   } else if p > q {
-    prove every d in 2..=max_side {
-      if q % d == 0 { (p - q) % d != 0 }
-    } by {
-      if (p - q) % d == 0 { divides(d, (p - q) / d + q / d, p) }
-    }
-
     is_multiple(p - q, q, w - h, h)
-    divides(p, h / q, w)
   } else {
     is_multiple(q, p, h, w)
   }
