@@ -27,3 +27,5 @@ SPEC.md leaves these open. Each is followed by what the program does today.
 ## Other rules
 - A rectangle that only touches the edge of the frame or of the caption isn't cut or covered.
 - A padded frame always shows some of the image.
+- Where several sets of subjects could take the blame for padding, one is named. It favours required
+  subjects, and those that stick out furthest.

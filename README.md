@@ -93,8 +93,9 @@ These are proved of every answer, from the parsed input to the numbers that are 
   beyond the image.
 - The subjects that are blamed force padding by themselves, and the other marks don't.
 
-The ranking is proved in terms of the program's own measures of padding, score and centring. That
-those measures match the list above is only tested, against a model that tries every frame on tiny
-photos. So is the rule that each blamed subject belongs to a group that forces padding, and wouldn't
-without that subject. Reading the input, printing the answer with its score and lists of names, and
-finishing without a crash are only tested. Arithmetic that isn't proved to fit is checked as it runs.
+The last three are proved in terms of the program's own test of what's allowed, and its own measures
+of padding, score and centring. That those match the section above is only tested, against a model
+that tries every frame on tiny photos. So is the rule that each blamed subject belongs to a group
+that forces padding, and wouldn't without that subject. Reading the input, printing the answer with
+its score and lists of names, and finishing without a crash are only tested. Arithmetic that isn't
+proved to fit is checked as it runs.
