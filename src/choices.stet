@@ -5,7 +5,7 @@ import ./geometry { Rect }
 import ./photos { Mark, Photo }
 import ./rules { Job, keeps, shows }
 import ./search { best_crop }
-import ./shapes { Shape }
+import ./shapes { Placement, Shape }
 
 pub data Choice {
   shape: Text,
@@ -46,6 +46,7 @@ pub fn choose(photo: Photo, name: Str, shape: Shape) -> Choice {
   claim (result.padding is not none) == Job(photo, shape).needs_padding(photo.marks)
 
   claim result.crop == area_of(shape.crop(best_crop(Job(photo, shape))).frame)
+  claim is_best_centred(Job(photo, shape), best_crop(Job(photo, shape)))
 
   job = Job(photo, shape)
   at = best_crop(job)
@@ -121,4 +122,33 @@ spec fn has_exact_padding(choice: Choice, photo: Photo) -> Bool {
     and padding.top == max(beyond[1], 0)
     and padding.right == max(beyond[2], 0)
     and padding.bottom == max(beyond[3], 0)
+}
+
+// Of the allowed crops with the same size, padding and score, none is nearer the centre. Any that's
+// just as near is lower down, or else further right.
+spec fn is_best_centred(job: Job, chosen: Placement) -> Bool {
+  every other: Placement {
+    if job.allows(other)
+        and other.scale == chosen.scale
+        and job.fill(other) == job.fill(chosen)
+        and job.score(other) == job.score(chosen) {
+      (distance_from_centre(job.photo, job.shape.crop(chosen).clear), chosen.y, chosen.x)
+        <= (distance_from_centre(job.photo, job.shape.crop(other).clear), other.y, other.x)
+    }
+  }
+}
+
+// How far a rectangle's centre is from the weighted centre of the required subjects, across plus
+// down. It's in half pixels, times their weight, so that nothing is divided or rounded.
+spec fn distance_from_centre(photo: Photo, rect: Rect) -> Int {
+  (x, y) = (rect.left + rect.right, rect.top + rect.bottom)
+  weight = photo.marks.sum(mark => pull(mark))
+  if weight == 0 { return (x - photo.width).abs() + (y - photo.height).abs() }
+  across = weight * x - photo.marks.sum(mark => pull(mark) * (mark.rect.left + mark.rect.right))
+  down = weight * y - photo.marks.sum(mark => pull(mark) * (mark.rect.top + mark.rect.bottom))
+  across.abs() + down.abs()
+}
+
+spec fn pull(mark: Mark) -> Int {
+  if mark.kind is :required { mark.weight } else { 0 }
 }

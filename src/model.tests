@@ -100,15 +100,11 @@ fn Scene.candidates(self, marks: [Mark], max_height: Int) -> List<Candidate> {
 
 pub fn Scene.best(self) -> Candidate {
   marks = @photo().marks
-  required = marks.filter(mark => mark.kind is :required)
-  weight = required.sum(mark => mark.weight)
-  (focus_x, focus_y) = if weight == 0 {
-    (@width, @height)
+  required = marks.filter(mark => mark.kind is :required and mark.weight > 0)
+  pulls: List<(Int, Rect)> = if required.is_empty() {
+    [(1, Rect { left: 0, top: 0, right: @width, bottom: @height })]
   } else {
-    (
-      required.sum(mark => mark.weight * (mark.rect.left + mark.rect.right)) / weight,
-      required.sum(mark => mark.weight * (mark.rect.top + mark.rect.bottom)) / weight,
-    )
+    required.map(mark => (mark.weight, mark.rect))
   }
 
   // This is taller than it takes to hold the whole image.
@@ -120,7 +116,10 @@ pub fn Scene.best(self) -> Candidate {
       :bottom => frame.top + caption.top
     }
 
-    off_centre = (frame.left + frame.right - focus_x).abs() + (clear_y - focus_y).abs()
+    // The pulls cancel out at the weighted centre, and grow evenly with the distance from it.
+    across = pulls.sum(((weight, to)) => weight * (to.left + to.right - frame.left - frame.right))
+    down = pulls.sum(((weight, to)) => weight * (to.top + to.bottom - clear_y))
+    off_centre = across.abs() + down.abs()
     share = F64(padding) / F64(pixels(frame))
     (share, (-score, -pixels(frame), off_centre), (frame.top, frame.left))
   })
