@@ -36,6 +36,18 @@ test "a subject that's too wide is blamed alone" {
   expect blamed_for_square(marks) == ["bus"]
 }
 
+test "a fraction of a half pixel in the focus doesn't move the blame" {
+  // The dog forces padding with either of the others. Their centre is 1.67 across, and then 1.5.
+  marks: List<Mark> = [
+    Mark { name: "dog", kind: :optional, rect: Rect.at(1, 4, 2, 3) },
+    Mark { name: "Ann", kind: :required, rect: Rect.at(0, 2, 1, 3), weight: each(4, 5) },
+    Mark { name: "Bob", kind: :required, rect: Rect.at(3, 2, 2, 3), weight: 2 },
+  ]
+  job = Job(Photo { width: 5, height: 7, marks }, Shape { ratio: Ratio(1, 1), caption_percent: 15 })
+  expect cause_of_padding(job) is some(:subjects(blamed))
+    and blamed.map(mark => mark.name) == ["dog", "Bob"]
+}
+
 test "nobody is blamed if the image is too small" {
   photo = Photo { width: 400, height: 100, marks: [subject("Ann", :required, 0, 400)] }
   expect cause_of_padding(Job(photo, Shape { ratio: Ratio(1, 1), min_width: 101 }))

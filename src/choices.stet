@@ -2,7 +2,7 @@
 import json { Json }
 import ./causes { cause_of_padding }
 import ./geometry { Rect }
-import ./photos { Mark, Photo }
+import ./photos { Mark, Photo, distance_from_centre }
 import ./rules { Job, keeps, shows }
 import ./search { best_crop }
 import ./shapes { Placement, Shape }
@@ -136,19 +136,4 @@ spec fn is_best_centred(job: Job, chosen: Placement) -> Bool {
         <= (distance_from_centre(job.photo, job.shape.crop(other).clear), other.y, other.x)
     }
   }
-}
-
-// How far a rectangle's centre is from the weighted centre of the required subjects, across plus
-// down. It's in half pixels, times their weight, so that nothing is divided or rounded.
-spec fn distance_from_centre(photo: Photo, rect: Rect) -> Int {
-  (x, y) = (rect.left + rect.right, rect.top + rect.bottom)
-  weight = photo.marks.sum(mark => pull(mark))
-  if weight == 0 { return (x - photo.width).abs() + (y - photo.height).abs() }
-  across = weight * x - photo.marks.sum(mark => pull(mark) * (mark.rect.left + mark.rect.right))
-  down = weight * y - photo.marks.sum(mark => pull(mark) * (mark.rect.top + mark.rect.bottom))
-  across.abs() + down.abs()
-}
-
-spec fn pull(mark: Mark) -> Int {
-  if mark.kind is :required { mark.weight } else { 0 }
 }

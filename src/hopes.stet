@@ -2,7 +2,7 @@
 part proofs/hopes
 
 import ./geometry { Side }
-import ./photos { Mark, centre_of }
+import ./photos { Centre, Mark, centre_of }
 import ./regions { Bounds, Region, bounds_hold }
 import ./rules {
   Fill, Job, Rank, fill_has_limits, frames_grow, is_fuller, length_inside, outranks, worth,
@@ -97,12 +97,19 @@ fn rows_beyond(job: Job, mark: Mark) -> Int {
 }
 
 // The crop of the region's largest size that would be best if there were no marks.
-pub fn favourite(job: Job, region: Region) -> Placement {
+fn favourite(job: Job, region: Region) -> Placement {
+  // The point midway between two crops is a whole number of half pixels, and the later crop only
+  // wins if the focus is past it. Rounding up never changes whether it is.
+  aimed_at(job.focus.rounded_up(), job, region)
+}
+
+// Of the least padded crops of the region's largest size, the first that's nearest to `aim`.
+pub fn aimed_at(aim: Centre, job: Job, region: Region) -> Placement {
   Region { first, last } = region
   crop = job.shape.crop(Placement { scale: last.scale, x: 0, y: 0 })
   centre = centre_of(crop.clear)
-  x = least_padded((job.focus.x - centre.x).floor_div(2), crop.frame.width(), job.photo.width)
-  y = least_padded((job.focus.y - centre.y).floor_div(2), crop.frame.height(), job.photo.height)
+  x = least_padded((aim.x - centre.x).floor_div(2), crop.frame.width(), job.photo.width)
+  y = least_padded((aim.y - centre.y).floor_div(2), crop.frame.height(), job.photo.height)
   Placement { scale: last.scale, x: x.clamp(first.x, last.x), y: y.clamp(first.y, last.y) }
 }
 

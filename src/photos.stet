@@ -1,8 +1,11 @@
 // A photo, and what has been marked in it.
-import ./geometry { Rect, Side, max_coordinate }
+import ./geometry { Rect, Side, max_coordinate, max_side }
 
 pub type Kind = required | optional | blemish
-pub type Weight = Int where 0 <= it <= 1_000_000
+
+const max_weight = 1_000_000
+
+pub type Weight = Int where 0 <= it <= max_weight
 
 // An optional subject's weight is what keeping it earns, and a blemish's is what showing it costs.
 // A required subject's is how hard it pulls the crop's centre toward itself.
@@ -25,11 +28,45 @@ pub fn centre_of(rect: Rect) -> Centre {
   Centre { x: rect.left + rect.right, y: rect.top + rect.bottom }
 }
 
-// The point that crops are centred on: the weighted centre of the required subjects, or the middle
-// of the image if they weigh nothing.
-pub fn Photo.focus(self) -> Centre {
+// The point that crops are centred on. It's at x / weight and y / weight in half pixels, and is
+// kept as a fraction because any rounding could make the further of two crops seem as near.
+pub data Focus { x: i128, y: i128, weight: TotalWeight }
+  where 0 <= x <= 2 * max_side * weight and 0 <= y <= 2 * max_side * weight
+
+// No list has more than 2^56 items, so this doesn't limit the number of marks.
+pub type TotalWeight = i128 where 1 <= it <= i128(max_weight) * (1 << 56)
+
+// This is across plus down, in half pixels times the weight.
+pub fn Focus.distance_to(self, centre: Centre) -> i128 {
+  claim never panics
+
+  (@weight * centre.x - @x).abs() + (@weight * centre.y - @y).abs()
+}
+
+// These round to half pixels.
+pub fn Focus.rounded_down(self) -> Centre {
+  Centre { x: Int(@x.floor_div(@weight)), y: Int(@y.floor_div(@weight)) }
+}
+
+pub fn Focus.rounded_up(self) -> Centre {
+  Centre { x: Int(-(-@x).floor_div(@weight)), y: Int(-(-@y).floor_div(@weight)) }
+}
+
+// The weighted centre of the required subjects, or the middle of the image if they weigh nothing.
+pub fn Photo.focus(self) -> Focus {
+  claim never panics
+  claim every rect: Rect {
+    result.distance_to(centre_of(rect)) == distance_from_centre(self, rect)
+  }
+
   var weight: i128 = 0, x: i128 = 0, y: i128 = 0
-  for mark in @marks {
+  for index, mark in @marks {
+    invariant weight == @marks[..index].sum(each => pull(each))
+    invariant x == @marks[..index].sum(each => pull(each) * (each.rect.left + each.rect.right))
+    invariant y == @marks[..index].sum(each => pull(each) * (each.rect.top + each.rect.bottom))
+    invariant 0 <= weight <= max_weight * index
+    invariant 0 <= x <= 2 * max_side * weight and 0 <= y <= 2 * max_side * weight
+
     if mark.kind is not :required { continue }
     centre = centre_of(mark.rect)
     weight += mark.weight
@@ -37,15 +74,31 @@ pub fn Photo.focus(self) -> Centre {
     y += mark.weight * centre.y
   }
 
-  if weight == 0 { return centre_of(@image()) }
-  Centre { x: Int(x / weight), y: Int(y / weight) }
+  if weight == 0 { return Focus { x: @width, y: @height, weight: 1 } }
+  Focus { x, y, weight }
+}
+
+// How far a rectangle's centre is from the weighted centre of the required subjects, across plus
+// down. It's in half pixels, times their weight, so that nothing is divided or rounded.
+pub spec fn distance_from_centre(photo: Photo, rect: Rect) -> Int {
+  (x, y) = (rect.left + rect.right, rect.top + rect.bottom)
+  weight = photo.marks.sum(mark => pull(mark))
+  if weight == 0 { return (x - photo.width).abs() + (y - photo.height).abs() }
+  across = weight * x - photo.marks.sum(mark => pull(mark) * (mark.rect.left + mark.rect.right))
+  down = weight * y - photo.marks.sum(mark => pull(mark) * (mark.rect.top + mark.rect.bottom))
+  across.abs() + down.abs()
+}
+
+spec fn pull(mark: Mark) -> Int {
+  if mark.kind is :required { mark.weight } else { 0 }
 }
 
 test "the focus is the weighted centre of the required subjects" {
   ann = Mark { name: "Ann", kind: :required, rect: Rect.at(0, 0, 10, 10), weight: 3 }
   bob = Mark { name: "Bob", kind: :required, rect: Rect.at(40, 20, 10, 10) }
   dog = Mark { name: "dog", kind: :optional, rect: Rect.at(90, 0, 10, 10), weight: 9 }
-  expect Photo { width: 100, height: 51, marks: [ann, bob, dog] }.focus() == Centre { x: 30, y: 20 }
+  expect Photo { width: 100, height: 51, marks: [ann, bob, dog] }.focus()
+    == Focus { x: 4 * 30, y: 4 * 20, weight: 4 }
   expect Photo { width: 100, height: 51, marks: [dog, Mark { ..ann, weight: 0 }] }.focus()
-    == Centre { x: 100, y: 51 }
+    == Focus { x: 100, y: 51, weight: 1 }
 }

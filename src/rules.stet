@@ -1,6 +1,6 @@
 // Which crops are allowed, and which of two is the better.
 import ./geometry { Side }
-import ./photos { Centre, Mark, Photo, centre_of }
+import ./photos { Focus, Mark, Photo, centre_of }
 import ./shapes { Crop, Placement, Shape }
 
 pub fn keeps(crop: Crop, mark: Mark) -> Bool { crop.clear.contains(mark.rect) }
@@ -24,7 +24,7 @@ pub fn worth(crop: Crop, mark: Mark) -> Int {
 }
 
 // One photo, to be cropped to one shape.
-pub data Job { photo: Photo, shape: Shape, focus: Centre }
+pub data Job { photo: Photo, shape: Shape, focus: Focus }
 
 pub fn Job.new(take photo: Photo, shape: Shape) -> Job {
   focus = photo.focus()
@@ -82,13 +82,12 @@ pub fn Job.fill(self, at: Placement) -> Fill {
 }
 
 // How far the middle of the clear part is from the focus, across plus down.
-pub fn Job.off_centre(self, at: Placement) -> Int {
-  centre = centre_of(@shape.crop(at).clear)
-  (centre.x - @focus.x).abs() + (centre.y - @focus.y).abs()
+pub fn Job.off_centre(self, at: Placement) -> i128 {
+  @focus.distance_to(centre_of(@shape.crop(at).clear))
 }
 
 // All that crops are compared by.
-pub data Rank { fill: Fill, score: i128, off_centre: Int, at: Placement }
+pub data Rank { fill: Fill, score: i128, off_centre: i128, at: Placement }
 
 pub fn Job.rank(self, at: Placement) -> Rank {
   Rank { fill: @fill(at), score: @score(at), off_centre: @off_centre(at), at }

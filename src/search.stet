@@ -2,7 +2,7 @@
 // it always harms a subject or can't beat the best crop so far, and is otherwise split.
 part proofs/search
 
-import ./hopes { best_hope, favourite, is_hope_for, is_unbeaten_in }
+import ./hopes { aimed_at, best_hope, is_hope_for, is_unbeaten_in }
 import ./photos { Mark }
 import ./regions { Region, bounds_hold }
 import ./rules {
@@ -92,7 +92,10 @@ fn find_unpadded_in(job: Job, marks: [Mark], region: Region) -> Placement? {
   if bounds.is_always_padded(image) or marks.any(mark => bounds.always_harms(mark)) { return none }
 
   at_risk = marks.filter(mark => bounds.may_harm(mark))
-  at = favourite(job, region)
+
+  // Any crop will do here, and it needn't be the best centred. But the one that's found decides who
+  // is blamed for padding when there's a choice, so aiming elsewhere would change those names.
+  at = aimed_at(job.focus.rounded_down(), job, region)
   crop = job.shape.crop(at)
   if not job.is_padded(at) and not at_risk.any(mark => harms(crop, mark)) { return at }
 

@@ -42,7 +42,8 @@ def check(marks, shapes=SHAPES):
     request = json.dumps({"width": SIDE, "height": SIDE, "marks": marks, "shapes": shapes})
     output = subprocess.check_output([os.environ["PROGRAM"], "--json"], input=request, text=True)
     image = {"x": 0, "y": 0, "width": SIDE, "height": SIDE}
-    for shape, choice in zip(shapes, json.loads(output)["crops"], strict=True):
+    choices = json.loads(output)["crops"]
+    for shape, choice in zip(shapes, choices, strict=True):
         crop, caption = choice["crop"], choice["caption"]
         width, height = map(int, shape["ratio"].split(":"))
         assert crop["width"] * height == crop["height"] * width
@@ -52,6 +53,7 @@ def check(marks, shapes=SHAPES):
             is_whole = shared(each, crop) - shared(each, caption) == pixels(each)
             is_out = shared(each, crop) == 0
             assert is_whole or each["kind"] == "blemish" or (is_out and each["kind"] == "optional")
+    return choices
 
 
 check(scattered("optional", 500, 10_000) + scattered("blemish", 500, 10_000))
@@ -67,3 +69,15 @@ extremes = [
     for ratio in ["1:1000000", "1000000:1", "999999:1000000"]
 ]
 check([mark("all", "required", 0, 0, SIDE, SIDE)], extremes)
+
+# The heaviest crowd is centred midway between two crops, and the lightest subject tips the balance
+# by less than a float could tell.
+crowd = [
+    {**mark(f"guest {index}", "required", 500_000, 400_000, 1, 1), "weight": 1_000_000}
+    for index in range(50_000)
+]
+tall = {"name": "tall", "ratio": "1:2", "caption_percent": 15}
+for x, width, expected in [(499_999, 2, 250_000), (500_000, 1, 250_000), (500_000, 2, 250_001)]:
+    child = {**mark("child", "required", x, 400_000, width, 1), "weight": 1}
+    [choice] = check(crowd + [child], [tall])
+    assert choice["crop"] == {"x": expected, "y": 0, "width": SIDE // 2, "height": SIDE}

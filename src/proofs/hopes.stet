@@ -28,6 +28,22 @@ proof fn favourite_is_best(job: Job, region: Region, other: Placement) {
     columns_shown(job, at),
     rows_shown(job, at),
   )
+
+  spec aim = job.focus.rounded_up()
+  spec ours = centre_of(job.shape.crop(at).clear)
+  spec theirs = centre_of(job.shape.crop(other).clear)
+  rounding_up_keeps_order(job.focus.x, job.focus.weight, aim.x, ours.x, theirs.x)
+  rounding_up_keeps_order(job.focus.y, job.focus.weight, aim.y, ours.y, theirs.y)
+}
+
+// `a` and `b` are whole pixels apart, and `aim` is sum / weight rounded up. Whichever of them is
+// the first that's nearest the aim is also the first that's nearest the exact point.
+proof fn rounding_up_keeps_order(sum: Int, weight: Int, aim: Int, a: Int, b: Int) {
+  require weight > 0, weight * (aim - 1) < sum <= weight * aim, (a - b) % 2 == 0
+
+  claim if ((a - aim).abs(), a) <= ((b - aim).abs(), b) {
+    ((weight * a - sum).abs(), a) <= ((weight * b - sum).abs(), b)
+  }
 }
 
 proof fn equal_products(a: Int, b: Int, most_a: Int, most_b: Int) {
