@@ -64,7 +64,11 @@ pub fn Photo.focus(self) -> Focus {
     invariant weight == @marks[..index].sum(each => pull(each))
     invariant x == @marks[..index].sum(each => pull(each) * (each.rect.left + each.rect.right))
     invariant y == @marks[..index].sum(each => pull(each) * (each.rect.top + each.rect.bottom))
+
+    // So the sums can't overflow.
     invariant 0 <= weight <= max_weight * index
+
+    // A mean of points in the image is in the image.
     invariant 0 <= x <= 2 * max_side * weight and 0 <= y <= 2 * max_side * weight
 
     if mark.kind is not :required { continue }

@@ -114,8 +114,6 @@ fn improve(job: Job, region: Region, hope: Rank?, edit best: Rank) {
   // `best` only gets better, so what couldn't beat it earlier can't beat it later.
   prove every a: Rank, b: Rank, c: Rank {
     if not outranks(a, b) and not outranks(b, c) { not outranks(a, c) }
-  } by {
-    ranks_are_ordered(a, b, c)
   }
 
   limit = hope else return

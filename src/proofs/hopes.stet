@@ -20,8 +20,9 @@ proof fn favourite_is_best(job: Job, region: Region, other: Placement) {
     (job.off_centre(at), at.y, at.x) <= (job.off_centre(other), other.y, other.x)
   }
 
+  // Each axis is best by itself, so an equal area means that both are equal.
   prove columns_shown(job, other) <= columns_shown(job, at)
-  prove rows_shown(job, other) <= rows_shown(job, at)
+    and rows_shown(job, other) <= rows_shown(job, at)
   equal_products(
     columns_shown(job, other),
     rows_shown(job, other),

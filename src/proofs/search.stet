@@ -23,9 +23,9 @@ proof fn nothing_better_elsewhere(job: Job, best: Rank, at: Placement) {
   } else {
     fill_has_limits(job, at)
     frames_grow(job, whole, at)
-    prove job.fill(whole).image_pixels == job.photo.width * job.photo.height
     prove job.fill(at).image_pixels <= job.fill(whole).image_pixels
-    prove job.fill(at).frame_pixels > job.fill(whole).frame_pixels
+
+    // This crop shows no more of the image, in a larger frame.
     prove is_fuller(job.fill(whole), job.fill(at))
 
     // The whole image beats this crop, and doesn't beat the best.
