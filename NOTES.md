@@ -1,20 +1,7 @@
 # Notes
 
 ## Open questions
-SPEC.md leaves these open. Each is followed by what the program does today.
-
-- **May the caption cover an optional subject?** No. A subject that's half under the caption looks
-  as sliced as one that's half out of the frame, so it's wholly in the clear or wholly outside.
-- **What if the required subjects can only be kept by slicing an optional one?** "Never slice" wins.
-  The image is padded, and the optional subject is named among those that forced it.
-- **Does the caption hide a blemish?** No, since a caption may be see-through.
-- **What makes a crop the best?** In order: the least share of padding, the highest score, the
-  largest size, and the best centring. So a crop shrinks as far as it must to lose a blemish or to
-  do without padding, unless its shape has a `min_width`.
-- **What are the three shapes?** A square of 1:1, a banner of 3:1 and a card of 2:3, each with a
-  caption over its bottom 15%. The input can ask for others.
-- **How large may the numbers be?** Sizes, weights and the terms of a ratio go up to 1,000,000, and
-  a caption up to 90%, so that all arithmetic is exact. The number of marks has no limit.
+None.
 
 ## Rules that must always hold
 1. A required subject is never cut, and never covered by the caption.
@@ -23,6 +10,21 @@ SPEC.md leaves these open. Each is followed by what the program does today.
 4. My photo is padded only if no crop would do, and then by as little as will do.
 5. No crop that keeps these rules is better than the one that I get.
 6. The subjects that are blamed for padding really force it, and without them there would be none.
+7. Of the allowed crops with the best padding, score and size, none is nearer the exact weighted
+   centre of my required subjects than the one that I get.
+
+## Rules that the owner has settled
+- The caption never covers an optional subject. It's wholly in the clear or wholly outside.
+- If the required subjects can only be kept by slicing an optional one, the image is padded, and the
+  optional subject is named among those that forced it.
+- The caption doesn't hide a blemish, since a caption may be see-through.
+- The best crop has, in order, the least share of padding, the highest score, the largest size and
+  the best centring. So a crop shrinks as far as it must to lose a blemish or to do without padding,
+  unless its shape has a `min_width`.
+- The three shapes are a square of 1:1, a banner of 3:1 and a card of 2:3, each with a caption over
+  its bottom 15%. The input can ask for others.
+- Sizes, weights and the terms of a ratio go up to 1,000,000, and a caption up to 90%, so that all
+  arithmetic is exact. The number of marks has no limit.
 
 ## Other rules
 - A rectangle that only touches the edge of the frame or of the caption isn't cut or covered.

@@ -72,7 +72,8 @@ optional subject is either that or wholly outside it. Among those, the first dif
    blemishes that are even partly in it.
 3. The largest size.
 4. The clear part's centre nearest the weighted centre of the required subjects, across plus down.
-   If they weigh nothing, it's the image's centre.
+   If they weigh nothing, it's the image's centre. Nothing is rounded, so the nearer crop wins,
+   however slightly nearer it is.
 5. The highest up, and then the furthest left.
 
 So a crop may shrink a long way to lose a blemish. Set `min_width` to stop that.
@@ -89,13 +90,16 @@ These are proved of every answer, from the parsed input to the numbers that are 
 - The crop has exactly the requested proportions, is at least `min_width` wide, and has a caption
   strip of the requested height along the requested edge.
 - No allowed crop, of any size in those proportions, ranks above it.
+- No allowed crop with the same padding, score and size is nearer the exact weighted centre of the
+  required subjects. Any that's just as near is lower down, or is level with it and further right.
 - There's padding only if no crop without padding is allowed, and it's exactly what the crop reaches
   beyond the image.
 - The subjects that are blamed force padding by themselves, and the other marks don't.
 
-The last three are proved in terms of the program's own test of what's allowed, and its own measures
-of padding, score and centring. That those match the section above is only tested, against a model
-that tries every frame on tiny photos. So is the rule that each blamed subject belongs to a group
-that forces padding, and wouldn't without that subject. Reading the input, printing the answer with
-its score and lists of names, and finishing without a crash are only tested. Arithmetic that isn't
-proved to fit is checked as it runs.
+The last four are proved in terms of the program's own test of what's allowed, and its own measures
+of padding and score. That those match the section above is only tested, against a model that tries
+every frame on tiny photos. So is the rule that each blamed subject belongs to a group that forces
+padding, and wouldn't without that subject. Reading the input, printing the answer with its score
+and lists of names, and finishing without a crash are only tested. Finding the weighted centre and
+measuring from it are proved not to overflow, with any number of marks. Arithmetic that isn't proved
+to fit is checked as it runs.
