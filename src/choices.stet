@@ -1,8 +1,10 @@
 // The answer for one shape, as it's reported.
 import json { Json }
+import ./agreement { lists_agree, scores_agree }
 import ./causes { cause_of_padding }
 import ./geometry { Rect }
 import ./photos { Mark, Photo, distance_from_centre }
+import ./promises { Frame, is_kept, is_left_out, is_visible_blemish, names_of, score_of }
 import ./rules { Job, keeps, shows }
 import ./search { best_crop }
 import ./shapes { Placement, Shape }
@@ -48,9 +50,22 @@ pub fn choose(photo: Photo, name: Str, shape: Shape) -> Choice {
   claim result.crop == area_of(shape.crop(best_crop(Job(photo, shape))).frame)
   claim is_best_centred(Job(photo, shape), best_crop(Job(photo, shape)))
 
+  claim result.shape == name
+  claim is_described(result, photo.marks, shape)
+
   job = Job(photo, shape)
-  at = best_crop(job)
+  proof best_is_centred(job)
+  describe(job, name, best_crop(job))
+}
+
+fn describe(job: Job, name: Str, at: Placement) -> Choice {
+  proved require job.is_padded(at) == job.needs_padding(job.photo.marks)
+  claim is_described(result, job.photo.marks, job.shape)
+
+  Job { photo, shape, .. } = job
   crop = shape.crop(at)
+  proof lists_agree(job, at, area_of(crop.frame).frame())
+  proof scores_agree(job, at)
   Choice {
     shape: name,
     crop: area_of(crop.frame),
@@ -71,6 +86,8 @@ fn area_of(rect: Rect) -> Area {
 }
 
 fn names_where(marks: [Mark], is_wanted: fn(Mark) -> Bool) -> List<Text> {
+  claim result == names_of(marks.filter(is_wanted))
+
   marks.filter(is_wanted).map(mark => mark.name)
 }
 
@@ -88,6 +105,17 @@ fn padding_for(job: Job, frame: Rect) -> Padding {
       :subjects(marks) => marks.map(mark => mark.name)
     },
   }
+}
+
+spec fn Area.frame(self) -> Frame { Frame { x: @x, y: @y, width: @width, height: @height } }
+
+// The score and the lists of names are those of the crop. Names are in the order of the input.
+spec fn is_described(choice: Choice, marks: [Mark], shape: Shape) -> Bool {
+  frame = choice.crop.frame()
+  choice.score == score_of(marks, shape, frame)
+    and choice.kept == names_of(marks.filter(mark => is_kept(shape, frame, mark)))
+    and choice.left_out == names_of(marks.filter(mark => is_left_out(frame, mark)))
+    and choice.blemishes == names_of(marks.filter(mark => is_visible_blemish(frame, mark)))
 }
 
 spec fn Area.has_pixel(self, x: Int, y: Int) -> Bool {
@@ -136,4 +164,10 @@ spec fn is_best_centred(job: Job, chosen: Placement) -> Bool {
         <= (distance_from_centre(job.photo, job.shape.crop(other).clear), other.y, other.x)
     }
   }
+}
+
+proof fn best_is_centred(job: Job) {
+  require job.focus == job.photo.focus()
+
+  claim is_best_centred(job, best_crop(job))
 }

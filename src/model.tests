@@ -70,6 +70,13 @@ fn score_of(marks: [Mark], frame: Rect, caption: Rect) -> Int? {
   score
 }
 
+// The names of the marks of these kinds that have some pixel in the frame, or that have none.
+pub fn Scene.names(self, frame: Rect, kinds: [Kind], is_in: Bool) -> List<Text> {
+  @photo().marks
+    .filter(mark => kinds.has(mark.kind) and (shared_pixels(mark.rect, frame) > 0) == is_in)
+    .map(mark => mark.name)
+}
+
 // Every allowed crop up to this height.
 fn Scene.candidates(self, marks: [Mark], max_height: Int) -> List<Candidate> {
   image = Rect { left: 0, top: 0, right: @width, bottom: @height }
