@@ -1,11 +1,14 @@
 // Proofs that the rules which the search goes by mean just what promises.stet says.
 import ./geometry { Rect }
-import ./photos { Mark }
+import ./photos { Mark, centre_of }
 import ./promises {
-  Frame, is_kept, is_left_out, is_visible_blemish, names_of, points_for, score_of,
+  Frame, forces_padding, has_shape, has_smaller_share_of_padding, is_allowed, is_best, is_better,
+  is_kept, is_left_out, is_unharmed, is_visible_blemish, names_of, off_centre, padding_pixels,
+  points_for, score_of, would_do,
 }
-import ./rules { Job, keeps, shows, worth }
-import ./shapes { Placement, Shape }
+import ./rules { Job, fill_has_limits, harms, is_fuller, keeps, outranks, shows, worth }
+import ./search { whole_image }
+import ./shapes { Placement, Shape, max_scale, only_multiples_match }
 
 pub spec fn frame_at(shape: Shape, at: Placement) -> Frame {
   Frame {
@@ -98,4 +101,149 @@ pub proof fn lists_agree(job: Job, at: Placement, frame: Frame) {
     mark => is_visible_blemish(frame, mark),
     mark => mark.kind is :blemish and shows(crop, mark),
   )
+}
+
+proof fn allowed_agrees(job: Job, at: Placement) {
+  claim job.allows(at) == is_allowed(job.photo, job.shape, frame_at(job.shape, at))
+
+  marks_agree(job, at)
+  crops_agree(job.shape, at)
+  edges_decide(frame_at(job.shape, at), job.photo.image())
+}
+
+proof fn fitting_agrees(job: Job, marks: [Mark], at: Placement) {
+  require every mark in marks { job.photo.marks.has(mark) }
+
+  claim job.fits(marks, at) == would_do(job.photo, job.shape, marks, frame_at(job.shape, at))
+
+  marks_agree(job, at)
+  crops_agree(job.shape, at)
+}
+
+// Whether the search can describe this frame, whose numbers may be too large for it.
+spec fn is_in_reach(job: Job, frame: Frame) -> Bool {
+  has_shape(job.shape, frame)
+    and frame.width <= job.shape.ratio.width * max_scale
+    and -frame.width < frame.x < job.photo.width
+    and -frame.height < frame.y < job.photo.height
+}
+
+spec fn placement_of(job: Job, frame: Frame) -> Placement {
+  require is_in_reach(job, frame)
+  claim frame_at(job.shape, result) == frame
+
+  proof only_multiples_match(job.shape.ratio, frame.width, frame.height)
+
+  Placement { scale: frame.width / job.shape.ratio.width, x: frame.x, y: frame.y }
+}
+
+pub proof fn forcing_agrees(job: Job, marks: [Mark]) {
+  require every mark in marks { job.photo.marks.has(mark) }
+
+  claim job.needs_padding(marks) == forces_padding(job.photo, job.shape, marks)
+
+  prove every at: Placement {
+    if job.fits(marks, at) { not forces_padding(job.photo, job.shape, marks) }
+  } by {
+    fitting_agrees(job, marks, at)
+  }
+
+  prove every frame: Frame {
+    if would_do(job.photo, job.shape, marks, frame) { not job.needs_padding(marks) }
+  } by {
+    fitting_agrees(job, marks, placement_of(job, frame))
+  }
+}
+
+proof fn fill_agrees(job: Job, at: Placement) {
+  spec frame = frame_at(job.shape, at)
+  claim job.fill(at).frame_pixels == frame.pixels()
+  claim job.fill(at).image_pixels == frame.pixels() - padding_pixels(job.photo, frame)
+}
+
+proof fn shares_agree(job: Job, a: Placement, b: Placement) {
+  claim is_fuller(job.fill(a), job.fill(b))
+    == has_smaller_share_of_padding(job.photo, frame_at(job.shape, a), frame_at(job.shape, b))
+
+  fill_agrees(job, a)
+  fill_agrees(job, b)
+}
+
+proof fn centring_agrees(job: Job, at: Placement) {
+  require job.focus == job.photo.focus()
+
+  claim job.off_centre(at) == off_centre(job.photo, job.shape, frame_at(job.shape, at))
+
+  crops_agree(job.shape, at)
+}
+
+proof fn order_agrees(job: Job, a: Placement, b: Placement) {
+  require job.focus == job.photo.focus(), a != b, not outranks(job.rank(b), job.rank(a))
+
+  claim is_better(job.photo, job.shape, frame_at(job.shape, a), frame_at(job.shape, b))
+
+  shares_agree(job, a, b)
+  shares_agree(job, b, a)
+  scores_agree(job, a)
+  scores_agree(job, b)
+  centring_agrees(job, a)
+  centring_agrees(job, b)
+}
+
+// A frame that's too large for the search shows no more of the image than `whole_image` does.
+proof fn huge_frames_lose(job: Job, best: Placement, huge: Frame) {
+  require not is_fuller(job.fill(whole_image(job)), job.fill(best))
+  require has_shape(job.shape, huge), huge.width > job.shape.ratio.width * max_scale
+
+  claim has_smaller_share_of_padding(job.photo, frame_at(job.shape, best), huge)
+
+  whole = whole_image(job)
+  small = frame_at(job.shape, whole)
+  image = job.photo.width * job.photo.height
+  only_multiples_match(job.shape.ratio, huge.width, huge.height)
+  fill_agrees(job, best)
+  fill_agrees(job, whole)
+  prove job.fill(whole).image_pixels == image
+  product_grows(small.width + 1, small.height, huge.width, huge.height)
+  prove small.pixels() < huge.pixels()
+  prove huge.pixels() - padding_pixels(job.photo, huge) <= image
+  shares_are_ordered(
+    job.fill(best).image_pixels,
+    job.fill(best).frame_pixels,
+    image,
+    small.pixels(),
+    huge.pixels() - padding_pixels(job.photo, huge),
+    huge.pixels(),
+  )
+}
+
+// a / whole_a is at least b / whole_b, and c is no more than b, out of a larger whole.
+proof fn shares_are_ordered(a: Int, whole_a: Int, b: Int, whole_b: Int, c: Int, whole_c: Int) {
+  require 0 < whole_a, 0 < whole_b < whole_c, 0 < b, c <= b, b * whole_a <= a * whole_b
+
+  claim (whole_a - a) * whole_c < (whole_c - c) * whole_a
+}
+
+pub proof fn best_agrees(job: Job, best: Placement) {
+  require job.focus == job.photo.focus(), job.allows(best)
+  require every at: Placement {
+    if job.allows(at) { not outranks(job.rank(at), job.rank(best)) }
+  }
+
+  spec frame = frame_at(job.shape, best)
+  claim is_best(job.photo, job.shape, frame)
+
+  allowed_agrees(job, best)
+  prove every other: Frame {
+    if is_allowed(job.photo, job.shape, other) and other != frame {
+      is_better(job.photo, job.shape, frame, other)
+    }
+  } by {
+    if is_in_reach(job, other) {
+      allowed_agrees(job, placement_of(job, other))
+      order_agrees(job, best, placement_of(job, other))
+    } else {
+      huge_frames_lose(job, best, other)
+    }
+  }
 }

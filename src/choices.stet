@@ -1,10 +1,12 @@
 // The answer for one shape, as it's reported.
 import json { Json }
-import ./agreement { lists_agree, scores_agree }
+import ./agreement { best_agrees, forcing_agrees, frame_at, lists_agree, scores_agree }
 import ./causes { cause_of_padding }
 import ./geometry { Rect }
-import ./photos { Mark, Photo, distance_from_centre }
-import ./promises { Frame, is_kept, is_left_out, is_visible_blemish, names_of, score_of }
+import ./photos { Mark, Photo }
+import ./promises {
+  Frame, forces_padding, is_best, is_kept, is_left_out, is_visible_blemish, names_of, score_of,
+}
 import ./rules { Job, keeps, shows }
 import ./search { best_crop }
 import ./shapes { Placement, Shape }
@@ -45,21 +47,23 @@ pub fn choose(photo: Photo, name: Str, shape: Shape) -> Choice {
   // The padding is just what the crop reaches beyond the image, and there's none unless it's
   // needed.
   claim has_exact_padding(result, photo)
-  claim (result.padding is not none) == Job(photo, shape).needs_padding(photo.marks)
+  claim (result.padding is not none) == forces_padding(photo, shape, photo.marks)
 
-  claim result.crop == area_of(shape.crop(best_crop(Job(photo, shape))).frame)
-  claim is_best_centred(Job(photo, shape), best_crop(Job(photo, shape)))
+  claim is_best(photo, shape, result.crop.frame())
 
   claim result.shape == name
   claim is_described(result, photo.marks, shape)
 
   job = Job(photo, shape)
-  proof best_is_centred(job)
-  describe(job, name, best_crop(job))
+  at = best_crop(job)
+  proof best_agrees(job, at)
+  proof forcing_agrees(job, photo.marks)
+  describe(job, name, at)
 }
 
 fn describe(job: Job, name: Str, at: Placement) -> Choice {
   proved require job.is_padded(at) == job.needs_padding(job.photo.marks)
+  claim result.crop.frame() == frame_at(job.shape, at)
   claim is_described(result, job.photo.marks, job.shape)
 
   Job { photo, shape, .. } = job
@@ -150,24 +154,4 @@ spec fn has_exact_padding(choice: Choice, photo: Photo) -> Bool {
     and padding.top == max(beyond[1], 0)
     and padding.right == max(beyond[2], 0)
     and padding.bottom == max(beyond[3], 0)
-}
-
-// Of the allowed crops with the same size, padding and score, none is nearer the centre. Any that's
-// just as near is lower down, or else further right.
-spec fn is_best_centred(job: Job, chosen: Placement) -> Bool {
-  every other: Placement {
-    if job.allows(other)
-        and other.scale == chosen.scale
-        and job.fill(other) == job.fill(chosen)
-        and job.score(other) == job.score(chosen) {
-      (distance_from_centre(job.photo, job.shape.crop(chosen).clear), chosen.y, chosen.x)
-        <= (distance_from_centre(job.photo, job.shape.crop(other).clear), other.y, other.x)
-    }
-  }
-}
-
-proof fn best_is_centred(job: Job) {
-  require job.focus == job.photo.focus()
-
-  claim is_best_centred(job, best_crop(job))
 }

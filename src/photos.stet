@@ -1,5 +1,6 @@
 // A photo, and what has been marked in it.
 import ./geometry { Rect, Side, max_coordinate, max_side }
+import ./promises { distance_from_centre, pull }
 
 pub type Kind = required | optional | blemish
 
@@ -55,8 +56,8 @@ pub fn Focus.rounded_up(self) -> Centre {
 // The weighted centre of the required subjects, or the middle of the image if they weigh nothing.
 pub fn Photo.focus(self) -> Focus {
   claim never panics
-  claim every rect: Rect {
-    result.distance_to(centre_of(rect)) == distance_from_centre(self, rect)
+  claim every point: Centre {
+    result.distance_to(point) == distance_from_centre(self, point.x, point.y)
   }
 
   var weight: i128 = 0, x: i128 = 0, y: i128 = 0
@@ -80,21 +81,6 @@ pub fn Photo.focus(self) -> Focus {
 
   if weight == 0 { return Focus { x: @width, y: @height, weight: 1 } }
   Focus { x, y, weight }
-}
-
-// How far a rectangle's centre is from the weighted centre of the required subjects, across plus
-// down. It's in half pixels, times their weight, so that nothing is divided or rounded.
-pub spec fn distance_from_centre(photo: Photo, rect: Rect) -> Int {
-  (x, y) = (rect.left + rect.right, rect.top + rect.bottom)
-  weight = photo.marks.sum(mark => pull(mark))
-  if weight == 0 { return (x - photo.width).abs() + (y - photo.height).abs() }
-  across = weight * x - photo.marks.sum(mark => pull(mark) * (mark.rect.left + mark.rect.right))
-  down = weight * y - photo.marks.sum(mark => pull(mark) * (mark.rect.top + mark.rect.bottom))
-  across.abs() + down.abs()
-}
-
-spec fn pull(mark: Mark) -> Int {
-  if mark.kind is :required { mark.weight } else { 0 }
 }
 
 test "the focus is the weighted centre of the required subjects" {

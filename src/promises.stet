@@ -3,7 +3,7 @@
 // These are what the search is judged by. So they only read a photo's and a shape's fields, and
 // must never call the code that the search goes by, however alike the two look.
 import ./geometry { Rect }
-import ./photos { Mark }
+import ./photos { Mark, Photo }
 import ./shapes { Shape }
 
 // Any rectangle of whole pixels. Its numbers have no limit.
@@ -53,3 +53,80 @@ pub spec fn points_for(shape: Shape, frame: Frame, mark: Mark) -> Int {
 }
 
 pub spec fn names_of(marks: [Mark]) -> [Text] { marks.map(mark => mark.name) }
+
+pub spec fn has_shape(shape: Shape, frame: Frame) -> Bool {
+  frame.width * shape.ratio.height == frame.height * shape.ratio.width
+    and frame.width >= shape.min_width
+}
+
+pub spec fn is_unharmed(shape: Shape, frame: Frame, mark: Mark) -> Bool {
+  mark.kind is :blemish or is_kept(shape, frame, mark) or is_left_out(frame, mark)
+}
+
+// Rules 1 to 3. Even a padded frame has to show some of the image.
+pub spec fn is_allowed(photo: Photo, shape: Shape, frame: Frame) -> Bool {
+  has_shape(shape, frame)
+    and frame.has_some_of(Rect { left: 0, top: 0, right: photo.width, bottom: photo.height })
+    and every mark in photo.marks { is_unharmed(shape, frame, mark) }
+}
+
+// Whether this frame would do without padding, if these were the photo's marks.
+pub spec fn would_do(photo: Photo, shape: Shape, marks: [Mark], frame: Frame) -> Bool {
+  has_shape(shape, frame)
+    and 0 <= frame.x <= photo.width - frame.width
+    and 0 <= frame.y <= photo.height - frame.height
+    and every mark in marks { is_unharmed(shape, frame, mark) }
+}
+
+pub spec fn forces_padding(photo: Photo, shape: Shape, marks: [Mark]) -> Bool {
+  every frame: Frame { not would_do(photo, shape, marks, frame) }
+}
+
+pub spec fn Frame.pixels(self) -> Int { @width * @height }
+
+// The image's pixels are what's left of the frame without the strips that reach beyond the image.
+pub spec fn padding_pixels(photo: Photo, frame: Frame) -> Int {
+  columns = frame.width - max(-frame.x, 0) - max(frame.x + frame.width - photo.width, 0)
+  rows = frame.height - max(-frame.y, 0) - max(frame.y + frame.height - photo.height, 0)
+  frame.pixels() - max(columns, 0) * max(rows, 0)
+}
+
+pub spec fn has_smaller_share_of_padding(photo: Photo, a: Frame, b: Frame) -> Bool {
+  padding_pixels(photo, a) * b.pixels() < padding_pixels(photo, b) * a.pixels()
+}
+
+// How far a point is from the weighted centre of the required subjects, across plus down. All of
+// it is in half pixels, and the result is times their weight, so nothing is divided or rounded.
+pub spec fn distance_from_centre(photo: Photo, x: Int, y: Int) -> Int {
+  weight = photo.marks.sum(mark => pull(mark))
+  if weight == 0 { return (x - photo.width).abs() + (y - photo.height).abs() }
+  across = weight * x - photo.marks.sum(mark => pull(mark) * (mark.rect.left + mark.rect.right))
+  down = weight * y - photo.marks.sum(mark => pull(mark) * (mark.rect.top + mark.rect.bottom))
+  across.abs() + down.abs()
+}
+
+pub spec fn pull(mark: Mark) -> Int {
+  if mark.kind is :required { mark.weight } else { 0 }
+}
+
+pub spec fn off_centre(photo: Photo, shape: Shape, frame: Frame) -> Int {
+  clear = frame.clear_part(shape)
+  distance_from_centre(photo, 2 * clear.x + clear.width, 2 * clear.y + clear.height)
+}
+
+// The order of "Which crop is best" in README.md, where the first difference decides.
+pub spec fn is_better(photo: Photo, shape: Shape, a: Frame, b: Frame) -> Bool {
+  if has_smaller_share_of_padding(photo, a, b) { return true }
+  if has_smaller_share_of_padding(photo, b, a) { return false }
+  (score_a, score_b) = (score_of(photo.marks, shape, a), score_of(photo.marks, shape, b))
+  if score_a != score_b { return score_a > score_b }
+  if a.width != b.width { return a.width > b.width }
+  (off_centre(photo, shape, a), a.y, a.x) < (off_centre(photo, shape, b), b.y, b.x)
+}
+
+// Rules 5 and 7, and the least padding of rule 4. Only one frame can meet this.
+pub spec fn is_best(photo: Photo, shape: Shape, frame: Frame) -> Bool {
+  is_allowed(photo, shape, frame) and every other: Frame {
+    if is_allowed(photo, shape, other) and other != frame { is_better(photo, shape, frame, other) }
+  }
+}

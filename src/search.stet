@@ -46,7 +46,7 @@ pub fn find_unpadded(job: Job, marks: [Mark]) -> Placement? {
 }
 
 // A crop with the whole image in its clear part, which harms nobody.
-fn whole_image(job: Job) -> Placement {
+pub fn whole_image(job: Job) -> Placement {
   claim job.shape.crop(result).clear.contains(job.photo.image())
   claim job.allows(result)
 

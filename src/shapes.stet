@@ -6,6 +6,7 @@ import ./geometry { Rect, Side, max_side }
 // Proportions in their lowest terms. So the sizes in whole pixels that match them exactly are just
 // their multiples.
 pub type Ratio { pub readonly width: Side, pub readonly height: Side }
+  claim @width.gcd(@height) == 1
 
 pub fn Ratio.new(width: Side, height: Side) -> Ratio {
   claim result.width * height == result.height * width
@@ -14,8 +15,8 @@ pub fn Ratio.new(width: Side, height: Side) -> Ratio {
   }
 
   divisor = width.gcd(height)
+  proof lowest_terms(width, height, divisor, width / divisor, height / divisor)
   ratio = Ratio { width: width / divisor, height: height / divisor }
-  proof lowest_terms(width, height, divisor, ratio.width, ratio.height)
   prove every w: Int, h: Int {
     if w * height == h * width { w % ratio.width == 0 }
   } by {
@@ -23,6 +24,17 @@ pub fn Ratio.new(width: Side, height: Side) -> Ratio {
   }
 
   ratio
+}
+
+// No size in whole pixels has these proportions, other than a multiple of them.
+pub proof fn only_multiples_match(ratio: Ratio, width: Int, height: Int) {
+  require width * ratio.height == height * ratio.width
+
+  spec scale = width / ratio.width
+  claim width == ratio.width * scale and height == ratio.height * scale
+
+  lowest_terms(ratio.width, ratio.height, 1, ratio.width, ratio.height)
+  is_multiple(ratio.width, ratio.height, width, height)
 }
 
 pub type Edge = top | bottom
@@ -38,7 +50,7 @@ pub data Shape {
 }
 
 // At this scale, the largest image fits beside the tallest caption.
-const max_scale = 10 * max_side
+pub const max_scale = 10 * max_side
 const max_offset = max_scale * max_side
 
 pub type Scale = Int where 1 <= it <= max_scale

@@ -8,6 +8,7 @@ proof fn lowest_terms(width: Side, height: Side, divisor: Int, p: Side, q: Side)
   require divisor == width.gcd(height), width == divisor * p, height == divisor * q
 
   claim are_coprime(p, q)
+  claim p.gcd(q) == 1
 
   prove every d in 2..=max_side {
     if p % d == 0 { q % d != 0 }
