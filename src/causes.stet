@@ -1,6 +1,8 @@
 // Works out which subjects force a photo to be padded.
+import ./agreement { forcing_agrees }
 import ./geometry { Rect }
 import ./photos { Mark }
+import ./promises { are_all_to_blame, are_separate, forces_padding, is_conflict }
 import ./rules { Job, harms }
 import ./search { find_unpadded }
 
@@ -18,6 +20,8 @@ pub fn cause_of_padding(job: Job) -> Cause? {
       and not job.needs_padding(job.photo.marks.filter(mark => not blamed.has(mark)))
   }
 
+  claim if result is some(:subjects(blamed)) { are_all_to_blame(job.photo, job.shape, blamed) }
+
   if find_unpadded(job, []) is none { return :image_too_small }
 
   found = conflicts(job)
@@ -34,12 +38,15 @@ pub fn cause_of_padding(job: Job) -> Cause? {
 }
 
 spec fn is_conflict_in(job: Job, marks: [Mark], conflict: [Mark]) -> Bool {
-  job.needs_padding(conflict) and every mark in conflict { marks.has(mark) }
+  job.needs_padding(conflict)
+    and is_conflict(job.photo, job.shape, conflict)
+    and every mark in conflict { marks.has(mark) }
 }
 
 // There may be several separate conflicts, and settling only one of them wouldn't help.
 fn conflicts(job: Job) -> List<List<Mark>> {
   claim every conflict in result { is_conflict_in(job, job.photo.marks, conflict) }
+  claim are_separate(result)
   claim not job.needs_padding(
     job.photo.marks.filter(mark => not result.any(conflict => conflict.has(mark)))
   )
@@ -48,6 +55,12 @@ fn conflicts(job: Job) -> List<List<Mark>> {
   while find_conflict(job, rest) is some(conflict) {
     invariant every mark in rest { job.photo.marks.has(mark) }
     invariant every mark in job.photo.marks { rest.has(mark) or found.any(each => each.has(mark)) }
+    invariant every each in found {
+      every mark in rest { not each.has(mark) }
+    }
+
+    invariant are_separate(found)
+    invariant every each in found { is_conflict_in(job, job.photo.marks, each) }
 
     rest.retain(mark => not conflict.has(mark))
     found.push(conflict)
@@ -58,6 +71,7 @@ fn conflicts(job: Job) -> List<List<Mark>> {
 
 // Finds some of these marks that force padding together, but wouldn't without any one of them.
 fn find_conflict(job: Job, marks: [Mark]) -> List<Mark>? {
+  proved require every mark in marks { job.photo.marks.has(mark) }
   claim if result is some(conflict) {
     is_conflict_in(job, marks, conflict)
   } else {
@@ -88,16 +102,51 @@ fn overhang(clear: Rect, subject: Rect) -> Int {
 // Drops each suspect that the others force padding without.
 fn without_bystanders(job: Job, suspects: [Mark]) -> List<Mark> {
   proved require job.needs_padding(suspects)
+  proved require every mark in suspects { job.photo.marks.has(mark) }
   claim is_conflict_in(job, suspects, result)
 
   var conflict = copy suspects, index = 0
   while index < conflict.size {
+    invariant job.needs_padding(conflict)
+    invariant every mark in conflict { suspects.has(mark) }
+    invariant every i in 0..index { is_needed(job, conflict, conflict[i]) }
+
     var others = conflict
     _ = others.remove(index)
+    prove every mark in conflict {
+      if is_needed(job, conflict, mark) { is_needed(job, others, mark) }
+    } by {
+      more_marks_never_help(
+        job,
+        others.filter(each => each != mark),
+        conflict.filter(each => each != mark),
+      )
+    }
+
+    proof more_marks_never_help(job, conflict.filter(each => each != conflict[index]), others)
     if find_unpadded(job, others) is none { conflict = others } else { index += 1 }
   }
 
+  proof conflict_agrees(job, conflict)
   conflict
+}
+
+spec fn is_needed(job: Job, group: [Mark], mark: Mark) -> Bool {
+  not job.needs_padding(group.filter(each => each != mark))
+}
+
+proof fn conflict_agrees(job: Job, group: [Mark]) {
+  require job.needs_padding(group)
+  require every mark in group { job.photo.marks.has(mark) and is_needed(job, group, mark) }
+
+  claim is_conflict(job.photo, job.shape, group)
+
+  forcing_agrees(job, group)
+  prove every spared in group {
+    not forces_padding(job.photo, job.shape, group.filter(mark => mark != spared))
+  } by {
+    forcing_agrees(job, group.filter(mark => mark != spared))
+  }
 }
 
 proof fn more_marks_never_help(job: Job, few: [Mark], many: [Mark]) {

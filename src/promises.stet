@@ -130,3 +130,26 @@ pub spec fn is_best(photo: Photo, shape: Shape, frame: Frame) -> Bool {
     if is_allowed(photo, shape, other) and other != frame { is_better(photo, shape, frame, other) }
   }
 }
+
+// These marks force padding together, and wouldn't without any one of them.
+pub spec fn is_conflict(photo: Photo, shape: Shape, group: [Mark]) -> Bool {
+  forces_padding(photo, shape, group) and every spared in group {
+    photo.marks.has(spared)
+      and not forces_padding(photo, shape, group.filter(mark => mark != spared))
+  }
+}
+
+pub spec fn are_separate(groups: [List<Mark>]) -> Bool {
+  every later in 0..groups.size, earlier in 0..later {
+    every mark in groups[later] { not groups[earlier].has(mark) }
+  }
+}
+
+// The blamed marks are those of some conflicts that have no mark in common. So none is a bystander.
+pub spec fn are_all_to_blame(photo: Photo, shape: Shape, blamed: [Mark]) -> Bool {
+  any groups: List<List<Mark>> {
+    are_separate(groups)
+      and groups.all(group => is_conflict(photo, shape, group))
+      and blamed == photo.marks.filter(mark => groups.any(group => group.has(mark)))
+  }
+}
