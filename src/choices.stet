@@ -5,7 +5,8 @@ import ./causes { cause_of_padding }
 import ./geometry { Rect }
 import ./photos { Mark, Photo }
 import ./promises {
-  Frame, forces_padding, is_best, is_kept, is_left_out, is_visible_blemish, names_of, score_of,
+  Frame, forces_padding, is_best, is_cause, is_fair_blame, is_kept, is_left_out, is_visible_blemish,
+  names_of, score_of,
 }
 import ./rules { Job, keeps, shows }
 import ./search { best_crop }
@@ -48,6 +49,7 @@ pub fn choose(photo: Photo, name: Str, shape: Shape) -> Choice {
   // needed.
   claim has_exact_padding(result, photo)
   claim (result.padding is not none) == forces_padding(photo, shape, photo.marks)
+  claim if result.padding is some(padding) { is_fair_blame(photo, shape, padding.forced_by) }
 
   claim is_best(photo, shape, result.crop.frame())
 
@@ -64,7 +66,13 @@ pub fn choose(photo: Photo, name: Str, shape: Shape) -> Choice {
 fn describe(job: Job, name: Str, at: Placement) -> Choice {
   proved require job.is_padded(at) == job.needs_padding(job.photo.marks)
   claim result.crop.frame() == frame_at(job.shape, at)
+  claim has_caption_strip(result, job.shape)
+  claim has_exact_padding(result, job.photo)
+  claim (result.padding is not none) == job.is_padded(at)
   claim is_described(result, job.photo.marks, job.shape)
+  claim if result.padding is some(padding) {
+    is_fair_blame(job.photo, job.shape, padding.forced_by)
+  }
 
   Job { photo, shape, .. } = job
   crop = shape.crop(at)
@@ -97,8 +105,10 @@ fn names_where(marks: [Mark], is_wanted: fn(Mark) -> Bool) -> List<Text> {
 
 fn padding_for(job: Job, frame: Rect) -> Padding {
   proved require job.needs_padding(job.photo.marks)
+  claim is_fair_blame(job.photo, job.shape, result.forced_by)
 
   cause = cause_of_padding(job) else never
+  proof forcing_agrees(job, [])
   Padding {
     left: max(-frame.left, 0),
     top: max(-frame.top, 0),
@@ -106,7 +116,12 @@ fn padding_for(job: Job, frame: Rect) -> Padding {
     bottom: max(frame.bottom - job.photo.height, 0),
     forced_by: match cause {
       :image_too_small => []
-      :subjects(marks) => marks.map(mark => mark.name)
+      :subjects(blamed) => {
+        proof forcing_agrees(job, blamed)
+        proof forcing_agrees(job, job.photo.marks.filter(mark => not blamed.has(mark)))
+        prove is_cause(job.photo, job.shape, blamed)
+        blamed.map(mark => mark.name)
+      }
     },
   }
 }

@@ -16,6 +16,27 @@ test "a blemish is listed, and costs its weight, if any of it is in the frame" {
   expect (choice.blemishes, choice.score) == (["clear", "cut", "covered"], -111)
 }
 
+test "those who force padding are named, and not a required subject between them" {
+  marks: List<Mark> = [
+    Mark { name: "Ann", kind: :required, rect: Rect.at(0, 0, 2, 10) },
+    Mark { name: "Bob", kind: :required, rect: Rect.at(5, 0, 2, 10) },
+    Mark { name: "bin", kind: :blemish, rect: Rect.at(0, 0, 20, 10) },
+    Mark { name: "Cy", kind: :required, rect: Rect.at(9, 0, 2, 10) },
+  ]
+  choice = choose(Photo { width: 20, height: 10, marks }, "square", Shape { ratio: Ratio(1, 1) })
+  expect choice.padding is some(padding) and padding.forced_by == ["Ann", "Cy"]
+}
+
+fn expect_fair_blame(scene: Scene, names: [Text]) {
+  expect names.is_empty() == not scene.fits([])
+  if names.is_empty() { return }
+
+  marks = scene.photo().marks
+  blamed = marks.filter(mark => names.has(mark.name))
+  expect blamed.map(mark => mark.name) == names
+  expect scene.fits(marks.filter(mark => not blamed.has(mark)))
+}
+
 fn expect_as_model(scene: Scene) {
   choice = choose(scene.photo(), "it", scene.shape())
   best = scene.best()
@@ -23,6 +44,8 @@ fn expect_as_model(scene: Scene) {
   expect choice.kept == scene.names(best.frame, [:required, :optional], is_in: true)
   expect choice.left_out == scene.names(best.frame, [:optional], is_in: false)
   expect choice.blemishes == scene.names(best.frame, [:blemish], is_in: true)
+  expect (choice.padding is not none) == (best.padding > 0)
+  if choice.padding is some(padding) { expect_fair_blame(scene, padding.forced_by) }
 }
 
 test "the answer agrees with trying every frame" (scene: Scene) { expect_as_model(scene) }
@@ -30,4 +53,28 @@ test "the answer agrees with trying every frame" (scene: Scene) { expect_as_mode
 test "the answer agrees with trying every frame, on evenly drawn scenes" {
   var rng = random.new(3)
   for _ in 0..500 { expect_as_model(model.draw_scene(edit rng)) }
+}
+
+// Whether this mark is the last straw for these others and some of the candidates.
+fn is_last_straw(scene: Scene, mark: Mark, others: [Mark], candidates: [Mark]) -> Bool {
+  if not scene.fits(others) { return false }
+  if not scene.fits(copy others + [mark]) { return true }
+  for index, next in candidates {
+    if is_last_straw(scene, mark, copy others + [next], candidates[index + 1..]) { return true }
+  }
+
+  false
+}
+
+// This tries every subset of the blamed marks, so it's only for scenes that have few.
+test "each subject that's named is the last straw for some of the others" {
+  var rng = random.new(4)
+  for _ in 0..500 {
+    scene = model.draw_scene(edit rng)
+    padding = choose(scene.photo(), "it", scene.shape()).padding else continue
+    blamed = scene.photo().marks.filter(mark => padding.forced_by.has(mark.name))
+    for mark in blamed {
+      expect is_last_straw(scene, mark, [], blamed.filter(other => other != mark))
+    }
+  }
 }

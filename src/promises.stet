@@ -153,3 +153,15 @@ pub spec fn are_all_to_blame(photo: Photo, shape: Shape, blamed: [Mark]) -> Bool
       and blamed == photo.marks.filter(mark => groups.any(group => group.has(mark)))
   }
 }
+
+// Rule 6. Nobody is named if not even an unmarked photo of this size could be cropped.
+pub spec fn is_fair_blame(photo: Photo, shape: Shape, names: [Text]) -> Bool {
+  if forces_padding(photo, shape, []) { return names.is_empty() }
+  any blamed: List<Mark> { names == names_of(blamed) and is_cause(photo, shape, blamed) }
+}
+
+pub spec fn is_cause(photo: Photo, shape: Shape, blamed: [Mark]) -> Bool {
+  forces_padding(photo, shape, blamed)
+    and not forces_padding(photo, shape, photo.marks.filter(mark => not blamed.has(mark)))
+    and are_all_to_blame(photo, shape, blamed)
+}
