@@ -45,6 +45,13 @@ data ShapeInput {
 PhotoInput is Json
 
 pub fn parse(source: [u8]) -> Request {
+  // All valid input is accepted and nothing else is, and nothing in it is lost or changed.
+  claim if succeeds { json.decode_strict<PhotoInput>(source) succeeds }
+  claim if json.decode_strict<PhotoInput>(source) returns input { succeeds == is_valid(input) }
+  claim if succeeds and json.decode_strict<PhotoInput>(source) returns input {
+    is_photo_of(result.photo, input) and are_shapes_of(result.shapes, input.shapes)
+  }
+
   input = json.decode_strict<PhotoInput>(source) catch e {
     fail Invalid { path: e.path, reason: "{e.reason}" }
   }
@@ -57,8 +64,13 @@ pub fn parse(source: [u8]) -> Request {
 
 // The output refers to marks and shapes by name.
 fn check_names_differ(list: Str, names: [Name]) {
+  claim succeeds == all_differ(names)
+
   var seen = Map<Text, Int>()
   for index, name in names {
+    invariant every each: Name { seen.has(each) == names[..index].has(each) }
+    invariant all_differ(names[..index])
+
     if seen.get(name) is some(earlier) {
       fail Invalid { path: "{list}[{index}].name", reason: "is also the name of {list}[{earlier}]" }
     }
@@ -68,6 +80,9 @@ fn check_names_differ(list: Str, names: [Name]) {
 }
 
 fn photo_from(input: PhotoInput) -> Photo {
+  claim succeeds == input.marks.all(mark => is_inside(mark, input))
+  claim if succeeds { is_photo_of(result, input) }
+
   var marks = List<Mark>()
   for index, mark in input.marks {
     rect = Rect.at(mark.x, mark.y, mark.width, mark.height)
@@ -82,6 +97,9 @@ fn photo_from(input: PhotoInput) -> Photo {
 }
 
 fn shapes_from(inputs: [ShapeInput]) -> List<NamedShape> {
+  claim succeeds == inputs.all(input => terms_of(input.ratio) is not none)
+  claim if succeeds { are_shapes_of(result, inputs) }
+
   var shapes = List<NamedShape>()
   for index, input in inputs {
     ShapeInput { name, caption_percent, caption_edge, min_width, .. } = input
@@ -100,8 +118,64 @@ fn shapes_from(inputs: [ShapeInput]) -> List<NamedShape> {
 }
 
 fn parse_ratio(text: Str) -> Ratio? {
+  claim (result is not none) == (terms_of(text) is not none)
+  claim if result is some(ratio) { is_ratio_of(ratio, text) }
+
   (width, height) = text.cut(':')
   Ratio(try parse_side(width), try parse_side(try height))
 }
 
 fn parse_side(digits: Str) -> Side? { Side.of(try digits.parse_digits(10)) }
+
+spec fn is_valid(input: PhotoInput) -> Bool {
+  not input.shapes.is_empty()
+    and all_differ(input.marks.map(mark => mark.name))
+    and all_differ(input.shapes.map(shape => shape.name))
+    and input.marks.all(mark => is_inside(mark, input))
+    and input.shapes.all(shape => terms_of(shape.ratio) is not none)
+}
+
+spec fn all_differ(names: [Name]) -> Bool {
+  every later in 0..names.size, earlier in 0..later { names[earlier] != names[later] }
+}
+
+spec fn is_inside(mark: MarkInput, input: PhotoInput) -> Bool {
+  mark.x + mark.width <= input.width and mark.y + mark.height <= input.height
+}
+
+// The numbers before and after the colon, if both are in range.
+spec fn terms_of(text: Str) -> (Int, Int)? {
+  (before, some(after)) = text.bytes.cut(':') else return none
+  width = try before.parse_digits(10)
+  height = try after.parse_digits(10)
+  if 1 <= width <= 1_000_000 and 1 <= height <= 1_000_000 { (width, height) } else { none }
+}
+
+spec fn is_ratio_of(ratio: Ratio, text: Str) -> Bool {
+  terms_of(text) is some((width, height)) and ratio.width * height == ratio.height * width
+}
+
+spec fn is_photo_of(photo: Photo, input: PhotoInput) -> Bool {
+  photo.width == input.width
+    and photo.height == input.height
+    and photo.marks.size == input.marks.size
+    and every index, mark in photo.marks { is_mark_of(mark, input.marks[index]) }
+}
+
+spec fn is_mark_of(mark: Mark, input: MarkInput) -> Bool {
+  (mark.name, mark.kind, mark.weight) == (input.name, input.kind, input.weight)
+    and (mark.rect.left, mark.rect.right) == (input.x, input.x + input.width)
+    and (mark.rect.top, mark.rect.bottom) == (input.y, input.y + input.height)
+}
+
+spec fn are_shapes_of(shapes: [NamedShape], inputs: [ShapeInput]) -> Bool {
+  shapes.size == inputs.size and every index, named in shapes { is_shape_of(named, inputs[index]) }
+}
+
+spec fn is_shape_of(named: NamedShape, input: ShapeInput) -> Bool {
+  named.name == input.name
+    and is_ratio_of(named.shape.ratio, input.ratio)
+    and named.shape.caption_percent == input.caption_percent
+    and named.shape.caption_edge == input.caption_edge
+    and named.shape.min_width == input.min_width
+}
