@@ -1,5 +1,8 @@
 // These tests run the real main on a simulated machine.
+import random
 import server/scenarios { CommandResult, run_command, start_command }
+import ./geometry { Rect }
+import ./model { Scene }
 
 const picnic: [u8] = embed "../examples/picnic.json"
 
@@ -157,6 +160,81 @@ test "a padded crop is centred on a group" with scenarios {
     """
   with_tool(() => {
     expect run_command("", input: input) == CommandResult { stdout: expected }
+  })
+}
+
+fn mark_fields(rect: Rect) -> Text {
+  Rect { left, top, right, bottom } = rect
+  """
+    "x": {left}, "y": {top}, "width": {right - left}, "height": {bottom - top}
+    """
+}
+
+// The scenes are all of the same photo, and each has a shape of its own.
+fn request_for(scenes: [Scene]) -> Text {
+  photo = scenes[0].photo()
+  marks = photo.marks.map(mark => """
+    \{"name": "{mark.name}", "kind": "{mark.kind.name}", "weight": {mark.weight},
+     {mark_fields(mark.rect)}}
+    """)
+  var shapes = List<Text>()
+  for index, scene in scenes {
+    shapes.push("""
+      \{"name": "shape {index}", "ratio": "{scene.ratio.0}:{scene.ratio.1}",
+       "caption_percent": {scene.caption_percent}, "caption_edge": "{scene.caption_edge.name}",
+       "min_width": {scene.min_width}}
+      """)
+  }
+
+  """
+    \{"width": {photo.width}, "height": {photo.height},
+     "marks": [{marks.join(", ")}], "shapes": [{shapes.join(", ")}]}
+    """
+}
+
+fn size_and_place(rect: Rect) -> Text {
+  "{rect.right - rect.left}x{rect.bottom - rect.top} at ({rect.left}, {rect.top})"
+}
+
+fn listing(label: Str, names: [Text]) -> Text {
+  if names.is_empty() { "" } else { "  {label}: {names.join(", ")}\n" }
+}
+
+// More than one set of names may be fair to blame, so those alone come from the real code.
+fn expected_report(scene: Scene, name: Str) -> Text {
+  model.Candidate { frame, caption, score, padding } = scene.best()
+  var text = "{name}: {size_and_place(frame)}, score {score}\n"
+  if padding > 0 {
+    text += "  padding: left {max(-frame.left, 0)}, top {max(-frame.top, 0)}, "
+    text += "right {max(frame.right - scene.width, 0)}, "
+    text += "bottom {max(frame.bottom - scene.height, 0)}\n"
+    chosen = choices.choose(scene.photo(), name, scene.shape()).padding else panic("it's padded")
+    text += listing("forced by", chosen.forced_by)
+    if not scene.fits([]) { text += "  the image is too small for this shape\n" }
+  }
+
+  if scene.caption_percent > 0 { text += "  caption: {size_and_place(caption)}\n" }
+  text
+    + listing("kept", scene.names(frame, [:required, :optional], is_in: true))
+    + listing("left out", scene.names(frame, [:optional], is_in: false))
+    + listing("blemishes", scene.names(frame, [:blemish], is_in: true))
+}
+
+test "all that's printed agrees with trying every frame, for each shape" with scenarios {
+  with_tool(() => {
+    var rng = random.new(5)
+    for _ in 0..200 {
+      first = model.draw_scene(edit rng)
+      second = Scene {
+        ..model.draw_scene(edit rng),
+        width: first.width,
+        height: first.height,
+        sketches: first.sketches,
+      }
+
+      stdout = expected_report(first, "shape 0") + "\n" + expected_report(second, "shape 1")
+      expect run_command("", input: request_for([first, second])) == CommandResult { stdout }
+    }
   })
 }
 

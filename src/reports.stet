@@ -7,7 +7,11 @@ data Report { crops: List<Choice> }
 
 Report is Json
 
-pub fn as_json(take crops: List<Choice>) -> Text { json.encode(Report { crops }) + "\n" }
+pub fn as_json(take crops: List<Choice>) -> Text {
+  claim json.means(result, Report { crops: old crops })
+
+  json.encode(Report { crops }) + "\n"
+}
 
 pub fn as_text(choices: [Choice]) -> Text { choices.map(describe).join("\n") }
 
