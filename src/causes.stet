@@ -45,6 +45,7 @@ spec fn is_conflict_in(job: Job, marks: [Mark], conflict: [Mark]) -> Bool {
 
 // There may be several separate conflicts, and settling only one of them wouldn't help.
 fn conflicts(job: Job) -> List<List<Mark>> {
+  proved require not job.needs_padding([])
   claim every conflict in result { is_conflict_in(job, job.photo.marks, conflict) }
   claim are_separate(result)
   claim not job.needs_padding(
@@ -53,6 +54,7 @@ fn conflicts(job: Job) -> List<List<Mark>> {
 
   var found = List<List<Mark>>(), rest = job.photo.marks
   while find_conflict(job, rest) is some(conflict) {
+    decreases rest.size
     invariant every mark in rest { job.photo.marks.has(mark) }
     invariant every mark in job.photo.marks { rest.has(mark) or found.any(each => each.has(mark)) }
     invariant every each in found {
@@ -62,6 +64,8 @@ fn conflicts(job: Job) -> List<List<Mark>> {
     invariant are_separate(found)
     invariant every each in found { is_conflict_in(job, job.photo.marks, each) }
 
+    // A conflict is only empty if the image is too small, so each one takes some mark away.
+    prove not conflict.is_empty() and rest.has(conflict[0])
     rest.retain(mark => not conflict.has(mark))
     found.push(conflict)
   }
@@ -82,6 +86,8 @@ fn find_conflict(job: Job, marks: [Mark]) -> List<Mark>? {
   // required subjects first leaves optional ones out of it unless they matter.
   var suspects = List<Mark>()
   while find_unpadded(job, suspects) is some(at) {
+    decreases marks.count(mark => not suspects.has(mark))
+
     crop = job.shape.crop(at)
     harmed = marks.filter(mark => harms(crop, mark))
     suspects.push(
@@ -107,6 +113,7 @@ fn without_bystanders(job: Job, suspects: [Mark]) -> List<Mark> {
 
   var conflict = copy suspects, index = 0
   while index < conflict.size {
+    decreases conflict.size - index
     invariant job.needs_padding(conflict)
     invariant every mark in conflict { suspects.has(mark) }
     invariant every i in 0..index { is_needed(job, conflict, conflict[i]) }

@@ -56,6 +56,8 @@ pub fn choose(photo: Photo, name: Str, shape: Shape) -> Choice {
   claim result.shape == name
   claim is_described(result, photo.marks, shape)
 
+  claim terminates
+
   job = Job(photo, shape)
   at = best_crop(job)
   proof best_agrees(job, at)

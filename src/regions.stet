@@ -11,6 +11,11 @@ pub spec fn Region.has(self, at: Placement) -> Bool {
   is_at_most(@first, at) and is_at_most(at, @last)
 }
 
+// How far apart the first and last placements are. Splitting makes this smaller, so a search ends.
+pub spec fn Region.extent(self) -> Int {
+  (@last.scale - @first.scale) + (@last.x - @first.x) + (@last.y - @first.y)
+}
+
 // Each edge of a crop moves right or down as its scale, x or y grows. So the edges of every crop in
 // a region lie between those of its first and its last.
 pub data Bounds {
@@ -93,6 +98,10 @@ pub fn Region.split(self, shape: Shape, image: Rect, marks: [Mark]) -> (Region, 
   claim (result is none) == (@first == @last)
   claim if result is some((before, after)) {
     every at: Placement { @has(at) == (before.has(at) or after.has(at)) }
+  }
+
+  claim if result is some((before, after)) {
+    before.extent() < @extent() and after.extent() < @extent()
   }
 
   (end, start) = match try @choose_cut(shape, image, marks) {

@@ -74,6 +74,7 @@ fn everywhere(job: Job) -> Region {
 
 fn find_unpadded_in(job: Job, marks: [Mark], region: Region) -> Placement? {
   proved require region.first.scale >= job.shape.least_scale()
+  decreases region.extent()
   claim if result is some(at) { region.has(at) and job.fits(marks, at) }
   claim if result is none {
     every at: Placement {
@@ -107,6 +108,7 @@ fn find_unpadded_in(job: Job, marks: [Mark], region: Region) -> Placement? {
 fn improve(job: Job, region: Region, hope: Rank?, edit best: Rank) {
   proved require is_hope_for(job, region, hope)
   proved require job.allows(best.at) and best == job.rank(best.at)
+  decreases region.extent()
   claim job.allows(best.at) and best == job.rank(best.at)
   claim not outranks(old best, best)
   claim is_unbeaten_in(job, region, best)
