@@ -57,6 +57,7 @@ pub fn choose(photo: Photo, name: Str, shape: Shape) -> Choice {
   claim is_described(result, photo.marks, shape)
 
   claim terminates
+  claim never panics except ["deep recursion", narrowed]
 
   job = Job(photo, shape)
   at = best_crop(job)
@@ -84,13 +85,16 @@ fn describe(job: Job, name: Str, at: Placement) -> Choice {
     shape: name,
     crop: area_of(crop.frame),
     caption: if shape.caption_percent > 0 { area_of(crop.caption) } else { none },
-    score: Int(job.score(at)),
+    score: narrowed(job.score(at)),
     kept: names_where(photo.marks, mark => mark.kind is not :blemish and keeps(crop, mark)),
     left_out: names_where(photo.marks, mark => mark.kind is :optional and not shows(crop, mark)),
     blemishes: names_where(photo.marks, mark => mark.kind is :blemish and shows(crop, mark)),
     padding: if job.is_padded(at) { padding_for(job, crop.frame) } else { none },
   }
 }
+
+// It would take trillions of marks for a score not to fit.
+fn narrowed(score: i128) -> Int { Int(score) }
 
 fn area_of(rect: Rect) -> Area {
   claim result.x == rect.left and result.x + result.width == rect.right

@@ -17,13 +17,15 @@ pub spec fn is_unbeaten_in(job: Job, region: Region, rank: Rank) -> Bool {
 
 pub spec fn is_hope_for(job: Job, region: Region, hope: Rank?) -> Bool {
   match hope {
-    some(limit) => region.has(limit.at) and is_unbeaten_in(job, region, limit)
+    some(limit) =>
+      region.has(limit.at) and limit.fill.is_modest() and is_unbeaten_in(job, region, limit)
     none => every at: Placement { not (region.has(at) and job.allows(at)) }
   }
 }
 
 // A rank that no allowed crop in the region beats, or none if it's plain that none is allowed.
 pub fn best_hope(job: Job, region: Region) -> Rank? {
+  proved require job.shape.is_modest(region.last.scale)
   claim is_hope_for(job, region, result)
 
   bounds = region.bounds(job.shape)
@@ -54,6 +56,7 @@ pub fn best_hope(job: Job, region: Region) -> Rank? {
 // same share at every size. Without this limit on the fill, each size would be tried by itself.
 fn fill_with_caption(job: Job, region: Region, bounds: Bounds) -> Fill? {
   proved require bounds == region.bounds(job.shape)
+  claim if result is some(fill) { fill.is_modest() }
   claim if result is some(fill) {
     every at: Placement {
       if region.has(at) and job.allows(at) { not is_fuller(job.fill(at), fill) }

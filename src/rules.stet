@@ -61,7 +61,13 @@ pub fn Job.score(self, at: Placement) -> i128 {
 // The share of a frame that the image fills. The rest is padding.
 pub data Fill { image_pixels: Int, frame_pixels: i128 } where 0 <= image_pixels and 0 < frame_pixels
 
+// Two such fills can be compared without overflow.
+pub spec fn Fill.is_modest(self) -> Bool {
+  @image_pixels <= 10.power(16) and @frame_pixels <= 10.power(22)
+}
+
 pub fn Fill.exceeds(self, other: Fill) -> Bool {
+  proved require @is_modest() and other.is_modest()
   claim result == is_fuller(self, other)
 
   other.frame_pixels * @image_pixels > @frame_pixels * other.image_pixels
@@ -73,6 +79,8 @@ pub fn length_inside(start: Int, end: Int, side: Side) -> Int {
 }
 
 pub fn Job.fill(self, at: Placement) -> Fill {
+  claim if @shape.is_modest(at.scale) { result.is_modest() }
+
   frame = @shape.crop(at).frame
   Fill {
     image_pixels: length_inside(frame.left, frame.right, @photo.width)
@@ -96,6 +104,7 @@ pub fn Job.rank(self, at: Placement) -> Rank {
 // The first difference decides: less padding, a higher score, a larger size, better centring, and
 // then higher up and further left. So two different crops never tie.
 pub fn Rank.beats(self, other: Rank) -> Bool {
+  proved require @fill.is_modest() and other.fill.is_modest()
   claim result == outranks(self, other)
 
   if @fill.exceeds(other.fill) { return true }

@@ -57,6 +57,7 @@ pub fn whole_image(job: Job) -> Placement {
 // The crops that are worth trying. Any that's larger than `whole_image` has more padding.
 fn everywhere(job: Job) -> Region {
   claim result.first.scale == job.shape.least_scale()
+  claim job.shape.is_modest(result.last.scale)
   claim every at: Placement {
     if job.fits([], at) { result.has(at) }
   }
@@ -107,9 +108,11 @@ fn find_unpadded_in(job: Job, marks: [Mark], region: Region) -> Placement? {
 // Replaces `best` with the region's best crop, if that's better. `hope` is the region's best_hope.
 fn improve(job: Job, region: Region, hope: Rank?, edit best: Rank) {
   proved require is_hope_for(job, region, hope)
+  proved require job.shape.is_modest(region.last.scale) and best.fill.is_modest()
   proved require job.allows(best.at) and best == job.rank(best.at)
   decreases region.extent()
   claim job.allows(best.at) and best == job.rank(best.at)
+  claim best.fill.is_modest()
   claim not outranks(old best, best)
   claim is_unbeaten_in(job, region, best)
 

@@ -84,6 +84,11 @@ pub spec fn is_divided(crop: Crop, edge: Edge) -> Bool {
 pub fn Shape.width(self, scale: Scale) -> Int { @ratio.width * scale }
 pub fn Shape.height(self, scale: Scale) -> Int { @ratio.height * scale }
 
+// Whether one side, at least, is within reach of an image's. This limits a frame's area.
+pub spec fn Shape.is_modest(self, scale: Scale) -> Bool {
+  @width(scale) <= 11 * max_side or @height(scale) <= 11 * max_side
+}
+
 // This rounds up, so that the caption never gets less room than was asked for.
 fn Shape.caption_height(self, scale: Scale) -> Int {
   (@height(scale) * @caption_percent).ceil_div(100)
@@ -120,6 +125,7 @@ pub fn Shape.least_scale(self) -> Scale {
 pub fn Shape.scale_to_hold(self, width: Side, height: Side) -> Scale {
   claim @width(result) >= max(width, @min_width)
   claim @height(result) - @caption_height(result) >= height
+  claim @is_modest(result)
 
   across = max(width, @min_width).ceil_div(@ratio.width)
   down = (100 * height).ceil_div((100 - @caption_percent) * @ratio.height)
