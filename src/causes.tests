@@ -36,6 +36,32 @@ test "a subject that's too wide is blamed alone" {
   expect blamed_for_square(marks) == ["bus"]
 }
 
+test "a required subject is blamed before an optional one that sticks out further" {
+  ann = Mark { ..subject("Ann", :required, 100, 100), weight: 1000 }
+  bob = subject("Bob", :required, 200, 5)
+  bus = subject("bus", :optional, 150, 80)
+  expect blamed_for_square([ann, bob, bus]) == ["Ann", "Bob"]
+  expect blamed_for_square([bus, ann, bob]) == ["Ann", "Bob"]
+  expect blamed_for_square([ann, bus]) == ["Ann", "bus"]
+}
+
+// Ann fills a square in the middle of a long photo. Two others stand on one side of her.
+table Beside | size: (Int, Int) | ann: Rect                 | near: Rect             | far: Rect {
+  left       | (400, 100)       | Rect.at(150, 0, 100, 100) | Rect.at(145, 45, 5, 5) | Rect.at(135, 45, 5, 5)
+  right      | (400, 100)       | Rect.at(150, 0, 100, 100) | Rect.at(250, 45, 5, 5) | Rect.at(260, 45, 5, 5)
+  above      | (100, 400)       | Rect.at(0, 150, 100, 100) | Rect.at(45, 145, 5, 5) | Rect.at(45, 135, 5, 5)
+  below      | (100, 400)       | Rect.at(0, 150, 100, 100) | Rect.at(45, 250, 5, 5) | Rect.at(45, 260, 5, 5)
+}
+
+test "of two who could be blamed, it's the one who sticks out further" (side: Beside) {
+  ann = Mark { name: "Ann", kind: :required, rect: side.ann, weight: 1000 }
+  near = Mark { name: "near", kind: :required, rect: side.near }
+  far = Mark { name: "far", kind: :required, rect: side.far }
+  marks: List<Mark> = each([ann, near, far], [ann, far, near])
+  job = Job(Photo { width: side.size.0, height: side.size.1, marks }, Shape { ratio: Ratio(1, 1) })
+  expect cause_of_padding(job) == :subjects([ann, far])
+}
+
 test "a fraction of a half pixel in the focus doesn't move the blame" {
   // The dog forces padding with either of the others. Their centre is 1.67 across, and then 1.5.
   marks: List<Mark> = [
