@@ -6,6 +6,7 @@ import random
 import subprocess
 
 SIDE = 1_000_000
+IMAGE = {"x": 0, "y": 0, "width": SIDE, "height": SIDE}
 SHAPES = [
     {"name": "square", "ratio": "1:1", "caption_percent": 15},
     {"name": "banner", "ratio": "1200:628", "caption_percent": 90, "caption_edge": "top"},
@@ -38,21 +39,58 @@ def shared(a, b):
     return max(across, 0) * max(down, 0)
 
 
+def is_whole(each, choice):
+    return shared(each, choice["crop"]) - shared(each, choice["caption"]) == pixels(each)
+
+
+def names(marks, kinds, crop, is_in):
+    return [m["name"] for m in marks if m["kind"] in kinds and (shared(m, crop) > 0) == is_in]
+
+
+def check_choice(marks, shape, choice):
+    crop, caption = choice["crop"], choice["caption"]
+    width, height = map(int, shape["ratio"].split(":"))
+    assert crop["width"] * height == crop["height"] * width
+    assert caption["height"] * 100 >= crop["height"] * shape["caption_percent"]
+    assert ("padding" in choice) == (shared(crop, IMAGE) < pixels(crop))
+    for each in marks:
+        is_left_out = shared(each, crop) == 0 and each["kind"] == "optional"
+        assert is_whole(each, choice) or each["kind"] == "blemish" or is_left_out
+
+    signs = {"required": 0, "optional": 1, "blemish": -1}
+    assert choice["score"] == sum(signs[m["kind"]] * m["weight"] for m in marks if shared(m, crop))
+    assert choice["kept"] == names(marks, ["required", "optional"], crop, True)
+    assert choice["left_out"] == names(marks, ["optional"], crop, False)
+    assert choice["blemishes"] == names(marks, ["blemish"], crop, True)
+
+
+def as_text(choice):
+    area = "{width}x{height} at ({x}, {y})".format_map
+
+    def listing(label, listed):
+        return f"  {label}: {', '.join(listed)}\n" if listed else ""
+
+    text = f"{choice['shape']}: {area(choice['crop'])}, score {choice['score']}\n"
+    if padding := choice.get("padding"):
+        sides = [f"{side} {padding[side]}" for side in ["left", "top", "right", "bottom"]]
+        text += listing("padding", sides)
+        too_small = "  the image is too small for this shape\n"
+        text += listing("forced by", padding["forced_by"]) or too_small
+    text += f"  caption: {area(choice['caption'])}\n"
+    text += listing("kept", choice["kept"]) + listing("left out", choice["left_out"])
+    return text + listing("blemishes", choice["blemishes"])
+
+
 def check(marks, shapes=SHAPES):
     request = json.dumps({"width": SIDE, "height": SIDE, "marks": marks, "shapes": shapes})
-    output = subprocess.check_output([os.environ["PROGRAM"], "--json"], input=request, text=True)
-    image = {"x": 0, "y": 0, "width": SIDE, "height": SIDE}
-    choices = json.loads(output)["crops"]
+
+    def run(*options):
+        return subprocess.check_output([os.environ["PROGRAM"], *options], input=request, text=True)
+
+    choices = json.loads(run("--json"))["crops"]
     for shape, choice in zip(shapes, choices, strict=True):
-        crop, caption = choice["crop"], choice["caption"]
-        width, height = map(int, shape["ratio"].split(":"))
-        assert crop["width"] * height == crop["height"] * width
-        assert caption["height"] * 100 >= crop["height"] * shape["caption_percent"]
-        assert ("padding" in choice) == (shared(crop, image) < pixels(crop))
-        for each in marks:
-            is_whole = shared(each, crop) - shared(each, caption) == pixels(each)
-            is_out = shared(each, crop) == 0
-            assert is_whole or each["kind"] == "blemish" or (is_out and each["kind"] == "optional")
+        check_choice(marks, shape, choice)
+    assert run() == "\n".join(map(as_text, choices))
     return choices
 
 
