@@ -37,9 +37,9 @@ test "a subject that's too wide is blamed alone" {
 }
 
 test "a required subject is blamed before an optional one that sticks out further" {
-  ann = Mark { ..subject("Ann", :required, 100, 100), weight: 1000 }
-  bob = subject("Bob", :required, 200, 5)
-  bus = subject("bus", :optional, 150, 80)
+  ann = subject("Ann", :required, 0, 100)
+  bob = subject("Bob", :required, 100, 10)
+  bus = subject("bus", :optional, 60, 80)
   expect blamed_for_square([ann, bob, bus]) == ["Ann", "Bob"]
   expect blamed_for_square([bus, ann, bob]) == ["Ann", "Bob"]
   expect blamed_for_square([ann, bus]) == ["Ann", "bus"]
