@@ -5,7 +5,8 @@ import ./geometry { Side }
 import ./photos { Centre, Mark, centre_of }
 import ./regions { Bounds, Region, bounds_hold }
 import ./rules {
-  Fill, Job, Rank, fill_has_limits, frames_grow, is_fuller, length_inside, outranks, worth,
+  Fill, Job, Rank, equal_products, fill_has_limits, frames_grow, is_fuller, length_inside, outranks,
+  worth,
 }
 import ./shapes { Offset, Placement }
 

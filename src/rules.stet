@@ -136,6 +136,22 @@ pub proof fn fill_has_limits(job: Job, at: Placement) {
   claim job.fill(at).image_pixels <= job.fill(at).frame_pixels
   claim (job.fill(at).image_pixels < job.fill(at).frame_pixels) == job.is_padded(at)
   claim job.fill(at).image_pixels <= job.photo.width * job.photo.height
+
+  // The image only fills the frame if it fills both its width and its height.
+  frame = job.shape.crop(at).frame
+  equal_products(
+    length_inside(frame.left, frame.right, job.photo.width),
+    length_inside(frame.top, frame.bottom, job.photo.height),
+    frame.width(),
+    frame.height(),
+  )
+}
+
+pub proof fn equal_products(a: Int, b: Int, most_a: Int, most_b: Int) {
+  require 0 <= a <= most_a, 0 <= b <= most_b
+
+  claim a * b <= most_a * most_b
+  claim if a * b == most_a * most_b > 0 { a == most_a > 0 and b == most_b > 0 }
 }
 
 pub proof fn frames_grow(job: Job, small: Placement, large: Placement) {

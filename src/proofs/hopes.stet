@@ -47,13 +47,6 @@ proof fn rounding_up_keeps_order(sum: Int, weight: Int, aim: Int, a: Int, b: Int
   }
 }
 
-proof fn equal_products(a: Int, b: Int, most_a: Int, most_b: Int) {
-  require 0 <= a <= most_a, 0 <= b <= most_b
-
-  claim a * b <= most_a * most_b
-  claim if a * b == most_a * most_b > 0 { a == most_a > 0 and b == most_b > 0 }
-}
-
 proof fn larger_shows_more(job: Job, small: Placement, large: Placement) {
   require small.x == large.x, small.y == large.y, small.scale <= large.scale
 
