@@ -53,7 +53,6 @@ proof fn mark_agrees(shape: Shape, at: Placement, mark: Mark) {
 
   claim is_seen_alike(shape, at, mark)
 
-  crops_agree(shape, at)
   edges_decide(frame_at(shape, at), mark.rect)
   edges_decide(frame_at(shape, at).clear_part(shape), mark.rect)
 }
@@ -68,9 +67,7 @@ pub proof fn scores_agree(job: Job, at: Placement) {
   spec frame = frame_at(job.shape, at)
   claim job.score(at) == score_of(job.photo.marks, job.shape, frame)
 
-  crop = job.shape.crop(at)
   marks_agree(job, at)
-  sum_same(job.photo.marks, mark => points_for(job.shape, frame, mark), mark => worth(crop, mark))
 }
 
 pub proof fn lists_agree(job: Job, at: Placement, frame: Frame) {
@@ -107,7 +104,6 @@ proof fn allowed_agrees(job: Job, at: Placement) {
   claim job.allows(at) == is_allowed(job.photo, job.shape, frame_at(job.shape, at))
 
   marks_agree(job, at)
-  crops_agree(job.shape, at)
   edges_decide(frame_at(job.shape, at), job.photo.image())
 }
 
@@ -173,8 +169,6 @@ proof fn centring_agrees(job: Job, at: Placement) {
   require job.focus == job.photo.focus()
 
   claim job.off_centre(at) == off_centre(job.photo, job.shape, frame_at(job.shape, at))
-
-  crops_agree(job.shape, at)
 }
 
 proof fn order_agrees(job: Job, a: Placement, b: Placement) {
@@ -185,9 +179,11 @@ proof fn order_agrees(job: Job, a: Placement, b: Placement) {
   shares_agree(job, a, b)
   shares_agree(job, b, a)
   scores_agree(job, a)
-  scores_agree(job, b)
   centring_agrees(job, a)
-  centring_agrees(job, b)
+
+  // The other crop is measured alike too.
+  scores_agree(job, b)
+  centring_agrees(job, b)  // So the two orders compare the same numbers.
 }
 
 // A frame that's too large for the search shows no more of the image than `whole_image` does.
@@ -240,6 +236,7 @@ pub proof fn best_agrees(job: Job, best: Placement) {
     }
   } by {
     if is_in_reach(job, other) {
+      // The search allows this frame too, so it doesn't outrank the best.
       allowed_agrees(job, placement_of(job, other))
       order_agrees(job, best, placement_of(job, other))
     } else {

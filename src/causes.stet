@@ -55,14 +55,10 @@ fn conflicts(job: Job) -> List<List<Mark>> {
   var found = List<List<Mark>>(), rest = job.photo.marks
   while find_conflict(job, rest) is some(conflict) {
     decreases rest.size
-    invariant every mark in rest { job.photo.marks.has(mark) }
     invariant every mark in job.photo.marks { rest.has(mark) or found.any(each => each.has(mark)) }
     invariant every each in found {
       every mark in rest { not each.has(mark) }
     }
-
-    invariant are_separate(found)
-    invariant every each in found { is_conflict_in(job, job.photo.marks, each) }
 
     // A conflict is only empty if the image is too small, so each one takes some mark away.
     prove not conflict.is_empty() and rest.has(conflict[0])
@@ -114,7 +110,6 @@ fn without_bystanders(job: Job, suspects: [Mark]) -> List<Mark> {
   var conflict = copy suspects, index = 0
   while index < conflict.size {
     decreases conflict.size - index
-    invariant job.needs_padding(conflict)
     invariant every mark in conflict { suspects.has(mark) }
     invariant every i in 0..index { is_needed(job, conflict, conflict[i]) }
 
@@ -148,7 +143,6 @@ proof fn conflict_agrees(job: Job, group: [Mark]) {
 
   claim is_conflict(job.photo, job.shape, group)
 
-  forcing_agrees(job, group)
   prove every spared in group {
     not forces_padding(job.photo, job.shape, group.filter(mark => mark != spared))
   } by {

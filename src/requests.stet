@@ -69,7 +69,6 @@ fn check_names_differ(list: Str, names: [Name]) {
   var seen = Map<Text, Int>()
   for index, name in names {
     invariant every each: Name { seen.has(each) == names[..index].has(each) }
-    invariant all_differ(names[..index])
 
     if seen.get(name) is some(earlier) {
       fail Invalid { path: "{list}[{index}].name", reason: "is also the name of {list}[{earlier}]" }

@@ -33,6 +33,7 @@ pub proof fn only_multiples_match(ratio: Ratio, width: Int, height: Int) {
   spec scale = width / ratio.width
   claim width == ratio.width * scale and height == ratio.height * scale
 
+  // This only holds because a Ratio is in its lowest terms.
   lowest_terms(ratio.width, ratio.height, 1, ratio.width, ratio.height)
   is_multiple(ratio.width, ratio.height, width, height)
 }

@@ -123,7 +123,6 @@ proof fn caption_limits_fill(job: Job, region: Region, at: Placement, room: Int)
     <= (clear_percent * least + 100 * room) * job.fill(at).frame_pixels
 
   frame = job.shape.crop(at).frame
-  bounds_hold(region, job.shape, at)
   prove room >= 0 and least <= frame.height()
   prove 100 * rows_shown(job, at) <= clear_percent * frame.height() + 100 * room
   prove rows_shown(job, at) * (100 * least) <= (clear_percent * least + 100 * room) * frame.height()
