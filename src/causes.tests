@@ -39,7 +39,7 @@ test "a subject that's too wide is blamed alone" {
 test "a required subject is blamed before an optional one that sticks out further" {
   ann = subject("Ann", :required, 0, 100)
   bob = subject("Bob", :required, 100, 10)
-  bus = subject("bus", :optional, 60, 80)
+  bus = each(subject("bus", :optional, 60, 80), subject("bus", :optional, 0, 120))
   expect blamed_for_square([ann, bob, bus]) == ["Ann", "Bob"]
   expect blamed_for_square([bus, ann, bob]) == ["Ann", "Bob"]
   expect blamed_for_square([ann, bus]) == ["Ann", "bus"]
