@@ -31,3 +31,6 @@ None.
 - A padded frame always shows some of the image.
 - Where several sets of subjects could take the blame for padding, one is named. It favours required
   subjects, and those that stick out furthest.
+- No bystander is blamed. Each blamed subject is one of a group that forces padding, and wouldn't
+  without that subject. No subject is counted in two groups.
+- Names are listed in the order of the input.

@@ -79,27 +79,46 @@ optional subject is either that or wholly outside it. Among those, the first dif
 So a crop may shrink a long way to lose a blemish. Set `min_width` to stop that.
 
 A thousand scattered marks take about a second. Time grows steeply beyond that, or if hundreds of
-subjects force padding together: a mosaic of 400 subjects that all touch takes about 25 seconds.
+subjects force padding together: a mosaic of 400 subjects that all touch takes about 25 seconds. An
+image with a side of hundreds of thousands of pixels can take as long with only one or two marks,
+if a large optional subject forces a lot of padding.
 
 ## What's proved, and what's tested
 
-These are proved of every answer, from the parsed input to the numbers that are to be printed:
+These are proved of every answer, up to the numbers and names that are to be printed:
 
 - No pixel of a required subject is cut off or under the caption. The same goes for an optional
   subject, unless none of it is in the crop.
-- The crop has exactly the requested proportions, is at least `min_width` wide, and has a caption
-  strip of the requested height along the requested edge.
-- No allowed crop, of any size in those proportions, ranks above it.
-- No allowed crop with the same padding, score and size is nearer the exact weighted centre of the
-  required subjects. Any that's just as near is lower down, or is level with it and further right.
+- The crop has exactly the requested proportions, is at least `min_width` wide, shows some of the
+  image, and has a caption strip of the requested height along the requested edge.
+- It's better than every other allowed crop, of any size and in any place, by the five steps above.
+  So it has the least padding, and no crop that's otherwise as good is nearer the exact centre.
 - There's padding only if no crop without padding is allowed, and it's exactly what the crop reaches
   beyond the image.
-- The subjects that are blamed force padding by themselves, and the other marks don't.
+- The score is that crop's. The lists of what's kept, what's left out and which blemishes show have
+  just the names that they should, in the order of the input.
+- The subjects in `forced_by` force padding by themselves, and the other marks don't. None is a
+  bystander: they make up separate groups, each of which forces padding, and wouldn't without any
+  one of its members. The list is empty just when the image is too small for the shape.
+- Choosing a crop comes to an end, though the proof doesn't say how soon. It doesn't overflow or
+  crash, unless it runs out of stack or memory, or the score doesn't fit in 64 bits. That would take
+  trillions of marks, and is checked as it runs.
 
-The last four are proved in terms of the program's own test of what's allowed, and its own measures
-of padding and score. That those match the section above is only tested, against a model that tries
-every frame on tiny photos. So is the rule that each blamed subject belongs to a group that forces
-padding, and wouldn't without that subject. Reading the input, printing the answer with its score
-and lists of names, and finishing without a crash are only tested. Finding the weighted centre and
-measuring from it are proved not to overflow, with any number of marks. Arithmetic that isn't proved
-to fit is checked as it runs.
+Those claims are on `choose`, in src/choices.stet. They're worded there and in src/promises.stet,
+and use none of the search's own rules or measures. src/agreement.stet proves that the two agree.
+
+These are proved of the input and the output, given that Stet's JSON library is right:
+
+- Once the JSON is decoded, the size and every mark and shape reach the request unchanged, apart
+  from putting ratios in their lowest terms. It's refused just when it has no shapes, a repeated
+  name, a mark outside the image or a ratio that isn't two numbers in range.
+- The line that's made for `--json` means exactly the answers that it was made from.
+
+These are only tested:
+
+- The JSON's field names, defaults and limits, the error messages and the exit codes.
+- That the command passes each shape to `choose`, and prints the answers in order.
+- The text report. It's compared with a model that tries every frame on tiny photos, and with the
+  JSON on the largest image. The model also checks the crops, scores, lists and blame a second way.
+- Which subjects are blamed, when more than one set of them would be fair.
+- That reading and printing don't crash, and that the search doesn't run out of stack.

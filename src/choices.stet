@@ -46,11 +46,12 @@ pub fn choose(photo: Photo, name: Str, shape: Shape) -> Choice {
   claim has_caption_strip(result, shape)
 
   // The padding is just what the crop reaches beyond the image, and there's none unless it's
-  // needed.
+  // needed. Those who are named for it are its cause.
   claim has_exact_padding(result, photo)
   claim (result.padding is not none) == forces_padding(photo, shape, photo.marks)
   claim if result.padding is some(padding) { is_fair_blame(photo, shape, padding.forced_by) }
 
+  // It's allowed, and is better than any other crop that is.
   claim is_best(photo, shape, result.crop.frame())
 
   claim result.shape == name
