@@ -163,6 +163,25 @@ test "a padded crop is centred on a group" with scenarios {
   })
 }
 
+test "a sliver of an image with one long subject is answered promptly" with scenarios {
+  input = `
+    {"width": 1, "height": 399964,
+     "marks": [{"name": "pole", "kind": "optional", "x": 0, "y": 0, "width": 1, "height": 51569}],
+     "shapes": [{"name": "strip", "ratio": "14:1", "caption_percent": 90, "caption_edge": "top"}]}
+    `
+  expected = """
+    strip: 14x1 at (-7, 199981), score 0
+      padding: left 7, top 0, right 6, bottom 0
+      the image is too small for this shape
+      caption: 14x1 at (-7, 199981)
+      left out: pole
+
+    """
+  with_tool(() => {
+    expect run_command("", input: input) == CommandResult { stdout: expected }
+  })
+}
+
 fn mark_fields(rect: Rect) -> Text {
   Rect { left, top, right, bottom } = rect
   """
