@@ -1,8 +1,8 @@
 import random
-import ./geometry { Rect }
+import ./geometry { Rect, max_side }
 import ./model { Scene }
 import ./photos { Kind, Photo }
-import ./shapes { Ratio, Shape }
+import ./shapes { Edge, Ratio, Shape }
 
 const square = Shape { ratio: Ratio(1, 1) }
 
@@ -60,4 +60,66 @@ test "the search agrees with trying every frame" (scene: Scene) { expect_as_mode
 test "the search agrees with trying every frame, on evenly drawn scenes" {
   var rng = random.new(1)
   for _ in 0..1000 { expect_as_model(model.draw_scene(edit rng)) }
+}
+
+// From 1 to `most`. Half of these are about as likely to have one number of digits as another.
+fn draw_length(edit rng: random.Rng, most: Int) -> Int {
+  1 + rng.below(if rng.below(2) == 0 { most } else { min(most, 10.pow(rng.below(7))) })
+}
+
+// A start and a length along one side of an image, which often reach one of its ends.
+fn draw_extent(edit rng: random.Rng, side: Int) -> (Int, Int) {
+  length = draw_length(edit rng, side)
+  slack = side - length
+  ([0, slack, rng.below(slack + 1), rng.below(slack + 1)][rng.below(4)], length)
+}
+
+// A few marks, in an image and for a shape of any size and proportions that a request may have.
+fn draw_extreme_job(edit rng: random.Rng) -> Job {
+  width = draw_length(edit rng, max_side)
+  height = draw_length(edit rng, max_side)
+  var marks = List<Mark>()
+  for _ in 0..=rng.below(8) {
+    (x, mark_width) = draw_extent(edit rng, width)
+    (y, mark_height) = draw_extent(edit rng, height)
+    kind = [Kind.required, :blemish, :optional, :optional, :optional][rng.below(5)]
+    marks.push(mark(kind, Rect.at(x, y, mark_width, mark_height), rng.below(4)))
+  }
+
+  largest_term = [4, 20, max_side][rng.below(3)]
+  shape = Shape {
+    ratio: Ratio(draw_length(edit rng, largest_term), draw_length(edit rng, largest_term)),
+    caption_percent: [0, 15, 90, rng.below(91)][rng.below(4)],
+    caption_edge: Edge.all[rng.below(2)],
+    min_width: if rng.below(2) == 0 { 1 } else { draw_length(edit rng, max_side) },
+  }
+
+  Job(Photo { width, height, marks }, shape)
+}
+
+fn mirrored(photo: Photo) -> Photo {
+  marks = photo.marks.map(each => Mark {
+    ..each,
+    rect: Rect {
+      ..each.rect,
+      left: photo.width - each.rect.right,
+      right: photo.width - each.rect.left,
+    },
+  })
+
+  Photo { ..photo, marks }
+}
+
+// Stet's own limit on a test's steps is the check on speed, so don't lift it with set_time_limit.
+// One search that tries a million sizes one at a time can use up all of it.
+test "a few marks are quick to crop at any size, and a mirror image gets as good a crop" {
+  var rng = random.new(6)
+  for _ in 0..2000 {
+    job = draw_extreme_job(edit rng)
+    mirror = Job(mirrored(job.photo), job.shape)
+    rank = job.rank(best_crop(job))
+    other = mirror.rank(best_crop(mirror))
+    expect job.allows(rank.at)
+    expect other == Rank { ..rank, at: Placement { ..rank.at, x: other.at.x } }
+  }
 }
