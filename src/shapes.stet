@@ -1,7 +1,7 @@
 // The shapes that a photo is shown in, and the crops that have those shapes.
 part proofs/shapes
 
-import ./geometry { Rect, Side, max_side }
+import ./geometry { Coordinate, Rect, Side, max_side }
 
 // Proportions in their lowest terms. So the sizes in whole pixels that match them exactly are just
 // their multiples.
@@ -52,7 +52,7 @@ pub data Shape {
 
 // At this scale, the largest image fits beside the tallest caption.
 pub const max_scale = 10 * max_side
-const max_offset = max_scale * max_side
+pub const max_offset = max_scale * max_side
 
 pub type Scale = Int where 1 <= it <= max_scale
 pub type Offset = Int where -max_offset <= it <= max_offset
@@ -66,6 +66,16 @@ pub fn is_at_most(a: Placement, b: Placement) -> Bool {
 
 // The frame is divided into the caption's strip and the clear part, where subjects may be.
 pub data Crop { frame: Rect, caption: Rect, clear: Rect }
+
+// `line` is where the caption meets the clear part.
+pub fn Crop.new(frame: Rect, line: Coordinate, caption_edge: Edge) -> Crop {
+  upper = Rect { ..frame, bottom: line }
+  lower = Rect { ..frame, top: line }
+  match caption_edge {
+    :top => Crop { frame, caption: upper, clear: lower }
+    :bottom => Crop { frame, caption: lower, clear: upper }
+  }
+}
 
 // The caption and the clear part are each as wide as the frame, and one ends where the other
 // begins.
@@ -103,16 +113,8 @@ pub fn Shape.crop(self, at: Placement) -> Crop {
 
   frame = Rect.at(at.x, at.y, @width(at.scale), @height(at.scale))
   strip = @caption_height(at.scale)
-  match @caption_edge {
-    :top => {
-      line = frame.top + strip
-      Crop { frame, caption: Rect { ..frame, bottom: line }, clear: Rect { ..frame, top: line } }
-    }
-    :bottom => {
-      line = frame.bottom - strip
-      Crop { frame, caption: Rect { ..frame, top: line }, clear: Rect { ..frame, bottom: line } }
-    }
-  }
+  line = if @caption_edge is :top { frame.top + strip } else { frame.bottom - strip }
+  Crop(frame, line, @caption_edge)
 }
 
 // The smallest scale that's wide enough.
@@ -139,6 +141,19 @@ pub proof fn edges_grow(shape: Shape, a: Placement, b: Placement) {
 
   claim edges_are_at_most(shape.crop(a).frame, shape.crop(b).frame)
   claim edges_are_at_most(shape.crop(a).clear, shape.crop(b).clear)
+}
+
+// Neither the caption nor the clear part gets shorter as the scale grows, in spite of rounding.
+pub proof fn parts_grow(shape: Shape, a: Placement, b: Placement) {
+  require a.scale <= b.scale
+
+  claim shape.crop(a).caption.height() <= shape.crop(b).caption.height()
+  claim shape.crop(a).clear.height() <= shape.crop(b).clear.height()
+
+  edges_grow(shape, Placement { ..a, x: 0, y: 0 }, Placement { ..b, x: 0, y: 0 })
+  prove shape.height(a.scale) <= shape.height(b.scale)
+  product_grows(shape.height(a.scale), shape.caption_percent, shape.height(b.scale), shape.caption_percent)
+  product_grows(shape.height(a.scale), 100 - shape.caption_percent, shape.height(b.scale), 100 - shape.caption_percent)
 }
 
 pub spec fn edges_are_at_most(a: Rect, b: Rect) -> Bool {

@@ -1,0 +1,48 @@
+import ./shapes { Ratio }
+
+const image = Rect.at(0, 0, 100, 100)
+const square = Shape { ratio: Ratio(1, 1), caption_percent: 10 }
+
+fn span(first: Int, last: Int) -> Span { Span { first, last } }
+
+fn squares(scale: Span, x: Span, y: Span) -> Zone {
+  first = Placement { scale: scale.first, x: x.first, y: y.first }
+  Zone(Region { first, last: Placement { scale: scale.last, x: x.last, y: y.last } }, square)
+}
+
+test "the bounds take in the caption of the smallest and the largest crop" {
+  bounds = squares(span(20, 40), span(0, 5), span(1, 3)).bounds(square)
+  expect bounds.outer.clear == Rect { left: 0, top: 1, right: 45, bottom: 39 }
+  expect bounds.inner.clear == Rect { left: 5, top: 3, right: 20, bottom: 19 }
+}
+
+test "one cut at the right edge decides a mark for every size" {
+  pole = Mark { name: "pole", kind: :blemish, rect: Rect.at(50, 0, 1, 100) }
+  zone = squares(span(10, 40), span(0, 40), span(0, 0))
+  expect zone.split(square, image, [pole])
+    == (Zone { ..zone, right: span(10, 50) }, Zone { ..zone, right: span(51, 80) })
+}
+
+test "sizes are halved when no mark is in doubt" {
+  zone = squares(span(10, 19), span(0, 50), span(0, 50))
+  expect zone.split(square, image, [])
+    == (Zone { ..zone, scale: span(10, 14) }, Zone { ..zone, scale: span(15, 19) })
+}
+
+test "a single crop can't be split" {
+  expect squares(span(10, 10), span(5, 5), span(5, 5)).split(square, image, []) is none
+}
+
+test "narrowing a zone of one size leaves just its positions" {
+  zone = squares(span(20, 20), span(0, 50), span(0, 50))
+  narrow = Zone { ..zone, right: span(30, 35), line: span(25, 68), bottom: span(20, 40) }.narrowed(
+    square
+  ) else panic("it has crops")
+  expect (narrow.left, narrow.top) == (span(10, 15), span(7, 20))
+}
+
+test "narrowing drops the sizes that can't reach from edge to edge" {
+  zone = squares(span(1, 90), span(0, 5), span(0, 5))
+  expect Zone { ..zone, right: span(30, 35) }.narrowed(square)?.scale == span(25, 35)
+  expect Zone { ..zone, right: span(30, 35), bottom: span(50, 60) }.narrowed(square) is none
+}
