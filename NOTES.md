@@ -1,7 +1,14 @@
 # Notes
 
 ## Open questions
-None.
+1. Should there be a limit on time, or on the number of marks? There's none, and a request of 30 KB
+   can take 25 seconds (README.md has the figures). Until there is, a service that lets uploaders
+   choose the marks needs a timeout of its own.
+2. May a change for speed alter who is blamed, where several sets of subjects would be fair? Today
+   the names are kept as they were, so blame has an older search of its own, which can take a few
+   seconds on an image of gigapixels. Using the same search as for the crop would end that and
+   remove code. In trials it changed the names for 1% of photos with up to 12 marks, and for 12% of
+   those with up to 60.
 
 ## Rules that must always hold
 1. A required subject is never cut, and never covered by the caption.

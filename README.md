@@ -78,10 +78,11 @@ optional subject is either that or wholly outside it. Among those, the first dif
 
 So a crop may shrink a long way to lose a blemish. Set `min_width` to stop that.
 
-A thousand scattered marks take about a second. Time grows steeply beyond that, or if hundreds of
-subjects force padding together: a mosaic of 400 subjects that all touch takes about 25 seconds. An
-image with a side of hundreds of thousands of pixels can take as long with only one or two marks,
-if a large optional subject forces a lot of padding.
+A few marks usually take milliseconds, whatever the image's size and proportions. A thousand
+scattered marks take about a second. Time grows with the square of their number beyond that, and
+faster if hundreds of subjects force padding together: a mosaic of 400 subjects that all touch takes
+about 25 seconds. On an image with sides of hundreds of thousands of pixels, a few subjects that
+only just force padding can take a few seconds for each shape.
 
 ## What's proved, and what's tested
 
@@ -121,4 +122,5 @@ These are only tested:
 - The text report. It's compared with a model that tries every frame on tiny photos, and with the
   JSON on the largest image. The model also checks the crops, scores, lists and blame a second way.
 - Which subjects are blamed, when more than one set of them would be fair.
+- That a few marks are quick to crop, at any size.
 - That reading and printing don't crash, and that the search doesn't run out of stack.

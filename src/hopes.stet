@@ -1,69 +1,198 @@
-// The best that can be hoped for from a region, without looking at each of its crops.
+// The best that can be hoped for from a zone, without looking at each of its crops.
 part proofs/hopes
 
-import ./geometry { Side }
+import ./geometry { Coordinate, Side, max_side }
 import ./photos { Centre, Mark, centre_of }
-import ./regions { Bounds, Region, bounds_hold }
+import ./regions { Region }
 import ./rules {
   Fill, Job, Rank, equal_products, fill_has_limits, frames_grow, is_fuller, length_inside, outranks,
   worth,
 }
-import ./shapes { Offset, Placement }
+import ./shapes { Offset, Placement, Scale }
+import ./zones { Span, Zone }
 
-pub spec fn is_unbeaten_in(job: Job, region: Region, rank: Rank) -> Bool {
+pub spec fn is_unbeaten_in(job: Job, zone: Zone, rank: Rank) -> Bool {
   every at: Placement {
-    if region.has(at) and job.allows(at) { not outranks(job.rank(at), rank) }
+    if zone.has(job.shape, at) and job.allows(at) { not outranks(job.rank(at), rank) }
   }
 }
 
-pub spec fn is_hope_for(job: Job, region: Region, hope: Rank?) -> Bool {
-  match hope {
-    some(limit) =>
-      region.has(limit.at) and limit.fill.is_modest() and is_unbeaten_in(job, region, limit)
-    none => every at: Placement { not (region.has(at) and job.allows(at)) }
-  }
+spec fn allows_nothing_in(job: Job, zone: Zone) -> Bool {
+  every at: Placement { not (zone.has(job.shape, at) and job.allows(at)) }
 }
 
-// A rank that no allowed crop in the region beats, or none if it's plain that none is allowed.
-pub fn best_hope(job: Job, region: Region) -> Rank? {
-  proved require job.shape.is_modest(region.last.scale)
-  claim is_hope_for(job, region, result)
+spec fn is_hope_for(job: Job, zone: Zone, hope: Rank) -> Bool {
+  zone.region().has(hope.at) and hope.fill.is_modest() and is_unbeaten_in(job, zone, hope)
+}
 
-  bounds = region.bounds(job.shape)
-  prove every other: Placement {
-    if region.has(other) and job.allows(other) { is_within_limits(job, region, other) }
-  } by {
-    limits_hold(job, region, other)
+// A zone that's been narrowed, and a rank that no allowed crop in it beats.
+pub data Prospect { zone: Zone, hope: Rank }
+
+pub spec fn is_prospect_for(job: Job, zone: Zone, prospect: Prospect?) -> Bool {
+  some(Prospect { zone: narrow, hope }) = prospect else return allows_nothing_in(job, zone)
+  narrow.extent() <= zone.extent()
+    and narrow.scale.last <= zone.scale.last
+    and is_hope_for(job, narrow, hope)
+    and every at: Placement { zone.has(job.shape, at) == narrow.has(job.shape, at) }
+}
+
+// Returns none if it's plain that the zone has no allowed crop.
+pub fn prospect_for(job: Job, zone: Zone) -> Prospect? {
+  proved require job.shape.is_modest(zone.scale.last)
+  claim is_prospect_for(job, zone, result)
+
+  narrow = try zone.narrowed(job.shape)
+  Prospect { zone: narrow, hope: try best_hope(job, narrow) }
+}
+
+fn best_hope(job: Job, zone: Zone) -> Rank? {
+  proved require job.shape.is_modest(zone.scale.last)
+  claim if result is some(hope) {
+    is_hope_for(job, zone, hope)
+  } else {
+    allows_nothing_in(job, zone)
   }
 
+  bounds = zone.bounds(job.shape)
   if job.photo.marks.any(mark => bounds.always_harms(mark)) { return none }
 
-  at = favourite(job, region)
-  most_shown = job.fill(at).image_pixels
-  if most_shown == 0 { return none }
+  at = favourite(job, zone.region())
+  fill = best_fill(job, zone, at)
+  if fill.image_pixels == 0 {
+    prove every other: Placement {
+      if job.allows(other) { job.fill(other).image_pixels > 0 }
+    }
 
-  least_frame = job.fill(region.first).frame_pixels
-  fill = Fill { image_pixels: most_shown, frame_pixels: max(least_frame, most_shown) }
-  score = job.photo.marks.sum(mark => i128(bounds.best_worth(mark)))
-  if fill_with_caption(job, region, bounds) is some(less) and fill.exceeds(less) {
-    // The best crop may be anywhere, so this claims better centring than any crop has.
-    return Rank { fill: less, score, off_centre: -1, at }
+    return none
   }
 
-  Rank { fill, score, off_centre: job.off_centre(at), at }
+  score = job.photo.marks.sum(mark => i128(bounds.best_worth(mark)))
+
+  // If the favourite is too full to be allowed, the best crop may be anywhere. So this then claims
+  // better centring than any crop has.
+  off_centre = if job.fill(at).exceeds(fill) { -1 } else { job.off_centre(at) }
+  hope = Rank { fill, score, off_centre, at }
+  prove every other: Placement {
+    if zone.has(job.shape, other) and job.allows(other) { not outranks(job.rank(other), hope) }
+  } by {
+    sum_le(
+      job.photo.marks,
+      mark => worth(job.shape.crop(other), mark),
+      mark => bounds.best_worth(mark),
+    )
+    hope_holds(job, zone.region(), hope, other)
+  }
+
+  hope
 }
 
-// A subject near the caption's edge of the image pushes the caption out into padding, by much the
-// same share at every size. Without this limit on the fill, each size would be tried by itself.
-fn fill_with_caption(job: Job, region: Region, bounds: Bounds) -> Fill? {
-  proved require bounds == region.bounds(job.shape)
-  claim if result is some(fill) { fill.is_modest() }
-  claim if result is some(fill) {
-    every at: Placement {
-      if region.has(at) and job.allows(at) { not is_fuller(job.fill(at), fill) }
+// No allowed crop in the zone is fuller than this. It's the greatest share of a row that the image
+// can fill, times the greatest share of a column. `at` is the zone's favourite.
+fn best_fill(job: Job, zone: Zone, at: Placement) -> Fill {
+  proved require job.shape.is_modest(zone.scale.last) and at == favourite(job, zone.region())
+  claim result.is_modest()
+  claim every other: Placement {
+    if zone.has(job.shape, other) and job.allows(other) { not is_fuller(job.fill(other), result) }
+  }
+
+  across = columns_of(job, zone).best_share(at.x)
+  down = best_column_fill(job, zone, at)
+  proof product_is_modest(job, zone.scale.last, across, down)
+  fill = Fill {
+    image_pixels: across.image_pixels * down.image_pixels,
+    frame_pixels: across.frame_pixels * down.frame_pixels,
+  }
+
+  prove every other: Placement {
+    if zone.has(job.shape, other) and job.allows(other) { not is_fuller(job.fill(other), fill) }
+  } by {
+    favourite_shows_most(job, zone.region(), other)
+    row_share_holds(job, zone, at, other)
+    fills_multiply(job, other, across, down, fill)
+  }
+
+  fill
+}
+
+fn best_column_fill(job: Job, zone: Zone, at: Placement) -> Fill {
+  proved require at == favourite(job, zone.region())
+  claim is_small_column(job, zone.scale.last, result)
+  claim every other: Placement {
+    if zone.has(job.shape, other) and job.allows(other) {
+      not is_fuller(column_fill(job, other), result)
     }
   }
 
+  share = rows_of(job, zone).best_share(at.y)
+  if share_with_caption(job, zone) is some(less) and share.exceeds(less) {
+    proof product_grows(
+      less.image_pixels,
+      job.shape.height(zone.scale.first),
+      less.image_pixels,
+      share.frame_pixels,
+    )
+    return less
+  }
+
+  prove every other: Placement {
+    if zone.has(job.shape, other) and job.allows(other) {
+      not is_fuller(column_fill(job, other), share)
+    }
+  } by {
+    favourite_shows_most(job, zone.region(), other)
+    column_share_holds(job, zone, at, other)
+  }
+
+  share
+}
+
+// A zone's frames along one side of the image: where they start and end, and how long they are.
+data Axis { side: Side, start: Span, end: Span, length: Span } where length.first > 0
+
+fn columns_of(job: Job, zone: Zone) -> Axis {
+  length = Span { first: job.shape.width(zone.scale.first), last: job.shape.width(zone.scale.last) }
+  Axis { side: job.photo.width, start: zone.left, end: zone.right, length }
+}
+
+fn rows_of(job: Job, zone: Zone) -> Axis {
+  length = Span {
+    first: job.shape.height(zone.scale.first),
+    last: job.shape.height(zone.scale.last),
+  }
+
+  Axis { side: job.photo.height, start: zone.top, end: zone.bottom, length }
+}
+
+// The most of the image that a frame shows, out of the least that it takes to show that much. The
+// longest frame shows the most if it starts at `best_start`.
+fn Axis.best_share(self, best_start: Offset) -> Fill {
+  claim result.image_pixels <= @side and @length.has(result.frame_pixels)
+
+  shown = min(
+    length_inside(best_start, best_start + @length.last, @side),
+    length_inside(@start.first, @end.last, @side),
+  )
+
+  padding = max(-@start.last, 0) + max(@end.first - @side, 0)
+  Fill { image_pixels: shown, frame_pixels: (shown + padding).clamp(@length.first, @length.last) }
+}
+
+// A subject near the caption's edge of the image pushes the caption out into padding, by much the
+// same share at every size. Without this limit on a column's fill, each size would be tried by
+// itself.
+fn share_with_caption(job: Job, zone: Zone) -> Fill? {
+  claim if result is some(share) {
+    share.is_modest()
+      and share.frame_pixels == 100 * job.shape.height(zone.scale.first) <= 10 * share.image_pixels
+  }
+
+  claim if result is some(share) {
+    every at: Placement {
+      if zone.has(job.shape, at) and job.allows(at) { not is_fuller(column_fill(job, at), share) }
+    }
+  }
+
+  bounds = zone.bounds(job.shape)
   var room: Int? = none
   for mark in job.photo.marks {
     invariant if room is some(least) {
@@ -77,19 +206,19 @@ fn fill_with_caption(job: Job, region: Region, bounds: Bounds) -> Fill? {
   }
 
   rows = try room
-  height = job.shape.height(region.first.scale)
-  fill = Fill {
+  height = job.shape.height(zone.scale.first)
+  share = Fill {
     image_pixels: (100 - job.shape.caption_percent) * height + 100 * rows,
     frame_pixels: 100 * height,
   }
 
   prove every at: Placement {
-    if region.has(at) and job.allows(at) { not is_fuller(job.fill(at), fill) }
+    if zone.has(job.shape, at) and job.allows(at) { not is_fuller(column_fill(job, at), share) }
   } by {
-    caption_limits_fill(job, region, at, rows)
+    caption_limits_fill(job, zone, at, rows)
   }
 
-  fill
+  share
 }
 
 // The rows of the image that the caption can cover without reaching this mark.

@@ -2,13 +2,14 @@
 // it always harms a subject or can't beat the best crop so far, and is otherwise split.
 part proofs/search
 
-import ./hopes { aimed_at, best_hope, is_hope_for, is_unbeaten_in }
+import ./hopes { Prospect, aimed_at, is_prospect_for, is_unbeaten_in, prospect_for }
 import ./photos { Mark }
 import ./regions { Region, bounds_hold }
 import ./rules {
   Job, Rank, fill_has_limits, frames_grow, harms, is_fuller, outranks, ranks_are_ordered,
 }
 import ./shapes { Placement }
+import ./zones { Zone }
 
 pub fn best_crop(job: Job) -> Placement {
   claim job.allows(result)
@@ -20,8 +21,8 @@ pub fn best_crop(job: Job) -> Placement {
 
   // Starting from an unpadded crop, if there is one, saves looking at any that are padded.
   var best = job.rank(find_unpadded(job, job.photo.marks) else whole_image(job))
-  region = everywhere(job)
-  improve(job, region, best_hope(job, region), edit best)
+  zone = Zone(everywhere(job), job.shape)
+  improve(job, zone, prospect_for(job, zone), edit best)
   prove every at: Placement {
     if job.allows(at) { not outranks(job.rank(at), best) }
   } by {
@@ -73,6 +74,8 @@ fn everywhere(job: Job) -> Region {
   }
 }
 
+// This goes by regions and not by zones, which can be quicker, because the crop that it comes to
+// first decides who is blamed for padding when there's a choice. See NOTES.md.
 fn find_unpadded_in(job: Job, marks: [Mark], region: Region) -> Placement? {
   proved require region.first.scale >= job.shape.least_scale()
   decreases region.extent()
@@ -95,8 +98,7 @@ fn find_unpadded_in(job: Job, marks: [Mark], region: Region) -> Placement? {
 
   at_risk = marks.filter(mark => bounds.may_harm(mark))
 
-  // Any crop will do here, and it needn't be the best centred. But the one that's found decides who
-  // is blamed for padding when there's a choice, so aiming elsewhere would change those names.
+  // It needn't be the best centred, but aiming elsewhere would change who is blamed.
   at = aimed_at(job.focus.rounded_down(), job, region)
   crop = job.shape.crop(at)
   if not job.is_padded(at) and not at_risk.any(mark => harms(crop, mark)) { return at }
@@ -105,51 +107,39 @@ fn find_unpadded_in(job: Job, marks: [Mark], region: Region) -> Placement? {
   find_unpadded_in(job, at_risk, before) else find_unpadded_in(job, at_risk, after)
 }
 
-// Replaces `best` with the region's best crop, if that's better. `hope` is the region's best_hope.
-fn improve(job: Job, region: Region, hope: Rank?, edit best: Rank) {
-  proved require is_hope_for(job, region, hope)
-  proved require job.shape.is_modest(region.last.scale) and best.fill.is_modest()
+// Replaces `best` with the zone's best crop, if that's better.
+fn improve(job: Job, zone: Zone, prospect: Prospect?, edit best: Rank) {
+  proved require is_prospect_for(job, zone, prospect)
+  proved require job.shape.is_modest(zone.scale.last) and best.fill.is_modest()
   proved require job.allows(best.at) and best == job.rank(best.at)
-  decreases region.extent()
+  decreases zone.extent()
   claim job.allows(best.at) and best == job.rank(best.at)
   claim best.fill.is_modest()
   claim not outranks(old best, best)
-  claim is_unbeaten_in(job, region, best)
+  claim is_unbeaten_in(job, zone, best)
 
   // `best` only gets better, so what couldn't beat it earlier can't beat it later.
   prove every a: Rank, b: Rank, c: Rank {
     if not outranks(a, b) and not outranks(b, c) { not outranks(a, c) }
   }
 
-  limit = hope else return
-  if not limit.beats(best) { return }
-  if job.allows(limit.at) {
-    rank = job.rank(limit.at)
+  some(Prospect { zone: narrow, hope }) = prospect else return
+  if not hope.beats(best) { return }
+  if job.allows(hope.at) {
+    rank = job.rank(hope.at)
     if rank.beats(best) { best = rank }
-    if not limit.beats(best) { return }
-  }
-
-  image = job.photo.image()
-  if not job.is_padded(best.at) and region.bounds(job.shape).is_always_padded(image) {
-    prove every at: Placement {
-      if region.has(at) { not outranks(job.rank(at), best) }
-    } by {
-      bounds_hold(region, job.shape, at)
-      unpadded_is_better(job, best.at, at)
-    }
-
-    return
+    if not hope.beats(best) { return }
   }
 
   // The more promising part goes first, since what it finds may rule out the other.
-  (before, after) = region.split(job.shape, image, job.photo.marks) else return
-  hope_before = best_hope(job, before)
-  hope_after = best_hope(job, after)
-  if hope_before is some(a) and hope_after is some(b) and b.beats(a) {
-    improve(job, after, hope_after, edit best)
-    improve(job, before, hope_before, edit best)
+  (before, after) = narrow.split(job.shape, job.photo.image(), job.photo.marks) else return
+  prospect_before = prospect_for(job, before)
+  prospect_after = prospect_for(job, after)
+  if prospect_before is some(a) and prospect_after is some(b) and b.hope.beats(a.hope) {
+    improve(job, after, prospect_after, edit best)
+    improve(job, before, prospect_before, edit best)
   } else {
-    improve(job, before, hope_before, edit best)
-    improve(job, after, hope_after, edit best)
+    improve(job, before, prospect_before, edit best)
+    improve(job, after, prospect_after, edit best)
   }
 }

@@ -47,89 +47,124 @@ proof fn rounding_up_keeps_order(sum: Int, weight: Int, aim: Int, a: Int, b: Int
   }
 }
 
-proof fn larger_shows_more(job: Job, small: Placement, large: Placement) {
-  require small.x == large.x, small.y == large.y, small.scale <= large.scale
+// The share of a row of the frame that the image fills, and the share of a column.
+spec fn row_fill(job: Job, at: Placement) -> Fill {
+  Fill { image_pixels: columns_shown(job, at), frame_pixels: job.shape.width(at.scale) }
+}
 
-  claim job.fill(small).image_pixels <= job.fill(large).image_pixels
+spec fn column_fill(job: Job, at: Placement) -> Fill {
+  Fill { image_pixels: rows_shown(job, at), frame_pixels: job.shape.height(at.scale) }
+}
+
+proof fn share_holds(axis: Axis, best_start: Offset, start: Coordinate, end: Coordinate) {
+  require axis.start.has(start), axis.end.has(end), axis.length.has(end - start)
+
+  spec shown = length_inside(start, end, axis.side)
+
+  require 0 < shown <= length_inside(best_start, best_start + axis.length.last, axis.side)
+
+  spec share = axis.best_share(best_start)
+  claim shown * share.frame_pixels <= share.image_pixels * (end - start)
+
+  padding = end - start - shown
+  prove shown <= share.image_pixels
+  prove share.frame_pixels <= share.image_pixels + padding
+  product_grows(shown, share.frame_pixels, shown, share.image_pixels + padding)
+  product_grows(shown, padding, share.image_pixels, padding)
+}
+
+proof fn favourite_shows_most(job: Job, region: Region, other: Placement) {
+  require region.has(other)
+
+  spec at = favourite(job, region)
+  claim at.scale == region.last.scale
+  claim columns_shown(job, other) <= columns_shown(job, at)
+  claim rows_shown(job, other) <= rows_shown(job, at)
+}
+
+proof fn row_share_holds(job: Job, zone: Zone, at: Placement, other: Placement) {
+  require zone.has(job.shape, other), job.allows(other)
+  require at.scale == zone.scale.last, columns_shown(job, other) <= columns_shown(job, at)
+
+  claim not is_fuller(row_fill(job, other), columns_of(job, zone).best_share(at.x))
+
+  frame = job.shape.crop(other).frame
+  share_holds(columns_of(job, zone), at.x, frame.left, frame.right)
+}
+
+proof fn column_share_holds(job: Job, zone: Zone, at: Placement, other: Placement) {
+  require zone.has(job.shape, other), job.allows(other)
+  require at.scale == zone.scale.last, rows_shown(job, other) <= rows_shown(job, at)
+
+  claim not is_fuller(column_fill(job, other), rows_of(job, zone).best_share(at.y))
+
+  frame = job.shape.crop(other).frame
+  share_holds(rows_of(job, zone), at.y, frame.top, frame.bottom)
+}
+
+proof fn fills_multiply(job: Job, at: Placement, across: Fill, down: Fill, product: Fill) {
+  require not is_fuller(row_fill(job, at), across), not is_fuller(column_fill(job, at), down)
+  require product.image_pixels == across.image_pixels * down.image_pixels
+  require product.frame_pixels == across.frame_pixels * down.frame_pixels
+
+  claim not is_fuller(job.fill(at), product)
 
   product_grows(
-    columns_shown(job, small),
-    rows_shown(job, small),
-    columns_shown(job, large),
-    rows_shown(job, large),
+    columns_shown(job, at) * across.frame_pixels,
+    rows_shown(job, at) * down.frame_pixels,
+    across.image_pixels * job.shape.width(at.scale),
+    down.image_pixels * job.shape.height(at.scale),
   )
 }
 
-spec fn hoped_fill(job: Job, region: Region) -> Fill {
-  most_shown = job.fill(favourite(job, region)).image_pixels
-  Fill {
-    image_pixels: most_shown,
-    frame_pixels: max(job.fill(region.first).frame_pixels, most_shown),
+// A column's fill is either in pixels, or in hundredths of them for a frame that isn't very tall.
+spec fn is_small_column(job: Job, scale: Scale, down: Fill) -> Bool {
+  down.image_pixels <= 100 * max_side
+    and down.frame_pixels <= max(job.shape.height(scale), 1000 * max_side)
+}
+
+proof fn product_is_modest(job: Job, scale: Scale, across: Fill, down: Fill) {
+  require job.shape.is_modest(scale), is_small_column(job, scale, down)
+  require across.image_pixels <= max_side, across.frame_pixels <= job.shape.width(scale)
+
+  claim across.image_pixels * down.image_pixels <= 10.power(16)
+  claim across.frame_pixels * down.frame_pixels <= 10.power(22)
+}
+
+proof fn hope_holds(job: Job, region: Region, hope: Rank, other: Placement) {
+  require region.has(other), hope.at == favourite(job, region), hope.fill.image_pixels > 0
+  require not is_fuller(job.fill(other), hope.fill), job.score(other) <= hope.score
+  require hope.off_centre
+    == if is_fuller(job.fill(hope.at), hope.fill) { -1 } else { job.off_centre(hope.at) }
+
+  claim not outranks(job.rank(other), hope)
+
+  if other.scale == region.last.scale {
+    favourite_is_best(job, region, other)
+    same_frames_compare(job.fill(other), job.fill(hope.at), hope.fill)
   }
 }
 
-spec fn is_within_limits(job: Job, region: Region, other: Placement) -> Bool {
-  bounds = region.bounds(job.shape)
-  at = favourite(job, region)
-  not job.photo.marks.any(mark => bounds.always_harms(mark))
-    and job.fill(at).image_pixels > 0
-    and job.score(other) <= job.photo.marks.sum(mark => i128(bounds.best_worth(mark)))
-    and not is_fuller(job.fill(other), hoped_fill(job, region))
-    and (is_fuller(hoped_fill(job, region), job.fill(other))
-      or other.scale < at.scale
-      or (job.off_centre(at), at.y, at.x) <= (job.off_centre(other), other.y, other.x))
-}
+// If `a` is as full as the limit, and `b` is no fuller than that, then `b` shows no more than `a`.
+proof fn same_frames_compare(a: Fill, b: Fill, limit: Fill) {
+  require a.frame_pixels == b.frame_pixels
 
-proof fn limits_hold(job: Job, region: Region, other: Placement) {
-  require region.has(other), job.allows(other)
-
-  claim is_within_limits(job, region, other)
-
-  bounds = region.bounds(job.shape)
-  crop = job.shape.crop(other)
-  bounds_hold(region, job.shape, other)
-  sum_le(job.photo.marks, mark => worth(crop, mark), mark => bounds.best_worth(mark))
-  enlarged = Placement { ..other, scale: region.last.scale }
-  larger_shows_more(job, other, enlarged)
-  favourite_is_best(job, region, enlarged)
-  at = favourite(job, region)
-  frames_grow(job, region.first, other)
-  fill_has_limits(job, other)
-  fill_has_limits(job, at)
-  shares_compare(job.fill(other), hoped_fill(job, region), job.fill(region.first).frame_pixels)
-}
-
-proof fn shares_compare(actual: Fill, hoped: Fill, least_frame: Int) {
-  require actual.image_pixels <= hoped.image_pixels, actual.image_pixels <= actual.frame_pixels
-  require least_frame <= actual.frame_pixels,
-    hoped.frame_pixels == max(least_frame, hoped.image_pixels)
-
-  claim not is_fuller(actual, hoped)
-  claim if hoped.image_pixels <= actual.frame_pixels and actual.image_pixels < hoped.image_pixels {
-    is_fuller(hoped, actual)
-  }
+  claim if not is_fuller(limit, a) and not is_fuller(b, limit) { b.image_pixels <= a.image_pixels }
+  claim if not is_fuller(limit, a) and limit.image_pixels > 0 { a.image_pixels > 0 }
 }
 
 // A crop that keeps a mark shows no more rows than its clear part and those beyond the mark.
-proof fn caption_limits_fill(job: Job, region: Region, at: Placement, room: Int) {
-  require region.has(at), job.allows(at)
+proof fn caption_limits_fill(job: Job, zone: Zone, at: Placement, room: Int) {
+  require zone.has(job.shape, at), job.allows(at)
   require any mark in job.photo.marks {
-    region.bounds(job.shape).has_to_keep(mark) and rows_beyond(job, mark) == room
+    zone.bounds(job.shape).has_to_keep(mark) and rows_beyond(job, mark) == room
   }
 
-  spec least = job.shape.height(region.first.scale)
+  spec least = job.shape.height(zone.scale.first)
+  spec height = job.shape.height(at.scale)
   spec clear_percent = 100 - job.shape.caption_percent
-  claim job.fill(at).image_pixels * (100 * least)
-    <= (clear_percent * least + 100 * room) * job.fill(at).frame_pixels
+  claim rows_shown(job, at) * (100 * least) <= (clear_percent * least + 100 * room) * height
 
-  frame = job.shape.crop(at).frame
-  prove room >= 0 and least <= frame.height()
-  prove 100 * rows_shown(job, at) <= clear_percent * frame.height() + 100 * room
-  prove rows_shown(job, at) * (100 * least) <= (clear_percent * least + 100 * room) * frame.height()
-  product_grows(
-    columns_shown(job, at),
-    rows_shown(job, at) * (100 * least),
-    frame.width(),
-    (clear_percent * least + 100 * room) * frame.height(),
-  )
+  prove room >= 0 and least <= height
+  prove 100 * rows_shown(job, at) <= clear_percent * height + 100 * room
 }

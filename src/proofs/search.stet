@@ -12,7 +12,7 @@ proof fn unpadded_is_better(job: Job, unpadded: Placement, other: Placement) {
 
 // An allowed crop that isn't in `everywhere` is larger than `whole_image`, and shows no more.
 proof fn nothing_better_elsewhere(job: Job, best: Rank, at: Placement) {
-  require is_unbeaten_in(job, everywhere(job), best), job.allows(at)
+  require is_unbeaten_in(job, Zone(everywhere(job), job.shape), best), job.allows(at)
 
   claim not outranks(job.rank(at), best)
 
