@@ -27,3 +27,15 @@ echo '{}' | "$PROGRAM" > out 2> err || code=$?
 test "$code" = 1
 test ! -s out
 grep -q 'width: is needed' err
+
+# Output that can't be written is reported, even if it's only the help.
+"$PROGRAM" --help > out
+grep -q '^usage: safecrop' out
+if test -w /dev/full; then
+  for argument in photo.json --help; do
+    code=0
+    "$PROGRAM" "$argument" > /dev/full 2> err || code=$?
+    test "$code" = 3
+    grep -q 'output was lost' err
+  done
+fi
