@@ -21,8 +21,21 @@ fn report_error(exit_code: u8, message: Str) -> u8 {
   io.report(exit_code, "safecrop: {system.unquoted_line(message)}")
 }
 
+// Returns the exit code.
+fn print(output: Str) -> u8 {
+  io.write_stdout(output) catch e { return report_error(3, "output was lost: {e}") }
+  0
+}
+
 fn main() -> u8 {
-  options = cli.read<Options>("safecrop") catch e { return cli.report(e) }
+  options = cli.read<Options>("safecrop", prints_help: false) catch e {
+    return if e.reason is :help {
+      print(e.help.map(line => "{line}\n").join(""))
+    } else {
+      cli.report(e)
+    }
+  }
+
   source = io.reader_or_stdin(options.file?.path()).read_all() catch e {
     return report_error(2, "{e}")
   }
@@ -32,8 +45,5 @@ fn main() -> u8 {
   }
 
   chosen = request.shapes.map(each => choices.choose(request.photo, each.name, each.shape))
-  output = if options.json { reports.as_json(chosen) } else { reports.as_text(chosen) }
-  io.write_stdout(output) catch e { return report_error(3, "output was lost: {e}") }
-
-  0
+  print(if options.json { reports.as_json(chosen) } else { reports.as_text(chosen) })
 }
