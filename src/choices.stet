@@ -161,7 +161,8 @@ spec fn is_all_outside(choice: Choice, rect: Rect) -> Bool {
 spec fn has_caption_strip(choice: Choice, shape: Shape) -> Bool {
   crop = choice.crop
   strip = choice.caption else return shape.caption_percent == 0
-  strip.x == crop.x
+  shape.caption_percent > 0
+    and strip.x == crop.x
     and strip.width == crop.width
     and 0 <= 100 * strip.height - shape.caption_percent * crop.height < 100
     and strip.y
