@@ -9,6 +9,17 @@
    seconds on an image of gigapixels. Using the same search as for the crop would end that and
    remove code. In trials it changed the names for 1% of photos with up to 12 marks, and for 12% of
    those with up to 60.
+3. Should a crop that's all caption be allowed? Today it is, if no subject is required. A 4000x3000
+   photo with one optional subject that leaves a border of one pixel gets a square of 1x1, with a
+   caption of 1x1, since that needs no padding. `min_width` prevents it. The alternatives are to
+   demand a clear part, or to give the three usual shapes a `min_width`.
+4. If the image is too small for a shape, should the subjects that add to the padding be named? Today
+   nobody is. A 4000x3000 photo needs one row of padding for a square at least 3001 wide. A required
+   subject that's 3998 wide makes that 998 rows, and the report still blames only the image's size.
+5. Should some names be refused? Today any that isn't blank is taken. In the text report, "Ann, Bob"
+   reads as two subjects. `--json` gives names back exactly, so DEL, the control characters U+0080 to
+   U+009F and marks that reverse text all reach a terminal that shows it. The text report replaces
+   those.
 
 ## Rules that must always hold
 1. A required subject is never cut, and never covered by the caption.
