@@ -53,6 +53,7 @@ proof fn mark_agrees(shape: Shape, at: Placement, mark: Mark) {
 
   claim is_seen_alike(shape, at, mark)
 
+  // The frame decides what's shown, and its clear part what's kept.
   edges_decide(frame_at(shape, at), mark.rect)
   edges_decide(frame_at(shape, at).clear_part(shape), mark.rect)
 }

@@ -150,20 +150,7 @@ pub proof fn parts_grow(shape: Shape, a: Placement, b: Placement) {
   claim shape.crop(a).caption.height() <= shape.crop(b).caption.height()
   claim shape.crop(a).clear.height() <= shape.crop(b).clear.height()
 
-  edges_grow(shape, Placement { ..a, x: 0, y: 0 }, Placement { ..b, x: 0, y: 0 })
   prove shape.height(a.scale) <= shape.height(b.scale)
-  product_grows(
-    shape.height(a.scale),
-    shape.caption_percent,
-    shape.height(b.scale),
-    shape.caption_percent,
-  )
-  product_grows(
-    shape.height(a.scale),
-    100 - shape.caption_percent,
-    shape.height(b.scale),
-    100 - shape.caption_percent,
-  )
 }
 
 pub spec fn edges_are_at_most(a: Rect, b: Rect) -> Bool {

@@ -66,11 +66,10 @@ proof fn share_holds(axis: Axis, best_start: Offset, start: Coordinate, end: Coo
   spec share = axis.best_share(best_start)
   claim shown * share.frame_pixels <= share.image_pixels * (end - start)
 
+  // The share counts at least as much of the image as this frame shows, and no more padding.
   padding = end - start - shown
   prove shown <= share.image_pixels
   prove share.frame_pixels <= share.image_pixels + padding
-  product_grows(shown, share.frame_pixels, shown, share.image_pixels + padding)
-  product_grows(shown, padding, share.image_pixels, padding)
 }
 
 proof fn favourite_shows_most(job: Job, region: Region, other: Placement) {
