@@ -1,7 +1,7 @@
 # Notes
 
 ## Open questions
-1. Should there be a limit on time, or on the number of marks? There's none, and a request of 30 KB
+1. Should there be a limit on time, or on the number of marks? There's none, and a request of 35 KB
    can take 25 seconds (README.md has the figures). Until there is, a service that lets uploaders
    choose the marks needs a timeout of its own.
 2. May a change for speed alter who is blamed, where several sets of subjects would be fair? Today
