@@ -4,10 +4,7 @@ part proofs/hopes
 import ./geometry { Coordinate, Side, max_side }
 import ./photos { Centre, Mark, centre_of }
 import ./regions { Region }
-import ./rules {
-  Fill, Job, Rank, equal_products, fill_has_limits, frames_grow, is_fuller, length_inside, outranks,
-  worth,
-}
+import ./rules { Fill, Job, Rank, equal_products, is_fuller, length_inside, outranks, worth }
 import ./shapes { Offset, Placement, Scale }
 import ./zones { Span, Zone }
 
