@@ -182,6 +182,27 @@ test "a sliver of an image with one long subject is answered promptly" with scen
   })
 }
 
+test "two subjects that only just force padding are blamed promptly" with scenarios {
+  input = `
+    {"width": 800000, "height": 600000,
+     "marks": [
+       {"name": "Ann", "kind": "required", "x": 690001, "y": 400000, "width": 10000, "height": 10000},
+       {"name": "tower", "kind": "optional", "x": 700000, "y": 0, "width": 100000, "height": 550000}],
+     "shapes": [{"name": "square", "ratio": "1:1"}]}
+    `
+  expected = """
+    square: 647059x647059 at (152941, 0), score 1
+      padding: left 0, top 0, right 0, bottom 47059
+      forced by: Ann, tower
+      caption: 647059x97059 at (152941, 550000)
+      kept: Ann, tower
+
+    """
+  with_tool(() => {
+    expect run_command("", input: input) == CommandResult { stdout: expected }
+  })
+}
+
 fn mark_fields(rect: Rect) -> Text {
   Rect { left, top, right, bottom } = rect
   """
