@@ -2,10 +2,13 @@
 """Checks that the built program is quick with a few marks, blame included."""
 import json
 import os
+import random
 import subprocess
 
 # This is processor time, so a busy machine doesn't count against it.
 MOST_SECONDS = 0.5
+LARGEST = 1_000_000
+rng = random.Random(1)
 
 
 def seconds_used():
@@ -23,7 +26,59 @@ def check(width, height, marks, shape):
     return choice
 
 
+def draw_length(most):
+    """Some of these are about as likely to have one number of digits as another."""
+    return rng.randint(1, rng.choice([most, most, min(most, 10 ** rng.randint(0, 6))]))
+
+
+def draw_extent(side):
+    """A start and an end along one side of an image, which often reach one of its ends."""
+    length = draw_length(side)
+    start = rng.choice([0, side - length, rng.randint(0, side - length)])
+    return start, start + length
+
+
+def draw_neighbour(extent, side):
+    """An extent that just meets, just misses or just overlaps this one."""
+    edge = min(max(rng.choice(extent) + rng.randint(-1, 1), 0), side)
+    if edge == 0 or (edge < side and rng.randint(0, 1)):
+        return edge, rng.choice([side, edge + draw_length(side - edge)])
+    return rng.choice([0, edge - draw_length(edge)]), edge
+
+
+def draw_marks(width, height):
+    columns, rows = draw_extent(width), draw_extent(height)
+    for index in range(rng.randint(1, 8)):
+        kind = rng.choice(["required", "blemish", "optional", "optional", "optional"])
+        (left, right), (top, bottom) = columns, rows
+        area = {"x": left, "y": top, "width": right - left, "height": bottom - top}
+        yield {"name": f"{index}", "kind": kind, "weight": rng.randint(0, 3), **area}
+        columns = rng.choice([draw_extent(width), draw_neighbour(columns, width)])
+        rows = rng.choice([draw_extent(height), draw_neighbour(rows, height)])
+
+
+def draw_shape():
+    largest_term = rng.choice([4, 20, LARGEST])
+    return {
+        "name": "it",
+        "ratio": f"{draw_length(largest_term)}:{draw_length(largest_term)}",
+        "caption_percent": rng.choice([0, 15, 90, rng.randint(0, 90)]),
+        "caption_edge": rng.choice(["top", "bottom"]),
+        "min_width": rng.choice([1, draw_length(LARGEST)]),
+    }
+
+
 ann = {"name": "Ann", "kind": "required", "x": 690001, "y": 400000, "width": 10000, "height": 10000}
 tower = {"name": "tower", "kind": "optional", "x": 700000, "y": 0, "width": 100000, "height": 550000}
 square = check(800000, 600000, [ann, tower], {"name": "square", "ratio": "1:1"})
 assert square["padding"]["forced_by"] == ["Ann", "tower"]
+
+for _ in range(5000):
+    width, height = draw_length(LARGEST), draw_length(LARGEST)
+    check(width, height, list(draw_marks(width, height)), draw_shape())
+
+# A huge image and a plain ratio leave the most sizes to choose from.
+for _ in range(5000):
+    width, height = rng.randint(LARGEST // 2, LARGEST), rng.randint(LARGEST // 2, LARGEST)
+    shape = {**draw_shape(), "ratio": rng.choice(["1:1", "3:1", "2:3"]), "min_width": 1}
+    check(width, height, list(draw_marks(width, height)), shape)
