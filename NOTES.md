@@ -1,22 +1,14 @@
 # Notes
 
 ## Open questions
-1. Should there be a limit on time, or on the number of marks? There's none, and a request of 35 KB
-   can take 25 seconds (README.md has the figures). Until there is, a service that lets uploaders
-   choose the marks needs a timeout of its own.
-2. May a change for speed alter who is blamed, where several sets of subjects would be fair? Today
-   the names are kept as they were, so blame has an older search of its own, which can take a few
-   seconds on an image of gigapixels. Using the same search as for the crop would end that and
-   remove code. In trials it changed the names for 1% of photos with up to 12 marks, and for 12% of
-   those with up to 60.
-3. Should a crop that's all caption be allowed? Today it is, if no subject is required. A 4000x3000
+1. Should a crop that's all caption be allowed? Today it is, if no subject is required. A 4000x3000
    photo with one optional subject that leaves a border of one pixel gets a square of 1x1, with a
    caption of 1x1, since that needs no padding. `min_width` prevents it. The alternatives are to
    demand a clear part, or to give the three usual shapes a `min_width`.
-4. If the image is too small for a shape, should the subjects that add to the padding be named? Today
+2. If the image is too small for a shape, should the subjects that add to the padding be named? Today
    nobody is. A 4000x3000 photo needs one row of padding for a square at least 3001 wide. A required
    subject that's 3998 wide makes that 998 rows, and the report still blames only the image's size.
-5. Should some names be refused? Today any that isn't blank is taken. In the text report, "Ann, Bob"
+3. Should some names be refused? Today any that isn't blank is taken. In the text report, "Ann, Bob"
    reads as two subjects. `--json` gives names back exactly, so DEL, the control characters U+0080 to
    U+009F and marks that reverse text all reach a terminal that shows it. The text report replaces
    those.
@@ -42,7 +34,10 @@
 - The three shapes are a square of 1:1, a banner of 3:1 and a card of 2:3, each with a caption over
   its bottom 15%. The input can ask for others.
 - Sizes, weights and the terms of a ratio go up to 1,000,000, and a caption up to 90%, so that all
-  arithmetic is exact. The number of marks has no limit.
+  arithmetic is exact.
+- There's no limit on time or on the number of marks. A few marks take a fraction of a second.
+- Where several sets of subjects would be fair to blame, a new version may name a different one. The
+  same input always gives the same names.
 
 ## Other rules
 - A rectangle that only touches the edge of the frame or of the caption isn't cut or covered.

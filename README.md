@@ -78,11 +78,11 @@ optional subject is either that or wholly outside it. Among those, the first dif
 
 So a crop may shrink a long way to lose a blemish. Set `min_width` to stop that.
 
-A few marks usually take milliseconds, whatever the image's size and proportions. A thousand
-scattered marks take about a second. Time grows with the square of their number beyond that, and
+A few marks take milliseconds, blame included, whatever the image's size and proportions. A thousand
+scattered marks take under a second. Time grows with the square of their number beyond that, and
 faster if hundreds of subjects force padding together: a mosaic of 400 subjects that all touch takes
-about 25 seconds. On an image with sides of hundreds of thousands of pixels, a few subjects that
-only just force padding can take a few seconds for each shape.
+about 10 seconds. There's no limit on time or on the number of marks, so a service needs a timeout of
+its own.
 
 ## What's proved, and what's tested
 
@@ -122,5 +122,5 @@ These are only tested:
 - The text report. It's compared with a model that tries every frame on tiny photos, and with the
   JSON on the largest image. The model also checks the crops, scores, lists and blame a second way.
 - Which subjects are blamed, when more than one set of them would be fair.
-- That a few marks are quick to crop, at any size.
+- That a few marks are quick to crop and to blame, at any size.
 - That reading and printing don't crash, and that the search doesn't run out of stack.

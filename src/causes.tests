@@ -62,7 +62,7 @@ test "of two who could be blamed, it's the one who sticks out further" (side: Be
   expect cause_of_padding(job) == :subjects([ann, far])
 }
 
-test "a fraction of a half pixel in the focus doesn't move the blame" {
+test "where either of two pairs would be fair to blame, just one is named" {
   // The dog forces padding with either of the others. Their centre is 1.67 across, and then 1.5.
   marks: List<Mark> = [
     Mark { name: "dog", kind: :optional, rect: Rect.at(1, 4, 2, 3) },
@@ -71,7 +71,7 @@ test "a fraction of a half pixel in the focus doesn't move the blame" {
   ]
   job = Job(Photo { width: 5, height: 7, marks }, Shape { ratio: Ratio(1, 1), caption_percent: 15 })
   expect cause_of_padding(job) is some(:subjects(blamed))
-    and blamed.map(mark => mark.name) == ["dog", "Bob"]
+    and blamed.map(mark => mark.name) is ["dog", "Ann" | "Bob"]
 }
 
 test "nobody is blamed if the image is too small" {

@@ -2,7 +2,7 @@
 part proofs/hopes
 
 import ./geometry { Coordinate, Side, max_side }
-import ./photos { Centre, Mark, centre_of }
+import ./photos { Mark, centre_of }
 import ./regions { Region }
 import ./rules { Fill, Job, Rank, equal_products, is_fuller, length_inside, outranks, worth }
 import ./shapes { Offset, Placement, Scale }
@@ -227,14 +227,10 @@ fn rows_beyond(job: Job, mark: Mark) -> Int {
 }
 
 // The crop of the region's largest size that would be best if there were no marks.
-fn favourite(job: Job, region: Region) -> Placement {
+pub fn favourite(job: Job, region: Region) -> Placement {
   // The point midway between two crops is a whole number of half pixels, and the later crop only
   // wins if the focus is past it. Rounding up never changes whether it is.
-  aimed_at(job.focus.rounded_up(), job, region)
-}
-
-// Of the least padded crops of the region's largest size, the first that's nearest to `aim`.
-pub fn aimed_at(aim: Centre, job: Job, region: Region) -> Placement {
+  aim = job.focus.rounded_up()
   Region { first, last } = region
   crop = job.shape.crop(Placement { scale: last.scale, x: 0, y: 0 })
   centre = centre_of(crop.clear)

@@ -44,11 +44,7 @@ pub fn Focus.distance_to(self, centre: Centre) -> i128 {
   (@weight * centre.x - @x).abs() + (@weight * centre.y - @y).abs()
 }
 
-// These round to half pixels.
-pub fn Focus.rounded_down(self) -> Centre {
-  Centre { x: Int(@x.floor_div(@weight)), y: Int(@y.floor_div(@weight)) }
-}
-
+// This rounds to half pixels.
 pub fn Focus.rounded_up(self) -> Centre {
   Centre { x: Int(-(-@x).floor_div(@weight)), y: Int(-(-@y).floor_div(@weight)) }
 }

@@ -2,9 +2,9 @@
 // it always harms a subject or can't beat the best crop so far, and is otherwise split.
 part proofs/search
 
-import ./hopes { Prospect, aimed_at, is_prospect_for, is_unbeaten_in, prospect_for }
+import ./hopes { Prospect, favourite, is_prospect_for, is_unbeaten_in, prospect_for }
 import ./photos { Mark }
-import ./regions { Region, bounds_hold }
+import ./regions { Region }
 import ./rules {
   Job, Rank, fill_has_limits, frames_grow, harms, is_fuller, outranks, ranks_are_ordered,
 }
@@ -21,7 +21,7 @@ pub fn best_crop(job: Job) -> Placement {
 
   // Starting from an unpadded crop, if there is one, saves looking at any that are padded.
   var best = job.rank(find_unpadded(job, job.photo.marks) else whole_image(job))
-  zone = Zone(everywhere(job), job.shape)
+  zone = everywhere(job)
   improve(job, zone, prospect_for(job, zone), edit best)
   prove every at: Placement {
     if job.allows(at) { not outranks(job.rank(at), best) }
@@ -56,54 +56,48 @@ pub fn whole_image(job: Job) -> Placement {
 }
 
 // The crops that are worth trying. Any that's larger than `whole_image` has more padding.
-fn everywhere(job: Job) -> Region {
-  claim result.first.scale == job.shape.least_scale()
-  claim job.shape.is_modest(result.last.scale)
+fn everywhere(job: Job) -> Zone {
+  claim result.scale.first == job.shape.least_scale()
+  claim job.shape.is_modest(result.scale.last)
   claim every at: Placement {
-    if job.fits([], at) { result.has(at) }
+    if job.fits([], at) { result.has(job.shape, at) }
   }
 
   scale = whole_image(job).scale
-  Region {
-    first: Placement {
-      scale: job.shape.least_scale(),
-      x: 1 - job.shape.width(scale),
-      y: 1 - job.shape.height(scale),
-    },
-    last: Placement { scale, x: job.photo.width - 1, y: job.photo.height - 1 },
+  first = Placement {
+    scale: job.shape.least_scale(),
+    x: 1 - job.shape.width(scale),
+    y: 1 - job.shape.height(scale),
   }
+
+  last = Placement { scale, x: job.photo.width - 1, y: job.photo.height - 1 }
+  Zone(Region { first, last }, job.shape)
 }
 
-// This goes by regions and not by zones, which can be quicker, because the crop that it comes to
-// first decides who is blamed for padding when there's a choice. See NOTES.md.
-fn find_unpadded_in(job: Job, marks: [Mark], region: Region) -> Placement? {
-  proved require region.first.scale >= job.shape.least_scale()
-  decreases region.extent()
-  claim if result is some(at) { region.has(at) and job.fits(marks, at) }
+fn find_unpadded_in(job: Job, marks: [Mark], zone: Zone) -> Placement? {
+  proved require zone.scale.first >= job.shape.least_scale()
+  decreases zone.extent()
+  claim if result is some(at) { zone.has(job.shape, at) and job.fits(marks, at) }
   claim if result is none {
     every at: Placement {
-      if region.has(at) { not job.fits(marks, at) }
+      if zone.has(job.shape, at) { not job.fits(marks, at) }
     }
   }
 
   image = job.photo.image()
-  bounds = region.bounds(job.shape)
-  prove every at: Placement {
-    if region.has(at) { bounds.hold_for(job.shape.crop(at)) }
-  } by {
-    bounds_hold(region, job.shape, at)
-  }
-
+  narrow = try zone.narrowed(job.shape)
+  bounds = narrow.bounds(job.shape)
   if bounds.is_always_padded(image) or marks.any(mark => bounds.always_harms(mark)) { return none }
 
+  // The favourite may be outside the zone, where it could harm marks that aren't at risk inside.
   at_risk = marks.filter(mark => bounds.may_harm(mark))
+  at = favourite(job, narrow.region())
+  if narrow.has(job.shape, at) and not job.is_padded(at) {
+    crop = job.shape.crop(at)
+    if not at_risk.any(mark => harms(crop, mark)) { return at }
+  }
 
-  // It needn't be the best centred, but aiming elsewhere would change who is blamed.
-  at = aimed_at(job.focus.rounded_down(), job, region)
-  crop = job.shape.crop(at)
-  if not job.is_padded(at) and not at_risk.any(mark => harms(crop, mark)) { return at }
-
-  (before, after) = try region.split(job.shape, image, at_risk)
+  (before, after) = try narrow.split(job.shape, image, at_risk)
   find_unpadded_in(job, at_risk, before) else find_unpadded_in(job, at_risk, after)
 }
 

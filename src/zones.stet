@@ -1,4 +1,4 @@
-// Sets of crops with a range for each edge, for the search for the best crop.
+// Sets of crops with a range for each edge, which the searches divide.
 //
 // A Region only has ranges for the left and top edges. It can't hold just the crops whose right
 // edge is past some line, since their x differs for each size. So where marks' edges are close
@@ -14,7 +14,7 @@ import ./shapes {
 // This includes both ends.
 pub data Span { first: Coordinate, last: Coordinate } where first <= last
 
-pub spec fn Span.has(self, value: Int) -> Bool { @first <= value <= @last }
+pub fn Span.has(self, value: Int) -> Bool { @first <= value <= @last }
 pub fn Span.length(self) -> Int { @last - @first }
 
 // The part that's from `low` to `high`, if there is any.
@@ -31,7 +31,7 @@ pub data Zone { scale: Span, left: Span, right: Span, top: Span, line: Span, bot
     -max_offset <= left.first and left.last <= max_offset,
     -max_offset <= top.first and top.last <= max_offset
 
-pub spec fn Zone.has(self, shape: Shape, at: Placement) -> Bool {
+pub fn Zone.has(self, shape: Shape, at: Placement) -> Bool {
   crop = shape.crop(at)
   @scale.has(at.scale)
     and @left.has(crop.frame.left)

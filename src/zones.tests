@@ -10,6 +10,23 @@ fn squares(scale: Span, x: Span, y: Span) -> Zone {
   Zone(Region { first, last: Placement { scale: scale.last, x: x.last, y: y.last } }, square)
 }
 
+// Splits as far as the search would, and lists the ranges of x in which the mark is unharmed.
+fn safe_ranges(within: Zone, mark: Mark) -> List<(Int, Int)> {
+  zone = within.narrowed(square) else return []
+  bounds = zone.bounds(square)
+  if bounds.always_harms(mark) { return [] }
+  if not bounds.may_harm(mark) { return [(zone.left.first, zone.left.last)] }
+
+  (before, after) = zone.split(square, image, [mark]) else panic("one crop is never in doubt")
+  safe_ranges(before, mark) + safe_ranges(after, mark)
+}
+
+test "one size splits into the ranges where a subject is wholly out, in and out again" {
+  dog = Mark { name: "dog", kind: :optional, rect: Rect.at(40, 5, 10, 10) }
+  zone = squares(span(30, 30), span(0, 70), span(0, 0))
+  expect safe_ranges(zone, dog) == [(0, 10), (20, 40), (50, 70)]
+}
+
 test "the bounds take in the caption of the smallest and the largest crop" {
   bounds = squares(span(20, 40), span(0, 5), span(1, 3)).bounds(square)
   expect bounds.outer.clear == Rect { left: 0, top: 1, right: 45, bottom: 39 }

@@ -12,14 +12,14 @@ proof fn unpadded_is_better(job: Job, unpadded: Placement, other: Placement) {
 
 // An allowed crop that isn't in `everywhere` is larger than `whole_image`, and shows no more.
 proof fn nothing_better_elsewhere(job: Job, best: Rank, at: Placement) {
-  require is_unbeaten_in(job, Zone(everywhere(job), job.shape), best), job.allows(at)
+  require is_unbeaten_in(job, everywhere(job), best), job.allows(at)
 
   claim not outranks(job.rank(at), best)
 
   whole = whole_image(job)
-  prove everywhere(job).has(whole)
+  prove everywhere(job).has(job.shape, whole)
   if at.scale <= whole.scale {
-    prove everywhere(job).has(at)
+    prove everywhere(job).has(job.shape, at)
   } else {
     fill_has_limits(job, at)
     frames_grow(job, whole, at)
