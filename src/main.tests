@@ -203,6 +203,91 @@ test "two subjects that only just force padding are blamed promptly" with scenar
   })
 }
 
+test "a subject that nearly fills the photo is kept, sooner than crop to a caption" with scenarios {
+  input = `
+    {"width": 4000, "height": 3000,
+     "marks": [
+       {"name": "painting", "kind": "optional", "x": 1, "y": 1, "width": 3998, "height": 2998}],
+     "shapes": [{"name": "square", "ratio": "1:1"}]}
+    `
+  expected = """
+    square: 3998x3998 at (1, -199), score 1
+      padding: left 0, top 199, right 0, bottom 799
+      forced by: painting
+      caption: 3998x600 at (1, 3199)
+      kept: painting
+
+    """
+  with_tool(() => {
+    expect run_command("", input: input) == CommandResult { stdout: expected }
+  })
+}
+
+test "the caption never covers all that's left of the photo" with scenarios {
+  input = `
+    {"width": 4000, "height": 3000,
+     "marks": [
+       {"name": "tower", "kind": "optional", "x": 0, "y": 100, "width": 4000, "height": 2900}],
+     "shapes": [{"name": "strip", "ratio": "8:1", "min_width": 1600, "caption_percent": 50}]}
+    `
+  expected = """
+    strip: 46400x5800 at (-21200, 100), score 1
+      padding: left 21200, top 0, right 21200, bottom 2900
+      forced by: tower
+      caption: 46400x2900 at (-21200, 3000)
+      kept: tower
+
+    """
+  with_tool(() => {
+    expect run_command("", input: input) == CommandResult { stdout: expected }
+  })
+}
+
+test "a blemish isn't lost by cropping to a caption" with scenarios {
+  input = `
+    {"width": 4000, "height": 3000,
+     "marks": [
+       {"name": "haze", "kind": "blemish", "x": 0, "y": 0, "width": 3999, "height": 3000}],
+     "shapes": [{"name": "square", "ratio": "1:1"}]}
+    `
+  expected = """
+    square: 3000x3000 at (500, 0), score -1
+      caption: 3000x450 at (500, 2550)
+      blemishes: haze
+
+    """
+  with_tool(() => {
+    expect run_command("", input: input) == CommandResult { stdout: expected }
+  })
+}
+
+test "an image with no room beside its caption is too small" with scenarios {
+  input = `
+    {"width": 1, "height": 1,
+     "shapes": [
+       {"name": "square", "ratio": "1:1"},
+       {"name": "headed", "ratio": "1:1", "caption_edge": "top"},
+       {"name": "bare", "ratio": "1:1", "caption_percent": 0}]}
+    `
+  expected = """
+    square: 2x2 at (-1, 0), score 0
+      padding: left 1, top 0, right 0, bottom 1
+      the image is too small for this shape
+      caption: 2x1 at (-1, 1)
+
+    headed: 2x2 at (-1, -1), score 0
+      padding: left 1, top 1, right 0, bottom 0
+      the image is too small for this shape
+      caption: 2x1 at (-1, -1)
+
+    bare: 1x1 at (0, 0), score 0
+
+    """
+  with_tool(() => {
+    expect run_command("", input: input) == CommandResult { stdout: expected }
+  })
+}
+
 fn mark_fields(rect: Rect) -> Text {
   Rect { left, top, right, bottom } = rect
   """
