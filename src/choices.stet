@@ -41,6 +41,13 @@ pub fn choose(photo: Photo, name: Str, shape: Shape) -> Choice {
     }
   }
 
+  claim is_partly_visible(result, Rect {
+    left: 0,
+    top: 0,
+    right: photo.width,
+    bottom: photo.height,
+  })
+
   claim result.crop.width * shape.ratio.height == result.crop.height * shape.ratio.width
   claim result.crop.width >= shape.min_width
   claim has_caption_strip(result, shape)
@@ -148,10 +155,16 @@ spec fn Area.has_pixel(self, x: Int, y: Int) -> Bool {
   @x <= x < @x + @width and @y <= y < @y + @height
 }
 
+spec fn is_visible(choice: Choice, x: Int, y: Int) -> Bool {
+  choice.crop.has_pixel(x, y) and not (choice.caption is some(strip) and strip.has_pixel(x, y))
+}
+
 spec fn is_all_visible(choice: Choice, rect: Rect) -> Bool {
-  every x in rect.left..rect.right, y in rect.top..rect.bottom {
-    choice.crop.has_pixel(x, y) and not (choice.caption is some(strip) and strip.has_pixel(x, y))
-  }
+  every x in rect.left..rect.right, y in rect.top..rect.bottom { is_visible(choice, x, y) }
+}
+
+spec fn is_partly_visible(choice: Choice, rect: Rect) -> Bool {
+  any x in rect.left..rect.right, y in rect.top..rect.bottom { is_visible(choice, x, y) }
 }
 
 spec fn is_all_outside(choice: Choice, rect: Rect) -> Bool {

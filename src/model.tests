@@ -95,6 +95,7 @@ fn Scene.candidates(self, marks: [Mark], max_height: Int) -> List<Candidate> {
           :bottom => Rect { ..frame, top: top + height - strip }
         }
 
+        if shared_pixels(frame, image) == shared_pixels(caption, image) { continue }
         score = score_of(marks, frame, caption) else continue
         padding = pixels(frame) - shared_pixels(frame, image)
         found.push(Candidate { frame, caption, score, padding })
