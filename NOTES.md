@@ -1,14 +1,10 @@
 # Notes
 
 ## Open questions
-1. Should a crop that's all caption be allowed? Today it is, if no subject is required. A 4000x3000
-   photo with one optional subject that leaves a border of one pixel gets a square of 1x1, with a
-   caption of 1x1, since that needs no padding. `min_width` prevents it. The alternatives are to
-   demand a clear part, or to give the three usual shapes a `min_width`.
-2. If the image is too small for a shape, should the subjects that add to the padding be named? Today
+1. If the image is too small for a shape, should the subjects that add to the padding be named? Today
    nobody is. A 4000x3000 photo needs one row of padding for a square at least 3001 wide. A required
    subject that's 3998 wide makes that 998 rows, and the report still blames only the image's size.
-3. Should some names be refused? Today any that isn't blank is taken. In the text report, "Ann, Bob"
+2. Should some names be refused? Today any that isn't blank is taken. In the text report, "Ann, Bob"
    reads as two subjects. `--json` gives names back exactly, so DEL, the control characters U+0080 to
    U+009F and marks that reverse text all reach a terminal that shows it. The text report replaces
    those.
@@ -22,6 +18,7 @@
 6. The subjects that are blamed for padding really force it, and without them there would be none.
 7. Of the allowed crops with the best padding, score and size, none is nearer the exact weighted
    centre of my required subjects than the one that I get.
+8. Some of my photo always shows clear of the caption.
 
 ## Rules that the owner has settled
 - The caption never covers an optional subject. It's wholly in the clear or wholly outside.
@@ -32,7 +29,7 @@
   the best centring. So a crop shrinks as far as it must to lose a blemish or to do without padding,
   unless its shape has a `min_width`.
 - The three shapes are a square of 1:1, a banner of 3:1 and a card of 2:3, each with a caption over
-  its bottom 15%. The input can ask for others.
+  its bottom 15% and no `min_width`. The input can ask for others.
 - Sizes, weights and the terms of a ratio go up to 1,000,000, and a caption up to 90%, so that all
   arithmetic is exact.
 - There's no limit on time or on the number of marks. A few marks take a fraction of a second.
@@ -41,7 +38,6 @@
 
 ## Other rules
 - A rectangle that only touches the edge of the frame or of the caption isn't cut or covered.
-- A padded frame always shows some of the image.
 - Where several sets of subjects could take the blame for padding, one is named. It favours required
   subjects, and those that stick out furthest.
 - No bystander is blamed. Each blamed subject is one of a group that forces padding, and wouldn't

@@ -64,8 +64,9 @@ Numbers are whole, and at most 1,000,000. An unknown field is refused.
 
 ## Which crop is best
 
-A crop is allowed if each required subject is wholly in it and clear of the caption, and each
-optional subject is either that or wholly outside it. Among those, the first difference decides:
+A crop is allowed if at least one pixel of the image is in its clear part, which is the part that the
+caption leaves. Each required subject has to be wholly in the clear part, and each optional subject
+either that or wholly outside the crop. Among those, the first difference decides:
 
 1. The least padding, as a share of the crop.
 2. The highest score: the weights of the optional subjects that it keeps, less those of the
@@ -90,8 +91,9 @@ These are proved of every answer, up to the numbers and names that are to be pri
 
 - No pixel of a required subject is cut off or under the caption. The same goes for an optional
   subject, unless none of it is in the crop.
-- The crop has exactly the requested proportions, is at least `min_width` wide, shows some of the
-  image, and has a caption strip of the requested height along the requested edge.
+- Some of the image shows clear of the caption.
+- The crop has exactly the requested proportions, is at least `min_width` wide, and has a caption
+  strip of the requested height along the requested edge.
 - It's better than every other allowed crop, of any size and in any place, by the five steps above.
   So it has the least padding, and no crop that's otherwise as good is nearer the exact centre.
 - There's padding only if no crop without padding is allowed, and it's exactly what the crop reaches

@@ -4,7 +4,7 @@ import ./photos { Mark, centre_of }
 import ./promises {
   Frame, forces_padding, has_shape, has_smaller_share_of_padding, is_allowed, is_best, is_better,
   is_kept, is_left_out, is_unharmed, is_visible_blemish, names_of, off_centre, padding_pixels,
-  points_for, score_of, would_do,
+  points_for, score_of, shows_image, would_do,
 }
 import ./rules { Job, fill_has_limits, harms, is_fuller, keeps, outranks, shows, worth }
 import ./search { whole_image }
@@ -101,11 +101,20 @@ pub proof fn lists_agree(job: Job, at: Placement, frame: Frame) {
   )
 }
 
+proof fn usable_agrees(job: Job, at: Placement) {
+  spec frame = frame_at(job.shape, at)
+  claim job.is_usable(at)
+    == (has_shape(job.shape, frame) and shows_image(job.photo, job.shape, frame))
+
+  crops_agree(job.shape, at)
+  edges_decide(frame.clear_part(job.shape), job.photo.image())
+}
+
 proof fn allowed_agrees(job: Job, at: Placement) {
   claim job.allows(at) == is_allowed(job.photo, job.shape, frame_at(job.shape, at))
 
   marks_agree(job, at)
-  edges_decide(frame_at(job.shape, at), job.photo.image())
+  usable_agrees(job, at)
 }
 
 proof fn fitting_agrees(job: Job, marks: [Mark], at: Placement) {
@@ -114,7 +123,7 @@ proof fn fitting_agrees(job: Job, marks: [Mark], at: Placement) {
   claim job.fits(marks, at) == would_do(job.photo, job.shape, marks, frame_at(job.shape, at))
 
   marks_agree(job, at)
-  crops_agree(job.shape, at)
+  usable_agrees(job, at)
 }
 
 // Whether the search can describe this frame, whose numbers may be too large for it.

@@ -170,10 +170,10 @@ test "a sliver of an image with one long subject is answered promptly" with scen
      "shapes": [{"name": "strip", "ratio": "14:1", "caption_percent": 90, "caption_edge": "top"}]}
     `
   expected = """
-    strip: 14x1 at (-7, 199981), score 0
-      padding: left 7, top 0, right 6, bottom 0
+    strip: 140x10 at (-70, 199972), score 0
+      padding: left 70, top 0, right 69, bottom 0
       the image is too small for this shape
-      caption: 14x1 at (-7, 199981)
+      caption: 140x9 at (-70, 199972)
       left out: pole
 
     """

@@ -63,16 +63,23 @@ pub spec fn is_unharmed(shape: Shape, frame: Frame, mark: Mark) -> Bool {
   mark.kind is :blemish or is_kept(shape, frame, mark) or is_left_out(frame, mark)
 }
 
-// Rules 1 to 3. Even a padded frame has to show some of the image.
+// Rule 8.
+pub spec fn shows_image(photo: Photo, shape: Shape, frame: Frame) -> Bool {
+  image = Rect { left: 0, top: 0, right: photo.width, bottom: photo.height }
+  frame.clear_part(shape).has_some_of(image)
+}
+
+// Rules 1 to 3, and 8.
 pub spec fn is_allowed(photo: Photo, shape: Shape, frame: Frame) -> Bool {
   has_shape(shape, frame)
-    and frame.has_some_of(Rect { left: 0, top: 0, right: photo.width, bottom: photo.height })
+    and shows_image(photo, shape, frame)
     and every mark in photo.marks { is_unharmed(shape, frame, mark) }
 }
 
 // Whether this frame would do without padding, if these were the photo's marks.
 pub spec fn would_do(photo: Photo, shape: Shape, marks: [Mark], frame: Frame) -> Bool {
   has_shape(shape, frame)
+    and shows_image(photo, shape, frame)
     and 0 <= frame.x <= photo.width - frame.width
     and 0 <= frame.y <= photo.height - frame.height
     and every mark in marks { is_unharmed(shape, frame, mark) }

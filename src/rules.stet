@@ -31,18 +31,20 @@ pub fn Job.new(take photo: Photo, shape: Shape) -> Job {
   Job { photo, shape, focus }
 }
 
+// Whether this crop would be allowed if the photo had no marks.
+pub fn Job.is_usable(self, at: Placement) -> Bool {
+  clear = @shape.crop(at).clear
+  clear.width() >= @shape.min_width and clear.height() > 0 and clear.overlaps(@photo.image())
+}
+
 pub fn Job.allows(self, at: Placement) -> Bool {
   crop = @shape.crop(at)
-  crop.frame.width() >= @shape.min_width
-    and crop.frame.overlaps(@photo.image())
-    and not @photo.marks.any(mark => harms(crop, mark))
+  @is_usable(at) and not @photo.marks.any(mark => harms(crop, mark))
 }
 
 // Whether this crop would be allowed, and need no padding, if these were the photo's marks.
 pub spec fn Job.fits(self, marks: [Mark], at: Placement) -> Bool {
-  @shape.width(at.scale) >= @shape.min_width
-    and not @is_padded(at)
-    and every mark in marks { not harms(@shape.crop(at), mark) }
+  @is_usable(at) and not @is_padded(at) and every mark in marks { not harms(@shape.crop(at), mark) }
 }
 
 pub spec fn Job.needs_padding(self, marks: [Mark]) -> Bool {

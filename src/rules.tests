@@ -41,6 +41,17 @@ test "a crop is wide enough, and shows some of the image" {
   expect not job.allows(each(square(9, 0, 0), square(10, -10, 0)))
 }
 
+test "some of the image is in the clear part" {
+  job = job_with(:blemish, Rect.at(0, 0, 1, 1))
+  expect job.allows(square(10, 0, -7))
+  expect not job.allows(square(10, 0, -8))
+
+  // The smallest square is all caption, even in the middle of the image.
+  any_width = Job(job.photo, Shape { ..job.shape, min_width: 1 })
+  expect any_width.allows(square(2, 50, 50))
+  expect not any_width.allows(square(1, 50, 50))
+}
+
 test "crops rank by padding, score, size, centring and position" {
   job = job_with(:optional, Rect.at(0, 0, 10, 10))
   best_first = [

@@ -9,7 +9,7 @@ import ./rules {
   Job, Rank, fill_has_limits, frames_grow, harms, is_fuller, outranks, ranks_are_ordered,
 }
 import ./shapes { Placement }
-import ./zones { Zone }
+import ./zones { Span, Zone }
 
 pub fn best_crop(job: Job) -> Placement {
   claim job.allows(result)
@@ -71,7 +71,15 @@ fn everywhere(job: Job) -> Zone {
   }
 
   last = Placement { scale, x: job.photo.width - 1, y: job.photo.height - 1 }
-  Zone(Region { first, last }, job.shape)
+  zone = Zone(Region { first, last }, job.shape)
+
+  // The clear part has to reach the image.
+  line = match job.shape.caption_edge {
+    :top => Span { ..zone.line, last: job.photo.height - 1 }
+    :bottom => Span { ..zone.line, first: 1 }
+  }
+
+  Zone { ..zone, line }
 }
 
 fn find_unpadded_in(job: Job, marks: [Mark], zone: Zone) -> Placement? {

@@ -117,11 +117,13 @@ pub fn Shape.crop(self, at: Placement) -> Crop {
   Crop(frame, line, @caption_edge)
 }
 
-// The smallest scale that's wide enough.
+// The smallest scale that's wide enough, and that isn't all caption.
 pub fn Shape.least_scale(self) -> Scale {
-  claim every scale: Scale { (@width(scale) >= @min_width) == (scale >= result) }
+  claim every scale: Scale {
+    (@width(scale) >= @min_width and @height(scale) > @caption_height(scale)) == (scale >= result)
+  }
 
-  @min_width.ceil_div(@ratio.width)
+  @scale_to_hold(1, 1)
 }
 
 // The smallest scale that's wide enough, and whose clear part can hold a whole image.

@@ -52,6 +52,7 @@ def check_choice(marks, shape, choice):
     width, height = map(int, shape["ratio"].split(":"))
     assert crop["width"] * height == crop["height"] * width
     assert caption["height"] * 100 >= crop["height"] * shape["caption_percent"]
+    assert shared(crop, IMAGE) > shared(caption, IMAGE)
     assert ("padding" in choice) == (shared(crop, IMAGE) < pixels(crop))
     for each in marks:
         is_left_out = shared(each, crop) == 0 and each["kind"] == "optional"
