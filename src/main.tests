@@ -288,6 +288,74 @@ test "an image with no room beside its caption is too small" with scenarios {
   })
 }
 
+test "subjects that add to a small image's padding are named" with scenarios {
+  input = `
+    {"width": 1920, "height": 1080,
+     "marks": [
+       {"name": "Ann", "kind": "required", "x": 100, "y": 300, "width": 200, "height": 250},
+       {"name": "Bob", "kind": "required", "x": 1620, "y": 300, "width": 200, "height": 250}],
+     "shapes": [{"name": "card", "ratio": "2:3", "min_width": 800}]}
+    `
+  expected = """
+    card: 1720x2580 at (100, -672), score 0
+      padding: left 0, top 672, right 0, bottom 828
+      the image is too small for this shape
+      forced by: Ann, Bob
+      caption: 1720x387 at (100, 1521)
+      kept: Ann, Bob
+
+    """
+  with_tool(() => {
+    expect run_command("", input: input) == CommandResult { stdout: expected }
+  })
+}
+
+test "--json says that the image is too small only for the shapes that it is" with scenarios {
+  input = `
+    {"width": 1920, "height": 1080,
+     "marks": [
+       {"name": "Ann", "kind": "required", "x": 100, "y": 300, "width": 200, "height": 250},
+       {"name": "Bob", "kind": "required", "x": 1620, "y": 300, "width": 200, "height": 250},
+       {"name": "dog", "kind": "optional", "x": 900, "y": 700, "width": 100, "height": 100}],
+     "shapes": [
+       {"name": "card", "ratio": "2:3", "min_width": 800},
+       {"name": "square", "ratio": "1:1"}]}
+    `
+  expected = `{"crops":[{"shape":"card","crop":{"x":100,"y":-672,"width":1720,"height":2580},`
+    + `"caption":{"x":100,"y":1521,"width":1720,"height":387},`
+    + `"score":1,"kept":["Ann","Bob","dog"],"left_out":[],"blemishes":[],`
+    + `"padding":{"left":0,"top":672,"right":0,"bottom":828,"forced_by":["Ann","Bob"],"too_small":true}},`
+    + `{"shape":"square","crop":{"x":100,"y":-306,"width":1720,"height":1720},`
+    + `"caption":{"x":100,"y":1156,"width":1720,"height":258},`
+    + `"score":1,"kept":["Ann","Bob","dog"],"left_out":[],"blemishes":[],`
+    + `"padding":{"left":0,"top":306,"right":0,"bottom":334,"forced_by":["Ann","Bob"]}}]}`
+  with_tool(() => {
+    expect run_command("--json", input: input) == CommandResult { stdout: expected + "\n" }
+  })
+}
+
+test "a subject that leaves a small image's share of padding the same isn't named" with scenarios {
+  input = `
+    {"width": 1024, "height": 768,
+     "marks": [
+       {"name": "bus", "kind": "required", "x": 12, "y": 200, "width": 1000, "height": 300}],
+     "shapes": [
+       {"name": "roomy", "ratio": "1:1", "min_width": 1000},
+       {"name": "tight", "ratio": "1:1", "min_width": 999}]}
+    `
+  expected = `{"crops":[{"shape":"roomy","crop":{"x":12,"y":-75,"width":1000,"height":1000},`
+    + `"caption":{"x":12,"y":775,"width":1000,"height":150},`
+    + `"score":0,"kept":["bus"],"left_out":[],"blemishes":[],`
+    + `"padding":{"left":0,"top":75,"right":0,"bottom":157,"forced_by":[],"too_small":true}},`
+    + `{"shape":"tight","crop":{"x":12,"y":-75,"width":1000,"height":1000},`
+    + `"caption":{"x":12,"y":775,"width":1000,"height":150},`
+    + `"score":0,"kept":["bus"],"left_out":[],"blemishes":[],`
+    + `"padding":{"left":0,"top":75,"right":0,"bottom":157,"forced_by":["bus"],"too_small":true}}]}`
+  with_tool(() => {
+    expect run_command("--json", input: input) == CommandResult { stdout: expected + "\n" }
+  })
+}
+
 fn mark_fields(rect: Rect) -> Text {
   Rect { left, top, right, bottom } = rect
   """
