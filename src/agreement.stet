@@ -111,7 +111,7 @@ proof fn usable_agrees(job: Job, at: Placement) {
 }
 
 proof fn allowed_agrees(job: Job, at: Placement) {
-  claim job.allows(at) == is_allowed(job.photo, job.shape, frame_at(job.shape, at))
+  claim job.allows(at) == is_allowed(job.photo, job.shape, job.photo.marks, frame_at(job.shape, at))
 
   marks_agree(job, at)
   usable_agrees(job, at)
@@ -241,7 +241,7 @@ pub proof fn best_agrees(job: Job, best: Placement) {
 
   allowed_agrees(job, best)
   prove every other: Frame {
-    if is_allowed(job.photo, job.shape, other) and other != frame {
+    if is_allowed(job.photo, job.shape, job.photo.marks, other) and other != frame {
       is_better(job.photo, job.shape, frame, other)
     }
   } by {

@@ -5,8 +5,8 @@ import ./causes { cause_of_padding }
 import ./geometry { Rect }
 import ./photos { Mark, Photo }
 import ./promises {
-  Frame, forces_padding, is_best, is_cause, is_fair_blame, is_kept, is_left_out, is_visible_blemish,
-  names_of, score_of,
+  Frame, forces_padding, has_extra_padding, is_best, is_cause, is_fair_blame, is_kept, is_left_out,
+  is_visible_blemish, names_of, score_of,
 }
 import ./rules { Job, keeps, shows }
 import ./search { best_crop }
@@ -57,6 +57,10 @@ pub fn choose(photo: Photo, name: Str, shape: Shape) -> Choice {
   claim has_exact_padding(result, photo)
   claim (result.padding is not none) == forces_padding(photo, shape, photo.marks)
   claim if result.padding is some(padding) { is_fair_blame(photo, shape, padding.forced_by) }
+
+  // Somebody is named just when the image's size alone would have needed less padding than this.
+  claim (result.padding is some(padding) and not padding.forced_by.is_empty())
+    == has_extra_padding(photo, shape, result.crop.frame())
 
   // It's allowed, and is better than any other crop that is.
   claim is_best(photo, shape, result.crop.frame())

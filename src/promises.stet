@@ -69,20 +69,18 @@ pub spec fn shows_image(photo: Photo, shape: Shape, frame: Frame) -> Bool {
   frame.clear_part(shape).has_some_of(image)
 }
 
-// Rules 1 to 3, and 8.
-pub spec fn is_allowed(photo: Photo, shape: Shape, frame: Frame) -> Bool {
+// Rules 1 to 3, and 8, if these were the photo's marks.
+pub spec fn is_allowed(photo: Photo, shape: Shape, marks: [Mark], frame: Frame) -> Bool {
   has_shape(shape, frame)
     and shows_image(photo, shape, frame)
-    and every mark in photo.marks { is_unharmed(shape, frame, mark) }
+    and every mark in marks { is_unharmed(shape, frame, mark) }
 }
 
 // Whether this frame would do without padding, if these were the photo's marks.
 pub spec fn would_do(photo: Photo, shape: Shape, marks: [Mark], frame: Frame) -> Bool {
-  has_shape(shape, frame)
-    and shows_image(photo, shape, frame)
+  is_allowed(photo, shape, marks, frame)
     and 0 <= frame.x <= photo.width - frame.width
     and 0 <= frame.y <= photo.height - frame.height
-    and every mark in marks { is_unharmed(shape, frame, mark) }
 }
 
 pub spec fn forces_padding(photo: Photo, shape: Shape, marks: [Mark]) -> Bool {
@@ -100,6 +98,13 @@ pub spec fn padding_pixels(photo: Photo, frame: Frame) -> Int {
 
 pub spec fn has_smaller_share_of_padding(photo: Photo, a: Frame, b: Frame) -> Bool {
   padding_pixels(photo, a) * b.pixels() < padding_pixels(photo, b) * a.pixels()
+}
+
+// Whether this frame has a greater share of padding than the least that the unmarked image needs.
+pub spec fn has_extra_padding(photo: Photo, shape: Shape, frame: Frame) -> Bool {
+  any other: Frame {
+    is_allowed(photo, shape, [], other) and has_smaller_share_of_padding(photo, other, frame)
+  }
 }
 
 // How far a point is from the weighted centre of the required subjects, across plus down. All of
@@ -133,8 +138,10 @@ pub spec fn is_better(photo: Photo, shape: Shape, a: Frame, b: Frame) -> Bool {
 
 // Rules 5 and 7, and the least padding of rule 4. Only one frame can meet this.
 pub spec fn is_best(photo: Photo, shape: Shape, frame: Frame) -> Bool {
-  is_allowed(photo, shape, frame) and every other: Frame {
-    if is_allowed(photo, shape, other) and other != frame { is_better(photo, shape, frame, other) }
+  is_allowed(photo, shape, photo.marks, frame) and every other: Frame {
+    if is_allowed(photo, shape, photo.marks, other) and other != frame {
+      is_better(photo, shape, frame, other)
+    }
   }
 }
 
