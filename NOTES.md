@@ -1,10 +1,7 @@
 # Notes
 
 ## Open questions
-1. If the image is too small for a shape, should the subjects that add to the padding be named? Today
-   nobody is. A 4000x3000 photo needs one row of padding for a square at least 3001 wide. A required
-   subject that's 3998 wide makes that 998 rows, and the report still blames only the image's size.
-2. Should some names be refused? Today any that isn't blank is taken. In the text report, "Ann, Bob"
+1. Should some names be refused? Today any that isn't blank is taken. In the text report, "Ann, Bob"
    reads as two subjects. `--json` gives names back exactly, so DEL, the control characters U+0080 to
    U+009F and marks that reverse text all reach a terminal that shows it. The text report replaces
    those.
@@ -15,10 +12,12 @@
 3. A crop is whole pixels, in exactly the proportions that I asked for, with room for my caption.
 4. My photo is padded only if no crop would do, and then by as little as will do.
 5. No crop that keeps these rules is better than the one that I get.
-6. The subjects that are blamed for padding really force it, and without them there would be none.
+6. If my subjects make the padding greater than my image's size alone would, I'm told who. They
+   really force it, and without them it would be no greater.
 7. Of the allowed crops with the best padding, score and size, none is nearer the exact weighted
    centre of my required subjects than the one that I get.
 8. Some of my photo always shows clear of the caption.
+9. I'm told that my image is too small just when it is.
 
 ## Rules that the owner has settled
 - The caption never covers an optional subject. It's wholly in the clear or wholly outside.

@@ -37,8 +37,15 @@ With no file, it reads standard input. `--json` prints the same answer on one li
     {"crops":[{"shape":"tile","crop":{"x":20,"y":-28,"width":340,"height":340},"caption":{"x":20,"y":278,"width":340,"height":34},"score":0,"kept":["bus"],"left_out":[],"blemishes":[],"padding":{"left":0,"top":28,"right":0,"bottom":12,"forced_by":["bus"]}}]}
 
 Positions count from the top left corner of the unpadded image, so they're negative in padding above
-it or to its left. `padding` and `caption` are left out where there's none. `forced_by` is empty if
-the image is too small for the shape, whatever is in it.
+it or to its left. `padding` and `caption` are left out where there's none.
+
+Padding has two causes, and both may be given:
+
+- The image is *too small* for a shape if it would need padding with no marks at all. The text report
+  says so, and in JSON `padding` has `"too_small":true`. Otherwise that field is left out.
+- Subjects *force* padding if every crop that's allowed with them alone has a greater share of
+  padding than the least that the unmarked image needs. `forced_by` names them, and is empty if the
+  photo's marks force nothing.
 
 It exits with 0, even if it pads. It exits with 1 for a mistake in the input, with 2 for a wrong
 option or a file that can't be read, and with 3 if output was lost.
@@ -100,9 +107,12 @@ These are proved of every answer, up to the numbers and names that are to be pri
   beyond the image.
 - The score is that crop's. The lists of what's kept, what's left out and which blemishes show have
   just the names that they should, in the order of the input.
-- The subjects in `forced_by` force padding by themselves, and the other marks don't. None is a
+- The image is called too small just when it would need padding with no marks.
+- Somebody is named just when the crop has a greater share of padding than the unmarked image needs.
+- Any subjects in `forced_by` force padding by themselves, and the other marks don't. None is a
   bystander: they make up separate groups, each of which forces padding, and wouldn't without any
-  one of its members. The list is empty just when the image is too small for the shape.
+  one of its members. If the required subjects force padding by themselves, so do those of them that
+  are named.
 - Choosing a crop comes to an end, though the proof doesn't say how soon. It doesn't overflow or
   crash, unless it runs out of stack or memory, or the score doesn't fit in 64 bits. That would take
   trillions of marks, and is checked as it runs.

@@ -1,12 +1,15 @@
 // Proofs that the rules which the search goes by mean just what promises.stet says.
 import ./geometry { Rect }
-import ./photos { Mark, centre_of }
+import ./photos { Mark, Photo, centre_of }
 import ./promises {
-  Frame, forces_padding, has_shape, has_smaller_share_of_padding, is_allowed, is_best, is_better,
-  is_kept, is_left_out, is_unharmed, is_visible_blemish, names_of, off_centre, padding_pixels,
-  points_for, score_of, shows_image, would_do,
+  Frame, forces_padding, has_extra_padding, has_shape, has_smaller_share_of_padding, is_allowed,
+  is_best, is_better, is_inside, is_kept, is_left_out, is_unharmed, is_visible_blemish, names_of,
+  needs_padding, off_centre, padding_pixels, points_for, score_of, shows_image, would_do,
 }
-import ./rules { Job, fill_has_limits, harms, is_fuller, keeps, outranks, shows, worth }
+import ./rules {
+  Job, equal_products, fill_has_limits, harms, is_fuller, keeps, none_is_fuller, outranks, shows,
+  worth,
+}
 import ./search { whole_image }
 import ./shapes { Placement, Shape, max_scale, only_multiples_match }
 
@@ -120,10 +123,15 @@ proof fn allowed_agrees(job: Job, at: Placement) {
 proof fn fitting_agrees(job: Job, marks: [Mark], at: Placement) {
   require every mark in marks { job.photo.marks.has(mark) }
 
-  claim job.fits(marks, at) == would_do(job.photo, job.shape, marks, frame_at(job.shape, at))
+  spec frame = frame_at(job.shape, at)
+  claim job.fits(marks, at)
+    == (is_allowed(job.photo, job.shape, marks, frame)
+      and not has_extra_padding(job.photo, job.shape, frame))
 
   marks_agree(job, at)
   usable_agrees(job, at)
+  extra_padding_agrees(job, frame)
+  shares_agree(job, job.fullest(), at)
 }
 
 // Whether the search can describe this frame, whose numbers may be too large for it.
@@ -146,7 +154,7 @@ spec fn placement_of(job: Job, frame: Frame) -> Placement {
 pub proof fn forcing_agrees(job: Job, marks: [Mark]) {
   require every mark in marks { job.photo.marks.has(mark) }
 
-  claim job.needs_padding(marks) == forces_padding(job.photo, job.shape, marks)
+  claim job.forces_padding(marks) == forces_padding(job.photo, job.shape, marks)
 
   prove every at: Placement {
     if job.fits(marks, at) { not forces_padding(job.photo, job.shape, marks) }
@@ -155,9 +163,137 @@ pub proof fn forcing_agrees(job: Job, marks: [Mark]) {
   }
 
   prove every frame: Frame {
-    if would_do(job.photo, job.shape, marks, frame) { not job.needs_padding(marks) }
+    if job.forces_padding(marks) and is_allowed(job.photo, job.shape, marks, frame) {
+      has_extra_padding(job.photo, job.shape, frame)
+    }
   } by {
-    fitting_agrees(job, marks, placement_of(job, frame))
+    if is_in_reach(job, frame) {
+      fitting_agrees(job, marks, placement_of(job, frame))
+    } else {
+      none_is_fuller(job, whole_image(job))
+      huge_frames_lose(job, job.fullest(), frame)
+      extra_padding_agrees(job, frame)
+    }
+  }
+}
+
+spec fn is_least_padded(photo: Photo, shape: Shape, marks: [Mark], frame: Frame) -> Bool {
+  is_allowed(photo, shape, marks, frame) and every other: Frame {
+    if is_allowed(photo, shape, marks, other) {
+      not has_smaller_share_of_padding(photo, other, frame)
+    }
+  }
+}
+
+proof fn fullest_agrees(job: Job) {
+  spec frame = frame_at(job.shape, job.fullest())
+  claim is_least_padded(job.photo, job.shape, [], frame)
+
+  usable_agrees(job, job.fullest())
+  prove every other: Frame {
+    if is_allowed(job.photo, job.shape, [], other) {
+      not has_smaller_share_of_padding(job.photo, other, frame)
+    }
+  } by {
+    if is_in_reach(job, other) {
+      usable_agrees(job, placement_of(job, other))
+      none_is_fuller(job, placement_of(job, other))
+      shares_agree(job, placement_of(job, other), job.fullest())
+    } else {
+      none_is_fuller(job, whole_image(job))
+      huge_frames_lose(job, job.fullest(), other)
+    }
+  }
+}
+
+proof fn extra_padding_agrees(job: Job, frame: Frame) {
+  require frame.pixels() > 0
+
+  spec least = frame_at(job.shape, job.fullest())
+  claim has_extra_padding(job.photo, job.shape, frame)
+    == has_smaller_share_of_padding(job.photo, least, frame)
+
+  fullest_agrees(job)
+  prove every other: Frame {
+    if is_allowed(job.photo, job.shape, [], other)
+        and has_smaller_share_of_padding(job.photo, other, frame) {
+      has_smaller_share_of_padding(job.photo, least, frame)
+    }
+  } by {
+    paddings_are_ordered(job.photo, other, least, frame)
+  }
+}
+
+// If a has no less padding than b, and b no less than c, then a has no less than c.
+proof fn paddings_are_ordered(photo: Photo, a: Frame, b: Frame, c: Frame) {
+  require a.pixels() > 0, b.pixels() > 0, c.pixels() > 0
+
+  claim if has_smaller_share_of_padding(photo, a, c) {
+    has_smaller_share_of_padding(photo, a, b) or has_smaller_share_of_padding(photo, b, c)
+  }
+}
+
+proof fn padding_is_outside(photo: Photo, frame: Frame) {
+  require frame.width > 0, frame.height > 0
+
+  claim padding_pixels(photo, frame) >= 0 and frame.pixels() > 0
+  claim (padding_pixels(photo, frame) == 0) == is_inside(photo, frame)
+
+  columns = frame.width - max(-frame.x, 0) - max(frame.x + frame.width - photo.width, 0)
+  rows = frame.height - max(-frame.y, 0) - max(frame.y + frame.height - photo.height, 0)
+  equal_products(max(columns, 0), max(rows, 0), frame.width, frame.height)
+}
+
+// The least padded frame shows whether some marks need padding.
+proof fn least_padding_decides(photo: Photo, shape: Shape, marks: [Mark], least: Frame) {
+  require is_least_padded(photo, shape, marks, least)
+
+  claim needs_padding(photo, shape, marks) == not is_inside(photo, least)
+
+  padding_is_outside(photo, least)
+  prove would_do(photo, shape, marks, least) == is_inside(photo, least)
+  prove every frame: Frame {
+    if would_do(photo, shape, marks, frame) { is_inside(photo, least) }
+  } by {
+    padding_is_outside(photo, frame)
+  }
+}
+
+pub proof fn too_small_agrees(job: Job) {
+  claim job.is_too_small() == needs_padding(job.photo, job.shape, [])
+
+  fullest_agrees(job)
+  least_padding_decides(job.photo, job.shape, [], frame_at(job.shape, job.fullest()))
+}
+
+// The best frame's own padding shows whether any is needed, and whether the marks force it.
+pub proof fn best_decides_padding(photo: Photo, shape: Shape, best: Frame) {
+  require is_best(photo, shape, best)
+
+  claim needs_padding(photo, shape, photo.marks) == not is_inside(photo, best)
+  claim forces_padding(photo, shape, photo.marks) == has_extra_padding(photo, shape, best)
+  claim if is_inside(photo, best) {
+    not has_extra_padding(photo, shape, best) and not needs_padding(photo, shape, [])
+  }
+
+  prove is_least_padded(photo, shape, photo.marks, best)
+
+  least_padding_decides(photo, shape, photo.marks, best)
+  padding_is_outside(photo, best)
+  prove would_do(photo, shape, [], best) == is_inside(photo, best)
+  prove every other: Frame {
+    if is_allowed(photo, shape, [], other) and has_smaller_share_of_padding(photo, other, best) {
+      forces_padding(photo, shape, photo.marks) and not is_inside(photo, best)
+    }
+  } by {
+    padding_is_outside(photo, other)
+    prove every frame: Frame {
+      if is_allowed(photo, shape, photo.marks, frame) {
+        has_smaller_share_of_padding(photo, other, frame)
+      }
+    } by {
+      paddings_are_ordered(photo, other, frame, best)
+    }
   }
 }
 

@@ -1,29 +1,27 @@
-// Works out which subjects force a photo to be padded.
+// Works out which subjects force a photo to have more padding than its size alone calls for.
 import ./agreement { forcing_agrees }
 import ./geometry { Rect }
 import ./photos { Mark }
-import ./promises { are_all_to_blame, are_separate, forces_padding, is_conflict }
+import ./promises { are_all_to_blame, are_separate, forces_padding, is_conflict, required_of }
 import ./rules { Job, harms }
-import ./search { find_unpadded }
+import ./search { find_fitting }
 
-pub type Cause =
-  | image_too_small       // Not even an unmarked photo of this size could be cropped.
-  | subjects(List<Mark>)  // These force padding, and the rest of the photo's marks don't.
-
-// Returns none if the photo needs no padding.
-pub fn cause_of_padding(job: Job) -> Cause? {
-  claim (result is not none) == job.needs_padding(job.photo.marks)
-  claim (result is some(:image_too_small)) == job.needs_padding([])
-  claim if result is some(:subjects(blamed)) {
+// These subjects force padding, and the rest of the photo's marks don't. Returns none if the marks
+// force nothing.
+pub fn cause_of_padding(job: Job) -> List<Mark>? {
+  claim (result is not none) == job.forces_padding(job.photo.marks)
+  claim if result is some(blamed) {
     blamed.all(mark => job.photo.marks.has(mark))
-      and job.needs_padding(blamed)
-      and not job.needs_padding(job.photo.marks.filter(mark => not blamed.has(mark)))
+      and job.forces_padding(blamed)
+      and not job.forces_padding(job.photo.marks.filter(mark => not blamed.has(mark)))
   }
 
-  claim if result is some(:subjects(blamed)) { are_all_to_blame(job.photo, job.shape, blamed) }
+  claim if result is some(blamed) { are_all_to_blame(job.photo, job.shape, blamed) }
+  claim if result is some(blamed) and job.forces_padding(required_of(job.photo.marks)) {
+    job.forces_padding(required_of(blamed))
+  }
 
-  if find_unpadded(job, []) is none { return :image_too_small }
-
+  prove job.fits([], job.fullest())
   found = conflicts(job)
   if found.is_empty() { return none }
   blamed = job.photo.marks.filter(mark => found.any(conflict => conflict.has(mark)))
@@ -34,33 +32,50 @@ pub fn cause_of_padding(job: Job) -> Cause? {
     job.photo.marks.filter(mark => not found.any(conflict => conflict.has(mark))),
   )
 
-  :subjects(blamed)
+  prove if job.forces_padding(required_of(job.photo.marks)) {
+    job.forces_padding(required_of(blamed))
+  } by {
+    more_marks_never_help(job, found[0], required_of(blamed))
+  }
+
+  blamed
 }
 
 spec fn is_conflict_in(job: Job, marks: [Mark], conflict: [Mark]) -> Bool {
-  job.needs_padding(conflict)
+  job.forces_padding(conflict)
     and is_conflict(job.photo, job.shape, conflict)
     and every mark in conflict { marks.has(mark) }
 }
 
+spec fn prefers_required(job: Job, marks: [Mark], chosen: [Mark]) -> Bool {
+  not job.forces_padding(required_of(marks)) or every mark in chosen { mark.kind is :required }
+}
+
 // There may be several separate conflicts, and settling only one of them wouldn't help.
 fn conflicts(job: Job) -> List<List<Mark>> {
-  proved require not job.needs_padding([])
+  proved require not job.forces_padding([])
   claim every conflict in result { is_conflict_in(job, job.photo.marks, conflict) }
   claim are_separate(result)
-  claim not job.needs_padding(
+  claim if not result.is_empty() { prefers_required(job, job.photo.marks, result[0]) }
+  claim not job.forces_padding(
     job.photo.marks.filter(mark => not result.any(conflict => conflict.has(mark)))
   )
 
   var found = List<List<Mark>>(), rest = job.photo.marks
   while find_conflict(job, rest) is some(conflict) {
     decreases rest.size
+    invariant if found.is_empty() {
+      rest == job.photo.marks
+    } else {
+      prefers_required(job, job.photo.marks, found[0])
+    }
+
     invariant every mark in job.photo.marks { rest.has(mark) or found.any(each => each.has(mark)) }
     invariant every each in found {
       every mark in rest { not each.has(mark) }
     }
 
-    // A conflict is only empty if the image is too small, so each one takes some mark away.
+    // Nothing is forced without marks, so each conflict takes some mark away.
     prove not conflict.is_empty() and rest.has(conflict[0])
     rest.retain(mark => not conflict.has(mark))
     found.push(conflict)
@@ -73,16 +88,17 @@ fn conflicts(job: Job) -> List<List<Mark>> {
 fn find_conflict(job: Job, marks: [Mark]) -> List<Mark>? {
   proved require every mark in marks { job.photo.marks.has(mark) }
   claim if result is some(conflict) {
-    is_conflict_in(job, marks, conflict)
+    is_conflict_in(job, marks, conflict) and prefers_required(job, marks, conflict)
   } else {
-    not job.needs_padding(marks)
+    not job.forces_padding(marks)
   }
 
   // Crop for the suspects alone, and add a subject that this harms, until no crop is left. Taking
   // required subjects first leaves optional ones out of it unless they matter.
   var suspects = List<Mark>()
-  while find_unpadded(job, suspects) is some(at) {
+  while find_fitting(job, suspects) is some(at) {
     decreases marks.count(mark => not suspects.has(mark))
+    invariant prefers_required(job, marks, suspects)
 
     crop = job.shape.crop(at)
     harmed = marks.filter(mark => harms(crop, mark))
@@ -103,7 +119,7 @@ fn overhang(clear: Rect, subject: Rect) -> Int {
 
 // Drops each suspect that the others force padding without.
 fn without_bystanders(job: Job, suspects: [Mark]) -> List<Mark> {
-  proved require job.needs_padding(suspects)
+  proved require job.forces_padding(suspects)
   proved require every mark in suspects { job.photo.marks.has(mark) }
   claim is_conflict_in(job, suspects, result)
 
@@ -126,7 +142,7 @@ fn without_bystanders(job: Job, suspects: [Mark]) -> List<Mark> {
     }
 
     proof more_marks_never_help(job, conflict.filter(each => each != conflict[index]), others)
-    if find_unpadded(job, others) is none { conflict = others } else { index += 1 }
+    if find_fitting(job, others) is none { conflict = others } else { index += 1 }
   }
 
   proof conflict_agrees(job, conflict)
@@ -134,11 +150,11 @@ fn without_bystanders(job: Job, suspects: [Mark]) -> List<Mark> {
 }
 
 spec fn is_needed(job: Job, group: [Mark], mark: Mark) -> Bool {
-  not job.needs_padding(group.filter(each => each != mark))
+  not job.forces_padding(group.filter(each => each != mark))
 }
 
 proof fn conflict_agrees(job: Job, group: [Mark]) {
-  require job.needs_padding(group)
+  require job.forces_padding(group)
   require every mark in group { job.photo.marks.has(mark) and is_needed(job, group, mark) }
 
   claim is_conflict(job.photo, job.shape, group)
@@ -153,5 +169,5 @@ proof fn conflict_agrees(job: Job, group: [Mark]) {
 proof fn more_marks_never_help(job: Job, few: [Mark], many: [Mark]) {
   require every mark in few { many.has(mark) }
 
-  claim if job.needs_padding(few) { job.needs_padding(many) }
+  claim if job.forces_padding(few) { job.forces_padding(many) }
 }

@@ -10,7 +10,7 @@ fn subject(name: Str, kind: Kind, x: Int, width: Int) -> Mark {
 // Who is blamed in a photo of 400 by 100, whose subjects are all as tall as it is.
 fn blamed_for_square(take marks: List<Mark>) -> List<Text> {
   job = Job(Photo { width: 400, height: 100, marks }, Shape { ratio: Ratio(1, 1) })
-  :subjects(blamed) = cause_of_padding(job) else return []
+  blamed = cause_of_padding(job) else return []
   blamed.map(mark => mark.name)
 }
 
@@ -59,7 +59,7 @@ test "of two who could be blamed, it's the one who sticks out further" (side: Be
   far = Mark { name: "far", kind: :required, rect: side.far }
   marks: List<Mark> = each([ann, near, far], [ann, far, near])
   job = Job(Photo { width: side.size.0, height: side.size.1, marks }, Shape { ratio: Ratio(1, 1) })
-  expect cause_of_padding(job) == :subjects([ann, far])
+  expect cause_of_padding(job) == some([ann, far])
 }
 
 test "where either of two pairs would be fair to blame, just one is named" {
@@ -70,29 +70,32 @@ test "where either of two pairs would be fair to blame, just one is named" {
     Mark { name: "Bob", kind: :required, rect: Rect.at(3, 2, 2, 3), weight: 2 },
   ]
   job = Job(Photo { width: 5, height: 7, marks }, Shape { ratio: Ratio(1, 1), caption_percent: 15 })
-  expect cause_of_padding(job) is some(:subjects(blamed))
+  expect cause_of_padding(job) is some(blamed)
     and blamed.map(mark => mark.name) is ["dog", "Ann" | "Bob"]
 }
 
-test "nobody is blamed if the image is too small" {
-  photo = Photo { width: 400, height: 100, marks: [subject("Ann", :required, 0, 400)] }
-  expect cause_of_padding(Job(photo, Shape { ratio: Ratio(1, 1), min_width: 101 }))
-    == :image_too_small
+test "in an image that's too small, a subject is only blamed if it adds to the padding" {
+  width = each(100, 101, 102, 400)
+  ann = subject("Ann", :required, 0, width)
+  photo = Photo { width: 400, height: 100, marks: [ann] }
+  blamed = cause_of_padding(Job(photo, Shape { ratio: Ratio(1, 1), min_width: 101 }))
+  if width > 101 { expect blamed == some([ann]) } else { expect blamed is none }
 }
 
 fn expect_fair_blame(scene: Scene) {
   job = Job(scene.photo(), scene.shape())
   marks = job.photo.marks
   match cause_of_padding(job) {
-    none => expect scene.fits(marks)
-    some(:image_too_small) => expect not scene.fits([])
-    some(:subjects(blamed)) => {
-      expect scene.fits(marks.filter(mark => not blamed.has(mark)))
+    none => expect not scene.forces_padding(marks)
+    some(blamed) => {
+      expect not scene.forces_padding(marks.filter(mark => not blamed.has(mark)))
       found = conflicts(job)
       expect is_same_set(blamed, found.flat_map(conflict => conflict))
       for conflict in found {
-        expect not scene.fits(conflict)
-        expect conflict.all(spared => scene.fits(conflict.filter(mark => mark != spared)))
+        expect scene.forces_padding(conflict)
+        expect conflict.all(
+          spared => not scene.forces_padding(conflict.filter(mark => mark != spared))
+        )
       }
     }
   }

@@ -1,12 +1,15 @@
 // The answer for one shape, as it's reported.
 import json { Json }
-import ./agreement { best_agrees, forcing_agrees, frame_at, lists_agree, scores_agree }
+import ./agreement {
+  best_agrees, best_decides_padding, forcing_agrees, frame_at, lists_agree, scores_agree,
+  too_small_agrees,
+}
 import ./causes { cause_of_padding }
 import ./geometry { Rect }
 import ./photos { Mark, Photo }
 import ./promises {
   Frame, forces_padding, has_extra_padding, is_best, is_cause, is_fair_blame, is_kept, is_left_out,
-  is_visible_blemish, names_of, score_of,
+  is_visible_blemish, names_of, needs_padding, required_of, score_of,
 }
 import ./rules { Job, keeps, shows }
 import ./search { best_crop }
@@ -28,8 +31,17 @@ pub Choice is Json
 // These are the unpadded image's coordinates, so x and y are negative in padding.
 pub data Area { x: Int, y: Int, width: Int, height: Int }
 
-// The pixels to add on each side of the image. `forced_by` is empty if the image is just too small.
-pub data Padding { left: Int, top: Int, right: Int, bottom: Int, forced_by: List<Text> }
+// The pixels to add on each side of the image, and why. Both reasons may apply.
+pub data Padding {
+  left: Int,
+  top: Int,
+  right: Int,
+  bottom: Int,
+  forced_by: List<Text>,    // These make its share greater than the image's size alone would.
+  too_small: Bool = false,  // The image would need padding with no marks at all.
+}
+
+pub Padding is Json { omits_defaults = true }
 
 pub fn choose(photo: Photo, name: Str, shape: Shape) -> Choice {
   // These are worded by pixels, and use none of the rules that the search goes by.
@@ -55,7 +67,8 @@ pub fn choose(photo: Photo, name: Str, shape: Shape) -> Choice {
   // The padding is just what the crop reaches beyond the image, and there's none unless it's
   // needed. Those who are named for it are its cause.
   claim has_exact_padding(result, photo)
-  claim (result.padding is not none) == forces_padding(photo, shape, photo.marks)
+  claim (result.padding is not none) == needs_padding(photo, shape, photo.marks)
+  claim (result.padding is some(padding) and padding.too_small) == needs_padding(photo, shape, [])
   claim if result.padding is some(padding) { is_fair_blame(photo, shape, padding.forced_by) }
 
   // Somebody is named just when the image's size alone would have needed less padding than this.
@@ -74,12 +87,12 @@ pub fn choose(photo: Photo, name: Str, shape: Shape) -> Choice {
   job = Job(photo, shape)
   at = best_crop(job)
   proof best_agrees(job, at)
-  proof forcing_agrees(job, photo.marks)
+  proof best_decides_padding(photo, shape, frame_at(shape, at))
+  proof too_small_agrees(job)
   describe(job, name, at)
 }
 
 fn describe(job: Job, name: Str, at: Placement) -> Choice {
-  proved require job.is_padded(at) == job.needs_padding(job.photo.marks)
   claim result.crop.frame() == frame_at(job.shape, at)
   claim has_caption_strip(result, job.shape)
   claim has_exact_padding(result, job.photo)
@@ -87,6 +100,8 @@ fn describe(job: Job, name: Str, at: Placement) -> Choice {
   claim is_described(result, job.photo.marks, job.shape)
   claim if result.padding is some(padding) {
     is_fair_blame(job.photo, job.shape, padding.forced_by)
+      and padding.forced_by.is_empty() == not forces_padding(job.photo, job.shape, job.photo.marks)
+      and padding.too_small == job.is_too_small()
   }
 
   Job { photo, shape, .. } = job
@@ -122,26 +137,28 @@ fn names_where(marks: [Mark], is_wanted: fn(Mark) -> Bool) -> List<Text> {
 }
 
 fn padding_for(job: Job, frame: Rect) -> Padding {
-  proved require job.needs_padding(job.photo.marks)
-  claim is_fair_blame(job.photo, job.shape, result.forced_by)
-
-  cause = cause_of_padding(job) else never
-  proof forcing_agrees(job, [])
   Padding {
     left: max(-frame.left, 0),
     top: max(-frame.top, 0),
     right: max(frame.right - job.photo.width, 0),
     bottom: max(frame.bottom - job.photo.height, 0),
-    forced_by: match cause {
-      :image_too_small => []
-      :subjects(blamed) => {
-        proof forcing_agrees(job, blamed)
-        proof forcing_agrees(job, job.photo.marks.filter(mark => not blamed.has(mark)))
-        prove is_cause(job.photo, job.shape, blamed)
-        blamed.map(mark => mark.name)
-      }
-    },
+    forced_by: names_to_blame(job),
+    too_small: job.is_too_small(),
   }
+}
+
+fn names_to_blame(job: Job) -> List<Text> {
+  claim is_fair_blame(job.photo, job.shape, result)
+  claim result.is_empty() == not forces_padding(job.photo, job.shape, job.photo.marks)
+
+  proof forcing_agrees(job, job.photo.marks)
+  blamed = cause_of_padding(job) else return []
+  proof forcing_agrees(job, blamed)
+  proof forcing_agrees(job, job.photo.marks.filter(mark => not blamed.has(mark)))
+  proof forcing_agrees(job, required_of(job.photo.marks))
+  proof forcing_agrees(job, required_of(blamed))
+  prove is_cause(job.photo, job.shape, blamed)
+  blamed.map(mark => mark.name)
 }
 
 spec fn Area.frame(self) -> Frame { Frame { x: @x, y: @y, width: @width, height: @height } }

@@ -28,13 +28,14 @@ test "those who force padding are named, and not a required subject between them
 }
 
 fn expect_fair_blame(scene: Scene, names: [Text]) {
-  expect names.is_empty() == not scene.fits([])
-  if names.is_empty() { return }
-
   marks = scene.photo().marks
+  expect names.is_empty() == not scene.forces_padding(marks)
+
   blamed = marks.filter(mark => names.has(mark.name))
   expect blamed.map(mark => mark.name) == names
-  expect scene.fits(marks.filter(mark => not blamed.has(mark)))
+  expect not scene.forces_padding(marks.filter(mark => not blamed.has(mark)))
+  expect scene.forces_padding(blamed.filter(mark => mark.kind is :required))
+    == scene.forces_padding(marks.filter(mark => mark.kind is :required))
 }
 
 fn expect_as_model(scene: Scene) {
@@ -45,6 +46,7 @@ fn expect_as_model(scene: Scene) {
   expect choice.left_out == scene.names(best.frame, [:optional], is_in: false)
   expect choice.blemishes == scene.names(best.frame, [:blemish], is_in: true)
   expect (choice.padding is not none) == (best.padding > 0)
+  expect (choice.padding?.too_small == true) == scene.is_too_small()
   if choice.padding is some(padding) { expect_fair_blame(scene, padding.forced_by) }
 }
 
@@ -57,8 +59,8 @@ test "the answer agrees with trying every frame, on evenly drawn scenes" {
 
 // Whether this mark is the last straw for these others and some of the candidates.
 fn is_last_straw(scene: Scene, mark: Mark, others: [Mark], candidates: [Mark]) -> Bool {
-  if not scene.fits(others) { return false }
-  if not scene.fits(copy others + [mark]) { return true }
+  if scene.forces_padding(others) { return false }
+  if scene.forces_padding(copy others + [mark]) { return true }
   for index, next in candidates {
     if is_last_straw(scene, mark, copy others + [next], candidates[index + 1..]) { return true }
   }

@@ -227,7 +227,7 @@ fn rows_beyond(job: Job, mark: Mark) -> Int {
 }
 
 // The crop of the region's largest size that would be best if there were no marks.
-pub fn favourite(job: Job, region: Region) -> Placement {
+fn favourite(job: Job, region: Region) -> Placement {
   // The point midway between two crops is a whole number of half pixels, and the later crop only
   // wins if the focus is past it. Rounding up never changes whether it is.
   aim = job.focus.rounded_up()

@@ -402,8 +402,8 @@ fn expected_report(scene: Scene, name: Str) -> Text {
     text += "right {max(frame.right - scene.width, 0)}, "
     text += "bottom {max(frame.bottom - scene.height, 0)}\n"
     chosen = choices.choose(scene.photo(), name, scene.shape()).padding else panic("it's padded")
+    if scene.is_too_small() { text += "  the image is too small for this shape\n" }
     text += listing("forced by", chosen.forced_by)
-    if not scene.fits([]) { text += "  the image is too small for this shape\n" }
   }
 
   if scene.caption_percent > 0 { text += "  caption: {size_and_place(caption)}\n" }

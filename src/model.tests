@@ -49,6 +49,8 @@ pub data Candidate { frame: Rect, caption: Rect, score: Int, padding: Int }
 
 fn pixels(rect: Rect) -> Int { (rect.right - rect.left) * (rect.bottom - rect.top) }
 
+fn Candidate.share_of_padding(self) -> F64 { F64(@padding) / F64(pixels(@frame)) }
+
 fn shared_pixels(a: Rect, b: Rect) -> Int {
   max(min(a.right, b.right) - max(a.left, b.left), 0)
     * max(min(a.bottom, b.bottom) - max(a.top, b.top), 0)
@@ -77,8 +79,9 @@ pub fn Scene.names(self, frame: Rect, kinds: [Kind], is_in: Bool) -> List<Text> 
     .map(mark => mark.name)
 }
 
-// Every allowed crop up to this height.
-fn Scene.candidates(self, marks: [Mark], max_height: Int) -> List<Candidate> {
+// Every allowed crop, up to one that's taller than it takes to hold the whole image.
+fn Scene.candidates(self, marks: [Mark]) -> List<Candidate> {
+  max_height = max(2 * @height, max(@width, @min_width) * @ratio.1 / @ratio.0) + 2 * @ratio.1
   image = Rect { left: 0, top: 0, right: @width, bottom: @height }
   var found = List<Candidate>()
   for height in 1..=max_height {
@@ -115,10 +118,8 @@ pub fn Scene.best(self) -> Candidate {
     required.map(mark => (mark.weight, mark.rect))
   }
 
-  // This is taller than it takes to hold the whole image.
-  max_height = max(2 * @height, max(@width, @min_width) * @ratio.1 / @ratio.0) + 2 * @ratio.1
-  best = @candidates(marks, max_height).min_by(candidate => {
-    Candidate { frame, caption, score, padding } = candidate
+  best = @candidates(marks).min_by(candidate => {
+    Candidate { frame, caption, score, .. } = candidate
     clear_y = match @caption_edge {
       :top => caption.bottom + frame.bottom
       :bottom => frame.top + caption.top
@@ -128,16 +129,22 @@ pub fn Scene.best(self) -> Candidate {
     across = pulls.sum(((weight, to)) => weight * (to.left + to.right - frame.left - frame.right))
     down = pulls.sum(((weight, to)) => weight * (to.top + to.bottom - clear_y))
     off_centre = across.abs() + down.abs()
-    share = F64(padding) / F64(pixels(frame))
-    (share, (-score, -pixels(frame), off_centre), (frame.top, frame.left))
+    (candidate.share_of_padding(), (-score, -pixels(frame), off_centre), (frame.top, frame.left))
   })
 
   best else panic("the whole image is always allowed")
 }
 
-// Whether any crop without padding is allowed, if these are the only marks.
-pub fn Scene.fits(self, marks: [Mark]) -> Bool {
-  @candidates(marks, @height).any(candidate => candidate.padding == 0)
+// The least share of padding that an allowed crop has, if these are the only marks.
+fn Scene.least_padding(self, marks: [Mark]) -> F64 {
+  least = @candidates(marks).min_by(candidate => candidate.share_of_padding())
+  least?.share_of_padding() else panic("the whole image is always allowed")
+}
+
+pub fn Scene.is_too_small(self) -> Bool { @least_padding([]) > 0.0 }
+
+pub fn Scene.forces_padding(self, marks: [Mark]) -> Bool {
+  @least_padding(marks) > @least_padding([])
 }
 
 // Generated values lean toward the smallest, so this draws evenly, for scenes with more going on.

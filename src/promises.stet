@@ -76,14 +76,16 @@ pub spec fn is_allowed(photo: Photo, shape: Shape, marks: [Mark], frame: Frame) 
     and every mark in marks { is_unharmed(shape, frame, mark) }
 }
 
-// Whether this frame would do without padding, if these were the photo's marks.
-pub spec fn would_do(photo: Photo, shape: Shape, marks: [Mark], frame: Frame) -> Bool {
-  is_allowed(photo, shape, marks, frame)
-    and 0 <= frame.x <= photo.width - frame.width
-    and 0 <= frame.y <= photo.height - frame.height
+pub spec fn is_inside(photo: Photo, frame: Frame) -> Bool {
+  0 <= frame.x <= photo.width - frame.width and 0 <= frame.y <= photo.height - frame.height
 }
 
-pub spec fn forces_padding(photo: Photo, shape: Shape, marks: [Mark]) -> Bool {
+// Whether this frame would do without padding, if these were the photo's marks.
+pub spec fn would_do(photo: Photo, shape: Shape, marks: [Mark], frame: Frame) -> Bool {
+  is_allowed(photo, shape, marks, frame) and is_inside(photo, frame)
+}
+
+pub spec fn needs_padding(photo: Photo, shape: Shape, marks: [Mark]) -> Bool {
   every frame: Frame { not would_do(photo, shape, marks, frame) }
 }
 
@@ -104,6 +106,13 @@ pub spec fn has_smaller_share_of_padding(photo: Photo, a: Frame, b: Frame) -> Bo
 pub spec fn has_extra_padding(photo: Photo, shape: Shape, frame: Frame) -> Bool {
   any other: Frame {
     is_allowed(photo, shape, [], other) and has_smaller_share_of_padding(photo, other, frame)
+  }
+}
+
+// With these marks alone, every allowed crop has more padding than the image's size calls for.
+pub spec fn forces_padding(photo: Photo, shape: Shape, marks: [Mark]) -> Bool {
+  every frame: Frame {
+    if is_allowed(photo, shape, marks, frame) { has_extra_padding(photo, shape, frame) }
   }
 }
 
@@ -168,9 +177,9 @@ pub spec fn are_all_to_blame(photo: Photo, shape: Shape, blamed: [Mark]) -> Bool
   }
 }
 
-// Rule 6. Nobody is named if not even an unmarked photo of this size could be cropped.
+// Rule 6.
 pub spec fn is_fair_blame(photo: Photo, shape: Shape, names: [Text]) -> Bool {
-  if forces_padding(photo, shape, []) { return names.is_empty() }
+  if not forces_padding(photo, shape, photo.marks) { return names.is_empty() }
   any blamed: List<Mark> { names == names_of(blamed) and is_cause(photo, shape, blamed) }
 }
 
@@ -178,4 +187,13 @@ pub spec fn is_cause(photo: Photo, shape: Shape, blamed: [Mark]) -> Bool {
   forces_padding(photo, shape, blamed)
     and not forces_padding(photo, shape, photo.marks.filter(mark => not blamed.has(mark)))
     and are_all_to_blame(photo, shape, blamed)
+    and favours_required(photo, shape, blamed)
 }
+
+// If the required subjects force padding by themselves, so do those of them that are blamed.
+pub spec fn favours_required(photo: Photo, shape: Shape, blamed: [Mark]) -> Bool {
+  not forces_padding(photo, shape, required_of(photo.marks))
+    or forces_padding(photo, shape, required_of(blamed))
+}
+
+pub spec fn required_of(marks: [Mark]) -> [Mark] { marks.filter(mark => mark.kind is :required) }

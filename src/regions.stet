@@ -1,5 +1,4 @@
 // Ranges of crop sizes and positions, and what can be said about all of their crops at once.
-import ./geometry { Rect }
 import ./photos { Mark }
 import ./rules { keeps, shows }
 import ./shapes { Crop, Placement, is_at_most }
@@ -37,8 +36,6 @@ pub fn Bounds.may_harm(self, mark: Mark) -> Bool {
     :blemish => false
   }
 }
-
-pub fn Bounds.is_always_padded(self, image: Rect) -> Bool { not image.contains(@inner.frame) }
 
 pub fn Bounds.best_worth(self, mark: Mark) -> Int {
   match mark.kind {

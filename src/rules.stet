@@ -1,5 +1,5 @@
 // Which crops are allowed, and which of two is the better.
-import ./geometry { Side }
+import ./geometry { Coordinate, Side }
 import ./photos { Focus, Mark, Photo, centre_of }
 import ./shapes { Crop, Placement, Shape }
 
@@ -42,14 +42,29 @@ pub fn Job.allows(self, at: Placement) -> Bool {
   @is_usable(at) and not @photo.marks.any(mark => harms(crop, mark))
 }
 
-// Whether this crop would be allowed, and need no padding, if these were the photo's marks.
+// Whether this crop would be allowed if these were the photo's marks, and has no greater share of
+// padding than the unmarked image needs.
 pub spec fn Job.fits(self, marks: [Mark], at: Placement) -> Bool {
-  @is_usable(at) and not @is_padded(at) and every mark in marks { not harms(@shape.crop(at), mark) }
+  @is_usable(at)
+    and not is_fuller(@fill(@fullest()), @fill(at))
+    and every mark in marks { not harms(@shape.crop(at), mark) }
 }
 
-pub spec fn Job.needs_padding(self, marks: [Mark]) -> Bool {
+pub spec fn Job.forces_padding(self, marks: [Mark]) -> Bool {
   every at: Placement { not @fits(marks, at) }
 }
+
+// A crop with the least share of padding that the unmarked image can have. It's of the smallest
+// size, with its clear part in a corner of the image.
+pub fn Job.fullest(self) -> Placement {
+  claim @is_usable(result) and @shape.is_modest(result.scale)
+
+  scale = @shape.least_scale()
+  y = if @shape.caption_edge is :top { @photo.height - @shape.height(scale) } else { 0 }
+  Placement { scale, x: 0, y }
+}
+
+pub fn Job.is_too_small(self) -> Bool { @is_padded(@fullest()) }
 
 pub fn Job.is_padded(self, at: Placement) -> Bool {
   not @photo.image().contains(@shape.crop(at).frame)
@@ -129,6 +144,10 @@ pub spec fn outranks(a: Rank, b: Rank) -> Bool {
         > (b.score, b.at.scale, a.off_centre, a.at.y, a.at.x))
 }
 
+pub proof fn fills_are_ordered(a: Fill, b: Fill, c: Fill) {
+  claim if not is_fuller(a, b) and not is_fuller(b, c) { not is_fuller(a, c) }
+}
+
 // If a is no better than b, and b is no better than c, then a is no better than c.
 pub proof fn ranks_are_ordered(a: Rank, b: Rank, c: Rank) {
   claim if not outranks(a, b) and not outranks(b, c) { not outranks(a, c) }
@@ -147,6 +166,34 @@ pub proof fn fill_has_limits(job: Job, at: Placement) {
     frame.width(),
     frame.height(),
   )
+}
+
+pub proof fn none_is_fuller(job: Job, at: Placement) {
+  require job.is_usable(at)
+
+  claim not is_fuller(job.fill(at), job.fill(job.fullest()))
+
+  small = job.shape.crop(job.fullest()).frame
+  frame = job.shape.crop(at).frame
+  prove job.fullest().scale <= at.scale
+  prove small.width() <= frame.width() and small.height() <= frame.height()
+
+  shorter_is_fuller(small.left, small.right, frame.left, frame.right, job.photo.width)
+  shorter_is_fuller(small.top, small.bottom, frame.top, frame.bottom, job.photo.height)
+  product_grows(
+    length_inside(frame.left, frame.right, job.photo.width) * small.width(),
+    length_inside(frame.top, frame.bottom, job.photo.height) * small.height(),
+    length_inside(small.left, small.right, job.photo.width) * frame.width(),
+    length_inside(small.top, small.bottom, job.photo.height) * frame.height(),
+  )
+}
+
+// A side of the image fills at least as great a share of a..b, which is flush with one of its ends,
+// as of any c..d that's no shorter.
+proof fn shorter_is_fuller(a: Coordinate, b: Coordinate, c: Coordinate, d: Coordinate, side: Side) {
+  require a == 0 or b == side, 0 < b - a <= d - c
+
+  claim length_inside(c, d, side) * (b - a) <= length_inside(a, b, side) * (d - c)
 }
 
 pub proof fn equal_products(a: Int, b: Int, most_a: Int, most_b: Int) {

@@ -2,11 +2,12 @@
 // it always harms a subject or can't beat the best crop so far, and is otherwise split.
 part proofs/search
 
-import ./hopes { Prospect, favourite, is_prospect_for, is_unbeaten_in, prospect_for }
-import ./photos { Mark }
+import ./hopes { Prospect, is_prospect_for, is_unbeaten_in, prospect_for }
+import ./photos { Mark, Photo }
 import ./regions { Region }
 import ./rules {
-  Job, Rank, fill_has_limits, frames_grow, harms, is_fuller, outranks, ranks_are_ordered,
+  Job, Rank, fill_has_limits, fills_are_ordered, frames_grow, harms, is_fuller, none_is_fuller,
+  outranks, ranks_are_ordered,
 }
 import ./shapes { Placement }
 import ./zones { Span, Zone }
@@ -17,10 +18,8 @@ pub fn best_crop(job: Job) -> Placement {
     if job.allows(at) { not outranks(job.rank(at), job.rank(result)) }
   }
 
-  claim job.is_padded(result) == job.needs_padding(job.photo.marks)
-
-  // Starting from an unpadded crop, if there is one, saves looking at any that are padded.
-  var best = job.rank(find_unpadded(job, job.photo.marks) else whole_image(job))
+  // Starting from a crop that fits, if there is one, saves looking at any with more padding.
+  var best = job.rank(find_fitting(job, job.photo.marks) else whole_image(job))
   zone = everywhere(job)
   improve(job, zone, prospect_for(job, zone), edit best)
   prove every at: Placement {
@@ -29,21 +28,26 @@ pub fn best_crop(job: Job) -> Placement {
     nothing_better_elsewhere(job, best, at)
   }
 
-  prove every at: Placement {
-    if job.fits(job.photo.marks, at) { not job.is_padded(best.at) }
-  } by {
-    unpadded_is_better(job, at, best.at)
-  }
-
-  prove job.is_padded(best.at) or job.fits(job.photo.marks, best.at)
   best.at
 }
 
-// Finds any crop that needs no padding and harms none of these marks, in place of the photo's own.
-pub fn find_unpadded(job: Job, marks: [Mark]) -> Placement? {
-  claim if result is some(at) { job.fits(marks, at) } else { job.needs_padding(marks) }
+// Finds any crop that has as little padding as the unmarked image needs, and harms none of these
+// marks, in place of the photo's own.
+pub fn find_fitting(job: Job, marks: [Mark]) -> Placement? {
+  claim if result is some(at) {
+    job.fits(marks, at) and job.shape.is_modest(at.scale)
+  } else {
+    job.forces_padding(marks)
+  }
 
-  find_unpadded_in(job, marks, everywhere(job))
+  prove every at: Placement {
+    if job.fits(marks, at) { at.scale <= whole_image(job).scale }
+  } by {
+    fitting_is_no_larger(job, marks, at)
+  }
+
+  unmarked = Job { ..job, photo: Photo { ..job.photo, marks: [] } }
+  find_fitting_in(unmarked, marks, everywhere(job))
 }
 
 // A crop with the whole image in its clear part, which harms nobody.
@@ -57,10 +61,9 @@ pub fn whole_image(job: Job) -> Placement {
 
 // The crops that are worth trying. Any that's larger than `whole_image` has more padding.
 fn everywhere(job: Job) -> Zone {
-  claim result.scale.first == job.shape.least_scale()
   claim job.shape.is_modest(result.scale.last)
   claim every at: Placement {
-    if job.fits([], at) { result.has(job.shape, at) }
+    if job.is_usable(at) and at.scale <= whole_image(job).scale { result.has(job.shape, at) }
   }
 
   scale = whole_image(job).scale
@@ -82,8 +85,8 @@ fn everywhere(job: Job) -> Zone {
   Zone { ..zone, line }
 }
 
-fn find_unpadded_in(job: Job, marks: [Mark], zone: Zone) -> Placement? {
-  proved require zone.scale.first >= job.shape.least_scale()
+fn find_fitting_in(job: Job, marks: [Mark], zone: Zone) -> Placement? {
+  proved require job.photo.marks.is_empty() and job.shape.is_modest(zone.scale.last)
   decreases zone.extent()
   claim if result is some(at) { zone.has(job.shape, at) and job.fits(marks, at) }
   claim if result is none {
@@ -92,21 +95,28 @@ fn find_unpadded_in(job: Job, marks: [Mark], zone: Zone) -> Placement? {
     }
   }
 
-  image = job.photo.image()
-  narrow = try zone.narrowed(job.shape)
-  bounds = narrow.bounds(job.shape)
-  if bounds.is_always_padded(image) or marks.any(mark => bounds.always_harms(mark)) { return none }
+  Prospect { zone: narrow, hope } = try prospect_for(job, zone)
+  wanted = job.fill(job.fullest())
+  prove every at: Placement {
+    if narrow.has(job.shape, at) and job.fits(marks, at) { not is_fuller(wanted, hope.fill) }
+  } by {
+    prove job.allows(at)
+    fills_are_ordered(wanted, job.fill(at), hope.fill)
+  }
 
-  // The favourite may be outside the zone, where it could harm marks that aren't at risk inside.
+  bounds = narrow.bounds(job.shape)
+  if wanted.exceeds(hope.fill) or marks.any(mark => bounds.always_harms(mark)) { return none }
+
+  // The hope's crop may be outside the zone, where it could harm marks that aren't at risk inside.
   at_risk = marks.filter(mark => bounds.may_harm(mark))
-  at = favourite(job, narrow.region())
-  if narrow.has(job.shape, at) and not job.is_padded(at) {
+  at = hope.at
+  if narrow.has(job.shape, at) and job.is_usable(at) and not wanted.exceeds(job.fill(at)) {
     crop = job.shape.crop(at)
     if not at_risk.any(mark => harms(crop, mark)) { return at }
   }
 
-  (before, after) = try narrow.split(job.shape, image, at_risk)
-  find_unpadded_in(job, at_risk, before) else find_unpadded_in(job, at_risk, after)
+  (before, after) = try narrow.split(job.shape, job.photo.image(), at_risk)
+  find_fitting_in(job, at_risk, before) else find_fitting_in(job, at_risk, after)
 }
 
 // Replaces `best` with the zone's best crop, if that's better.

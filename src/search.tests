@@ -52,7 +52,7 @@ fn expect_as_model(scene: Scene) {
   crop = job.shape.crop(best_crop(job))
   expected = scene.best()
   expect (crop.frame, crop.caption) == (expected.frame, expected.caption)
-  expect (find_unpadded(job, job.photo.marks) is not none) == (expected.padding == 0)
+  expect (find_fitting(job, job.photo.marks) is none) == scene.forces_padding(job.photo.marks)
 }
 
 test "the search agrees with trying every frame" (scene: Scene) { expect_as_model(scene) }

@@ -75,8 +75,9 @@ def as_text(choice):
     if padding := choice.get("padding"):
         sides = [f"{side} {padding[side]}" for side in ["left", "top", "right", "bottom"]]
         text += listing("padding", sides)
-        too_small = "  the image is too small for this shape\n"
-        text += listing("forced by", padding["forced_by"]) or too_small
+        if padding.get("too_small"):
+            text += "  the image is too small for this shape\n"
+        text += listing("forced by", padding["forced_by"])
     text += f"  caption: {area(choice['caption'])}\n"
     text += listing("kept", choice["kept"]) + listing("left out", choice["left_out"])
     return text + listing("blemishes", choice["blemishes"])
@@ -101,6 +102,14 @@ check(scattered("required", 300, 30_000) + scattered("optional", 700, 30_000))
 # Someone at the bottom edge needs the same share of padding at nearly every size.
 at_the_edge = mark("Ann", "required", 500_000, 900_000, 50_000, 100_000)
 check([at_the_edge] + scattered("optional", 100, 10_000) + scattered("blemish", 100, 10_000))
+
+# This shape is taller than the image. Its least share of padding comes back without those blamed.
+poster = {"name": "poster", "ratio": "1:2", "caption_percent": 15, "min_width": 600_000}
+party = scattered("required", 300, 30_000) + scattered("optional", 700, 30_000)
+[choice] = check(party, [poster])
+assert choice["padding"]["too_small"] and choice["crop"]["width"] > 600_000
+[choice] = check([m for m in party if m["name"] not in choice["padding"]["forced_by"]], [poster])
+assert choice["padding"]["forced_by"] == [] and choice["crop"]["width"] == 600_000
 
 # These make the largest frames that there can be.
 extremes = [

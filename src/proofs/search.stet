@@ -1,13 +1,30 @@
 part of search
 
-proof fn unpadded_is_better(job: Job, unpadded: Placement, other: Placement) {
-  claim if not job.is_padded(unpadded) and job.is_padded(other) {
-    is_fuller(job.fill(unpadded), job.fill(other))
-      and not outranks(job.rank(other), job.rank(unpadded))
-  }
+// This crop shows no more of the image than `whole_image` does, in a larger frame.
+proof fn larger_is_emptier(job: Job, at: Placement) {
+  spec whole = whole_image(job)
 
-  fill_has_limits(job, unpadded)
-  fill_has_limits(job, other)
+  require at.scale > whole.scale
+
+  claim is_fuller(job.fill(whole), job.fill(at))
+
+  fill_has_limits(job, at)
+  frames_grow(job, whole, at)
+  prove job.fill(whole).image_pixels == job.photo.width * job.photo.height
+  prove job.fill(at).image_pixels <= job.fill(whole).image_pixels
+}
+
+proof fn fitting_is_no_larger(job: Job, marks: [Mark], at: Placement) {
+  require job.fits(marks, at)
+
+  spec whole = whole_image(job)
+  claim at.scale <= whole.scale
+
+  if at.scale > whole.scale {
+    larger_is_emptier(job, at)
+    none_is_fuller(job, whole)
+    fills_are_ordered(job.fill(whole), job.fill(job.fullest()), job.fill(at))
+  }
 }
 
 // An allowed crop that isn't in `everywhere` is larger than `whole_image`, and shows no more.
@@ -21,12 +38,7 @@ proof fn nothing_better_elsewhere(job: Job, best: Rank, at: Placement) {
   if at.scale <= whole.scale {
     prove everywhere(job).has(job.shape, at)
   } else {
-    fill_has_limits(job, at)
-    frames_grow(job, whole, at)
-    prove job.fill(at).image_pixels <= job.fill(whole).image_pixels
-
-    // This crop shows no more of the image, in a larger frame.
-    prove is_fuller(job.fill(whole), job.fill(at))
+    larger_is_emptier(job, at)
 
     // The whole image beats this crop, and doesn't beat the best.
     ranks_are_ordered(job.rank(at), job.rank(whole), best)
