@@ -1,10 +1,7 @@
 # Notes
 
 ## Open questions
-1. Should some names be refused? Today any that isn't blank is taken. In the text report, "Ann, Bob"
-   reads as two subjects. `--json` gives names back exactly, so DEL, the control characters U+0080 to
-   U+009F and marks that reverse text all reach a terminal that shows it. The text report replaces
-   those.
+None.
 
 ## Rules that must always hold
 1. A required subject is never cut, and never covered by the caption.
@@ -34,6 +31,8 @@
 - There's no limit on time or on the number of marks. A few marks take a fraction of a second.
 - Where several sets of subjects would be fair to blame, a new version may name a different one. The
   same input always gives the same names.
+- A name is only refused if it's blank or repeated. The text report replaces control characters in
+  names, and `--json` gives them back exactly.
 
 ## Other rules
 - A rectangle that only touches the edge of the frame or of the caption isn't cut or covered.

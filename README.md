@@ -47,6 +47,10 @@ Padding has two causes, and both may be given:
   padding than the least that the unmarked image needs. `forced_by` names them, and is empty if the
   photo's marks force nothing.
 
+Programs must read `--json`, since the text report can be ambiguous: a subject named "Ann, Bob" reads
+as two, and control characters in names are replaced. `--json` gives names back exactly, including
+characters that could control a terminal, so it isn't meant to be shown on one.
+
 It exits with 0, even if it pads. It exits with 1 for a mistake in the input, with 2 for a wrong
 option or a file that can't be read, and with 3 if output was lost.
 
