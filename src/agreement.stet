@@ -7,8 +7,7 @@ import ./promises {
   needs_padding, off_centre, padding_pixels, points_for, score_of, shows_image, would_do,
 }
 import ./rules {
-  Job, equal_products, fill_has_limits, harms, is_fuller, keeps, none_is_fuller, outranks, shows,
-  worth,
+  Job, fill_has_limits, harms, is_fuller, keeps, none_is_fuller, outranks, shows, worth,
 }
 import ./search { whole_image }
 import ./shapes { Placement, Shape, max_scale, only_multiples_match }
@@ -172,7 +171,6 @@ pub proof fn forcing_agrees(job: Job, marks: [Mark]) {
     } else {
       none_is_fuller(job, whole_image(job))
       huge_frames_lose(job, job.fullest(), frame)
-      extra_padding_agrees(job, frame)
     }
   }
 }
@@ -196,11 +194,9 @@ proof fn fullest_agrees(job: Job) {
     }
   } by {
     if is_in_reach(job, other) {
-      usable_agrees(job, placement_of(job, other))
       none_is_fuller(job, placement_of(job, other))
       shares_agree(job, placement_of(job, other), job.fullest())
     } else {
-      none_is_fuller(job, whole_image(job))
       huge_frames_lose(job, job.fullest(), other)
     }
   }
@@ -238,10 +234,6 @@ proof fn padding_is_outside(photo: Photo, frame: Frame) {
 
   claim padding_pixels(photo, frame) >= 0 and frame.pixels() > 0
   claim (padding_pixels(photo, frame) == 0) == is_inside(photo, frame)
-
-  columns = frame.width - max(-frame.x, 0) - max(frame.x + frame.width - photo.width, 0)
-  rows = frame.height - max(-frame.y, 0) - max(frame.y + frame.height - photo.height, 0)
-  equal_products(max(columns, 0), max(rows, 0), frame.width, frame.height)
 }
 
 // The least padded frame shows whether some marks need padding.
@@ -251,7 +243,6 @@ proof fn least_padding_decides(photo: Photo, shape: Shape, marks: [Mark], least:
   claim needs_padding(photo, shape, marks) == not is_inside(photo, least)
 
   padding_is_outside(photo, least)
-  prove would_do(photo, shape, marks, least) == is_inside(photo, least)
   prove every frame: Frame {
     if would_do(photo, shape, marks, frame) { is_inside(photo, least) }
   } by {
@@ -276,11 +267,12 @@ pub proof fn best_decides_padding(photo: Photo, shape: Shape, best: Frame) {
     not has_extra_padding(photo, shape, best) and not needs_padding(photo, shape, [])
   }
 
+  // Padding is the first thing that frames are compared by.
   prove is_least_padded(photo, shape, photo.marks, best)
 
   least_padding_decides(photo, shape, photo.marks, best)
+
   padding_is_outside(photo, best)
-  prove would_do(photo, shape, [], best) == is_inside(photo, best)
   prove every other: Frame {
     if is_allowed(photo, shape, [], other) and has_smaller_share_of_padding(photo, other, best) {
       forces_padding(photo, shape, photo.marks) and not is_inside(photo, best)
@@ -292,6 +284,7 @@ pub proof fn best_decides_padding(photo: Photo, shape: Shape, best: Frame) {
         has_smaller_share_of_padding(photo, other, frame)
       }
     } by {
+      // What has less padding than the best has less than any that's allowed.
       paddings_are_ordered(photo, other, frame, best)
     }
   }

@@ -157,7 +157,6 @@ fn names_to_blame(job: Job) -> List<Text> {
   proof forcing_agrees(job, job.photo.marks.filter(mark => not blamed.has(mark)))
   proof forcing_agrees(job, required_of(job.photo.marks))
   proof forcing_agrees(job, required_of(blamed))
-  prove is_cause(job.photo, job.shape, blamed)
   blamed.map(mark => mark.name)
 }
 

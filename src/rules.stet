@@ -178,6 +178,7 @@ pub proof fn none_is_fuller(job: Job, at: Placement) {
   prove job.fullest().scale <= at.scale
   prove small.width() <= frame.width() and small.height() <= frame.height()
 
+  // The share of the frame is the share of a row times the share of a column.
   shorter_is_fuller(small.left, small.right, frame.left, frame.right, job.photo.width)
   shorter_is_fuller(small.top, small.bottom, frame.top, frame.bottom, job.photo.height)
   product_grows(

@@ -11,7 +11,6 @@ proof fn larger_is_emptier(job: Job, at: Placement) {
   fill_has_limits(job, at)
   frames_grow(job, whole, at)
   prove job.fill(whole).image_pixels == job.photo.width * job.photo.height
-  prove job.fill(at).image_pixels <= job.fill(whole).image_pixels
 }
 
 proof fn fitting_is_no_larger(job: Job, marks: [Mark], at: Placement) {
@@ -23,6 +22,8 @@ proof fn fitting_is_no_larger(job: Job, marks: [Mark], at: Placement) {
   if at.scale > whole.scale {
     larger_is_emptier(job, at)
     none_is_fuller(job, whole)
+
+    // So the fullest crop would be fuller than this one, which then wouldn't fit.
     fills_are_ordered(job.fill(whole), job.fill(job.fullest()), job.fill(at))
   }
 }
@@ -34,10 +35,7 @@ proof fn nothing_better_elsewhere(job: Job, best: Rank, at: Placement) {
   claim not outranks(job.rank(at), best)
 
   whole = whole_image(job)
-  prove everywhere(job).has(job.shape, whole)
-  if at.scale <= whole.scale {
-    prove everywhere(job).has(job.shape, at)
-  } else {
+  if at.scale > whole.scale {
     larger_is_emptier(job, at)
 
     // The whole image beats this crop, and doesn't beat the best.
