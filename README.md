@@ -41,15 +41,15 @@ it or to its left. `padding` and `caption` are left out where there's none.
 
 Padding has two causes, and both may be given:
 
-- The image is *too small* for a shape if it would need padding with no marks at all. The text report
-  says so, and in JSON `padding` has `"too_small":true`. Otherwise that field is left out.
+- The image is *too small* for a shape if it would need padding with no marks at all. The text
+  report says so, and in JSON `padding` has `"too_small":true`. Otherwise that field is left out.
 - Subjects *force* padding if every crop that's allowed with them alone has a greater share of
   padding than the least that the unmarked image needs. `forced_by` names them, and is empty if the
   photo's marks force nothing.
 
-Programs must read `--json`, since the text report can be ambiguous: a subject named "Ann, Bob" reads
-as two, and control characters in names are replaced. `--json` gives names back exactly, including
-characters that could control a terminal, so it isn't meant to be shown on one.
+Programs must read `--json`, since the text report can be ambiguous: a subject named "Ann, Bob"
+reads as two, and control characters in names are replaced. `--json` gives names back exactly,
+including characters that could control a terminal, so it isn't meant to be shown on one.
 
 It exits with 0, even if it pads. It exits with 1 for a mistake in the input, with 2 for a wrong
 option or a file that can't be read, and with 3 if output was lost.
@@ -75,9 +75,9 @@ Numbers are whole, and at most 1,000,000. An unknown field is refused.
 
 ## Which crop is best
 
-A crop is allowed if at least one pixel of the image is in its clear part, which is the part that the
-caption leaves. Each required subject has to be wholly in the clear part, and each optional subject
-either that or wholly outside the crop. Among those, the first difference decides:
+A crop is allowed if at least one pixel of the image is in its clear part, which is the part that
+the caption leaves. Each required subject has to be wholly in the clear part, and each optional
+subject either that or wholly outside the crop. Among those, the first difference decides:
 
 1. The least padding, as a share of the crop.
 2. The highest score: the weights of the optional subjects that it keeps, less those of the
@@ -93,8 +93,8 @@ So a crop may shrink a long way to lose a blemish. Set `min_width` to stop that.
 A few marks take milliseconds, blame included, whatever the image's size and proportions. A thousand
 scattered marks take under a second. Time grows with the square of their number beyond that, and
 faster if hundreds of subjects force padding together: a mosaic of 400 subjects that all touch takes
-about 10 seconds. There's no limit on time or on the number of marks, so a service needs a timeout of
-its own.
+about 10 seconds. There's no limit on time or on the number of marks, so a service needs a timeout
+of its own.
 
 ## What's proved, and what's tested
 

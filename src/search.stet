@@ -85,6 +85,7 @@ fn everywhere(job: Job) -> Zone {
   Zone { ..zone, line }
 }
 
+// The job has no marks of its own, so a zone's hope limits the fill of all its usable crops.
 fn find_fitting_in(job: Job, marks: [Mark], zone: Zone) -> Placement? {
   proved require job.photo.marks.is_empty() and job.shape.is_modest(zone.scale.last)
   decreases zone.extent()
