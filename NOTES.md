@@ -11,24 +11,33 @@ None.
 5. No crop that keeps these rules is better than the one that I get.
 6. If my subjects make the padding greater than my image's size alone would, I'm told who. They
    really force it, and without them it would be no greater.
-7. Of the allowed crops with the best padding, score and size, none is nearer the exact weighted
-   centre of my required subjects than the one that I get.
+7. Of the allowed crops with the best padding, score, size and margin, none is nearer the exact
+   weighted centre of my required subjects than the one that I get.
 8. Some of my photo always shows clear of the caption.
 9. I'm told that my image is too small just when it is.
+10. Every kept subject has at least the margin that I'm told, which is never below my minimum.
+11. Wishing for more margin than my minimum never costs me padding, score or size, and never changes
+    who is blamed.
+12. No allowed crop with the same padding share, score and size has a greater margin than mine.
 
 ## Rules that the owner has settled
 - The caption never covers an optional subject. It's wholly in the clear or wholly outside.
 - If the required subjects can only be kept by slicing an optional one, the image is padded, and the
   optional subject is named among those that forced it.
 - The caption doesn't hide a blemish, since a caption may be see-through.
-- The best crop has, in order, the least share of padding, the highest score, the largest size and
-  the best centring. So a crop shrinks as far as it must to lose a blemish or to do without padding,
-  unless its shape has a `min_width`.
+- The best crop has, in order, the least share of padding, the highest score, the largest size, the
+  greatest margin and the best centring. So a crop shrinks as far as it must to lose a blemish or to
+  do without padding, unless its shape has a `min_width`.
+- A crop is only allowed if its margin is at least `min_margin_percent`. That may cost score or size,
+  or call for padding, and blame goes by it. It has no bearing on whether the image is too small.
+- A subject needs no margin beyond the photo's edge, and none if it's left out. Centring is measured
+  from the subjects' own rectangles.
 - The three shapes are a square of 1:1, a banner of 3:1 and a card of 2:3, each with a caption over
-  its bottom 15% and no `min_width`. The input can ask for others.
+  its bottom 15%, no `min_width` and no margin. The input can ask for others.
 - Sizes, weights and the terms of a ratio go up to 1,000,000, and a caption up to 90%, so that all
   arithmetic is exact.
-- There's no limit on time or on the number of marks. A few marks take a fraction of a second.
+- There's no limit on time or on the number of marks. A few marks take a fraction of a second, with
+  any margins.
 - Where several sets of subjects would be fair to blame, a new version may name a different one. The
   same input always gives the same names.
 - A name is only refused if it's blank or repeated. The text report replaces control characters in
@@ -37,7 +46,7 @@ None.
 ## Other rules
 - A rectangle that only touches the edge of the frame or of the caption isn't cut or covered.
 - Where several sets of subjects could take the blame for padding, one is named. It favours required
-  subjects, and those that stick out furthest.
+  subjects, and those that stick out furthest, counting their minimum margin.
 - No bystander is blamed. Each blamed subject is one of a group that forces padding, and wouldn't
   without that subject. No subject is counted in two groups.
 - Names are listed in the order of the input.
