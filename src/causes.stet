@@ -93,6 +93,8 @@ fn find_conflict(job: Job, marks: [Mark]) -> List<Mark>? {
     not job.forces_padding(marks)
   }
 
+  margin = job.min_margin()
+
   // Crop for the suspects alone, and add a subject that this harms, until no crop is left. Taking
   // required subjects first leaves optional ones out of it unless they matter.
   var suspects = List<Mark>()
@@ -101,19 +103,21 @@ fn find_conflict(job: Job, marks: [Mark]) -> List<Mark>? {
     invariant prefers_required(job, marks, suspects)
 
     crop = job.shape.crop(at)
-    harmed = marks.filter(mark => harms(crop, mark))
+    harmed = marks.filter(mark => harms(crop, mark, margin))
     suspects.push(
-      try harmed.max_by(mark => (mark.kind is :required, overhang(crop.clear, mark.rect)))
+      try harmed.max_by(
+        mark => (mark.kind is :required, overhang(crop.clear, margin.surround(mark)))
+      )
     )
   }
 
   without_bystanders(job, suspects)
 }
 
-// How far a subject sticks out. Going by this blames the people at the ends of a row first.
-fn overhang(clear: Rect, subject: Rect) -> Int {
-  across = max(clear.left - subject.left, subject.right - clear.right)
-  down = max(clear.top - subject.top, subject.bottom - clear.bottom)
+// How far a surround sticks out. Going by this blames the people at the ends of a row first.
+fn overhang(clear: Rect, surround: Rect) -> Int {
+  across = max(clear.left - surround.left, surround.right - clear.right)
+  down = max(clear.top - surround.top, surround.bottom - clear.bottom)
   max(across, down)
 }
 

@@ -62,6 +62,17 @@ test "of two who could be blamed, it's the one who sticks out further" (side: Be
   expect cause_of_padding(job) == some([ann, far])
 }
 
+test "a subject's minimum margin counts toward how far it sticks out" {
+  marks: List<Mark> = [
+    Mark { name: "Ann", kind: :required, rect: Rect.at(175, 0, 50, 100), weight: 1000 },
+    Mark { name: "slim", kind: :required, rect: Rect.at(268, 45, 2, 5) },
+    Mark { name: "wide", kind: :required, rect: Rect.at(235, 45, 30, 5) },
+  ]
+  shape = Shape { ratio: Ratio(1, 1), min_margin_percent: 50 }
+  expect cause_of_padding(Job(Photo { width: 400, height: 100, marks }, shape)) is some(blamed)
+    and blamed.map(mark => mark.name) == ["Ann", "wide"]
+}
+
 test "where either of two pairs would be fair to blame, just one is named" {
   // The dog forces padding with either of the others. Their centre is 1.67 across, and then 1.5.
   marks: List<Mark> = [
@@ -110,4 +121,9 @@ test "blame agrees with trying every frame" (scene: Scene) { expect_fair_blame(s
 test "blame agrees with trying every frame, on evenly drawn scenes" {
   var rng = random.new(2)
   for _ in 0..1000 { expect_fair_blame(model.draw_scene(edit rng)) }
+}
+
+test "blame agrees with trying every frame, on scenes with margins" {
+  var rng = random.new(9)
+  for _ in 0..1000 { expect_fair_blame(model.draw_scene_with_margin(edit rng)) }
 }

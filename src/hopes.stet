@@ -51,7 +51,8 @@ fn best_hope(job: Job, zone: Zone) -> Rank? {
   }
 
   bounds = zone.bounds(job.shape)
-  if job.photo.marks.any(mark => bounds.always_harms(mark)) { return none }
+  margin = job.min_margin()
+  if job.photo.marks.any(mark => bounds.always_harms(mark, margin)) { return none }
 
   at = favourite(job, zone.region())
   fill = best_fill(job, zone, at)
@@ -63,7 +64,7 @@ fn best_hope(job: Job, zone: Zone) -> Rank? {
     return none
   }
 
-  score = job.photo.marks.sum(mark => i128(bounds.best_worth(mark)))
+  score = job.photo.marks.sum(mark => i128(bounds.best_worth(mark, margin)))
 
   // If the favourite is too full to be allowed, the best crop may be anywhere. So this then claims
   // better centring than any crop has.
@@ -75,7 +76,7 @@ fn best_hope(job: Job, zone: Zone) -> Rank? {
     sum_le(
       job.photo.marks,
       mark => worth(job.shape.crop(other), mark),
-      mark => bounds.best_worth(mark),
+      mark => bounds.best_worth(mark, margin),
     )
     hope_holds(job, zone.region(), hope, other)
   }
@@ -218,11 +219,12 @@ fn share_with_caption(job: Job, zone: Zone) -> Fill? {
   share
 }
 
-// The rows of the image that the caption can cover without reaching this mark.
+// The rows of the image that the caption can cover without reaching this mark's surround.
 fn rows_beyond(job: Job, mark: Mark) -> Int {
+  surround = job.min_margin().surround(mark)
   match job.shape.caption_edge {
-    :top => mark.rect.top
-    :bottom => job.photo.height - mark.rect.bottom
+    :top => surround.top
+    :bottom => job.photo.height - surround.bottom
   }
 }
 

@@ -8,6 +8,7 @@ type Small = Int where 1 <= it <= 7
 type Term = Int where 1 <= it <= 4
 type Light = Int where 0 <= it <= 3
 type Percent = Int where it is 0 | 15 | 25 | 34 | 50
+type Room = Int where it is 0 | 1 | 33 | 34 | 50 | 51 | 100
 
 pub data Sketch { kind: Kind, x: Small, y: Small, width: Term, height: Term, weight: Light }
 
@@ -19,6 +20,7 @@ pub data Scene {
   caption_percent: Percent,
   caption_edge: Edge,
   min_width: Term,
+  min_margin_percent: Room,
 }
 
 // Each sketch is moved and trimmed to fit the image.
@@ -42,6 +44,7 @@ pub fn Scene.shape(self) -> Shape {
     caption_percent: @caption_percent,
     caption_edge: @caption_edge,
     min_width: @min_width,
+    min_margin_percent: @min_margin_percent,
   }
 }
 
@@ -72,6 +75,29 @@ fn score_of(marks: [Mark], frame: Rect, caption: Rect) -> Int? {
   score
 }
 
+// The fewest whole pixels that are at least this share of a length.
+fn share_of(length: Int, percent: Int) -> Int {
+  var share = 0
+  while share * 100 < length * percent { share += 1 }
+  share
+}
+
+// Whether this is a subject in the frame, and some of the image within its margin isn't clear.
+fn Scene.is_tight(self, mark: Mark, frame: Rect, caption: Rect, percent: Int) -> Bool {
+  if mark.kind is :blemish or shared_pixels(mark.rect, frame) == 0 { return false }
+  Rect { left, top, right, bottom } = mark.rect
+  across = share_of(right - left, percent)
+  down = share_of(bottom - top, percent)
+  surround = Rect {
+    left: max(left - across, 0),
+    top: max(top - down, 0),
+    right: min(right + across, @width),
+    bottom: min(bottom + down, @height),
+  }
+
+  shared_pixels(surround, frame) - shared_pixels(surround, caption) < pixels(surround)
+}
+
 // The names of the marks of these kinds that have some pixel in the frame, or that have none.
 pub fn Scene.names(self, frame: Rect, kinds: [Kind], is_in: Bool) -> List<Text> {
   @photo().marks
@@ -88,8 +114,7 @@ fn Scene.candidates(self, marks: [Mark]) -> List<Candidate> {
     width = height * @ratio.0 / @ratio.1
     if width * @ratio.1 != height * @ratio.0 or width < @min_width { continue }
 
-    var strip = 0
-    while strip * 100 < height * @caption_percent { strip += 1 }
+    strip = share_of(height, @caption_percent)
     for top in 1 - height..@height {
       for left in 1 - width..@width {
         frame = Rect { left, top, right: left + width, bottom: top + height }
@@ -100,6 +125,7 @@ fn Scene.candidates(self, marks: [Mark]) -> List<Candidate> {
 
         if shared_pixels(frame, image) == shared_pixels(caption, image) { continue }
         score = score_of(marks, frame, caption) else continue
+        if marks.any(mark => @is_tight(mark, frame, caption, @min_margin_percent)) { continue }
         padding = pixels(frame) - shared_pixels(frame, image)
         found.push(Candidate { frame, caption, score, padding })
       }
@@ -169,5 +195,10 @@ pub fn draw_scene(edit rng: random.Rng) -> Scene {
     caption_percent: [0, 15, 25, 34, 50][rng.below(5)],
     caption_edge: Edge.all[rng.below(2)],
     min_width: 1 + rng.below(3),
+    min_margin_percent: 0,
   }
+}
+
+pub fn draw_scene_with_margin(edit rng: random.Rng) -> Scene {
+  Scene { ..draw_scene(edit rng), min_margin_percent: [0, 1, 33, 34, 50, 51, 100][rng.below(7)] }
 }

@@ -11,6 +11,7 @@ pub type Weight = Int where 0 <= it <= max_weight
 // An optional subject's weight is what keeping it earns, and a blemish's is what showing it costs.
 // A required subject's is how hard it pulls the crop's centre toward itself.
 pub data Mark { name: Text, kind: Kind, rect: Rect, weight: Weight = 1 }
+  where rect.left < rect.right and rect.top < rect.bottom
 
 pub data Photo { width: Side, height: Side, marks: List<Mark> }
   where every mark in marks { is_in_image(mark.rect, width, height) }

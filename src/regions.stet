@@ -1,6 +1,7 @@
 // Ranges of crop sizes and positions, and what can be said about all of their crops at once.
+import ./margins { Margin }
 import ./photos { Mark }
-import ./rules { keeps, shows }
+import ./rules { gives_room, shows }
 import ./shapes { Crop, Placement, is_at_most }
 
 // Every placement whose scale, x and y are each from `first`'s to `last`'s.
@@ -25,22 +26,23 @@ pub fn Bounds.has_to_keep(self, mark: Mark) -> Bool {
   }
 }
 
-pub fn Bounds.always_harms(self, mark: Mark) -> Bool {
-  @has_to_keep(mark) and not keeps(@outer, mark)
+pub fn Bounds.always_harms(self, mark: Mark, margin: Margin) -> Bool {
+  @has_to_keep(mark) and not gives_room(@outer, mark, margin)
 }
 
-pub fn Bounds.may_harm(self, mark: Mark) -> Bool {
+pub fn Bounds.may_harm(self, mark: Mark, margin: Margin) -> Bool {
   match mark.kind {
-    :required => not keeps(@inner, mark)
-    :optional => shows(@outer, mark) and not keeps(@inner, mark)
+    :required => not gives_room(@inner, mark, margin)
+    :optional => shows(@outer, mark) and not gives_room(@inner, mark, margin)
     :blemish => false
   }
 }
 
-pub fn Bounds.best_worth(self, mark: Mark) -> Int {
+// The most that a mark adds to the score of a crop that doesn't harm it.
+pub fn Bounds.best_worth(self, mark: Mark, margin: Margin) -> Int {
   match mark.kind {
     :required => 0
-    :optional => if keeps(@outer, mark) { mark.weight } else { 0 }
+    :optional => if gives_room(@outer, mark, margin) { mark.weight } else { 0 }
     :blemish => if shows(@inner, mark) { -mark.weight } else { 0 }
   }
 }

@@ -1,15 +1,21 @@
 // Which crops are allowed, and which of two is the better.
 import ./geometry { Coordinate, Side }
+import ./margins { Margin }
 import ./photos { Focus, Mark, Photo, centre_of }
 import ./shapes { Crop, Placement, Shape }
 
 pub fn keeps(crop: Crop, mark: Mark) -> Bool { crop.clear.contains(mark.rect) }
 pub fn shows(crop: Crop, mark: Mark) -> Bool { crop.frame.overlaps(mark.rect) }
 
-pub fn harms(crop: Crop, mark: Mark) -> Bool {
+pub fn gives_room(crop: Crop, mark: Mark, margin: Margin) -> Bool {
+  crop.clear.contains(margin.surround(mark))
+}
+
+// A subject that's left out needs no margin, so its surround may be in the frame.
+pub fn harms(crop: Crop, mark: Mark, margin: Margin) -> Bool {
   match mark.kind {
-    :required => not keeps(crop, mark)
-    :optional => shows(crop, mark) and not keeps(crop, mark)
+    :required => not gives_room(crop, mark, margin)
+    :optional => shows(crop, mark) and not gives_room(crop, mark, margin)
     :blemish => false
   }
 }
@@ -31,6 +37,10 @@ pub fn Job.new(take photo: Photo, shape: Shape) -> Job {
   Job { photo, shape, focus }
 }
 
+pub fn Job.min_margin(self) -> Margin {
+  Margin { percent: @shape.min_margin_percent, image: @photo.image() }
+}
+
 // Whether this crop would be allowed if the photo had no marks.
 pub fn Job.is_usable(self, at: Placement) -> Bool {
   clear = @shape.crop(at).clear
@@ -39,7 +49,7 @@ pub fn Job.is_usable(self, at: Placement) -> Bool {
 
 pub fn Job.allows(self, at: Placement) -> Bool {
   crop = @shape.crop(at)
-  @is_usable(at) and not @photo.marks.any(mark => harms(crop, mark))
+  @is_usable(at) and not @photo.marks.any(mark => harms(crop, mark, @min_margin()))
 }
 
 // Whether this crop would be allowed if these were the photo's marks, and has no greater share of
@@ -47,7 +57,7 @@ pub fn Job.allows(self, at: Placement) -> Bool {
 pub spec fn Job.fits(self, marks: [Mark], at: Placement) -> Bool {
   @is_usable(at)
     and not is_fuller(@fill(@fullest()), @fill(at))
-    and every mark in marks { not harms(@shape.crop(at), mark) }
+    and every mark in marks { not harms(@shape.crop(at), mark, @min_margin()) }
 }
 
 pub spec fn Job.forces_padding(self, marks: [Mark]) -> Bool {

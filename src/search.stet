@@ -106,14 +106,17 @@ fn find_fitting_in(job: Job, marks: [Mark], zone: Zone) -> Placement? {
   }
 
   bounds = narrow.bounds(job.shape)
-  if wanted.exceeds(hope.fill) or marks.any(mark => bounds.always_harms(mark)) { return none }
+  margin = job.min_margin()
+  if wanted.exceeds(hope.fill) or marks.any(mark => bounds.always_harms(mark, margin)) {
+    return none
+  }
 
   // The hope's crop may be outside the zone, where it could harm marks that aren't at risk inside.
-  at_risk = marks.filter(mark => bounds.may_harm(mark))
+  at_risk = marks.filter(mark => bounds.may_harm(mark, margin))
   at = hope.at
   if narrow.has(job.shape, at) and job.is_usable(at) and not wanted.exceeds(job.fill(at)) {
     crop = job.shape.crop(at)
-    if not at_risk.any(mark => harms(crop, mark)) { return at }
+    if not at_risk.any(mark => harms(crop, mark, margin)) { return at }
   }
 
   (before, after) = try narrow.split(job.shape, job.photo.image(), at_risk)

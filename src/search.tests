@@ -62,6 +62,11 @@ test "the search agrees with trying every frame, on evenly drawn scenes" {
   for _ in 0..1000 { expect_as_model(model.draw_scene(edit rng)) }
 }
 
+test "the search agrees with trying every frame, on scenes with margins" {
+  var rng = random.new(7)
+  for _ in 0..1000 { expect_as_model(model.draw_scene_with_margin(edit rng)) }
+}
+
 // From 1 to `most`. Half of these are about as likely to have one number of digits as another.
 fn draw_length(edit rng: random.Rng, most: Int) -> Int {
   1 + rng.below(if rng.below(2) == 0 { most } else { min(most, 10.pow(rng.below(7))) })
@@ -110,16 +115,26 @@ fn mirrored(photo: Photo) -> Photo {
   Photo { ..photo, marks }
 }
 
+fn expect_as_mirror_image(job: Job) {
+  mirror = Job(mirrored(job.photo), job.shape)
+  rank = job.rank(best_crop(job))
+  other = mirror.rank(best_crop(mirror))
+  expect job.allows(rank.at)
+  expect other == Rank { ..rank, at: Placement { ..rank.at, x: other.at.x } }
+}
+
 // Stet's own limit on a test's steps is the check on speed, so don't lift it with set_time_limit.
 // One search that tries a million sizes one at a time can use up all of it.
 test "a few marks are quick to crop at any size, and a mirror image gets as good a crop" {
   var rng = random.new(6)
+  for _ in 0..2000 { expect_as_mirror_image(draw_extreme_job(edit rng)) }
+}
+
+test "a few marks are quick to crop with any minimum margin" {
+  var rng = random.new(8)
   for _ in 0..2000 {
     job = draw_extreme_job(edit rng)
-    mirror = Job(mirrored(job.photo), job.shape)
-    rank = job.rank(best_crop(job))
-    other = mirror.rank(best_crop(mirror))
-    expect job.allows(rank.at)
-    expect other == Rank { ..rank, at: Placement { ..rank.at, x: other.at.x } }
+    shape = Shape { ..job.shape, min_margin_percent: draw_length(edit rng, 100) }
+    expect_as_mirror_image(Job { ..job, shape })
   }
 }

@@ -2,6 +2,7 @@
 part proofs/shapes
 
 import ./geometry { Coordinate, Rect, Side, max_side }
+import ./margins { MarginPercent }
 
 // Proportions in their lowest terms. So the sizes in whole pixels that match them exactly are just
 // their multiples.
@@ -48,6 +49,7 @@ pub data Shape {
   caption_percent: CaptionPercent = 0,
   caption_edge: Edge = :bottom,
   min_width: Side = 1,
+  min_margin_percent: MarginPercent = 0,
 }
 
 // At this scale, the largest image fits beside the tallest caption.

@@ -4,9 +4,10 @@
 // edge is past some line, since their x differs for each size. So where marks' edges are close
 // together, it has to be divided into single sizes. A zone is divided at the line itself.
 import ./geometry { Coordinate, Rect, Side }
+import ./margins { Margin }
 import ./photos { Mark }
 import ./regions { Bounds, Region }
-import ./rules { keeps, shows }
+import ./rules { gives_room, shows }
 import ./shapes {
   Crop, Edge, Placement, Scale, Shape, edges_grow, max_offset, max_scale, parts_grow,
 }
@@ -243,8 +244,9 @@ pub fn Zone.split(self, shape: Shape, image: Rect, marks: [Mark]) -> (Zone, Zone
 }
 
 // Which span to divide, and where its first part ends. Any cut gives the right answer, and this
-// choice is only for speed. It takes the edge that crosses the most edges of marks and of the
-// image. Sizes are only halved once there are none, when each mark is in every crop or in none.
+// choice is only for speed. It takes the edge that crosses the most edges of marks, of their
+// surrounds and of the image. Sizes are only halved once there are none, when each mark is in every
+// crop or in none.
 fn Zone.choose_cut(self, shape: Shape, image: Rect, marks: [Mark]) -> (Field, Coordinate)? {
   claim if result is some((field, end)) {
     @span(field).first <= end < @span(field).last
@@ -261,9 +263,12 @@ fn Zone.choose_cut(self, shape: Shape, image: Rect, marks: [Mark]) -> (Field, Co
   bottom.add(image.bottom)
 
   Bounds { outer, inner } = @bounds(shape)
+  margin = Margin { percent: shape.min_margin_percent, image }
   for mark in marks {
-    rect = mark.rect
-    if mark.kind is not :blemish and keeps(outer, mark) and not keeps(inner, mark) {
+    if mark.kind is not :blemish
+        and gives_room(outer, mark, margin)
+        and not gives_room(inner, mark, margin) {
+      rect = margin.surround(mark)
       left.add(rect.left)
       right.add(rect.right - 1)
       match shape.caption_edge {
@@ -279,6 +284,7 @@ fn Zone.choose_cut(self, shape: Shape, image: Rect, marks: [Mark]) -> (Field, Co
     }
 
     if mark.kind is not :required and shows(outer, mark) and not shows(inner, mark) {
+      rect = mark.rect
       left.add(rect.right - 1)
       right.add(rect.left)
       top.add(rect.bottom - 1)

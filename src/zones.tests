@@ -11,20 +11,28 @@ fn squares(scale: Span, x: Span, y: Span) -> Zone {
 }
 
 // Splits as far as the search would, and lists the ranges of x in which the mark is unharmed.
-fn safe_ranges(within: Zone, mark: Mark) -> List<(Int, Int)> {
+fn safe_ranges(within: Zone, mark: Mark, percent: Int = 0) -> List<(Int, Int)> {
   zone = within.narrowed(square) else return []
   bounds = zone.bounds(square)
-  if bounds.always_harms(mark) { return [] }
-  if not bounds.may_harm(mark) { return [(zone.left.first, zone.left.last)] }
+  margin = Margin { percent, image }
+  if bounds.always_harms(mark, margin) { return [] }
+  if not bounds.may_harm(mark, margin) { return [(zone.left.first, zone.left.last)] }
 
-  (before, after) = zone.split(square, image, [mark]) else panic("one crop is never in doubt")
-  safe_ranges(before, mark) + safe_ranges(after, mark)
+  shape = Shape { ..square, min_margin_percent: percent }
+  (before, after) = zone.split(shape, image, [mark]) else panic("one crop is never in doubt")
+  safe_ranges(before, mark, percent) + safe_ranges(after, mark, percent)
 }
 
 test "one size splits into the ranges where a subject is wholly out, in and out again" {
   dog = Mark { name: "dog", kind: :optional, rect: Rect.at(40, 5, 10, 10) }
   zone = squares(span(30, 30), span(0, 70), span(0, 0))
   expect safe_ranges(zone, dog) == [(0, 10), (20, 40), (50, 70)]
+}
+
+test "a margin narrows the range where a subject is in, and not those where it's out" {
+  dog = Mark { name: "dog", kind: :optional, rect: Rect.at(40, 5, 10, 10) }
+  zone = squares(span(30, 30), span(0, 70), span(0, 0))
+  expect safe_ranges(zone, dog, percent: 30) == [(0, 10), (23, 37), (50, 70)]
 }
 
 test "the bounds take in the caption of the smallest and the largest crop" {
