@@ -6,14 +6,15 @@ import ./agreement {
 }
 import ./causes { cause_of_padding }
 import ./geometry { Rect }
+import ./margins { MarginPercent }
 import ./photos { Mark, Photo }
 import ./promises {
   Frame, forces_padding, has_extra_padding, is_best, is_cause, is_fair_blame, is_kept, is_left_out,
   is_visible_blemish, names_of, needs_padding, required_of, score_of,
 }
 import ./rules { Job, keeps, shows }
-import ./search { best_crop }
 import ./shapes { Placement, Shape }
+import ./wishes { roomiest_crop }
 
 pub data Choice {
   shape: Text,
@@ -43,7 +44,10 @@ pub data Padding {
 
 pub Padding is Json { omits_defaults = true }
 
-pub fn choose(photo: Photo, name: Str, shape: Shape) -> Choice {
+// `wish` is the margin to give if it costs nothing.
+pub fn choose(photo: Photo, name: Str, shape: Shape, wish: MarginPercent = 0) -> Choice {
+  require shape.min_margin_percent <= wish
+
   // These are worded by pixels, and use none of the rules that the search goes by.
   claim every mark in photo.marks {
     match mark.kind {
@@ -85,7 +89,7 @@ pub fn choose(photo: Photo, name: Str, shape: Shape) -> Choice {
   claim never panics except ["deep recursion", narrowed]
 
   job = Job(photo, shape)
-  at = best_crop(job)
+  (at, _) = roomiest_crop(job, wish)
   proof best_agrees(job, at)
   proof best_decides_padding(photo, shape, frame_at(shape, at))
   proof too_small_agrees(job)

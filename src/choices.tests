@@ -39,7 +39,7 @@ fn expect_fair_blame(scene: Scene, names: [Text]) {
 }
 
 fn expect_as_model(scene: Scene) {
-  choice = choose(scene.photo(), "it", scene.shape())
+  choice = choose(scene.photo(), "it", scene.shape(), scene.margin_percent())
   best = scene.best()
   expect choice.score == best.score
   expect choice.kept == scene.names(best.frame, [:required, :optional], is_in: true)

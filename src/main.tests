@@ -395,7 +395,7 @@ fn listing(label: Str, names: [Text]) -> Text {
 
 // More than one set of names may be fair to blame, so those alone come from the real code.
 fn expected_report(scene: Scene, name: Str) -> Text {
-  model.Candidate { frame, caption, score, padding } = scene.best()
+  model.Candidate { frame, caption, score, padding, .. } = scene.best()
   var text = "{name}: {size_and_place(frame)}, score {score}\n"
   if padding > 0 {
     text += "  padding: left {max(-frame.left, 0)}, top {max(-frame.top, 0)}, "

@@ -21,6 +21,7 @@ pub data Scene {
   caption_edge: Edge,
   min_width: Term,
   min_margin_percent: Room,
+  wish: Room,
 }
 
 // Each sketch is moved and trimmed to fit the image.
@@ -48,7 +49,10 @@ pub fn Scene.shape(self) -> Shape {
   }
 }
 
-pub data Candidate { frame: Rect, caption: Rect, score: Int, padding: Int }
+// A wish that's below the minimum stands for none.
+pub fn Scene.margin_percent(self) -> Int { max(@wish, @min_margin_percent) }
+
+pub data Candidate { frame: Rect, caption: Rect, score: Int, padding: Int, margin: Int }
 
 fn pixels(rect: Rect) -> Int { (rect.right - rect.left) * (rect.bottom - rect.top) }
 
@@ -98,6 +102,12 @@ fn Scene.is_tight(self, mark: Mark, frame: Rect, caption: Rect, percent: Int) ->
   shared_pixels(surround, frame) - shared_pixels(surround, caption) < pixels(surround)
 }
 
+fn Scene.margin_of(self, marks: [Mark], frame: Rect, caption: Rect) -> Int {
+  var percent = @margin_percent()
+  while marks.any(mark => @is_tight(mark, frame, caption, percent)) { percent -= 1 }
+  percent
+}
+
 // The names of the marks of these kinds that have some pixel in the frame, or that have none.
 pub fn Scene.names(self, frame: Rect, kinds: [Kind], is_in: Bool) -> List<Text> {
   @photo().marks
@@ -125,9 +135,10 @@ fn Scene.candidates(self, marks: [Mark]) -> List<Candidate> {
 
         if shared_pixels(frame, image) == shared_pixels(caption, image) { continue }
         score = score_of(marks, frame, caption) else continue
-        if marks.any(mark => @is_tight(mark, frame, caption, @min_margin_percent)) { continue }
+        margin = @margin_of(marks, frame, caption)
+        if margin < @min_margin_percent { continue }
         padding = pixels(frame) - shared_pixels(frame, image)
-        found.push(Candidate { frame, caption, score, padding })
+        found.push(Candidate { frame, caption, score, padding, margin })
       }
     }
   }
@@ -145,7 +156,7 @@ pub fn Scene.best(self) -> Candidate {
   }
 
   best = @candidates(marks).min_by(candidate => {
-    Candidate { frame, caption, score, .. } = candidate
+    Candidate { frame, caption, score, margin, .. } = candidate
     clear_y = match @caption_edge {
       :top => caption.bottom + frame.bottom
       :bottom => frame.top + caption.top
@@ -155,7 +166,11 @@ pub fn Scene.best(self) -> Candidate {
     across = pulls.sum(((weight, to)) => weight * (to.left + to.right - frame.left - frame.right))
     down = pulls.sum(((weight, to)) => weight * (to.top + to.bottom - clear_y))
     off_centre = across.abs() + down.abs()
-    (candidate.share_of_padding(), (-score, -pixels(frame), off_centre), (frame.top, frame.left))
+    (
+      candidate.share_of_padding(),
+      (-score, -pixels(frame), -margin),
+      (off_centre, frame.top, frame.left),
+    )
   })
 
   best else panic("the whole image is always allowed")
@@ -196,9 +211,15 @@ pub fn draw_scene(edit rng: random.Rng) -> Scene {
     caption_edge: Edge.all[rng.below(2)],
     min_width: 1 + rng.below(3),
     min_margin_percent: 0,
+    wish: 0,
   }
 }
 
 pub fn draw_scene_with_margin(edit rng: random.Rng) -> Scene {
-  Scene { ..draw_scene(edit rng), min_margin_percent: [0, 1, 33, 34, 50, 51, 100][rng.below(7)] }
+  percents = [0, 1, 33, 34, 50, 51, 100]
+  Scene {
+    ..draw_scene(edit rng),
+    min_margin_percent: if rng.below(2) == 0 { 0 } else { percents[rng.below(7)] },
+    wish: percents[rng.below(7)],
+  }
 }

@@ -1,6 +1,6 @@
 // Which crops are allowed, and which of two is the better.
 import ./geometry { Coordinate, Side }
-import ./margins { Margin }
+import ./margins { Margin, MarginPercent }
 import ./photos { Focus, Mark, Photo, centre_of }
 import ./shapes { Crop, Placement, Shape }
 
@@ -39,6 +39,10 @@ pub fn Job.new(take photo: Photo, shape: Shape) -> Job {
 
 pub fn Job.min_margin(self) -> Margin {
   Margin { percent: @shape.min_margin_percent, image: @photo.image() }
+}
+
+pub fn Job.insisting_on(self, percent: MarginPercent) -> Job {
+  Job { ..self, shape: Shape { ..@shape, min_margin_percent: percent } }
 }
 
 // Whether this crop would be allowed if the photo had no marks.
@@ -121,7 +125,7 @@ pub fn Job.off_centre(self, at: Placement) -> i128 {
   @focus.distance_to(centre_of(@shape.crop(at).clear))
 }
 
-// All that crops are compared by.
+// All that crops are compared by, apart from the margin, which wishes.stet adds.
 pub data Rank { fill: Fill, score: i128, off_centre: i128, at: Placement }
 
 pub fn Job.rank(self, at: Placement) -> Rank {
@@ -141,6 +145,11 @@ pub fn Rank.beats(self, other: Rank) -> Bool {
   if @off_centre != other.off_centre { return @off_centre < other.off_centre }
   if @at.y != other.at.y { return @at.y < other.at.y }
   @at.x < other.at.x
+}
+
+// Whether the two have the same padding, score and size, so that their margins decide between them.
+pub fn Rank.is_level_with(self, other: Rank) -> Bool {
+  @fill == other.fill and @score == other.score and @at.scale == other.at.scale
 }
 
 pub spec fn is_fuller(a: Fill, b: Fill) -> Bool {

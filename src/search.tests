@@ -50,7 +50,7 @@ test "the caption moves into padding sooner than cover a subject" {
 fn expect_as_model(scene: Scene) {
   job = Job(scene.photo(), scene.shape())
   crop = job.shape.crop(best_crop(job))
-  expected = scene.best()
+  expected = Scene { ..scene, wish: 0 }.best()
   expect (crop.frame, crop.caption) == (expected.frame, expected.caption)
   expect (find_fitting(job, job.photo.marks) is none) == scene.forces_padding(job.photo.marks)
 }
