@@ -45,7 +45,7 @@ pub data Padding {
 pub Padding is Json { omits_defaults = true }
 
 // `wish` is the margin to give if it costs nothing.
-pub fn choose(photo: Photo, name: Str, shape: Shape, wish: MarginPercent = 0) -> Choice {
+pub fn choose(photo: Photo, name: Str, shape: Shape, wish: MarginPercent) -> Choice {
   require shape.min_margin_percent <= wish
 
   // These are worded by pixels, and use none of the rules that the search goes by.

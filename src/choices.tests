@@ -11,7 +11,7 @@ test "a blemish is listed, and costs its weight, if any of it is in the frame" {
     Mark { name: "touching", kind: :blemish, rect: Rect.at(10, 0, 2, 2), weight: 1000 },
   ]
   shape = Shape { ratio: Ratio(1, 1), caption_percent: 20 }
-  choice = choose(Photo { width: 20, height: 10, marks }, "square", shape)
+  choice = choose(Photo { width: 20, height: 10, marks }, "square", shape, 0)
   expect choice.crop == Area { x: 0, y: 0, width: 10, height: 10 }
   expect (choice.blemishes, choice.score) == (["clear", "cut", "covered"], -111)
 }
@@ -23,7 +23,7 @@ test "those who force padding are named, and not a required subject between them
     Mark { name: "bin", kind: :blemish, rect: Rect.at(0, 0, 20, 10) },
     Mark { name: "Cy", kind: :required, rect: Rect.at(9, 0, 2, 10) },
   ]
-  choice = choose(Photo { width: 20, height: 10, marks }, "square", Shape { ratio: Ratio(1, 1) })
+  choice = choose(Photo { width: 20, height: 10, marks }, "square", Shape { ratio: Ratio(1, 1) }, 0)
   expect choice.padding is some(padding) and padding.forced_by == ["Ann", "Cy"]
 }
 
@@ -73,7 +73,7 @@ test "each subject that's named is the last straw for some of the others" {
   var rng = random.new(4)
   for _ in 0..500 {
     scene = model.draw_scene(edit rng)
-    padding = choose(scene.photo(), "it", scene.shape()).padding else continue
+    padding = choose(scene.photo(), "it", scene.shape(), 0).padding else continue
     blamed = scene.photo().marks.filter(mark => padding.forced_by.has(mark.name))
     for mark in blamed {
       expect is_last_straw(scene, mark, [], blamed.filter(other => other != mark))

@@ -44,6 +44,7 @@ fn main() -> u8 {
     return report_error(1, if e.path.is_empty() { e.reason } else { "{e.path}: {e.reason}" })
   }
 
-  chosen = request.shapes.map(each => choices.choose(request.photo, each.name, each.shape))
+  chosen =
+    request.shapes.map(each => choices.choose(request.photo, each.name, each.shape, each.wish))
   print(if options.json { reports.as_json(chosen) } else { reports.as_text(chosen) })
 }

@@ -401,7 +401,8 @@ fn expected_report(scene: Scene, name: Str) -> Text {
     text += "  padding: left {max(-frame.left, 0)}, top {max(-frame.top, 0)}, "
     text += "right {max(frame.right - scene.width, 0)}, "
     text += "bottom {max(frame.bottom - scene.height, 0)}\n"
-    chosen = choices.choose(scene.photo(), name, scene.shape()).padding else panic("it's padded")
+    chosen = choices.choose(scene.photo(), name, scene.shape(), scene.min_margin_percent).padding
+      else panic("it's padded")
     if scene.is_too_small() { text += "  the image is too small for this shape\n" }
     text += listing("forced by", chosen.forced_by)
   }
@@ -428,6 +429,19 @@ test "all that's printed agrees with trying every frame, for each shape" with sc
       stdout = expected_report(first, "shape 0") + "\n" + expected_report(second, "shape 1")
       expect run_command("", input: request_for([first, second])) == CommandResult { stdout }
     }
+  })
+}
+
+test "a wish below the minimum margin is a mistake in the input" with scenarios {
+  input = `
+    {"width": 1200, "height": 900,
+     "shapes": [
+       {"name": "square", "ratio": "1:1", "margin_percent": 10},
+       {"name": "card", "ratio": "2:3", "min_margin_percent": 10, "margin_percent": 0}]}
+    `
+  stderr = "safecrop: shapes[1].margin_percent: can't be below min_margin_percent\n"
+  with_tool(() => {
+    expect run_command("", input: input) == CommandResult { exit_code: 1, stderr }
   })
 }
 

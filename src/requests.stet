@@ -1,11 +1,14 @@
 // Reads the input: a photo's size, its marks and the shapes that are wanted, in JSON.
 import json { Json }
 import ./geometry { Rect, Side, max_side }
+import ./margins { MarginPercent }
 import ./photos { Kind, Mark, Photo, Weight, is_in_image }
 import ./shapes { CaptionPercent, Edge, Ratio, Shape }
 
 pub data Request { photo: Photo, shapes: List<NamedShape> }
-pub data NamedShape { name: Text, shape: Shape }
+
+pub data NamedShape { name: Text, shape: Shape, wish: MarginPercent = 0 }
+  where shape.min_margin_percent <= wish
 
 // `path` is where in the JSON the mistake is, and is empty if it's about all of it.
 pub data Invalid { path: Text, reason: Text }
@@ -40,9 +43,12 @@ data ShapeInput {
   caption_percent: CaptionPercent = 15,
   caption_edge: Edge = :bottom,
   min_width: Side = 1,
+  min_margin_percent: MarginPercent = 0,
+  margin_percent: MarginPercent? = none,
 }
 
 PhotoInput is Json
+ShapeInput is Json { null_is_none = false }
 
 pub fn parse(source: [u8]) -> Request {
   // All valid input is accepted and nothing else is, and nothing in it is lost or changed.
@@ -96,20 +102,29 @@ fn photo_from(input: PhotoInput) -> Photo {
 }
 
 fn shapes_from(inputs: [ShapeInput]) -> List<NamedShape> {
-  claim succeeds == inputs.all(input => terms_of(input.ratio) is not none)
+  claim succeeds == inputs.all(input => is_valid_shape(input))
   claim if succeeds { are_shapes_of(result, inputs) }
 
   var shapes = List<NamedShape>()
   for index, input in inputs {
-    ShapeInput { name, caption_percent, caption_edge, min_width, .. } = input
+    ShapeInput { name, caption_percent, caption_edge, min_width, min_margin_percent, .. } = input
     ratio = parse_ratio(input.ratio) else fail Invalid {
       path: "shapes[{index}].ratio",
       reason: "must be two whole numbers from 1 to {max_side}, as in 16:9",
     }
 
+    wish = input.margin_percent else min_margin_percent
+    if wish < min_margin_percent {
+      fail Invalid {
+        path: "shapes[{index}].margin_percent",
+        reason: "can't be below min_margin_percent",
+      }
+    }
+
     shapes.push(NamedShape {
       name,
-      shape: Shape { ratio, caption_percent, caption_edge, min_width },
+      shape: Shape { ratio, caption_percent, caption_edge, min_width, min_margin_percent },
+      wish,
     })
   }
 
@@ -131,7 +146,12 @@ spec fn is_valid(input: PhotoInput) -> Bool {
     and all_differ(input.marks.map(mark => mark.name))
     and all_differ(input.shapes.map(shape => shape.name))
     and input.marks.all(mark => is_inside(mark, input))
-    and input.shapes.all(shape => terms_of(shape.ratio) is not none)
+    and input.shapes.all(shape => is_valid_shape(shape))
+}
+
+spec fn is_valid_shape(input: ShapeInput) -> Bool {
+  terms_of(input.ratio) is not none
+    and not (input.margin_percent is some(percent) and percent < input.min_margin_percent)
 }
 
 spec fn all_differ(names: [Name]) -> Bool {
@@ -177,4 +197,6 @@ spec fn is_shape_of(named: NamedShape, input: ShapeInput) -> Bool {
     and named.shape.caption_percent == input.caption_percent
     and named.shape.caption_edge == input.caption_edge
     and named.shape.min_width == input.min_width
+    and named.shape.min_margin_percent == input.min_margin_percent
+    and named.wish == (input.margin_percent else input.min_margin_percent)
 }

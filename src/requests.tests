@@ -35,6 +35,31 @@ test "a shape is read" {
     == Shape { ratio: Ratio(16, 9), caption_percent: 5, caption_edge: :top, min_width: 9 }
 }
 
+fn square_with(fields: Str) -> Text { with_shapes(`{"name": "a", "ratio": "1:1", ` + fields + "}") }
+
+// The minimum and the wish.
+fn margins_in(fields: Str) -> (Int, Int) {
+  named = parse(square_with(fields)).shapes[0]
+  (named.shape.min_margin_percent, named.wish)
+}
+
+test "the margin that's wished for defaults to the minimum" {
+  expect margins_in(`"margin_percent": 100`) == (0, 100)
+  expect margins_in(`"min_margin_percent": 100`) == (100, 100)
+  expect margins_in(`"min_margin_percent": 7, "margin_percent": 7`) == (7, 7)
+  expect margins_in(`"min_margin_percent": 7, "margin_percent": 8`) == (7, 8)
+}
+
+test "a margin is a whole number from 0 to 100, and the wish isn't below the minimum" {
+  field = each("min_margin_percent", "margin_percent")
+  expect mistake_in(square_with("\"{field}\": {each(-1, 101)}"))
+    == "shapes[0].{field}: must be 0 to 100"
+  expect mistake_in(square_with("\"{field}\": {each("1.5", "null")}"))
+    .starts_with("shapes[0].{field}: ")
+  expect mistake_in(square_with(`"min_margin_percent": 7, "margin_percent": 6`))
+    == "shapes[0].margin_percent: can't be below min_margin_percent"
+}
+
 test "a mark has to be inside the image" {
   expect mistake_in(with_marks(each(ann.replace("30", "31"), ann.replace("20", "21"))))
     == "marks[0]: reaches outside the image"
