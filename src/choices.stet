@@ -6,13 +6,13 @@ import ./agreement {
 }
 import ./causes { cause_of_padding }
 import ./geometry { Rect }
-import ./margins { MarginPercent }
+import ./margins { Margin, MarginPercent }
 import ./photos { Mark, Photo }
 import ./promises {
   Frame, forces_padding, has_extra_padding, is_best, is_cause, is_fair_blame, is_kept, is_left_out,
   is_visible_blemish, names_of, needs_padding, required_of, score_of,
 }
-import ./rules { Job, keeps, shows }
+import ./rules { Job, gives_room, keeps, shows }
 import ./shapes { Placement, Shape }
 import ./wishes { roomiest_crop }
 
@@ -25,6 +25,7 @@ pub data Choice {
   left_out: List<Text>,
   blemishes: List<Text>,
   padding: Padding?,
+  margin: Room?,
 }
 
 pub Choice is Json
@@ -43,6 +44,9 @@ pub data Padding {
 }
 
 pub Padding is Json { omits_defaults = true }
+
+// Every kept subject has a margin of `percent`. The tight ones have less than was wished for.
+pub data Room { percent: Int, tight: List<Text> }
 
 // `wish` is the margin to give if it costs nothing.
 pub fn choose(photo: Photo, name: Str, shape: Shape, wish: MarginPercent) -> Choice {
@@ -89,14 +93,14 @@ pub fn choose(photo: Photo, name: Str, shape: Shape, wish: MarginPercent) -> Cho
   claim never panics except ["deep recursion", narrowed]
 
   job = Job(photo, shape)
-  (at, _) = roomiest_crop(job, wish)
+  (at, margin) = roomiest_crop(job, wish)
   proof best_agrees(job, at)
   proof best_decides_padding(photo, shape, frame_at(shape, at))
   proof too_small_agrees(job)
-  describe(job, name, at)
+  describe(job, name, at, if wish > 0 { room_for(job, at, margin, wish) } else { none })
 }
 
-fn describe(job: Job, name: Str, at: Placement) -> Choice {
+fn describe(job: Job, name: Str, at: Placement, take margin: Room?) -> Choice {
   claim result.crop.frame() == frame_at(job.shape, at)
   claim has_caption_strip(result, job.shape)
   claim has_exact_padding(result, job.photo)
@@ -121,7 +125,19 @@ fn describe(job: Job, name: Str, at: Placement) -> Choice {
     left_out: names_where(photo.marks, mark => mark.kind is :optional and not shows(crop, mark)),
     blemishes: names_where(photo.marks, mark => mark.kind is :blemish and shows(crop, mark)),
     padding: if job.is_padded(at) { padding_for(job, crop.frame) } else { none },
+    margin,
   }
+}
+
+fn room_for(job: Job, at: Placement, percent: MarginPercent, wish: MarginPercent) -> Room {
+  crop = job.shape.crop(at)
+  wished = Margin { percent: wish, image: job.photo.image() }
+  tight = names_where(
+    job.photo.marks,
+    mark => mark.kind is not :blemish and keeps(crop, mark) and not gives_room(crop, mark, wished),
+  )
+
+  Room { percent, tight }
 }
 
 // It would take trillions of marks for a score not to fit.

@@ -45,6 +45,8 @@ fn expect_as_model(scene: Scene) {
   expect choice.kept == scene.names(best.frame, [:required, :optional], is_in: true)
   expect choice.left_out == scene.names(best.frame, [:optional], is_in: false)
   expect choice.blemishes == scene.names(best.frame, [:blemish], is_in: true)
+  room = Room { percent: best.margin, tight: scene.tight_names(best.frame, best.caption) }
+  expect choice.margin == if scene.margin_percent() > 0 { some(room) } else { none }
   expect (choice.padding is not none) == (best.padding > 0)
   expect (choice.padding?.too_small == true) == scene.is_too_small()
   if choice.padding is some(padding) { expect_fair_blame(scene, padding.forced_by) }

@@ -356,6 +356,203 @@ test "a subject that leaves a small image's share of padding the same isn't name
   })
 }
 
+fn picnic_with(shapes: Str) -> Text {
+  (fields, _) = picnic.cut_last('}')
+  fields.utf8_lossy() + `, "shapes": [` + shapes + "]}"
+}
+
+test "a wish moves the picnic's crops, and says who is tight" with scenarios {
+  input = picnic_with(`
+    {"name": "square", "ratio": "1:1", "margin_percent": 20},
+    {"name": "airy", "ratio": "1:1", "margin_percent": 30},
+    {"name": "card", "ratio": "2:3", "margin_percent": 20}
+    `)
+  expected = """
+    square: 3000x3000 at (750, 0), score 5
+      caption: 3000x450 at (750, 2550)
+      margin: 20%
+      kept: Ann, Bob, dog
+      left out: kite
+
+    airy: 3000x3000 at (760, 0), score 5
+      caption: 3000x450 at (760, 2550)
+      margin: 22%
+      tight: Ann, dog
+      kept: Ann, Bob, dog
+      left out: kite
+
+    card: 2150x3225 at (900, 0), score 0
+      padding: left 0, top 0, right 0, bottom 225
+      forced by: Ann, Bob
+      caption: 2150x484 at (900, 2741)
+      margin: 0%
+      tight: Ann, Bob
+      kept: Ann, Bob
+      left out: dog, kite
+
+    """
+  with_tool(() => {
+    expect run_command("", input: input) == CommandResult { stdout: expected }
+  })
+}
+
+test "--json ends with the margin, after any padding" with scenarios {
+  input = picnic_with(`
+    {"name": "card", "ratio": "2:3", "min_margin_percent": 10, "margin_percent": 20},
+    {"name": "square", "ratio": "1:1", "min_margin_percent": 10}
+    `)
+  expected = `{"crops":[{"shape":"card","crop":{"x":839,"y":-76,"width":2276,"height":3414},`
+    + `"caption":{"x":839,"y":2825,"width":2276,"height":513},`
+    + `"score":0,"kept":["Ann","Bob"],"left_out":["dog","kite"],"blemishes":[],`
+    + `"padding":{"left":0,"top":76,"right":0,"bottom":338,"forced_by":["Ann","Bob"]},`
+    + `"margin":{"percent":10,"tight":["Ann","Bob"]}},`
+    + `{"shape":"square","crop":{"x":700,"y":0,"width":3000,"height":3000},`
+    + `"caption":{"x":700,"y":2550,"width":3000,"height":450},`
+    + `"score":5,"kept":["Ann","Bob","dog"],"left_out":["kite"],"blemishes":[],`
+    + `"margin":{"percent":10,"tight":[]}}]}`
+  with_tool(() => {
+    expect run_command("--json", input: input) == CommandResult { stdout: expected + "\n" }
+  })
+}
+
+test "a minimum margin pads where a wish doesn't" with scenarios {
+  input = `
+    {"width": 1200, "height": 900,
+     "marks": [
+       {"name": "bus", "kind": "required", "x": 175, "y": 300, "width": 850, "height": 200}],
+     "shapes": [
+       {"name": "wish", "ratio": "1:1", "margin_percent": 10},
+       {"name": "need", "ratio": "1:1", "min_margin_percent": 10}]}
+    `
+  expected = """
+    wish: 900x900 at (150, 0), score 0
+      caption: 900x135 at (150, 765)
+      margin: 2%
+      tight: bus
+      kept: bus
+
+    need: 1020x1020 at (90, -34), score 0
+      padding: left 0, top 34, right 0, bottom 86
+      forced by: bus
+      caption: 1020x153 at (90, 833)
+      margin: 10%
+      kept: bus
+
+    """
+  with_tool(() => {
+    expect run_command("", input: input) == CommandResult { stdout: expected }
+  })
+}
+
+test "a subject needs no margin beyond the photo's edge" with scenarios {
+  input = `
+    {"width": 1200, "height": 900,
+     "marks": [
+       {"name": "Ann", "kind": "required", "x": 0, "y": 0, "width": 300, "height": 400},
+       {"name": "Bob", "kind": "optional", "x": 700, "y": 10, "width": 200, "height": 300}],
+     "shapes": [
+       {"name": "square", "ratio": "1:1", "margin_percent": 50},
+       {"name": "banner", "ratio": "2:1", "min_margin_percent": 25}]}
+    `
+  expected = """
+    square: 900x900 at (0, 0), score 1
+      caption: 900x135 at (0, 765)
+      margin: 0%
+      tight: Bob
+      kept: Ann, Bob
+
+    banner: 1200x600 at (0, 0), score 1
+      caption: 1200x90 at (0, 510)
+      margin: 25%
+      kept: Ann, Bob
+
+    """
+  with_tool(() => {
+    expect run_command("", input: input) == CommandResult { stdout: expected }
+  })
+}
+
+test "a minimum margin leaves out a subject that a wish keeps" with scenarios {
+  input = `
+    {"width": 1200, "height": 900,
+     "marks": [
+       {"name": "Ann", "kind": "required", "x": 100, "y": 200, "width": 200, "height": 300},
+       {"name": "dog", "kind": "optional", "x": 800, "y": 400, "width": 180, "height": 200,
+        "weight": 5}],
+     "shapes": [
+       {"name": "wish", "ratio": "1:1", "margin_percent": 10},
+       {"name": "need", "ratio": "1:1", "min_margin_percent": 10}]}
+    `
+  expected = """
+    wish: 900x900 at (89, 0), score 5
+      caption: 900x135 at (89, 765)
+      margin: 5%
+      tight: Ann, dog
+      kept: Ann, dog
+
+    need: 800x800 at (0, 10), score 0
+      caption: 800x120 at (0, 690)
+      margin: 10%
+      kept: Ann
+      left out: dog
+
+    """
+  with_tool(() => {
+    expect run_command("", input: input) == CommandResult { stdout: expected }
+  })
+}
+
+test "a minimum margin shows a blemish that a wish doesn't" with scenarios {
+  input = `
+    {"width": 600, "height": 900,
+     "marks": [
+       {"name": "Ann", "kind": "required", "x": 200, "y": 300, "width": 201, "height": 301},
+       {"name": "bin", "kind": "blemish", "x": 0, "y": 640, "width": 600, "height": 260}],
+     "shapes": [
+       {"name": "headed", "ratio": "1:1", "caption_edge": "top", "margin_percent": 40},
+       {"name": "roomy", "ratio": "1:1", "caption_edge": "top", "min_margin_percent": 13}]}
+    `
+  expected = """
+    headed: 600x600 at (0, 40), score 0
+      caption: 600x90 at (0, 40)
+      margin: 12%
+      tight: Ann
+      kept: Ann
+
+    roomy: 600x600 at (0, 105), score -1
+      caption: 600x90 at (0, 105)
+      margin: 13%
+      kept: Ann
+      blemishes: bin
+
+    """
+  with_tool(() => {
+    expect run_command("", input: input) == CommandResult { stdout: expected }
+  })
+}
+
+test "a crop with nobody in it has all of its margin, and one that asks for none reports none"
+    with scenarios {
+  input = `
+    {"width": 1200, "height": 900,
+     "marks": [
+       {"name": "tower", "kind": "optional", "x": 0, "y": 0, "width": 300, "height": 900}],
+     "shapes": [
+       {"name": "square", "ratio": "1:1", "min_margin_percent": 5, "margin_percent": 100},
+       {"name": "plain", "ratio": "1:1", "min_margin_percent": 0, "margin_percent": 0}]}
+    `
+  expected = `{"crops":[{"shape":"square","crop":{"x":300,"y":0,"width":900,"height":900},`
+    + `"caption":{"x":300,"y":765,"width":900,"height":135},`
+    + `"score":0,"kept":[],"left_out":["tower"],"blemishes":[],`
+    + `"margin":{"percent":100,"tight":[]}},`
+    + `{"shape":"plain","crop":{"x":300,"y":0,"width":900,"height":900},`
+    + `"caption":{"x":300,"y":765,"width":900,"height":135},`
+    + `"score":0,"kept":[],"left_out":["tower"],"blemishes":[]}]}`
+  with_tool(() => {
+    expect run_command("--json", input: input) == CommandResult { stdout: expected + "\n" }
+  })
+}
+
 fn mark_fields(rect: Rect) -> Text {
   Rect { left, top, right, bottom } = rect
   """
@@ -375,7 +572,8 @@ fn request_for(scenes: [Scene]) -> Text {
     shapes.push("""
       \{"name": "shape {index}", "ratio": "{scene.ratio.0}:{scene.ratio.1}",
        "caption_percent": {scene.caption_percent}, "caption_edge": "{scene.caption_edge.name}",
-       "min_width": {scene.min_width}}
+       "min_width": {scene.min_width}, "min_margin_percent": {scene.min_margin_percent},
+       "margin_percent": {scene.margin_percent()}}
       """)
   }
 
@@ -393,9 +591,10 @@ fn listing(label: Str, names: [Text]) -> Text {
   if names.is_empty() { "" } else { "  {label}: {names.join(", ")}\n" }
 }
 
-// More than one set of names may be fair to blame, so those alone come from the real code.
+// More than one set of names may be fair to blame, so those alone come from the real code. It's
+// asked with no wish beyond the minimum, since a wish mustn't change them.
 fn expected_report(scene: Scene, name: Str) -> Text {
-  model.Candidate { frame, caption, score, padding, .. } = scene.best()
+  model.Candidate { frame, caption, score, padding, margin } = scene.best()
   var text = "{name}: {size_and_place(frame)}, score {score}\n"
   if padding > 0 {
     text += "  padding: left {max(-frame.left, 0)}, top {max(-frame.top, 0)}, "
@@ -408,26 +607,40 @@ fn expected_report(scene: Scene, name: Str) -> Text {
   }
 
   if scene.caption_percent > 0 { text += "  caption: {size_and_place(caption)}\n" }
+  if scene.margin_percent() > 0 {
+    text += "  margin: {margin}%\n" + listing("tight", scene.tight_names(frame, caption))
+  }
+
   text
     + listing("kept", scene.names(frame, [:required, :optional], is_in: true))
     + listing("left out", scene.names(frame, [:optional], is_in: false))
     + listing("blemishes", scene.names(frame, [:blemish], is_in: true))
 }
 
+// Crops the first scene's photo to the shapes of both.
+fn expect_as_model(first: Scene, other: Scene) {
+  second = Scene { ..other, width: first.width, height: first.height, sketches: first.sketches }
+  stdout = expected_report(first, "shape 0") + "\n" + expected_report(second, "shape 1")
+  expect run_command("", input: request_for([first, second])) == CommandResult { stdout }
+}
+
 test "all that's printed agrees with trying every frame, for each shape" with scenarios {
   with_tool(() => {
     var rng = random.new(5)
     for _ in 0..200 {
-      first = model.draw_scene(edit rng)
-      second = Scene {
-        ..model.draw_scene(edit rng),
-        width: first.width,
-        height: first.height,
-        sketches: first.sketches,
-      }
+      expect_as_model(model.draw_scene(edit rng), model.draw_scene(edit rng))
+    }
+  })
+}
 
-      stdout = expected_report(first, "shape 0") + "\n" + expected_report(second, "shape 1")
-      expect run_command("", input: request_for([first, second])) == CommandResult { stdout }
+test "all that's printed agrees with trying every frame, for shapes with margins" with scenarios {
+  with_tool(() => {
+    var rng = random.new(11)
+    for _ in 0..300 {
+      expect_as_model(
+        model.draw_scene_with_margin(edit rng),
+        model.draw_scene_with_margin(edit rng),
+      )
     }
   })
 }
@@ -451,6 +664,13 @@ test "a name can't control the terminal" with scenarios {
     stdout = run_command("", input: input).stdout
     expect stdout.contains("  blemishes: b\u{fffd}[2J\u{fffd}\n")
     expect stdout.contains("\nc\u{fffd}: 8x12")
+  })
+}
+
+test "a tight subject's name can't control the terminal" with scenarios {
+  input = crowded.replace("Ann", `A\u001b`).replace(`"top"`, `"top", "margin_percent": 50`)
+  with_tool(() => {
+    expect run_command("", input: input).stdout.contains("  margin: 0%\n  tight: A\u{fffd}\n")
   })
 }
 

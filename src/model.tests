@@ -115,6 +115,12 @@ pub fn Scene.names(self, frame: Rect, kinds: [Kind], is_in: Bool) -> List<Text> 
     .map(mark => mark.name)
 }
 
+pub fn Scene.tight_names(self, frame: Rect, caption: Rect) -> List<Text> {
+  @photo().marks
+    .filter(mark => @is_tight(mark, frame, caption, @margin_percent()))
+    .map(mark => mark.name)
+}
+
 // Every allowed crop, up to one that's taller than it takes to hold the whole image.
 fn Scene.candidates(self, marks: [Mark]) -> List<Candidate> {
   max_height = max(2 * @height, max(@width, @min_width) * @ratio.1 / @ratio.0) + 2 * @ratio.1

@@ -20,6 +20,11 @@ fn describe(choice: Choice) -> Text {
   var text = "{shape}: {describe_area(choice.crop)}, score {choice.score}\n"
   if choice.padding is some(padding) { text.add(describe_padding(padding)) }
   if choice.caption is some(caption) { text.add("  caption: {describe_area(caption)}\n") }
+  if choice.margin is some(margin) {
+    text.add("  margin: {margin.percent}%\n")
+    text.add(names_line("tight", margin.tight))
+  }
+
   text.add(names_line("kept", choice.kept))
   text.add(names_line("left out", choice.left_out))
   text.add(names_line("blemishes", choice.blemishes))
