@@ -10,6 +10,7 @@ pub data Margin { percent: MarginPercent, image: Rect }
 // This rounds up, so that a subject never gets less room than was asked for.
 pub fn Margin.surround(self, mark: Mark) -> Rect {
   rect = mark.rect
+  if @percent == 0 { return rect }  // This is only for speed.
   across = (rect.width() * @percent).ceil_div(100)
   down = (rect.height() * @percent).ceil_div(100)
   Rect {

@@ -11,8 +11,9 @@ pub fn gives_room(crop: Crop, mark: Mark, margin: Margin) -> Bool {
   crop.clear.contains(margin.surround(mark))
 }
 
-// A subject that's left out needs no margin, so its surround may be in the frame.
-pub fn harms(crop: Crop, mark: Mark, margin: Margin) -> Bool {
+// A subject that's left out needs no margin, so its surround may be in the frame. Blame among many
+// marks is a tenth slower unless this is inline.
+pub inline fn harms(crop: Crop, mark: Mark, margin: Margin) -> Bool {
   match mark.kind {
     :required => not gives_room(crop, mark, margin)
     :optional => shows(crop, mark) and not gives_room(crop, mark, margin)

@@ -9,7 +9,7 @@ import ./rules {
   Job, Rank, fill_has_limits, fills_are_ordered, frames_grow, harms, is_fuller, none_is_fuller,
   outranks, ranks_are_ordered,
 }
-import ./shapes { Placement }
+import ./shapes { Placement, Scale }
 import ./zones { Span, Zone }
 
 pub fn best_crop(job: Job) -> Placement {
@@ -28,6 +28,14 @@ pub fn best_crop(job: Job) -> Placement {
     nothing_better_elsewhere(job, best, at)
   }
 
+  best.at
+}
+
+// An allowed crop that none of this size beats. It's only of another size if it beats them all.
+pub fn best_of_size(job: Job, scale: Scale) -> Placement {
+  var best = job.rank(whole_image(job))
+  zone = Zone { ..everywhere(job), scale: Span { first: scale, last: scale } }
+  improve(job, zone, prospect_for(job, zone), edit best)
   best.at
 }
 

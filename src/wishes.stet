@@ -3,7 +3,7 @@
 // The wish isn't part of a Shape or a Job, so it can't affect what's allowed or who is blamed.
 import ./margins { MarginPercent }
 import ./rules { Job }
-import ./search { best_crop }
+import ./search { best_crop, best_of_size }
 import ./shapes { Placement }
 
 // Returns the best crop and its margin.
@@ -15,7 +15,7 @@ pub fn roomiest_crop(job: Job, wish: MarginPercent) -> (Placement, MarginPercent
   var best = best_crop(job), margin = job.shape.min_margin_percent, most = wish
   while margin < most {
     tried = (margin + most + 1) / 2
-    at = best_crop(job.insisting_on(tried))
+    at = best_of_size(job.insisting_on(tried), best.scale)
     if job.rank(at).is_level_with(job.rank(best)) {
       best = at
       margin = tried

@@ -43,6 +43,27 @@ def is_whole(each, choice):
     return shared(each, choice["crop"]) - shared(each, choice["caption"]) == pixels(each)
 
 
+def surround(each, percent):
+    across, down = (-(-each[side] * percent // 100) for side in ["width", "height"])
+    x, y = max(each["x"] - across, 0), max(each["y"] - down, 0)
+    right = min(each["x"] + each["width"] + across, SIDE)
+    bottom = min(each["y"] + each["height"] + down, SIDE)
+    return {"x": x, "y": y, "width": right - x, "height": bottom - y}
+
+
+def check_margin(marks, shape, choice):
+    least = shape.get("min_margin_percent", 0)
+    wish = shape.get("margin_percent", least)
+    kept = [m for m in marks if m["kind"] != "blemish" and shared(m, choice["crop"])]
+
+    def tight(percent):
+        return [m["name"] for m in kept if not is_whole(surround(m, percent), choice)]
+
+    margin = next(percent for percent in range(wish, -1, -1) if not tight(percent))
+    assert margin >= least
+    assert choice.get("margin") == ({"percent": margin, "tight": tight(wish)} if wish else None)
+
+
 def names(marks, kinds, crop, is_in):
     return [m["name"] for m in marks if m["kind"] in kinds and (shared(m, crop) > 0) == is_in]
 
@@ -63,6 +84,7 @@ def check_choice(marks, shape, choice):
     assert choice["kept"] == names(marks, ["required", "optional"], crop, True)
     assert choice["left_out"] == names(marks, ["optional"], crop, False)
     assert choice["blemishes"] == names(marks, ["blemish"], crop, True)
+    check_margin(marks, shape, choice)
 
 
 def as_text(choice):
@@ -79,6 +101,8 @@ def as_text(choice):
             text += "  the image is too small for this shape\n"
         text += listing("forced by", padding["forced_by"])
     text += f"  caption: {area(choice['caption'])}\n"
+    if margin := choice.get("margin"):
+        text += f"  margin: {margin['percent']}%\n" + listing("tight", margin["tight"])
     text += listing("kept", choice["kept"]) + listing("left out", choice["left_out"])
     return text + listing("blemishes", choice["blemishes"])
 
@@ -117,6 +141,18 @@ extremes = [
     for ratio in ["1:1000000", "1000000:1", "999999:1000000"]
 ]
 check([mark("all", "required", 0, 0, SIDE, SIDE)], extremes)
+
+# Crowds again, and the largest frames, with a wish, a minimum and both.
+margins = [
+    {"margin_percent": 100},
+    {"min_margin_percent": 100},
+    {"min_margin_percent": 10, "margin_percent": 60},
+]
+roomy = [{**shape, **margin} for shape, margin in zip(SHAPES, margins)]
+check(scattered("optional", 500, 10_000) + scattered("blemish", 500, 10_000), roomy)
+check(party, roomy)
+roomy_extremes = [{**shape, **margin} for shape, margin in zip(extremes, margins)]
+check([mark("most", "required", 1, 1, SIDE - 2, SIDE - 2)], roomy_extremes)
 
 # The heaviest crowd is centred midway between two crops, and the lightest subject tips the balance
 # by less than a float could tell.

@@ -46,13 +46,21 @@ def draw_neighbour(extent, side):
     return rng.choice([0, edge - draw_length(edge)]), edge
 
 
-def draw_marks(width, height):
+def surround(extent, side, percent):
+    start, end = extent
+    room = -(-(end - start) * percent // 100)
+    return max(start - room, 0), min(end + room, side)
+
+
+def draw_marks(width, height, percent=0):
+    """Many of these nearly touch the surround, at this percent, of the one before."""
     columns, rows = draw_extent(width), draw_extent(height)
     for index in range(rng.randint(1, 8)):
         kind = rng.choice(["required", "blemish", "optional", "optional", "optional"])
         (left, right), (top, bottom) = columns, rows
         area = {"x": left, "y": top, "width": right - left, "height": bottom - top}
         yield {"name": f"{index}", "kind": kind, "weight": rng.randint(0, 3), **area}
+        columns, rows = surround(columns, width, percent), surround(rows, height, percent)
         columns = rng.choice([draw_extent(width), draw_neighbour(columns, width)])
         rows = rng.choice([draw_extent(height), draw_neighbour(rows, height)])
 
@@ -66,6 +74,26 @@ def draw_shape():
         "caption_edge": rng.choice(["top", "bottom"]),
         "min_width": rng.choice([1, draw_length(LARGEST)]),
     }
+
+
+def check_margins(width, height, shape):
+    """Checks too that a wish costs nothing, and doesn't change who is blamed."""
+    least, wish = sorted([rng.choice([0, draw_length(100)]), rng.choice([100, draw_length(100)])])
+    marks = list(draw_marks(width, height, rng.choice([0, least, wish])))
+    shape = {**shape, "min_margin_percent": least}
+    plain = check(width, height, marks, shape)
+    roomy = check(width, height, marks, {**shape, "margin_percent": wish})
+    assert least <= roomy["margin"]["percent"] <= wish
+    assert (roomy["margin"]["tight"] == []) == (roomy["margin"]["percent"] == wish)
+    assert costs(roomy) == costs(plain), (width, height, marks, shape, wish)
+
+
+def costs(choice):
+    crop = choice["crop"]
+    padding = choice.get("padding", {})
+    columns = crop["width"] - padding.get("left", 0) - padding.get("right", 0)
+    rows = crop["height"] - padding.get("top", 0) - padding.get("bottom", 0)
+    return columns * rows, choice["score"], crop["width"], padding.get("forced_by")
 
 
 ann = {"name": "Ann", "kind": "required", "x": 690001, "y": 400000, "width": 10000, "height": 10000}
@@ -82,3 +110,10 @@ for _ in range(5000):
     width, height = rng.randint(LARGEST // 2, LARGEST), rng.randint(LARGEST // 2, LARGEST)
     shape = {**draw_shape(), "ratio": rng.choice(["1:1", "3:1", "2:3"]), "min_width": 1}
     check(width, height, list(draw_marks(width, height)), shape)
+
+# The same two kinds of request, with margins.
+for _ in range(1500):
+    check_margins(draw_length(LARGEST), draw_length(LARGEST), draw_shape())
+    width, height = rng.randint(LARGEST // 2, LARGEST), rng.randint(LARGEST // 2, LARGEST)
+    shape = {**draw_shape(), "ratio": rng.choice(["1:1", "3:1", "2:3"]), "min_width": 1}
+    check_margins(width, height, shape)
