@@ -1,16 +1,20 @@
 // Proofs that the rules which the search goes by mean just what promises.stet says.
 import ./geometry { Rect }
-import ./photos { Mark, Photo, centre_of }
+import ./margins { Margin, MarginPercent }
+import ./photos { Mark, Photo, centre_of, is_in_image }
 import ./promises {
-  Frame, forces_padding, has_extra_padding, has_shape, has_smaller_share_of_padding, is_allowed,
-  is_best, is_better, is_inside, is_kept, is_left_out, is_unharmed, is_visible_blemish, names_of,
-  needs_padding, off_centre, padding_pixels, points_for, score_of, shows_image, would_do,
+  Frame, forces_padding, has_extra_padding, has_margin, has_shape, has_smaller_share_of_padding,
+  is_allowed, is_best, is_better, is_inside, is_kept, is_left_out, is_tight, is_unharmed,
+  is_visible_blemish, margin_of, names_of, needs_padding, off_centre, padding_pixels, points_for,
+  score_of, shows_image, would_do,
 }
 import ./rules {
-  Job, fill_has_limits, harms, is_fuller, keeps, none_is_fuller, outranks, shows, worth,
+  Job, fill_has_limits, gives_room, harms, is_ahead_of, is_fuller, keeps, none_is_fuller, outranks,
+  shows, ties_are_level, worth,
 }
 import ./search { whole_image }
 import ./shapes { Placement, Shape, max_scale, only_multiples_match }
+import ./wishes { is_roomiest }
 
 pub spec fn frame_at(shape: Shape, at: Placement) -> Frame {
   Frame {
@@ -66,6 +70,70 @@ proof fn marks_agree(job: Job, at: Placement) {
   }
 }
 
+proof fn room_agrees(job: Job, at: Placement, mark: Mark, percent: MarginPercent) {
+  require is_in_image(mark.rect, job.photo.width, job.photo.height)
+
+  spec clear = frame_at(job.shape, at).clear_part(job.shape)
+  spec margin = Margin { percent, image: job.photo.image() }
+  claim gives_room(job.shape.crop(at), mark, margin)
+    == clear.has_surround_of(job.photo, mark.rect, percent)
+  claim margin.surround(mark).contains(mark.rect)
+
+  crops_agree(job.shape, at)
+  prove clear.has_all_of(margin.surround(mark))
+    == clear.has_surround_of(job.photo, mark.rect, percent)
+  edges_decide(clear, margin.surround(mark))
+}
+
+spec fn is_tight_alike(job: Job, at: Placement, mark: Mark, percent: MarginPercent) -> Bool {
+  crop = job.shape.crop(at)
+  margin = Margin { percent, image: job.photo.image() }
+  margin.surround(mark).contains(mark.rect)
+    and is_tight(job.photo, job.shape, frame_at(job.shape, at), mark, percent)
+      == (mark.kind is not :blemish and keeps(crop, mark) and not gives_room(crop, mark, margin))
+}
+
+proof fn tightness_agrees(job: Job, at: Placement, percent: MarginPercent) {
+  claim every mark in job.photo.marks { is_tight_alike(job, at, mark, percent) } by {
+    mark_agrees(job.shape, at, mark)
+    room_agrees(job, at, mark, percent)
+  }
+}
+
+pub proof fn tight_lists_agree(job: Job, at: Placement, margin: Margin) {
+  require margin.image == job.photo.image()
+
+  spec marks = job.photo.marks
+  spec crop = job.shape.crop(at)
+  spec frame = frame_at(job.shape, at)
+  claim names_of(marks.filter(mark => is_tight(job.photo, job.shape, frame, mark, margin.percent)))
+    == names_of(
+      marks.filter(
+        mark => mark.kind is not :blemish
+          and keeps(crop, mark)
+          and not gives_room(crop, mark, margin)
+      )
+    )
+
+  tightness_agrees(job, at, margin.percent)
+  filter_same(
+    marks,
+    mark => is_tight(job.photo, job.shape, frame, mark, margin.percent),
+    mark => mark.kind is not :blemish and keeps(crop, mark) and not gives_room(crop, mark, margin),
+  )
+}
+
+// An allowed crop has a margin just if it would still be allowed with that as the minimum.
+proof fn insisting_agrees(job: Job, at: Placement, percent: MarginPercent) {
+  require job.allows(at)
+
+  claim job.insisting_on(percent).allows(at)
+    == has_margin(job.photo, job.shape, frame_at(job.shape, at), percent)
+
+  tightness_agrees(job, at, percent)
+  tightness_agrees(job, at, job.shape.min_margin_percent)
+}
+
 pub proof fn scores_agree(job: Job, at: Placement) {
   spec frame = frame_at(job.shape, at)
   claim job.score(at) == score_of(job.photo.marks, job.shape, frame)
@@ -116,6 +184,7 @@ proof fn allowed_agrees(job: Job, at: Placement) {
   claim job.allows(at) == is_allowed(job.photo, job.shape, job.photo.marks, frame_at(job.shape, at))
 
   marks_agree(job, at)
+  tightness_agrees(job, at, job.shape.min_margin_percent)
   usable_agrees(job, at)
 }
 
@@ -128,6 +197,7 @@ proof fn fitting_agrees(job: Job, marks: [Mark], at: Placement) {
       and not has_extra_padding(job.photo, job.shape, frame))
 
   marks_agree(job, at)
+  tightness_agrees(job, at, job.shape.min_margin_percent)
   usable_agrees(job, at)
   extra_padding_agrees(job, frame)
   shares_agree(job, job.fullest(), at)
@@ -258,8 +328,8 @@ pub proof fn too_small_agrees(job: Job) {
 }
 
 // The best frame's own padding shows whether any is needed, and whether the marks force it.
-pub proof fn best_decides_padding(photo: Photo, shape: Shape, best: Frame) {
-  require is_best(photo, shape, best)
+pub proof fn best_decides_padding(photo: Photo, shape: Shape, wish: Int, best: Frame) {
+  require is_best(photo, shape, wish, best)
 
   claim needs_padding(photo, shape, photo.marks) == not is_inside(photo, best)
   claim forces_padding(photo, shape, photo.marks) == has_extra_padding(photo, shape, best)
@@ -310,10 +380,37 @@ proof fn centring_agrees(job: Job, at: Placement) {
   claim job.off_centre(at) == off_centre(job.photo, job.shape, frame_at(job.shape, at))
 }
 
-proof fn order_agrees(job: Job, a: Placement, b: Placement) {
-  require job.focus == job.photo.focus(), a != b, not outranks(job.rank(b), job.rank(a))
+spec fn margin_at(job: Job, at: Placement, wish: Int) -> Int {
+  margin_of(job.photo, job.shape, frame_at(job.shape, at), wish)
+}
 
-  claim is_better(job.photo, job.shape, frame_at(job.shape, a), frame_at(job.shape, b))
+// A crop that's level with the roomiest has no more margin, and if it has as much it's no better.
+proof fn margins_agree(
+  job: Job,
+  wish: MarginPercent,
+  best: Placement,
+  margin: MarginPercent,
+  other: Placement,
+) {
+  require is_roomiest(job, wish, best, margin), job.allows(other)
+  require job.rank(other).is_level_with(job.rank(best))
+
+  claim margin_at(job, other, wish) <= margin
+  claim (margin_at(job, other, wish) == margin) == job.insisting_on(margin).allows(other)
+
+  insisting_agrees(job, other, margin)
+  insisting_agrees(job, other, job.shape.min_margin_percent)
+  insisting_agrees(job, other, margin_at(job, other, wish))
+}
+
+proof fn order_agrees(job: Job, wish: Int, a: Placement, b: Placement) {
+  require job.focus == job.photo.focus(), a != b, not is_ahead_of(job.rank(b), job.rank(a))
+  require is_ahead_of(job.rank(a), job.rank(b))
+    or margin_at(job, a, wish) > margin_at(job, b, wish)
+    or (margin_at(job, a, wish) == margin_at(job, b, wish)
+      and not outranks(job.rank(b), job.rank(a)))
+
+  claim is_better(job.photo, job.shape, wish, frame_at(job.shape, a), frame_at(job.shape, b))
 
   shares_agree(job, a, b)
   shares_agree(job, b, a)
@@ -359,25 +456,32 @@ proof fn shares_are_ordered(a: Int, whole_a: Int, b: Int, whole_b: Int, c: Int, 
   claim (whole_a - a) * whole_c < (whole_c - c) * whole_a
 }
 
-pub proof fn best_agrees(job: Job, best: Placement) {
-  require job.focus == job.photo.focus(), job.allows(best)
-  require every at: Placement {
-    if job.allows(at) { not outranks(job.rank(at), job.rank(best)) }
-  }
+pub proof fn best_agrees(job: Job, wish: MarginPercent, best: Placement, margin: MarginPercent) {
+  require job.focus == job.photo.focus(), is_roomiest(job, wish, best, margin)
 
   spec frame = frame_at(job.shape, best)
-  claim is_best(job.photo, job.shape, frame)
+  claim is_best(job.photo, job.shape, wish, frame)
+  claim margin == margin_of(job.photo, job.shape, frame, wish)
+  claim has_margin(job.photo, job.shape, frame, margin)
 
   allowed_agrees(job, best)
+  insisting_agrees(job, best, margin)
+  margins_agree(job, wish, best, margin, best)
   prove every other: Frame {
     if is_allowed(job.photo, job.shape, job.photo.marks, other) and other != frame {
-      is_better(job.photo, job.shape, frame, other)
+      is_better(job.photo, job.shape, wish, frame, other)
     }
   } by {
     if is_in_reach(job, other) {
-      // The search allows this frame too, so it doesn't outrank the best.
-      allowed_agrees(job, placement_of(job, other))
-      order_agrees(job, best, placement_of(job, other))
+      // The search allows this frame too, so it's behind the best or level with it.
+      at = placement_of(job, other)
+      allowed_agrees(job, at)
+      ties_are_level(job, at, best)
+      if not is_ahead_of(job.rank(best), job.rank(at)) {
+        margins_agree(job, wish, best, margin, at)
+      }
+
+      order_agrees(job, wish, best, at)
     } else {
       huge_frames_lose(job, best, other)
     }

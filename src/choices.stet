@@ -2,15 +2,16 @@
 import json { Json }
 import ./agreement {
   best_agrees, best_decides_padding, forcing_agrees, frame_at, lists_agree, scores_agree,
-  too_small_agrees,
+  tight_lists_agree, too_small_agrees,
 }
 import ./causes { cause_of_padding }
 import ./geometry { Rect }
 import ./margins { Margin, MarginPercent }
 import ./photos { Mark, Photo }
 import ./promises {
-  Frame, forces_padding, has_extra_padding, is_best, is_cause, is_fair_blame, is_kept, is_left_out,
-  is_visible_blemish, names_of, needs_padding, required_of, score_of,
+  Frame, forces_padding, has_extra_padding, has_margin, is_best, is_cause, is_fair_blame, is_kept,
+  is_left_out, is_tight, is_visible_blemish, margin_of, names_of, needs_padding, required_of,
+  score_of,
 }
 import ./rules { Job, gives_room, keeps, shows }
 import ./shapes { Placement, Shape }
@@ -50,7 +51,7 @@ pub data Room { percent: Int, tight: List<Text> }
 
 // `wish` is the margin to give if it costs nothing.
 pub fn choose(photo: Photo, name: Str, shape: Shape, wish: MarginPercent) -> Choice {
-  require shape.min_margin_percent <= wish
+  proved require shape.min_margin_percent <= wish
 
   // These are worded by pixels, and use none of the rules that the search goes by.
   claim every mark in photo.marks {
@@ -84,7 +85,17 @@ pub fn choose(photo: Photo, name: Str, shape: Shape, wish: MarginPercent) -> Cho
     == has_extra_padding(photo, shape, result.crop.frame())
 
   // It's allowed, and is better than any other crop that is.
-  claim is_best(photo, shape, result.crop.frame())
+  claim is_best(photo, shape, wish, result.crop.frame())
+
+  // The margin is given just if one is wished for. Every kept subject has it, and it's no less than
+  // the minimum.
+  claim (result.margin is not none) == (wish > 0)
+  claim if result.margin is some(room) {
+    room.percent >= shape.min_margin_percent
+      and has_margin(photo, shape, result.crop.frame(), room.percent)
+      and room.percent == margin_of(photo, shape, result.crop.frame(), wish)
+      and room.tight == tight_names(photo, shape, result.crop.frame(), wish)
+  }
 
   claim result.shape == name
   claim is_described(result, photo.marks, shape)
@@ -94,14 +105,15 @@ pub fn choose(photo: Photo, name: Str, shape: Shape, wish: MarginPercent) -> Cho
 
   job = Job(photo, shape)
   (at, margin) = roomiest_crop(job, wish)
-  proof best_agrees(job, at)
-  proof best_decides_padding(photo, shape, frame_at(shape, at))
+  proof best_agrees(job, wish, at, margin)
+  proof best_decides_padding(photo, shape, wish, frame_at(shape, at))
   proof too_small_agrees(job)
   describe(job, name, at, if wish > 0 { room_for(job, at, margin, wish) } else { none })
 }
 
 fn describe(job: Job, name: Str, at: Placement, take margin: Room?) -> Choice {
   claim result.crop.frame() == frame_at(job.shape, at)
+  claim result.margin == old margin
   claim has_caption_strip(result, job.shape)
   claim has_exact_padding(result, job.photo)
   claim (result.padding is not none) == job.is_padded(at)
@@ -130,8 +142,12 @@ fn describe(job: Job, name: Str, at: Placement, take margin: Room?) -> Choice {
 }
 
 fn room_for(job: Job, at: Placement, percent: MarginPercent, wish: MarginPercent) -> Room {
+  claim result.percent == percent
+  claim result.tight == tight_names(job.photo, job.shape, frame_at(job.shape, at), wish)
+
   crop = job.shape.crop(at)
   wished = Margin { percent: wish, image: job.photo.image() }
+  proof tight_lists_agree(job, at, wished)
   tight = names_where(
     job.photo.marks,
     mark => mark.kind is not :blemish and keeps(crop, mark) and not gives_room(crop, mark, wished),
@@ -189,6 +205,10 @@ spec fn is_described(choice: Choice, marks: [Mark], shape: Shape) -> Bool {
     and choice.kept == names_of(marks.filter(mark => is_kept(shape, frame, mark)))
     and choice.left_out == names_of(marks.filter(mark => is_left_out(frame, mark)))
     and choice.blemishes == names_of(marks.filter(mark => is_visible_blemish(frame, mark)))
+}
+
+spec fn tight_names(photo: Photo, shape: Shape, frame: Frame, wish: Int) -> [Text] {
+  names_of(photo.marks.filter(mark => is_tight(photo, shape, frame, mark, wish)))
 }
 
 spec fn Area.has_pixel(self, x: Int, y: Int) -> Bool {

@@ -21,6 +21,15 @@ pub fn Margin.surround(self, mark: Mark) -> Rect {
   }
 }
 
+pub proof fn surrounds_grow(less: Margin, more: Margin, mark: Mark) {
+  require less.percent <= more.percent, less.image == more.image, less.image.contains(mark.rect)
+
+  claim more.surround(mark).contains(less.surround(mark))
+
+  product_grows(mark.rect.width(), less.percent, mark.rect.width(), more.percent)
+  product_grows(mark.rect.height(), less.percent, mark.rect.height(), more.percent)
+}
+
 test "a surround is rounded up to whole pixels, and cut back to the image" {
   image = Rect.at(0, 0, 100, 80)
   ann = Mark { name: "Ann", kind: :required, rect: Rect.at(30, 20, 41, 40) }

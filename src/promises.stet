@@ -41,6 +41,38 @@ pub spec fn is_visible_blemish(frame: Frame, mark: Mark) -> Bool {
   mark.kind is :blemish and frame.has_some_of(mark.rect)
 }
 
+// Whether this has every pixel of the image that's within a share of the rectangle's size from it.
+pub spec fn Frame.has_surround_of(self, photo: Photo, rect: Rect, percent: Int) -> Bool {
+  across = ((rect.right - rect.left) * percent + 99).floor_div(100)
+  down = ((rect.bottom - rect.top) * percent + 99).floor_div(100)
+  every x in rect.left - across..rect.right + across, y in rect.top - down..rect.bottom + down {
+    if 0 <= x < photo.width and 0 <= y < photo.height { @has_pixel(x, y) }
+  }
+}
+
+pub spec fn is_tight(photo: Photo, shape: Shape, frame: Frame, mark: Mark, percent: Int) -> Bool {
+  is_kept(shape, frame, mark)
+    and not frame.clear_part(shape).has_surround_of(photo, mark.rect, percent)
+}
+
+pub spec fn has_margin(photo: Photo, shape: Shape, frame: Frame, percent: Int) -> Bool {
+  every mark in photo.marks { not is_tight(photo, shape, frame, mark, percent) }
+}
+
+// The greatest whole percent, up to `most`, at which no subject is tight.
+pub spec fn margin_of(photo: Photo, shape: Shape, frame: Frame, most: Int) -> Int {
+  claim 0 <= result <= max(most, 0)
+  claim result == 0 or has_margin(photo, shape, frame, result)
+  claim every percent in result + 1..=most { not has_margin(photo, shape, frame, percent) }
+
+  if most <= 0 { return 0 }
+  if has_margin(photo, shape, frame, most) {
+    most
+  } else {
+    margin_of(photo, shape, frame, most - 1)
+  }
+}
+
 // The weights of the optional subjects that are kept, less those of the blemishes that show.
 pub spec fn score_of(marks: [Mark], shape: Shape, frame: Frame) -> Int {
   marks.sum(mark => points_for(shape, frame, mark))
@@ -69,11 +101,12 @@ pub spec fn shows_image(photo: Photo, shape: Shape, frame: Frame) -> Bool {
   frame.clear_part(shape).has_some_of(image)
 }
 
-// Rules 1 to 3, and 8, if these were the photo's marks.
+// Rules 1 to 3, rule 8 and the minimum margin, if these were the photo's marks.
 pub spec fn is_allowed(photo: Photo, shape: Shape, marks: [Mark], frame: Frame) -> Bool {
-  has_shape(shape, frame)
-    and shows_image(photo, shape, frame)
-    and every mark in marks { is_unharmed(shape, frame, mark) }
+  has_shape(shape, frame) and shows_image(photo, shape, frame) and every mark in marks {
+    is_unharmed(shape, frame, mark)
+      and not is_tight(photo, shape, frame, mark, shape.min_margin_percent)
+  }
 }
 
 pub spec fn is_inside(photo: Photo, frame: Frame) -> Bool {
@@ -136,20 +169,22 @@ pub spec fn off_centre(photo: Photo, shape: Shape, frame: Frame) -> Int {
 }
 
 // The order of "Which crop is best" in README.md, where the first difference decides.
-pub spec fn is_better(photo: Photo, shape: Shape, a: Frame, b: Frame) -> Bool {
+pub spec fn is_better(photo: Photo, shape: Shape, wish: Int, a: Frame, b: Frame) -> Bool {
   if has_smaller_share_of_padding(photo, a, b) { return true }
   if has_smaller_share_of_padding(photo, b, a) { return false }
   (score_a, score_b) = (score_of(photo.marks, shape, a), score_of(photo.marks, shape, b))
   if score_a != score_b { return score_a > score_b }
   if a.width != b.width { return a.width > b.width }
+  (margin_a, margin_b) = (margin_of(photo, shape, a, wish), margin_of(photo, shape, b, wish))
+  if margin_a != margin_b { return margin_a > margin_b }
   (off_centre(photo, shape, a), a.y, a.x) < (off_centre(photo, shape, b), b.y, b.x)
 }
 
-// Rules 5 and 7, and the least padding of rule 4. Only one frame can meet this.
-pub spec fn is_best(photo: Photo, shape: Shape, frame: Frame) -> Bool {
+// Rules 5, 7 and 12, and the least padding of rule 4. Only one frame can meet this.
+pub spec fn is_best(photo: Photo, shape: Shape, wish: Int, frame: Frame) -> Bool {
   is_allowed(photo, shape, photo.marks, frame) and every other: Frame {
     if is_allowed(photo, shape, photo.marks, other) and other != frame {
-      is_better(photo, shape, frame, other)
+      is_better(photo, shape, wish, frame, other)
     }
   }
 }

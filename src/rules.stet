@@ -164,6 +164,12 @@ pub spec fn outranks(a: Rank, b: Rank) -> Bool {
         > (b.score, b.at.scale, a.off_centre, a.at.y, a.at.x))
 }
 
+// Whether `a` is the better by padding, score or size, so that margins don't come into it.
+pub spec fn is_ahead_of(a: Rank, b: Rank) -> Bool {
+  is_fuller(a.fill, b.fill)
+    or (not is_fuller(b.fill, a.fill) and (a.score, a.at.scale) > (b.score, b.at.scale))
+}
+
 pub proof fn fills_are_ordered(a: Fill, b: Fill, c: Fill) {
   claim if not is_fuller(a, b) and not is_fuller(b, c) { not is_fuller(a, c) }
 }
@@ -237,5 +243,16 @@ pub proof fn frames_grow(job: Job, small: Placement, large: Placement) {
       job.shape.width(large.scale),
       job.shape.height(large.scale),
     )
+  }
+}
+
+// Crops of one size have frames of as many pixels, so equal shares are equal fills.
+pub proof fn ties_are_level(job: Job, a: Placement, b: Placement) {
+  claim job.rank(a).is_level_with(job.rank(b))
+    == (not is_ahead_of(job.rank(a), job.rank(b)) and not is_ahead_of(job.rank(b), job.rank(a)))
+
+  if a.scale == b.scale {
+    frames_grow(job, a, b)
+    frames_grow(job, b, a)
   }
 }

@@ -13,7 +13,7 @@ import ./shapes { Placement, Scale }
 import ./zones { Span, Zone }
 
 pub fn best_crop(job: Job) -> Placement {
-  claim job.allows(result)
+  claim job.allows(result) and result.scale <= whole_image(job).scale
   claim every at: Placement {
     if job.allows(at) { not outranks(job.rank(at), job.rank(result)) }
   }
@@ -28,11 +28,18 @@ pub fn best_crop(job: Job) -> Placement {
     nothing_better_elsewhere(job, best, at)
   }
 
+  proof if best.at.scale > whole_image(job).scale { larger_is_emptier(job, best.at) }
   best.at
 }
 
 // An allowed crop that none of this size beats. It's only of another size if it beats them all.
 pub fn best_of_size(job: Job, scale: Scale) -> Placement {
+  proved require job.shape.least_scale() <= scale <= whole_image(job).scale
+  claim job.allows(result)
+  claim every at: Placement {
+    if job.allows(at) and at.scale == scale { not outranks(job.rank(at), job.rank(result)) }
+  }
+
   var best = job.rank(whole_image(job))
   zone = Zone { ..everywhere(job), scale: Span { first: scale, last: scale } }
   improve(job, zone, prospect_for(job, zone), edit best)
