@@ -360,6 +360,29 @@ pub proof fn best_decides_padding(photo: Photo, shape: Shape, wish: Int, best: F
   }
 }
 
+// A wish only decides between frames that have the same padding, score and size.
+pub proof fn best_frames_are_level(
+  photo: Photo,
+  shape: Shape,
+  wish_a: Int,
+  a: Frame,
+  wish_b: Int,
+  b: Frame,
+) {
+  require is_best(photo, shape, wish_a, a), is_best(photo, shape, wish_b, b)
+
+  claim a.width == b.width and a.height == b.height
+  claim score_of(photo.marks, shape, a) == score_of(photo.marks, shape, b)
+  claim padding_pixels(photo, a) == padding_pixels(photo, b)
+
+  if a != b {
+    prove is_better(photo, shape, wish_a, a, b) and is_better(photo, shape, wish_b, b, a)
+    prove a.width == b.width
+    prove a.height == b.height
+    padding_is_outside(photo, a)
+  }
+}
+
 proof fn fill_agrees(job: Job, at: Placement) {
   spec frame = frame_at(job.shape, at)
   claim job.fill(at).frame_pixels == frame.pixels()

@@ -1,8 +1,8 @@
 // The answer for one shape, as it's reported.
 import json { Json }
 import ./agreement {
-  best_agrees, best_decides_padding, forcing_agrees, frame_at, lists_agree, scores_agree,
-  tight_lists_agree, too_small_agrees,
+  best_agrees, best_decides_padding, best_frames_are_level, forcing_agrees, frame_at, lists_agree,
+  scores_agree, tight_lists_agree, too_small_agrees,
 }
 import ./causes { cause_of_padding }
 import ./geometry { Rect }
@@ -10,8 +10,8 @@ import ./margins { Margin, MarginPercent }
 import ./photos { Mark, Photo }
 import ./promises {
   Frame, forces_padding, has_extra_padding, has_margin, is_best, is_cause, is_fair_blame, is_kept,
-  is_left_out, is_tight, is_visible_blemish, margin_of, names_of, needs_padding, required_of,
-  score_of,
+  is_left_out, is_tight, is_visible_blemish, margin_of, names_of, needs_padding, padding_pixels,
+  required_of, score_of,
 }
 import ./rules { Job, gives_room, keeps, shows }
 import ./shapes { Placement, Shape }
@@ -84,6 +84,9 @@ pub fn choose(photo: Photo, name: Str, shape: Shape, wish: MarginPercent) -> Cho
   claim (result.padding is some(padding) and not padding.forced_by.is_empty())
     == has_extra_padding(photo, shape, result.crop.frame())
 
+  // Who is named doesn't depend on the wish. `wishing_is_free` builds on this.
+  claim result.blamed() == names_to_blame(Job(photo, shape))
+
   // It's allowed, and is better than any other crop that is.
   claim is_best(photo, shape, wish, result.crop.frame())
 
@@ -111,6 +114,27 @@ pub fn choose(photo: Photo, name: Str, shape: Shape, wish: MarginPercent) -> Cho
   describe(job, name, at, if wish > 0 { room_for(job, at, margin, wish) } else { none })
 }
 
+// Wishing for more than the minimum margin costs no padding, score or size, and blames nobody else.
+pub proof fn wishing_is_free(photo: Photo, name: Str, shape: Shape, wish: MarginPercent) {
+  require shape.min_margin_percent <= wish
+
+  spec plain = choose(photo, name, shape, shape.min_margin_percent)
+  spec wished = choose(photo, name, shape, wish)
+  claim padding_pixels(photo, wished.crop.frame()) == padding_pixels(photo, plain.crop.frame())
+  claim wished.score == plain.score
+  claim wished.crop.width == plain.crop.width and wished.crop.height == plain.crop.height
+  claim wished.blamed() == plain.blamed()
+
+  best_frames_are_level(
+    photo,
+    shape,
+    shape.min_margin_percent,
+    plain.crop.frame(),
+    wish,
+    wished.crop.frame(),
+  )
+}
+
 fn describe(job: Job, name: Str, at: Placement, take margin: Room?) -> Choice {
   claim result.crop.frame() == frame_at(job.shape, at)
   claim result.margin == old margin
@@ -119,7 +143,8 @@ fn describe(job: Job, name: Str, at: Placement, take margin: Room?) -> Choice {
   claim (result.padding is not none) == job.is_padded(at)
   claim is_described(result, job.photo.marks, job.shape)
   claim if result.padding is some(padding) {
-    is_fair_blame(job.photo, job.shape, padding.forced_by)
+    padding.forced_by == names_to_blame(job)
+      and is_fair_blame(job.photo, job.shape, padding.forced_by)
       and padding.forced_by.is_empty() == not forces_padding(job.photo, job.shape, job.photo.marks)
       and padding.too_small == job.is_too_small()
   }
@@ -197,6 +222,10 @@ fn names_to_blame(job: Job) -> List<Text> {
 }
 
 spec fn Area.frame(self) -> Frame { Frame { x: @x, y: @y, width: @width, height: @height } }
+
+spec fn Choice.blamed(self) -> [Text] {
+  if @padding is some(padding) { padding.forced_by } else { [] }
+}
 
 // The score and the lists of names are those of the crop. Names are in the order of the input.
 spec fn is_described(choice: Choice, marks: [Mark], shape: Shape) -> Bool {
