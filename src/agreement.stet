@@ -59,9 +59,8 @@ proof fn mark_agrees(shape: Shape, at: Placement, mark: Mark) {
 
   claim is_seen_alike(shape, at, mark)
 
-  // The frame decides what's shown, and its clear part what's kept.
-  edges_decide(frame_at(shape, at), mark.rect)
-  edges_decide(frame_at(shape, at).clear_part(shape), mark.rect)
+  edges_decide(frame_at(shape, at), mark.rect)                    // This decides what's shown.
+  edges_decide(frame_at(shape, at).clear_part(shape), mark.rect)  // This decides what's kept.
 }
 
 proof fn marks_agree(job: Job, at: Placement) {
@@ -79,9 +78,6 @@ proof fn room_agrees(job: Job, at: Placement, mark: Mark, percent: MarginPercent
     == clear.has_surround_of(job.photo, mark.rect, percent)
   claim margin.surround(mark).contains(mark.rect)
 
-  crops_agree(job.shape, at)
-  prove clear.has_all_of(margin.surround(mark))
-    == clear.has_surround_of(job.photo, mark.rect, percent)
   edges_decide(clear, margin.surround(mark))
 }
 
@@ -131,7 +127,6 @@ proof fn insisting_agrees(job: Job, at: Placement, percent: MarginPercent) {
     == has_margin(job.photo, job.shape, frame_at(job.shape, at), percent)
 
   tightness_agrees(job, at, percent)
-  tightness_agrees(job, at, job.shape.min_margin_percent)
 }
 
 pub proof fn scores_agree(job: Job, at: Placement) {
@@ -340,6 +335,7 @@ pub proof fn best_decides_padding(photo: Photo, shape: Shape, wish: Int, best: F
   // Padding is the first thing that frames are compared by.
   prove is_least_padded(photo, shape, photo.marks, best)
 
+  // So it's inside the image if any allowed frame is.
   least_padding_decides(photo, shape, photo.marks, best)
 
   padding_is_outside(photo, best)
@@ -377,8 +373,6 @@ pub proof fn best_frames_are_level(
 
   if a != b {
     prove is_better(photo, shape, wish_a, a, b) and is_better(photo, shape, wish_b, b, a)
-    prove a.width == b.width
-    prove a.height == b.height
     padding_is_outside(photo, a)
   }
 }
@@ -422,7 +416,8 @@ proof fn margins_agree(
   claim (margin_at(job, other, wish) == margin) == job.insisting_on(margin).allows(other)
 
   insisting_agrees(job, other, margin)
-  insisting_agrees(job, other, job.shape.min_margin_percent)
+
+  // It would be allowed with its own margin as the minimum, so that can't be the greater.
   insisting_agrees(job, other, margin_at(job, other, wish))
 }
 
@@ -489,15 +484,15 @@ pub proof fn best_agrees(job: Job, wish: MarginPercent, best: Placement, margin:
 
   allowed_agrees(job, best)
   insisting_agrees(job, best, margin)
-  margins_agree(job, wish, best, margin, best)
   prove every other: Frame {
     if is_allowed(job.photo, job.shape, job.photo.marks, other) and other != frame {
       is_better(job.photo, job.shape, wish, frame, other)
     }
   } by {
     if is_in_reach(job, other) {
-      // The search allows this frame too, so it's behind the best or level with it.
       at = placement_of(job, other)
+
+      // The search allows this frame too, so it's behind the best or level with it.
       allowed_agrees(job, at)
       ties_are_level(job, at, best)
       if not is_ahead_of(job.rank(best), job.rank(at)) {

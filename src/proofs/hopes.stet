@@ -66,8 +66,9 @@ proof fn share_holds(axis: Axis, best_start: Offset, start: Coordinate, end: Coo
   spec share = axis.best_share(best_start)
   claim shown * share.frame_pixels <= share.image_pixels * (end - start)
 
-  // The share counts at least as much of the image as this frame shows, and no more padding.
   padding = end - start - shown
+
+  // The share counts at least as much of the image as this frame shows, and no more padding.
   prove shown <= share.image_pixels
   prove share.frame_pixels <= share.image_pixels + padding
 }

@@ -1,5 +1,7 @@
 part of wishes
 
+// The best crop of this size with the tried margin is either the new best, or shows that the margin
+// can't be had for nothing.
 proof fn trying_decides(
   job: Job,
   wish: MarginPercent,
@@ -26,19 +28,13 @@ proof fn trying_decides(
 
   less_margin_allows_more(job, found, job.shape.min_margin_percent, tried)
   ties_are_level(job, found, best)
-  prove every at: Placement { stricter.rank(at) == job.rank(at) } by {
-    ranks_ignore_margin(job, at, tried)
-  }
 
   prove every at: Placement, percent: MarginPercent {
     if tried <= percent and job.insisting_on(percent).allows(at) { stricter.allows(at) }
   } by {
+    // So a margin that fails rules out every greater one.
     less_margin_allows_more(job, at, tried, percent)
   }
-}
-
-proof fn ranks_ignore_margin(job: Job, at: Placement, percent: MarginPercent) {
-  claim job.insisting_on(percent).rank(at) == job.rank(at)
 }
 
 proof fn less_margin_allows_more(
