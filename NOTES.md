@@ -28,8 +28,9 @@ None.
 - The best crop has, in order, the least share of padding, the highest score, the largest size, the
   greatest margin and the best centring. So a crop shrinks as far as it must to lose a blemish or to
   do without padding, unless its shape has a `min_width`.
-- A crop is only allowed if its margin is at least `min_margin_percent`. That may cost score or size,
-  or call for padding, and blame goes by it. It has no bearing on whether the image is too small.
+- A crop is only allowed if its margin is at least `min_margin_percent`. That may cost score or
+  size, or call for padding, and blame goes by it. It has no bearing on whether the image is too
+  small.
 - A subject needs no margin beyond the photo's edge, and none if it's left out. Centring is measured
   from the subjects' own rectangles.
 - The three shapes are a square of 1:1, a banner of 3:1 and a card of 2:3, each with a caption over

@@ -1,8 +1,9 @@
 # Subject Safe Photo Crops
 
 `safecrop` chooses crops at exact proportions that keep required subjects whole, never slice
-optional ones and leave room for a caption. When no crop will do, it says how to pad the image and
-which subjects forced that. It works on sizes and rectangles, and never opens the picture itself.
+optional ones and leave room for a caption, and for a margin around the subjects if that's wanted.
+When no crop will do, it says how to pad the image and which subjects forced that. It works on sizes
+and rectangles, and never opens the picture itself.
 
 ## Running it
 
@@ -70,31 +71,60 @@ option or a file that can't be read, and with 3 if output was lost.
 | `shapes[].caption_percent` | The caption's share of the height, 0 to 90, rounded up to a pixel | 15 |
 | `shapes[].caption_edge` | `top` or `bottom` | `bottom` |
 | `shapes[].min_width` | The narrowest crop that's of any use | 1 |
+| `shapes[].min_margin_percent` | The margin to insist on, 0 to 100 | 0 |
+| `shapes[].margin_percent` | The margin to wish for, from that minimum to 100 | the minimum |
 
 Numbers are whole, and at most 1,000,000. An unknown field is refused.
 
+## Margins
+
+A subject's *surround* at p percent is its rectangle, grown left and right by p% of its width each,
+and up and down by p% of its height each. Each amount is rounded up to a pixel. The surround is then
+cut back to the image, so a subject needs no room beyond the photo's edge. Surrounds may overlap
+other marks, and blemishes have none.
+
+A crop's *margin* is the greatest whole percent, up to `margin_percent`, at which the surround of
+every kept subject is wholly in the clear part, which is the part that the caption leaves. If no
+subject is kept, it's `margin_percent`.
+
+The minimum may cost score or size, or call for padding. Wishing for more than that costs none of
+them. If `margin_percent` is above 0, the answer gives the margin, and the *tight* subjects: those
+that are kept with less room than was wished for. The picnic's square with a `margin_percent` of 30
+is:
+
+    square: 3000x3000 at (760, 0), score 5
+      caption: 3000x450 at (760, 2550)
+      margin: 22%
+      tight: Ann, dog
+      kept: Ann, Bob, dog
+      left out: kite
+
+In JSON, that answer ends with `"margin":{"percent":22,"tight":["Ann","dog"]}`.
+
 ## Which crop is best
 
-A crop is allowed if at least one pixel of the image is in its clear part, which is the part that
-the caption leaves. Each required subject has to be wholly in the clear part, and each optional
-subject either that or wholly outside the crop. Among those, the first difference decides:
+A crop is allowed if at least one pixel of the image is in its clear part, and its margin is at
+least `min_margin_percent`. Each required subject has to be wholly in the clear part, and each
+optional subject either that or wholly outside the crop. The surround of one that's left out may be
+in the crop. Among the allowed crops, the first difference decides:
 
 1. The least padding, as a share of the crop.
 2. The highest score: the weights of the optional subjects that it keeps, less those of the
    blemishes that are even partly in it.
 3. The largest size.
-4. The clear part's centre nearest the weighted centre of the required subjects, across plus down.
-   If they weigh nothing, it's the image's centre. Nothing is rounded, so the nearer crop wins,
-   however slightly nearer it is.
-5. The highest up, and then the furthest left.
+4. The greatest margin.
+5. The clear part's centre nearest the weighted centre of the required subjects' own rectangles,
+   across plus down. If they weigh nothing, it's the image's centre. Nothing is rounded, so the
+   nearer crop wins, however slightly nearer it is.
+6. The highest up, and then the furthest left.
 
 So a crop may shrink a long way to lose a blemish. Set `min_width` to stop that.
 
-A few marks take milliseconds, blame included, whatever the image's size and proportions. A thousand
-scattered marks take under a second. Time grows with the square of their number beyond that, and
-faster if hundreds of subjects force padding together: a mosaic of 400 subjects that all touch takes
-about 10 seconds. There's no limit on time or on the number of marks, so a service needs a timeout
-of its own.
+A few marks take milliseconds, blame included, whatever the image's size, the proportions and the
+margins. A thousand scattered marks take under a second, or about twice as long with margins. Time
+grows with the square of their number beyond that, and faster if hundreds of subjects force padding
+together: a mosaic of 400 subjects that all touch takes about 10 seconds. There's no limit on time
+or on the number of marks, so a service needs a timeout of its own.
 
 ## What's proved, and what's tested
 
@@ -105,12 +135,17 @@ These are proved of every answer, up to the numbers and names that are to be pri
 - Some of the image shows clear of the caption.
 - The crop has exactly the requested proportions, is at least `min_width` wide, and has a caption
   strip of the requested height along the requested edge.
-- It's better than every other allowed crop, of any size and in any place, by the five steps above.
-  So it has the least padding, and no crop that's otherwise as good is nearer the exact centre.
+- It's better than every other allowed crop, of any size and in any place, by the six steps above.
+  So it has the least padding, none with the same padding, score and size has a greater margin, and
+  none that's otherwise as good is nearer the exact centre.
+- A margin is given just when `margin_percent` is above 0. It's exactly that crop's margin, so every
+  kept subject has that much room, and it's never below the minimum.
+- Wishing for more than the minimum margin doesn't change the amount of padding, the score, the size
+  or who is blamed.
 - There's padding only if no crop without padding is allowed, and it's exactly what the crop reaches
   beyond the image.
-- The score is that crop's. The lists of what's kept, what's left out and which blemishes show have
-  just the names that they should, in the order of the input.
+- The score is that crop's. The lists of what's kept, what's left out, who is tight and which
+  blemishes show have just the names that they should, in the order of the input.
 - The image is called too small just when it would need padding with no marks.
 - Somebody is named just when the crop has a greater share of padding than the unmarked image needs.
 - Any subjects in `forced_by` force padding by themselves, and the other marks don't. None is a
@@ -121,22 +156,26 @@ These are proved of every answer, up to the numbers and names that are to be pri
   crash, unless it runs out of stack or memory, or the score doesn't fit in 64 bits. That would take
   trillions of marks, and is checked as it runs.
 
-Those claims are on `choose`, in src/choices.stet. They're worded there and in src/promises.stet,
-and use none of the search's own rules or measures. src/agreement.stet proves that the two agree.
+Those claims are on `choose` and `wishing_is_free`, in src/choices.stet. They're worded there and in
+src/promises.stet, and use none of the search's own rules or measures, apart from one that only
+shows that blame ignores the wish. src/agreement.stet proves that the two agree.
 
 These are proved of the input and the output, given that Stet's JSON library is right:
 
 - Once the JSON is decoded, the size and every mark and shape reach the request unchanged, apart
-  from putting ratios in their lowest terms. It's refused just when it has no shapes, a repeated
-  name, a mark outside the image or a ratio that isn't two numbers in range.
+  from putting ratios in their lowest terms and taking the minimum for a missing `margin_percent`.
+  It's refused just when it has no shapes, a repeated name, a mark outside the image, a ratio that
+  isn't two numbers in range or a `margin_percent` below its minimum.
 - The line that's made for `--json` means exactly the answers that it was made from.
 
 These are only tested:
 
 - The JSON's field names, defaults and limits, the error messages and the exit codes.
-- That the command passes each shape to `choose`, and prints the answers in order.
+- That the command passes each shape and its wished margin to `choose`, and prints the answers in
+  order.
 - The text report. It's compared with a model that tries every frame on tiny photos, and with the
-  JSON on the largest image. The model also checks the crops, scores, lists and blame a second way.
+  JSON on the largest image. The model also checks the crops, scores, margins, lists and blame a
+  second way.
 - Which subjects are blamed, when more than one set of them would be fair.
-- That a few marks are quick to crop and to blame, at any size.
+- That a few marks are quick to crop and to blame, at any size and with any margins.
 - That reading and printing don't crash, and that the search doesn't run out of stack.
