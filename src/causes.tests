@@ -93,7 +93,8 @@ test "in an image that's too small, a subject is only blamed if it adds to the p
   if width > 101 { expect blamed == some([ann]) } else { expect blamed is none }
 }
 
-fn expect_fair_blame(scene: Scene) {
+fn expect_fair_blame(drawn: Scene) {
+  scene = drawn.in_force()
   job = Job(scene.photo(), scene.shape())
   marks = job.photo.marks
   match cause_of_padding(job) {
@@ -126,4 +127,9 @@ test "blame agrees with trying every frame, on evenly drawn scenes" {
 test "blame agrees with trying every frame, on scenes with margins" {
   var rng = random.new(9)
   for _ in 0..1000 { expect_fair_blame(model.draw_scene_with_margin(edit rng)) }
+}
+
+test "blame agrees with trying every frame, on scenes with a greatest width" {
+  var rng = random.new(14)
+  for _ in 0..1000 { expect_fair_blame(model.draw_scene_with_max_width(edit rng)) }
 }

@@ -106,8 +106,14 @@ pub fn choose(photo: Photo, name: Str, shape: Shape, wish: MarginPercent) -> Cho
   claim terminates
   claim never panics except ["deep recursion", narrowed]
 
-  job = Job(photo, shape)
-  (at, margin) = roomiest_crop(job, wish)
+  var job = Job(photo, shape), found = roomiest_crop(job, wish)
+  if found is none {
+    // Every crop within `max_width` would break a rule that matters more.
+    job = job.without_max_width()
+    found = roomiest_crop(job, wish)
+  }
+
+  (at, margin) = found else panic("the whole image is allowed if there's no max_width")
   proof best_agrees(job, wish, at, margin)
   proof best_decides_padding(photo, shape, wish, frame_at(shape, at))
   proof too_small_agrees(job)

@@ -27,6 +27,39 @@ test "those who force padding are named, and not a required subject between them
   expect choice.padding is some(padding) and padding.forced_by == ["Ann", "Cy"]
 }
 
+test "a greatest width is set aside just when no crop within it is allowed" {
+  square = Shape { ratio: Ratio(1, 1) }
+  ann = Mark { name: "Ann", kind: :required, rect: Rect.at(100, 100, 50, 50) }
+  wall = Mark { name: "wall", kind: :optional, rect: Rect.at(0, 0, 400, 300) }
+  (mark, shape, narrowest) = each(
+    (ann, square, 50),
+    (ann, Shape { ..square, caption_percent: 50 }, 100),
+    (ann, Shape { ..square, min_margin_percent: 10 }, 60),
+    (ann, Shape { ratio: Ratio(3, 1), min_width: 199 }, 201),
+    (ann, Shape { ratio: Ratio(191, 100) }, 191),
+    (wall, Shape { ..square, caption_percent: 50 }, 600),
+  )
+
+  photo = Photo { width: 400, height: 300, marks: [mark] }
+  wish = each(shape.min_margin_percent, 100)
+  expect choose(photo, "it", Shape { ..shape, max_width: narrowest }, wish).crop.width == narrowest
+  expect choose(photo, "it", Shape { ..shape, max_width: narrowest - 1 }, wish)
+    == choose(photo, "it", shape, wish)
+}
+
+test "a crop is padded sooner than pass its greatest width, and those who force that are named" {
+  marks: List<Mark> = [
+    Mark { name: "Ann", kind: :required, rect: Rect.at(0, 0, 20, 50) },
+    Mark { name: "bus", kind: :optional, rect: Rect.at(30, 0, 60, 100) },
+  ]
+  photo = Photo { width: 200, height: 100, marks }
+  expect choose(photo, "it", Shape { ratio: Ratio(1, 1) }, 0).padding is none
+
+  choice = choose(photo, "it", Shape { ratio: Ratio(1, 1), max_width: 99 }, 0)
+  expect choice.crop == Area { x: -20, y: 0, width: 50, height: 50 }
+  expect choice.padding is some(padding) and padding.forced_by == ["Ann", "bus"]
+}
+
 fn expect_fair_blame(scene: Scene, names: [Text]) {
   marks = scene.photo().marks
   expect names.is_empty() == not scene.forces_padding(marks)
@@ -38,8 +71,9 @@ fn expect_fair_blame(scene: Scene, names: [Text]) {
     == scene.forces_padding(marks.filter(mark => mark.kind is :required))
 }
 
-fn expect_as_model(scene: Scene) {
-  choice = choose(scene.photo(), "it", scene.shape(), scene.margin_percent())
+fn expect_as_model(drawn: Scene) {
+  choice = choose(drawn.photo(), "it", drawn.shape(), drawn.margin_percent())
+  scene = drawn.in_force()
   best = scene.best()
   expect choice.score == best.score
   expect choice.kept == scene.names(best.frame, [:required, :optional], is_in: true)
@@ -57,6 +91,11 @@ test "the answer agrees with trying every frame" (scene: Scene) { expect_as_mode
 test "the answer agrees with trying every frame, on evenly drawn scenes" {
   var rng = random.new(3)
   for _ in 0..500 { expect_as_model(model.draw_scene(edit rng)) }
+}
+
+test "the answer agrees with trying every frame, on scenes with a greatest width" {
+  var rng = random.new(15)
+  for _ in 0..500 { expect_as_model(model.draw_scene_with_max_width(edit rng)) }
 }
 
 // Whether this mark is the last straw for these others and some of the candidates.

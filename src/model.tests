@@ -6,6 +6,7 @@ import ./shapes { Edge, Ratio, Shape }
 
 type Small = Int where 1 <= it <= 7
 type Term = Int where 1 <= it <= 4
+type Widest = Int where 1 <= it <= 9
 type Light = Int where 0 <= it <= 3
 type Percent = Int where it is 0 | 15 | 25 | 34 | 50
 type Room = Int where it is 0 | 1 | 33 | 34 | 50 | 51 | 100
@@ -20,6 +21,7 @@ pub data Scene {
   caption_percent: Percent,
   caption_edge: Edge,
   min_width: Term,
+  max_width: Widest?,
   min_margin_percent: Room,
   wish: Room,
 }
@@ -45,6 +47,7 @@ pub fn Scene.shape(self) -> Shape {
     caption_percent: @caption_percent,
     caption_edge: @caption_edge,
     min_width: @min_width,
+    max_width: @max_width,
     min_margin_percent: @min_margin_percent,
   }
 }
@@ -129,6 +132,7 @@ fn Scene.candidates(self, marks: [Mark]) -> List<Candidate> {
   for height in 1..=max_height {
     width = height * @ratio.0 / @ratio.1
     if width * @ratio.1 != height * @ratio.0 or width < @min_width { continue }
+    if @max_width is some(widest) and width > widest { continue }
 
     strip = share_of(height, @caption_percent)
     for top in 1 - height..@height {
@@ -150,6 +154,12 @@ fn Scene.candidates(self, marks: [Mark]) -> List<Candidate> {
   }
 
   found
+}
+
+// The scene that the answer is for. It has no `max_width` if no crop within that is allowed.
+pub fn Scene.in_force(self) -> Scene {
+  if @max_width is none or not @candidates(@photo().marks).is_empty() { return self }
+  Scene { ..self, max_width: none }
 }
 
 pub fn Scene.best(self) -> Candidate {
@@ -179,13 +189,13 @@ pub fn Scene.best(self) -> Candidate {
     )
   })
 
-  best else panic("the whole image is always allowed")
+  best else panic("a scene that's in force has an allowed crop")
 }
 
 // The least share of padding that an allowed crop has, if these are the only marks.
 fn Scene.least_padding(self, marks: [Mark]) -> F64 {
   least = @candidates(marks).min_by(candidate => candidate.share_of_padding())
-  least?.share_of_padding() else panic("the whole image is always allowed")
+  least?.share_of_padding() else panic("a scene that's in force has an allowed crop")
 }
 
 pub fn Scene.is_too_small(self) -> Bool { @least_padding([]) > 0.0 }
@@ -216,6 +226,7 @@ pub fn draw_scene(edit rng: random.Rng) -> Scene {
     caption_percent: [0, 15, 25, 34, 50][rng.below(5)],
     caption_edge: Edge.all[rng.below(2)],
     min_width: 1 + rng.below(3),
+    max_width: none,
     min_margin_percent: 0,
     wish: 0,
   }
@@ -228,4 +239,9 @@ pub fn draw_scene_with_margin(edit rng: random.Rng) -> Scene {
     min_margin_percent: if rng.below(2) == 0 { 0 } else { percents[rng.below(7)] },
     wish: percents[rng.below(7)],
   }
+}
+
+pub fn draw_scene_with_max_width(edit rng: random.Rng) -> Scene {
+  scene = if rng.below(2) == 0 { draw_scene(edit rng) } else { draw_scene_with_margin(edit rng) }
+  Scene { ..scene, max_width: scene.min_width + rng.below(7) }
 }

@@ -46,10 +46,17 @@ pub fn Job.insisting_on(self, percent: MarginPercent) -> Job {
   Job { ..self, shape: Shape { ..@shape, min_margin_percent: percent } }
 }
 
+pub fn Job.without_max_width(take self) -> Job {
+  Job { ..self, shape: Shape { ..@shape, max_width: none } }
+}
+
 // Whether this crop would be allowed if the photo had no marks.
 pub fn Job.is_usable(self, at: Placement) -> Bool {
   clear = @shape.crop(at).clear
-  clear.width() >= @shape.min_width and clear.height() > 0 and clear.overlaps(@photo.image())
+  clear.width() >= @shape.min_width
+    and at.scale <= @shape.greatest_scale()
+    and clear.height() > 0
+    and clear.overlaps(@photo.image())
 }
 
 pub fn Job.allows(self, at: Placement) -> Bool {

@@ -12,38 +12,46 @@ import ./rules {
 import ./shapes { Placement, Scale }
 import ./zones { Span, Zone }
 
-pub fn best_crop(job: Job) -> Placement {
-  claim job.allows(result) and result.scale <= whole_image(job).scale
+// Returns none if no crop is allowed, which only `max_width` can bring about.
+pub fn best_crop(job: Job) -> Placement? {
+  claim if result is some(best) { job.allows(best) and best.scale <= whole_image(job).scale }
   claim every at: Placement {
-    if job.allows(at) { not outranks(job.rank(at), job.rank(result)) }
+    if job.allows(at) {
+      result is some(best) and not outranks(job.rank(at), job.rank(best))
+    }
   }
+
+  zone = try everywhere(job)
 
   // Starting from a crop that fits, if there is one, saves looking at any with more padding.
-  var best = job.rank(find_fitting(job, job.photo.marks) else whole_image(job))
-  zone = everywhere(job)
+  var best = (find_fitting(job, job.photo.marks) else last_resort(job)).map(at => job.rank(at))
   improve(job, zone, prospect_for(job, zone), edit best)
+  found = try best
   prove every at: Placement {
-    if job.allows(at) { not outranks(job.rank(at), best) }
+    if job.allows(at) { not outranks(job.rank(at), found) }
   } by {
-    nothing_better_elsewhere(job, best, at)
+    nothing_better_elsewhere(job, found, at)
   }
 
-  proof if best.at.scale > whole_image(job).scale { larger_is_emptier(job, best.at) }
-  best.at
+  proof if found.at.scale > whole_image(job).scale { larger_is_emptier(job, found.at) }
+  found.at
 }
 
-// An allowed crop that none of this size beats. It's only of another size if it beats them all.
-pub fn best_of_size(job: Job, scale: Scale) -> Placement {
+// An allowed crop that none of this size beats. It's only of another size if it beats them all, and
+// there's only none if no crop of this size is allowed.
+pub fn best_of_size(job: Job, scale: Scale) -> Placement? {
   proved require job.shape.least_scale() <= scale <= whole_image(job).scale
-  claim job.allows(result)
+  claim if result is some(best) { job.allows(best) }
   claim every at: Placement {
-    if job.allows(at) and at.scale == scale { not outranks(job.rank(at), job.rank(result)) }
+    if job.allows(at) and at.scale == scale {
+      result is some(best) and not outranks(job.rank(at), job.rank(best))
+    }
   }
 
-  var best = job.rank(whole_image(job))
-  zone = Zone { ..everywhere(job), scale: Span { first: scale, last: scale } }
+  var best = last_resort(job).map(at => job.rank(at))
+  zone = Zone { ..try everywhere(job), scale: Span { first: scale, last: scale } }
   improve(job, zone, prospect_for(job, zone), edit best)
-  best.at
+  best?.at
 }
 
 // Finds any crop that has as little padding as the unmarked image needs, and harms none of these
@@ -62,26 +70,36 @@ pub fn find_fitting(job: Job, marks: [Mark]) -> Placement? {
   }
 
   unmarked = Job { ..job, photo: Photo { ..job.photo, marks: [] } }
-  find_fitting_in(unmarked, marks, everywhere(job))
+  find_fitting_in(unmarked, marks, try everywhere(job))
 }
 
 // A crop with the whole image in its clear part, which harms nobody.
 pub fn whole_image(job: Job) -> Placement {
   claim job.shape.crop(result).clear.contains(job.photo.image())
-  claim job.allows(result)
+  claim job.allows(result) == (result.scale <= job.shape.greatest_scale())
 
   scale = job.shape.scale_to_hold(job.photo.width, job.photo.height)
   Placement { scale, x: 0, y: -job.shape.crop(Placement { scale, x: 0, y: 0 }).clear.top }
 }
 
-// The crops that are worth trying. Any that's larger than `whole_image` has more padding.
-fn everywhere(job: Job) -> Zone {
-  claim job.shape.is_modest(result.scale.last)
+// The whole image, unless that's too wide.
+fn last_resort(job: Job) -> Placement? {
+  whole = whole_image(job)
+  if job.is_usable(whole) { whole } else { none }
+}
+
+// The crops that are worth trying. Any that's larger than `whole_image` has more padding. Returns
+// none if even the smallest is too wide.
+fn everywhere(job: Job) -> Zone? {
+  claim if result is some(zone) { job.shape.is_modest(zone.scale.last) }
   claim every at: Placement {
-    if job.is_usable(at) and at.scale <= whole_image(job).scale { result.has(job.shape, at) }
+    if job.is_usable(at) and at.scale <= whole_image(job).scale {
+      result is some(zone) and zone.has(job.shape, at)
+    }
   }
 
-  scale = whole_image(job).scale
+  scale = min(whole_image(job).scale, job.shape.greatest_scale())
+  if scale < job.shape.least_scale() { return none }
   first = Placement {
     scale: job.shape.least_scale(),
     x: 1 - job.shape.width(scale),
@@ -138,16 +156,16 @@ fn find_fitting_in(job: Job, marks: [Mark], zone: Zone) -> Placement? {
   find_fitting_in(job, at_risk, before) else find_fitting_in(job, at_risk, after)
 }
 
-// Replaces `best` with the zone's best crop, if that's better.
-fn improve(job: Job, zone: Zone, prospect: Prospect?, edit best: Rank) {
-  proved require is_prospect_for(job, zone, prospect)
-  proved require job.shape.is_modest(zone.scale.last) and best.fill.is_modest()
-  proved require job.allows(best.at) and best == job.rank(best.at)
+// Replaces `best` with the zone's best crop, if that's better. It's none until a crop is found.
+fn improve(job: Job, zone: Zone, prospect: Prospect?, edit best: Rank?) {
+  proved require is_prospect_for(job, zone, prospect) and job.shape.is_modest(zone.scale.last)
+  proved require if best is some(rank) { is_allowed_rank(job, rank) }
   decreases zone.extent()
-  claim job.allows(best.at) and best == job.rank(best.at)
-  claim best.fill.is_modest()
-  claim not outranks(old best, best)
-  claim is_unbeaten_in(job, zone, best)
+  claim if best is some(rank) { is_allowed_rank(job, rank) }
+  claim if old best is some(earlier) { is_no_worse(best, earlier) }
+  claim every at: Placement {
+    if zone.has(job.shape, at) and job.allows(at) { is_no_worse(best, job.rank(at)) }
+  }
 
   // `best` only gets better, so what couldn't beat it earlier can't beat it later.
   prove every a: Rank, b: Rank, c: Rank {
@@ -155,11 +173,11 @@ fn improve(job: Job, zone: Zone, prospect: Prospect?, edit best: Rank) {
   }
 
   some(Prospect { zone: narrow, hope }) = prospect else return
-  if not hope.beats(best) { return }
+  if not improves_on(hope, best) { return }
   if job.allows(hope.at) {
     rank = job.rank(hope.at)
-    if rank.beats(best) { best = rank }
-    if not hope.beats(best) { return }
+    if improves_on(rank, best) { best = rank }
+    if not improves_on(hope, best) { return }
   }
 
   // The more promising part goes first, since what it finds may rule out the other.
@@ -173,4 +191,18 @@ fn improve(job: Job, zone: Zone, prospect: Prospect?, edit best: Rank) {
     improve(job, before, prospect_before, edit best)
     improve(job, after, prospect_after, edit best)
   }
+}
+
+fn improves_on(rank: Rank, best: Rank?) -> Bool {
+  proved require rank.fill.is_modest() and if best is some(other) { other.fill.is_modest() }
+
+  rank.beats(best else return true)
+}
+
+spec fn is_no_worse(best: Rank?, other: Rank) -> Bool {
+  best is some(rank) and not outranks(other, rank)
+}
+
+spec fn is_allowed_rank(job: Job, rank: Rank) -> Bool {
+  job.allows(rank.at) and rank == job.rank(rank.at) and rank.fill.is_modest()
 }

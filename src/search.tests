@@ -8,9 +8,11 @@ const square = Shape { ratio: Ratio(1, 1) }
 
 fn mark(kind: Kind, rect: Rect, weight: Int = 1) -> Mark { Mark { name: "it", kind, rect, weight } }
 
+fn allowed_crop(job: Job) -> Placement { best_crop(job) else panic("some crop is allowed") }
+
 // The best frame for a photo of 400 by 300.
 fn frame_for(shape: Shape, take marks: List<Mark>) -> Rect {
-  shape.crop(best_crop(Job(Photo { width: 400, height: 300, marks }, shape))).frame
+  shape.crop(allowed_crop(Job(Photo { width: 400, height: 300, marks }, shape))).frame
 }
 
 test "with nothing marked, the crop is the largest, in the middle" {
@@ -47,9 +49,19 @@ test "the caption moves into padding sooner than cover a subject" {
   expect frame_for(Shape { ..square, caption_percent: 10 }, [ann]) == Rect.at(45, 16, 310, 310)
 }
 
-fn expect_as_model(scene: Scene) {
+test "the crop is the largest exact size that's within the greatest width" {
+  expect frame_for(Shape { ratio: Ratio(3, 1), max_width: each(198, 200) }, [])
+    == Rect.at(101, 117, 198, 66)
+  expect frame_for(Shape { ..square, max_width: each(300, 301, max_side) }, [])
+    == Rect.at(50, 0, 300, 300)
+}
+
+fn expect_as_model(drawn: Scene) {
+  scene = drawn.in_force()
+  expect (best_crop(Job(drawn.photo(), drawn.shape())) is none) == (scene != drawn)
+
   job = Job(scene.photo(), scene.shape())
-  crop = job.shape.crop(best_crop(job))
+  crop = job.shape.crop(allowed_crop(job))
   expected = Scene { ..scene, wish: 0 }.best()
   expect (crop.frame, crop.caption) == (expected.frame, expected.caption)
   expect (find_fitting(job, job.photo.marks) is none) == scene.forces_padding(job.photo.marks)
@@ -65,6 +77,11 @@ test "the search agrees with trying every frame, on evenly drawn scenes" {
 test "the search agrees with trying every frame, on scenes with margins" {
   var rng = random.new(7)
   for _ in 0..1000 { expect_as_model(model.draw_scene_with_margin(edit rng)) }
+}
+
+test "the search agrees with trying every frame, on scenes with a greatest width" {
+  var rng = random.new(12)
+  for _ in 0..1000 { expect_as_model(model.draw_scene_with_max_width(edit rng)) }
 }
 
 // From 1 to `most`. Half of these are about as likely to have one number of digits as another.
@@ -117,8 +134,8 @@ fn mirrored(photo: Photo) -> Photo {
 
 fn expect_as_mirror_image(job: Job) {
   mirror = Job(mirrored(job.photo), job.shape)
-  rank = job.rank(best_crop(job))
-  other = mirror.rank(best_crop(mirror))
+  rank = job.rank(allowed_crop(job))
+  other = mirror.rank(allowed_crop(mirror))
   expect job.allows(rank.at)
   expect other == Rank { ..rank, at: Placement { ..rank.at, x: other.at.x } }
 }

@@ -49,6 +49,7 @@ pub data Shape {
   caption_percent: CaptionPercent = 0,
   caption_edge: Edge = :bottom,
   min_width: Side = 1,
+  max_width: Side? = none,
   min_margin_percent: MarginPercent = 0,
 }
 
@@ -96,6 +97,11 @@ pub spec fn is_divided(crop: Crop, edge: Edge) -> Bool {
 
 pub fn Shape.width(self, scale: Scale) -> Int { @ratio.width * scale }
 pub fn Shape.height(self, scale: Scale) -> Int { @ratio.height * scale }
+
+// The largest scale that's within `max_width`. It's 0 if there's none.
+pub fn Shape.greatest_scale(self) -> Int {
+  if @max_width is some(widest) { widest / @ratio.width } else { max_scale }
+}
 
 // Whether one side, at least, is within reach of an image's. This limits a frame's area.
 pub spec fn Shape.is_modest(self, scale: Scale) -> Bool {

@@ -8,14 +8,18 @@ import ./rules { Job, harms, is_ahead_of, outranks, ties_are_level }
 import ./search { best_crop, best_of_size, whole_image }
 import ./shapes { Placement }
 
-// Returns the best crop and its margin.
-pub fn roomiest_crop(job: Job, wish: MarginPercent) -> (Placement, MarginPercent) {
+// Returns the best crop and its margin, or none if no crop is allowed.
+pub fn roomiest_crop(job: Job, wish: MarginPercent) -> (Placement, MarginPercent)? {
   proved require job.shape.min_margin_percent <= wish
-  claim is_roomiest(job, wish, result.0, result.1)
+  claim if result is some((best, margin)) {
+    is_roomiest(job, wish, best, margin)
+  } else {
+    every at: Placement { not job.allows(at) }
+  }
 
   // The crops that have some margin are those that would be allowed if it were the minimum. A
   // greater minimum never allows more, so the greatest that costs nothing is found by halving.
-  var best = best_crop(job), margin = job.shape.min_margin_percent, most = wish
+  var best = try best_crop(job), margin = job.shape.min_margin_percent, most = wish
   while margin < most {
     decreases most - margin
     invariant job.shape.min_margin_percent <= margin <= most <= wish
@@ -24,9 +28,9 @@ pub fn roomiest_crop(job: Job, wish: MarginPercent) -> (Placement, MarginPercent
     invariant has_no_more_than(job, wish, most, best)
 
     tried = (margin + most + 1) / 2
-    at = best_of_size(job.insisting_on(tried), best.scale)
-    proof trying_decides(job, wish, margin, best, tried, at)
-    if job.rank(at).is_level_with(job.rank(best)) {
+    found = best_of_size(job.insisting_on(tried), best.scale)
+    proof trying_decides(job, wish, margin, best, tried, found)
+    if found is some(at) and job.rank(at).is_level_with(job.rank(best)) {
       best = at
       margin = tried
     } else {

@@ -7,7 +7,7 @@ import ./shapes { Ratio, Shape }
 // The best square and its margin, in a photo of 400 by 100.
 fn square_for(take marks: List<Mark>, wish: Int) -> (Rect, Int) {
   job = Job(Photo { width: 400, height: 100, marks }, Shape { ratio: Ratio(1, 1) })
-  (at, margin) = roomiest_crop(job, wish)
+  (at, margin) = roomiest_crop(job, wish) else panic("some crop is allowed")
   (job.shape.crop(at).frame, margin)
 }
 
@@ -26,9 +26,10 @@ test "a subject is left out for the margin's sake only if it weighs nothing" {
   expect square_for([ann, Mark { ..dog, weight: 0 }], 50) == (Rect.at(120, 0, 100, 100), 50)
 }
 
-fn expect_as_model(scene: Scene) {
+fn expect_as_model(drawn: Scene) {
+  scene = drawn.in_force()
   job = Job(scene.photo(), scene.shape())
-  (at, margin) = roomiest_crop(job, scene.margin_percent())
+  (at, margin) = roomiest_crop(job, scene.margin_percent()) else panic("some crop is allowed")
   expected = scene.best()
   expect (job.shape.crop(at).frame, margin) == (expected.frame, expected.margin)
 }
@@ -38,4 +39,9 @@ test "the margin agrees with trying every frame" (scene: Scene) { expect_as_mode
 test "the margin agrees with trying every frame, on evenly drawn scenes" {
   var rng = random.new(10)
   for _ in 0..1000 { expect_as_model(model.draw_scene_with_margin(edit rng)) }
+}
+
+test "the margin agrees with trying every frame, on scenes with a greatest width" {
+  var rng = random.new(13)
+  for _ in 0..1000 { expect_as_model(model.draw_scene_with_max_width(edit rng)) }
 }

@@ -30,7 +30,7 @@ proof fn fitting_is_no_larger(job: Job, marks: [Mark], at: Placement) {
 
 // An allowed crop that isn't in `everywhere` is larger than `whole_image`, and shows no more.
 proof fn nothing_better_elsewhere(job: Job, best: Rank, at: Placement) {
-  require is_unbeaten_in(job, everywhere(job), best), job.allows(at)
+  require everywhere(job) is some(zone) and is_unbeaten_in(job, zone, best), job.allows(at)
 
   claim not outranks(job.rank(at), best)
 

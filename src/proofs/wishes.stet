@@ -8,26 +8,28 @@ proof fn trying_decides(
   margin: MarginPercent,
   best: Placement,
   tried: MarginPercent,
-  found: Placement,
+  found: Placement?,
 ) {
   spec stricter = job.insisting_on(tried)
 
   require job.shape.min_margin_percent <= tried, is_best_with(job, margin, best)
-  require stricter.allows(found)
+  require if found is some(crop) { stricter.allows(crop) }
   require every at: Placement {
     if stricter.allows(at) and at.scale == best.scale {
-      not outranks(stricter.rank(at), stricter.rank(found))
+      found is some(crop) and not outranks(stricter.rank(at), stricter.rank(crop))
     }
   }
 
-  claim if job.rank(found).is_level_with(job.rank(best)) {
-    is_best_with(job, tried, found)
+  claim if found is some(crop) and job.rank(crop).is_level_with(job.rank(best)) {
+    is_best_with(job, tried, crop)
   } else {
     has_no_more_than(job, wish, tried - 1, best)
   }
 
-  less_margin_allows_more(job, found, job.shape.min_margin_percent, tried)
-  ties_are_level(job, found, best)
+  if found is some(crop) {
+    less_margin_allows_more(job, crop, job.shape.min_margin_percent, tried)
+    ties_are_level(job, crop, best)
+  }
 
   prove every at: Placement, percent: MarginPercent {
     if tried <= percent and job.insisting_on(percent).allows(at) { stricter.allows(at) }
