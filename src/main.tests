@@ -553,6 +553,179 @@ test "a crop with nobody in it has all of its margin, and one that asks for none
   })
 }
 
+test "a greatest width gets in closer, for just its own shape" with scenarios {
+  input = `
+    {"width": 1200, "height": 900,
+     "marks": [
+       {"name": "Ann", "kind": "required", "x": 700, "y": 250, "width": 120, "height": 150}],
+     "shapes": [
+       {"name": "avatar", "ratio": "1:1", "caption_percent": 0, "max_width": 300},
+       {"name": "square", "ratio": "1:1"}]}
+    `
+  expected = """
+    avatar: 300x300 at (610, 175), score 0
+      kept: Ann
+
+    square: 900x900 at (300, 0), score 0
+      caption: 900x135 at (300, 765)
+      kept: Ann
+
+    """
+  with_tool(() => {
+    expect run_command("", input: input) == CommandResult { stdout: expected }
+  })
+}
+
+test "a crop is narrower than its greatest width if the proportions need that" with scenarios {
+  input = `
+    {"width": 1200, "height": 900,
+     "marks": [
+       {"name": "Ann", "kind": "required", "x": 40, "y": 30, "width": 100, "height": 120}],
+     "shapes": [
+       {"name": "banner", "ratio": "3:1", "max_width": 500},
+       {"name": "card", "ratio": "2:3", "caption_edge": "top", "caption_percent": 5,
+        "max_width": 301}]}
+    `
+  expected = `{"crops":[{"shape":"banner","crop":{"x":0,"y":19,"width":498,"height":166},`
+    + `"caption":{"x":0,"y":160,"width":498,"height":25},`
+    + `"score":0,"kept":["Ann"],"left_out":[],"blemishes":[]},`
+    + `{"shape":"card","crop":{"x":0,"y":0,"width":300,"height":450},`
+    + `"caption":{"x":0,"y":0,"width":300,"height":23},`
+    + `"score":0,"kept":["Ann"],"left_out":[],"blemishes":[]}]}`
+  with_tool(() => {
+    expect run_command("--json", input: input) == CommandResult { stdout: expected + "\n" }
+  })
+}
+
+test "getting closer may cost score" with scenarios {
+  input = `
+    {"width": 1200, "height": 900,
+     "marks": [
+       {"name": "Ann", "kind": "required", "x": 500, "y": 300, "width": 120, "height": 150},
+       {"name": "dog", "kind": "optional", "x": 760, "y": 380, "width": 100, "height": 80,
+        "weight": 5},
+       {"name": "kite", "kind": "optional", "x": 230, "y": 200, "width": 80, "height": 80,
+        "weight": 2}],
+     "shapes": [
+       {"name": "wide", "ratio": "1:1", "max_width": 700},
+       {"name": "close", "ratio": "1:1", "max_width": 400},
+       {"name": "closer", "ratio": "1:1", "max_width": 300}]}
+    `
+  expected = """
+    wide: 700x700 at (210, 77), score 7
+      caption: 700x105 at (210, 672)
+      kept: Ann, dog, kite
+
+    close: 400x400 at (460, 205), score 5
+      caption: 400x60 at (460, 545)
+      kept: Ann, dog
+      left out: kite
+
+    closer: 300x300 at (410, 247), score 0
+      caption: 300x45 at (410, 502)
+      kept: Ann
+      left out: dog, kite
+
+    """
+  with_tool(() => {
+    expect run_command("", input: input) == CommandResult { stdout: expected }
+  })
+}
+
+test "getting closer may cost margin that was only wished for" with scenarios {
+  input = `
+    {"width": 1200, "height": 900,
+     "marks": [
+       {"name": "Ann", "kind": "required", "x": 700, "y": 250, "width": 120, "height": 150}],
+     "shapes": [
+       {"name": "roomy", "ratio": "1:1", "caption_percent": 0, "margin_percent": 50,
+        "max_width": 400},
+       {"name": "snug", "ratio": "1:1", "caption_percent": 0, "min_margin_percent": 10,
+        "margin_percent": 50, "max_width": 210}]}
+    `
+  expected = """
+    roomy: 400x400 at (560, 125), score 0
+      margin: 50%
+      kept: Ann
+
+    snug: 210x210 at (655, 220), score 0
+      margin: 20%
+      tight: Ann
+      kept: Ann
+
+    """
+  with_tool(() => {
+    expect run_command("", input: input) == CommandResult { stdout: expected }
+  })
+}
+
+test "the greatest width may be the least, or more than the image's" with scenarios {
+  input = `
+    {"width": 1200, "height": 900,
+     "shapes": [
+       {"name": "exact", "ratio": "4:3", "min_width": 400, "max_width": 400},
+       {"name": "any", "ratio": "4:3", "max_width": 1000000}]}
+    `
+  expected = `{"crops":[{"shape":"exact","crop":{"x":400,"y":322,"width":400,"height":300},`
+    + `"caption":{"x":400,"y":577,"width":400,"height":45},`
+    + `"score":0,"kept":[],"left_out":[],"blemishes":[]},`
+    + `{"shape":"any","crop":{"x":0,"y":0,"width":1200,"height":900},`
+    + `"caption":{"x":0,"y":765,"width":1200,"height":135},`
+    + `"score":0,"kept":[],"left_out":[],"blemishes":[]}]}`
+  with_tool(() => {
+    expect run_command("--json", input: input) == CommandResult { stdout: expected + "\n" }
+  })
+}
+
+test "a crop still shrinks below its greatest width to lose a blemish" with scenarios {
+  input = `
+    {"width": 1200, "height": 900,
+     "marks": [
+       {"name": "Ann", "kind": "required", "x": 540, "y": 350, "width": 120, "height": 150},
+       {"name": "bin", "kind": "blemish", "x": 380, "y": 0, "width": 60, "height": 900,
+        "weight": 2},
+       {"name": "pole", "kind": "blemish", "x": 800, "y": 0, "width": 20, "height": 900}],
+     "shapes": [
+       {"name": "tile", "ratio": "1:1", "max_width": 500},
+       {"name": "thumb", "ratio": "1:1", "max_width": 340}]}
+    `
+  expected = """
+    tile: 360x360 at (440, 272), score 0
+      caption: 360x54 at (440, 578)
+      kept: Ann
+
+    thumb: 340x340 at (440, 280), score 0
+      caption: 340x51 at (440, 569)
+      kept: Ann
+
+    """
+  with_tool(() => {
+    expect run_command("", input: input) == CommandResult { stdout: expected }
+  })
+}
+
+test "a required subject is kept whole, sooner than keep to the greatest width" with scenarios {
+  input = `
+    {"width": 1200, "height": 900,
+     "marks": [
+       {"name": "Ann", "kind": "required", "x": 700, "y": 250, "width": 120, "height": 150}],
+     "shapes": [
+       {"name": "fits", "ratio": "1:1", "caption_percent": 0, "max_width": 150},
+       {"name": "too narrow", "ratio": "1:1", "caption_percent": 0, "max_width": 149}]}
+    `
+  expected = """
+    fits: 150x150 at (685, 250), score 0
+      kept: Ann
+
+    too narrow: 900x900 at (300, 0), score 0
+      kept: Ann
+
+    """
+  with_tool(() => {
+    expect run_command("", input: input) == CommandResult { stdout: expected }
+  })
+}
+
 fn mark_fields(rect: Rect) -> Text {
   Rect { left, top, right, bottom } = rect
   """
@@ -569,11 +742,12 @@ fn request_for(scenes: [Scene]) -> Text {
     """)
   var shapes = List<Text>()
   for index, scene in scenes {
+    limit = if scene.max_width is some(widest) { `"max_width": ` + "{widest}," } else { "" }
     shapes.push("""
       \{"name": "shape {index}", "ratio": "{scene.ratio.0}:{scene.ratio.1}",
        "caption_percent": {scene.caption_percent}, "caption_edge": "{scene.caption_edge.name}",
        "min_width": {scene.min_width}, "min_margin_percent": {scene.min_margin_percent},
-       "margin_percent": {scene.margin_percent()}}
+       {limit} "margin_percent": {scene.margin_percent()}}
       """)
   }
 
@@ -593,7 +767,8 @@ fn listing(label: Str, names: [Text]) -> Text {
 
 // More than one set of names may be fair to blame, so those alone come from the real code. It's
 // asked with no wish beyond the minimum, since a wish mustn't change them.
-fn expected_report(scene: Scene, name: Str) -> Text {
+fn expected_report(drawn: Scene, name: Str) -> Text {
+  scene = drawn.in_force()
   model.Candidate { frame, caption, score, padding, margin } = scene.best()
   var text = "{name}: {size_and_place(frame)}, score {score}\n"
   if padding > 0 {
@@ -645,6 +820,18 @@ test "all that's printed agrees with trying every frame, for shapes with margins
   })
 }
 
+test "all that's printed agrees with trying every frame, with greatest widths" with scenarios {
+  with_tool(() => {
+    var rng = random.new(16)
+    for _ in 0..300 {
+      expect_as_model(
+        model.draw_scene_with_max_width(edit rng),
+        model.draw_scene_with_max_width(edit rng),
+      )
+    }
+  })
+}
+
 test "a wish below the minimum margin is a mistake in the input" with scenarios {
   input = `
     {"width": 1200, "height": 900,
@@ -655,6 +842,31 @@ test "a wish below the minimum margin is a mistake in the input" with scenarios 
   stderr = "safecrop: shapes[1].margin_percent: can't be below min_margin_percent\n"
   with_tool(() => {
     expect run_command("", input: input) == CommandResult { exit_code: 1, stderr }
+  })
+}
+
+test "a greatest width below the least, or out of range, is a mistake in the input" with scenarios {
+  below = `
+    {"width": 1200, "height": 900,
+     "shapes": [
+       {"name": "a", "ratio": "1:1", "max_width": 300},
+       {"name": "b", "ratio": "1:1", "min_width": 400, "max_width": 399}]}
+    `
+  huge = `
+    {"width": 1200, "height": 900,
+     "shapes": [
+       {"name": "a", "ratio": "1:1", "max_width": 1000001}]}
+    `
+  with_tool(() => {
+    expect run_command("", input: below) == CommandResult {
+      exit_code: 1,
+      stderr: "safecrop: shapes[1].max_width: can't be below min_width\n",
+    }
+
+    expect run_command("", input: huge) == CommandResult {
+      exit_code: 1,
+      stderr: "safecrop: shapes[0].max_width: must be 1 to 1000000\n",
+    }
   })
 }
 

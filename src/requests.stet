@@ -43,6 +43,7 @@ data ShapeInput {
   caption_percent: CaptionPercent = 15,
   caption_edge: Edge = :bottom,
   min_width: Side = 1,
+  max_width: Side? = none,
   min_margin_percent: MarginPercent = 0,
   margin_percent: MarginPercent? = none,
 }
@@ -107,10 +108,23 @@ fn shapes_from(inputs: [ShapeInput]) -> List<NamedShape> {
 
   var shapes = List<NamedShape>()
   for index, input in inputs {
-    ShapeInput { name, caption_percent, caption_edge, min_width, min_margin_percent, .. } = input
+    ShapeInput {
+      name,
+      caption_percent,
+      caption_edge,
+      min_width,
+      max_width,
+      min_margin_percent,
+      ..,
+    } = input
+
     ratio = parse_ratio(input.ratio) else fail Invalid {
       path: "shapes[{index}].ratio",
       reason: "must be two whole numbers from 1 to {max_side}, as in 16:9",
+    }
+
+    if max_width is some(widest) and widest < min_width {
+      fail Invalid { path: "shapes[{index}].max_width", reason: "can't be below min_width" }
     }
 
     wish = input.margin_percent else min_margin_percent
@@ -123,7 +137,14 @@ fn shapes_from(inputs: [ShapeInput]) -> List<NamedShape> {
 
     shapes.push(NamedShape {
       name,
-      shape: Shape { ratio, caption_percent, caption_edge, min_width, min_margin_percent },
+      shape: Shape {
+        ratio,
+        caption_percent,
+        caption_edge,
+        min_width,
+        max_width,
+        min_margin_percent,
+      },
       wish,
     })
   }
@@ -151,6 +172,7 @@ spec fn is_valid(input: PhotoInput) -> Bool {
 
 spec fn is_valid_shape(input: ShapeInput) -> Bool {
   terms_of(input.ratio) is not none
+    and not (input.max_width is some(widest) and widest < input.min_width)
     and not (input.margin_percent is some(percent) and percent < input.min_margin_percent)
 }
 
@@ -197,6 +219,7 @@ spec fn is_shape_of(named: NamedShape, input: ShapeInput) -> Bool {
     and named.shape.caption_percent == input.caption_percent
     and named.shape.caption_edge == input.caption_edge
     and named.shape.min_width == input.min_width
+    and named.shape.max_width == input.max_width
     and named.shape.min_margin_percent == input.min_margin_percent
     and named.wish == (input.margin_percent else input.min_margin_percent)
 }

@@ -37,6 +37,21 @@ test "a shape is read" {
 
 fn square_with(fields: Str) -> Text { with_shapes(`{"name": "a", "ratio": "1:1", ` + fields + "}") }
 
+test "the greatest width may equal the least, and may be more than the image's" {
+  widest = each(9, 41, 1_000_000)
+  request = parse(square_with(`"min_width": 9, "max_width": ` + "{widest}"))
+  expect request.shapes[0].shape.max_width == widest
+}
+
+test "the greatest width is a whole number in range, and isn't below the least" {
+  expect mistake_in(square_with(`"max_width": ` + each("0", "-1", "1000001")))
+    == "shapes[0].max_width: must be 1 to 1000000"
+  expect mistake_in(square_with(`"max_width": ` + each("1.5", "null")))
+    .starts_with("shapes[0].max_width: ")
+  expect mistake_in(square_with(`"min_width": 9, "max_width": 8`))
+    == "shapes[0].max_width: can't be below min_width"
+}
+
 // The minimum and the wish.
 fn margins_in(fields: Str) -> (Int, Int) {
   named = parse(square_with(fields)).shapes[0]
