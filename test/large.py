@@ -165,3 +165,14 @@ for x, width, expected in [(499_999, 2, 250_000), (500_000, 1, 250_000), (500_00
     child = {**mark("child", "required", x, 400_000, width, 1), "weight": 1}
     [choice] = check(crowd + [child], [tall])
     assert choice["crop"] == {"x": expected, "y": 0, "width": SIDE // 2, "height": SIDE}
+
+# A crowd has room for a close crop, but no crop that narrow holds all who are required at the party.
+close = [{**shape, "max_width": 300_000} for shape in roomy]
+street = scattered("optional", 500, 10_000) + scattered("blemish", 500, 10_000)
+assert all(choice["crop"]["width"] <= 300_000 for choice in check(street, close))
+assert check(party, close) == check(party, roomy)
+
+# The largest frames again, with the greatest limit that there can be.
+widest_extremes = [{**shape, "max_width": SIDE} for shape in extremes]
+choices = check([mark("all", "required", 0, 0, SIDE, SIDE)], widest_extremes)
+assert [choice["crop"]["width"] <= SIDE for choice in choices] == [True, False, False]

@@ -88,6 +88,21 @@ def check_margins(width, height, shape):
     assert costs(roomy) == costs(plain), (width, height, marks, shape, wish)
 
 
+def check_max_width(width, height, shape):
+    """Checks too that a limit only changes a crop that's wider, and then to one that isn't."""
+    least, wish = sorted(rng.choice([0, draw_length(100)]) for _ in range(2))
+    marks = list(draw_marks(width, height, least))
+    shape = {**shape, "min_margin_percent": least, "margin_percent": wish}
+    free = check(width, height, marks, shape)
+    free_width = free["crop"]["width"]
+    for wanted in [free_width, free_width - 1, draw_length(free_width)]:
+        widest = min(max(wanted, shape["min_width"]), LARGEST)
+        close = check(width, height, marks, {**shape, "max_width": widest})
+        case = (width, height, marks, shape, widest)
+        assert free_width > widest or close["crop"] == free["crop"], case
+        assert close["crop"]["width"] <= widest or close == free, case
+
+
 def costs(choice):
     crop = choice["crop"]
     padding = choice.get("padding", {})
@@ -117,3 +132,10 @@ for _ in range(1500):
     width, height = rng.randint(LARGEST // 2, LARGEST), rng.randint(LARGEST // 2, LARGEST)
     shape = {**draw_shape(), "ratio": rng.choice(["1:1", "3:1", "2:3"]), "min_width": 1}
     check_margins(width, height, shape)
+
+# And with a greatest width.
+for _ in range(750):
+    check_max_width(draw_length(LARGEST), draw_length(LARGEST), draw_shape())
+    width, height = rng.randint(LARGEST // 2, LARGEST), rng.randint(LARGEST // 2, LARGEST)
+    shape = {**draw_shape(), "ratio": rng.choice(["1:1", "3:1", "2:3"]), "min_width": 1}
+    check_max_width(width, height, shape)
