@@ -6,7 +6,7 @@ import ./promises {
   Frame, forces_padding, has_extra_padding, has_margin, has_shape, has_smaller_share_of_padding,
   is_allowed, is_best, is_better, is_inside, is_kept, is_left_out, is_tight, is_unharmed,
   is_visible_blemish, margin_of, names_of, needs_padding, off_centre, padding_pixels, points_for,
-  score_of, shows_image, would_do,
+  is_within_max_width, score_of, shape_in_force, shows_image, would_do,
 }
 import ./rules {
   Job, fill_has_limits, gives_room, harms, is_ahead_of, is_fuller, keeps, none_is_fuller, outranks,
@@ -175,7 +175,7 @@ proof fn usable_agrees(job: Job, at: Placement) {
   edges_decide(frame.clear_part(job.shape), job.photo.image())
 }
 
-proof fn allowed_agrees(job: Job, at: Placement) {
+pub proof fn allowed_agrees(job: Job, at: Placement) {
   claim job.allows(at) == is_allowed(job.photo, job.shape, job.photo.marks, frame_at(job.shape, at))
 
   marks_agree(job, at)
@@ -184,7 +184,7 @@ proof fn allowed_agrees(job: Job, at: Placement) {
 }
 
 proof fn fitting_agrees(job: Job, marks: [Mark], at: Placement) {
-  require every mark in marks { job.photo.marks.has(mark) }
+  require job.has_a_size(), every mark in marks { job.photo.marks.has(mark) }
 
   spec frame = frame_at(job.shape, at)
   claim job.fits(marks, at)
@@ -215,8 +215,18 @@ spec fn placement_of(job: Job, frame: Frame) -> Placement {
   Placement { scale: frame.width / job.shape.ratio.width, x: frame.x, y: frame.y }
 }
 
+// If the search allows no crop, then no frame is allowed at all.
+pub proof fn nothing_allowed_agrees(job: Job) {
+  require every at: Placement { not job.allows(at) }
+
+  claim every frame: Frame { not is_allowed(job.photo, job.shape, job.photo.marks, frame) } by {
+    prove not job.allows(whole_image(job))
+    if is_in_reach(job, frame) { allowed_agrees(job, placement_of(job, frame)) }
+  }
+}
+
 pub proof fn forcing_agrees(job: Job, marks: [Mark]) {
-  require every mark in marks { job.photo.marks.has(mark) }
+  require job.has_a_size(), every mark in marks { job.photo.marks.has(mark) }
 
   claim job.forces_padding(marks) == forces_padding(job.photo, job.shape, marks)
 
@@ -249,6 +259,8 @@ spec fn is_least_padded(photo: Photo, shape: Shape, marks: [Mark], frame: Frame)
 }
 
 proof fn fullest_agrees(job: Job) {
+  require job.has_a_size()
+
   spec frame = frame_at(job.shape, job.fullest())
   claim is_least_padded(job.photo, job.shape, [], frame)
 
@@ -259,6 +271,7 @@ proof fn fullest_agrees(job: Job) {
     }
   } by {
     if is_in_reach(job, other) {
+      usable_agrees(job, placement_of(job, other))
       none_is_fuller(job, placement_of(job, other))
       shares_agree(job, placement_of(job, other), job.fullest())
     } else {
@@ -268,7 +281,7 @@ proof fn fullest_agrees(job: Job) {
 }
 
 proof fn extra_padding_agrees(job: Job, frame: Frame) {
-  require frame.pixels() > 0
+  require job.has_a_size(), frame.pixels() > 0
 
   spec least = frame_at(job.shape, job.fullest())
   claim has_extra_padding(job.photo, job.shape, frame)
@@ -316,6 +329,8 @@ proof fn least_padding_decides(photo: Photo, shape: Shape, marks: [Mark], least:
 }
 
 pub proof fn too_small_agrees(job: Job) {
+  require job.has_a_size()
+
   claim job.is_too_small() == needs_padding(job.photo, job.shape, [])
 
   fullest_agrees(job)
@@ -375,6 +390,50 @@ pub proof fn best_frames_are_level(
     prove is_better(photo, shape, wish_a, a, b) and is_better(photo, shape, wish_b, b, a)
     padding_is_outside(photo, a)
   }
+}
+
+// A chosen frame that's within the limit is itself the one which shows that some frame can be.
+pub proof fn limit_is_kept_if_possible(photo: Photo, shape: Shape, chosen: Frame) {
+  require is_allowed(photo, shape_in_force(photo, shape), photo.marks, chosen)
+
+  claim is_within_max_width(shape, chosen.width)
+    == any frame: Frame { is_allowed(photo, shape, photo.marks, frame) }
+
+  prove is_within_max_width(shape, chosen.width) == is_allowed(photo, shape, photo.marks, chosen)
+}
+
+// A `max_width` only changes which frames are allowed, and not which of two is the better.
+pub proof fn limited_best_agrees(
+  photo: Photo,
+  shape: Shape,
+  wish: Int,
+  free: Frame,
+  limited: Frame,
+) {
+  spec unlimited = Shape { ..shape, max_width: none }
+  spec in_force = shape_in_force(photo, shape)
+
+  require is_best(photo, shape_in_force(photo, unlimited), wish, free),
+    is_best(photo, in_force, wish, limited)
+
+  claim if is_within_max_width(shape, free.width) or not is_within_max_width(shape, limited.width) {
+    limited == free
+  }
+
+  prove shape_in_force(photo, unlimited) == unlimited
+  prove is_allowed(photo, unlimited, photo.marks, limited)
+  if limited != free and is_allowed(photo, in_force, photo.marks, free) {
+    prove is_better(photo, unlimited, wish, free, limited)
+    prove is_better(photo, in_force, wish, limited, free)
+    measures_ignore_max_width(photo, in_force, wish, free)
+    measures_ignore_max_width(photo, in_force, wish, limited)
+  }
+}
+
+pub proof fn measures_ignore_max_width(photo: Photo, shape: Shape, wish: Int, frame: Frame) {
+  spec unlimited = Shape { ..shape, max_width: none }
+  claim score_of(photo.marks, shape, frame) == score_of(photo.marks, unlimited, frame)
+  claim margin_of(photo, shape, frame, wish) == margin_of(photo, unlimited, frame, wish)
 }
 
 proof fn fill_agrees(job: Job, at: Placement) {
@@ -442,7 +501,10 @@ proof fn order_agrees(job: Job, wish: Int, a: Placement, b: Placement) {
 
 // A frame that's too large for the search shows no more of the image than `whole_image` does.
 proof fn huge_frames_lose(job: Job, best: Placement, huge: Frame) {
-  require not is_fuller(job.fill(whole_image(job)), job.fill(best))
+  require if job.allows(whole_image(job)) {
+    not is_fuller(job.fill(whole_image(job)), job.fill(best))
+  }
+
   require has_shape(job.shape, huge), huge.width > job.shape.ratio.width * max_scale
 
   claim has_smaller_share_of_padding(job.photo, frame_at(job.shape, best), huge)

@@ -9,6 +9,7 @@ import ./search { find_fitting }
 // These subjects force padding, and the rest of the photo's marks don't. Returns none if the marks
 // force nothing.
 pub fn cause_of_padding(job: Job) -> List<Mark>? {
+  proved require job.has_a_size()
   claim (result is not none) == job.forces_padding(job.photo.marks)
   claim if result is some(blamed) {
     blamed.all(mark => job.photo.marks.has(mark))
@@ -53,7 +54,7 @@ spec fn prefers_required(job: Job, marks: [Mark], chosen: [Mark]) -> Bool {
 
 // There may be several separate conflicts, and settling only one of them wouldn't help.
 fn conflicts(job: Job) -> List<List<Mark>> {
-  proved require not job.forces_padding([])
+  proved require job.has_a_size() and not job.forces_padding([])
   claim every conflict in result { is_conflict_in(job, job.photo.marks, conflict) }
   claim are_separate(result)
   claim if not result.is_empty() { prefers_required(job, job.photo.marks, result[0]) }
@@ -86,7 +87,7 @@ fn conflicts(job: Job) -> List<List<Mark>> {
 
 // Finds some of these marks that force padding together, but wouldn't without any one of them.
 fn find_conflict(job: Job, marks: [Mark]) -> List<Mark>? {
-  proved require every mark in marks { job.photo.marks.has(mark) }
+  proved require job.has_a_size() and every mark in marks { job.photo.marks.has(mark) }
   claim if result is some(conflict) {
     is_conflict_in(job, marks, conflict) and prefers_required(job, marks, conflict)
   } else {
@@ -123,7 +124,7 @@ fn overhang(clear: Rect, surround: Rect) -> Int {
 
 // Drops each suspect that the others force padding without.
 fn without_bystanders(job: Job, suspects: [Mark]) -> List<Mark> {
-  proved require job.forces_padding(suspects)
+  proved require job.has_a_size() and job.forces_padding(suspects)
   proved require every mark in suspects { job.photo.marks.has(mark) }
   claim is_conflict_in(job, suspects, result)
 
@@ -158,7 +159,7 @@ spec fn is_needed(job: Job, group: [Mark], mark: Mark) -> Bool {
 }
 
 proof fn conflict_agrees(job: Job, group: [Mark]) {
-  require job.forces_padding(group)
+  require job.has_a_size(), job.forces_padding(group)
   require every mark in group { job.photo.marks.has(mark) and is_needed(job, group, mark) }
 
   claim is_conflict(job.photo, job.shape, group)

@@ -1,21 +1,23 @@
 // The answer for one shape, as it's reported.
 import json { Json }
 import ./agreement {
-  best_agrees, best_decides_padding, best_frames_are_level, forcing_agrees, frame_at, lists_agree,
-  scores_agree, tight_lists_agree, too_small_agrees,
+  allowed_agrees, best_agrees, best_decides_padding, best_frames_are_level, forcing_agrees,
+  frame_at, limit_is_kept_if_possible, limited_best_agrees, measures_ignore_max_width, lists_agree,
+  nothing_allowed_agrees, scores_agree, tight_lists_agree, too_small_agrees,
 }
 import ./causes { cause_of_padding }
 import ./geometry { Rect }
 import ./margins { Margin, MarginPercent }
 import ./photos { Mark, Photo }
 import ./promises {
-  Frame, forces_padding, has_extra_padding, has_margin, is_best, is_cause, is_fair_blame, is_kept,
-  is_left_out, is_tight, is_visible_blemish, margin_of, names_of, needs_padding, padding_pixels,
-  required_of, score_of,
+  Frame, forces_padding, has_extra_padding, has_margin, is_allowed, is_best, is_cause,
+  is_fair_blame, is_kept, is_left_out, is_tight, is_visible_blemish, is_within_max_width, margin_of,
+  names_of, needs_padding, padding_pixels, required_of, score_of, shape_in_force,
 }
 import ./rules { Job, gives_room, keeps, shows }
+import ./search { whole_image }
 import ./shapes { Placement, Shape }
-import ./wishes { roomiest_crop }
+import ./wishes { is_roomiest, roomiest_crop }
 
 pub data Choice {
   shape: Text,
@@ -73,22 +75,30 @@ pub fn choose(photo: Photo, name: Str, shape: Shape, wish: MarginPercent) -> Cho
   claim result.crop.width >= shape.min_width
   claim has_caption_strip(result, shape)
 
+  // It's only wider than `max_width` if no crop within that is allowed.
+  claim is_within_max_width(shape, result.crop.width)
+    == any frame: Frame { is_allowed(photo, shape, photo.marks, frame) }
+
+  // Padding, blame and the best crop go by the crops within `max_width`, unless there are none.
+  spec in_force = shape_in_force(photo, shape)
+
   // The padding is just what the crop reaches beyond the image, and there's none unless it's
   // needed. Those who are named for it are its cause.
   claim has_exact_padding(result, photo)
-  claim (result.padding is not none) == needs_padding(photo, shape, photo.marks)
-  claim (result.padding is some(padding) and padding.too_small) == needs_padding(photo, shape, [])
-  claim if result.padding is some(padding) { is_fair_blame(photo, shape, padding.forced_by) }
+  claim (result.padding is not none) == needs_padding(photo, in_force, photo.marks)
+  claim (result.padding is some(padding) and padding.too_small)
+    == needs_padding(photo, in_force, [])
+  claim if result.padding is some(padding) { is_fair_blame(photo, in_force, padding.forced_by) }
 
   // Somebody is named just when the image's size alone would have needed less padding than this.
   claim (result.padding is some(padding) and not padding.forced_by.is_empty())
-    == has_extra_padding(photo, shape, result.crop.frame())
+    == has_extra_padding(photo, in_force, result.crop.frame())
 
   // Who is named doesn't depend on the wish. `wishing_is_free` builds on this.
-  claim result.blamed() == names_to_blame(Job(photo, shape))
+  claim result.blamed() == names_to_blame(Job(photo, in_force))
 
   // It's allowed, and is better than any other crop that is.
-  claim is_best(photo, shape, wish, result.crop.frame())
+  claim is_best(photo, in_force, wish, result.crop.frame())
 
   // The margin is given just if one is wished for. Every kept subject has it, and it's no less than
   // the minimum.
@@ -106,23 +116,46 @@ pub fn choose(photo: Photo, name: Str, shape: Shape, wish: MarginPercent) -> Cho
   claim terminates
   claim never panics except ["deep recursion", narrowed]
 
-  var job = Job(photo, shape), found = roomiest_crop(job, wish)
-  if found is none {
-    // Every crop within `max_width` would break a rule that matters more.
-    job = job.without_max_width()
-    found = roomiest_crop(job, wish)
+  (job, at, margin) = crop_in_force(photo, shape, wish)
+  proof best_agrees(job, wish, at, margin)
+  proof best_decides_padding(photo, job.shape, wish, frame_at(shape, at))
+  proof too_small_agrees(job)
+  proof limit_is_kept_if_possible(photo, shape, frame_at(shape, at))
+  proof measures_ignore_max_width(photo, shape, wish, frame_at(shape, at))
+  choice = describe(job, name, at, if wish > 0 { room_for(job, at, margin, wish) } else { none })
+  proof clear_part_is_visible(choice, shape, photo.image())
+  choice
+}
+
+// Returns the best crop and its margin, after the job that they're for. If no crop within
+// `max_width` is allowed, that job has none, since the other rules matter more.
+fn crop_in_force(
+  photo: Photo,
+  shape: Shape,
+  wish: MarginPercent,
+) -> (Job, Placement, MarginPercent) {
+  proved require shape.min_margin_percent <= wish
+  claim result.0 == Job(photo, shape_in_force(photo, shape)) and result.0.has_a_size()
+  claim is_roomiest(result.0, wish, result.1, result.2)
+
+  job = Job(photo, shape)
+  if roomiest_crop(job, wish) is some((at, margin)) {
+    proof allowed_agrees(job, at)
+    return (job, at, margin)
   }
 
-  (at, margin) = found else panic("the whole image is allowed if there's no max_width")
-  proof best_agrees(job, wish, at, margin)
-  proof best_decides_padding(photo, shape, wish, frame_at(shape, at))
-  proof too_small_agrees(job)
-  describe(job, name, at, if wish > 0 { room_for(job, at, margin, wish) } else { none })
+  proof nothing_allowed_agrees(job)
+  unlimited = job.without_max_width()
+  prove unlimited.allows(whole_image(unlimited))
+  (at, margin) = roomiest_crop(unlimited, wish) else panic("the whole image is always allowed")
+  (unlimited, at, margin)
 }
 
 // Wishing for more than the minimum margin costs no padding, score or size, and blames nobody else.
 pub proof fn wishing_is_free(photo: Photo, name: Str, shape: Shape, wish: MarginPercent) {
   require shape.min_margin_percent <= wish
+  require choose(photo, name, shape, shape.min_margin_percent) returns _
+  require choose(photo, name, shape, wish) returns _
 
   spec plain = choose(photo, name, shape, shape.min_margin_percent)
   spec wished = choose(photo, name, shape, wish)
@@ -133,7 +166,7 @@ pub proof fn wishing_is_free(photo: Photo, name: Str, shape: Shape, wish: Margin
 
   best_frames_are_level(
     photo,
-    shape,
+    shape_in_force(photo, shape),
     shape.min_margin_percent,
     plain.crop.frame(),
     wish,
@@ -141,9 +174,34 @@ pub proof fn wishing_is_free(photo: Photo, name: Str, shape: Shape, wish: Margin
   )
 }
 
+// A crop that's already within a `max_width` is still the one that's chosen with it.
+pub proof fn max_width_spares_narrow_crops(
+  photo: Photo,
+  name: Str,
+  shape: Shape,
+  wish: MarginPercent,
+) {
+  require shape.min_margin_percent <= wish
+
+  spec unlimited = Shape { ..shape, max_width: none }
+
+  require choose(photo, name, unlimited, wish) returns _
+  require choose(photo, name, shape, wish) returns _
+
+  spec free = choose(photo, name, unlimited, wish)
+  spec limited = choose(photo, name, shape, wish)
+  claim if is_within_max_width(shape, free.crop.width) { limited.crop == free.crop }
+
+  // And a crop that has to pass the limit is the one that's chosen without it.
+  claim is_within_max_width(shape, limited.crop.width) or limited.crop == free.crop
+
+  limited_best_agrees(photo, shape, wish, free.crop.frame(), limited.crop.frame())
+}
+
 fn describe(job: Job, name: Str, at: Placement, take margin: Room?) -> Choice {
+  proved require job.has_a_size()
   claim result.crop.frame() == frame_at(job.shape, at)
-  claim result.margin == old margin
+  claim result.shape == name and result.margin == old margin
   claim has_caption_strip(result, job.shape)
   claim has_exact_padding(result, job.photo)
   claim (result.padding is not none) == job.is_padded(at)
@@ -204,6 +262,8 @@ fn names_where(marks: [Mark], is_wanted: fn(Mark) -> Bool) -> List<Text> {
 }
 
 fn padding_for(job: Job, frame: Rect) -> Padding {
+  proved require job.has_a_size()
+
   Padding {
     left: max(-frame.left, 0),
     top: max(-frame.top, 0),
@@ -215,6 +275,7 @@ fn padding_for(job: Job, frame: Rect) -> Padding {
 }
 
 fn names_to_blame(job: Job) -> List<Text> {
+  proved require job.has_a_size()
   claim is_fair_blame(job.photo, job.shape, result)
   claim result.is_empty() == not forces_padding(job.photo, job.shape, job.photo.marks)
 
@@ -260,6 +321,16 @@ spec fn is_all_visible(choice: Choice, rect: Rect) -> Bool {
 
 spec fn is_partly_visible(choice: Choice, rect: Rect) -> Bool {
   any x in rect.left..rect.right, y in rect.top..rect.bottom { is_visible(choice, x, y) }
+}
+
+proof fn clear_part_is_visible(choice: Choice, shape: Shape, rect: Rect) {
+  spec clear = choice.crop.frame().clear_part(shape)
+
+  require has_caption_strip(choice, shape), clear.has_some_of(rect)
+
+  claim is_partly_visible(choice, rect)
+
+  prove is_visible(choice, max(clear.x, rect.left), max(clear.y, rect.top))
 }
 
 spec fn is_all_outside(choice: Choice, rect: Rect) -> Bool {

@@ -89,6 +89,11 @@ pub spec fn names_of(marks: [Mark]) -> [Text] { marks.map(mark => mark.name) }
 pub spec fn has_shape(shape: Shape, frame: Frame) -> Bool {
   frame.width * shape.ratio.height == frame.height * shape.ratio.width
     and frame.width >= shape.min_width
+    and is_within_max_width(shape, frame.width)
+}
+
+pub spec fn is_within_max_width(shape: Shape, width: Int) -> Bool {
+  if shape.max_width is some(widest) { width <= widest } else { true }
 }
 
 pub spec fn is_unharmed(shape: Shape, frame: Frame, mark: Mark) -> Bool {
@@ -101,12 +106,18 @@ pub spec fn shows_image(photo: Photo, shape: Shape, frame: Frame) -> Bool {
   frame.clear_part(shape).has_some_of(image)
 }
 
-// Rules 1 to 3, rule 8 and the minimum margin, if these were the photo's marks.
+// Rules 1 to 3, rule 8, the minimum margin and `max_width`, if these were the photo's marks.
 pub spec fn is_allowed(photo: Photo, shape: Shape, marks: [Mark], frame: Frame) -> Bool {
   has_shape(shape, frame) and shows_image(photo, shape, frame) and every mark in marks {
     is_unharmed(shape, frame, mark)
       and not is_tight(photo, shape, frame, mark, shape.min_margin_percent)
   }
+}
+
+// The shape that crops are judged by. It only loses its `max_width` if that leaves no crop allowed.
+pub spec fn shape_in_force(photo: Photo, shape: Shape) -> Shape {
+  has_crop = any frame: Frame { is_allowed(photo, shape, photo.marks, frame) }
+  if has_crop { shape } else { Shape { ..shape, max_width: none } }
 }
 
 pub spec fn is_inside(photo: Photo, frame: Frame) -> Bool {
@@ -180,7 +191,7 @@ pub spec fn is_better(photo: Photo, shape: Shape, wish: Int, a: Frame, b: Frame)
   (off_centre(photo, shape, a), a.y, a.x) < (off_centre(photo, shape, b), b.y, b.x)
 }
 
-// Rules 5, 7 and 12, and the least padding of rule 4. Only one frame can meet this.
+// Rules 5, 7, 12 and 13, and the least padding of rule 4. Only one frame can meet this.
 pub spec fn is_best(photo: Photo, shape: Shape, wish: Int, frame: Frame) -> Bool {
   is_allowed(photo, shape, photo.marks, frame) and every other: Frame {
     if is_allowed(photo, shape, photo.marks, other) and other != frame {

@@ -76,10 +76,14 @@ pub spec fn Job.forces_padding(self, marks: [Mark]) -> Bool {
   every at: Placement { not @fits(marks, at) }
 }
 
+// Whether `max_width` leaves any size of crop.
+pub spec fn Job.has_a_size(self) -> Bool { @shape.least_scale() <= @shape.greatest_scale() }
+
 // A crop with the least share of padding that the unmarked image can have. It's of the smallest
 // size, with its clear part in a corner of the image.
 pub fn Job.fullest(self) -> Placement {
-  claim @is_usable(result) and @shape.is_modest(result.scale)
+  claim @is_usable(result) == @has_a_size()
+  claim @shape.is_modest(result.scale)
 
   scale = @shape.least_scale()
   y = if @shape.caption_edge is :top { @photo.height - @shape.height(scale) } else { 0 }
@@ -202,13 +206,12 @@ pub proof fn fill_has_limits(job: Job, at: Placement) {
 }
 
 pub proof fn none_is_fuller(job: Job, at: Placement) {
-  require job.is_usable(at)
+  require job.shape.least_scale() <= at.scale
 
   claim not is_fuller(job.fill(at), job.fill(job.fullest()))
 
   small = job.shape.crop(job.fullest()).frame
   frame = job.shape.crop(at).frame
-  prove job.fullest().scale <= at.scale
   prove small.width() <= frame.width() and small.height() <= frame.height()
 
   // The share of the frame is the share of a row times the share of a column.
