@@ -398,8 +398,6 @@ pub proof fn limit_is_kept_if_possible(photo: Photo, shape: Shape, chosen: Frame
 
   claim is_within_max_width(shape, chosen.width)
     == any frame: Frame { is_allowed(photo, shape, photo.marks, frame) }
-
-  prove is_within_max_width(shape, chosen.width) == is_allowed(photo, shape, photo.marks, chosen)
 }
 
 // A `max_width` only changes which frames are allowed, and not which of two is the better.
@@ -423,8 +421,9 @@ pub proof fn limited_best_agrees(
   prove shape_in_force(photo, unlimited) == unlimited
   prove is_allowed(photo, unlimited, photo.marks, limited)
   if limited != free and is_allowed(photo, in_force, photo.marks, free) {
+    // Each would be better than the other, by the same measures.
     prove is_better(photo, unlimited, wish, free, limited)
-    prove is_better(photo, in_force, wish, limited, free)
+      and is_better(photo, in_force, wish, limited, free)
     measures_ignore_max_width(photo, in_force, wish, free)
     measures_ignore_max_width(photo, in_force, wish, limited)
   }

@@ -131,7 +131,6 @@ fn without_bystanders(job: Job, suspects: [Mark]) -> List<Mark> {
   var conflict = copy suspects, index = 0
   while index < conflict.size {
     decreases conflict.size - index
-    invariant every mark in conflict { suspects.has(mark) }
     invariant every i in 0..index { is_needed(job, conflict, conflict[i]) }
 
     var others = conflict

@@ -283,7 +283,6 @@ fn names_to_blame(job: Job) -> List<Text> {
   blamed = cause_of_padding(job) else return []
   proof forcing_agrees(job, blamed)
   proof forcing_agrees(job, job.photo.marks.filter(mark => not blamed.has(mark)))
-  proof forcing_agrees(job, required_of(job.photo.marks))
   proof forcing_agrees(job, required_of(blamed))
   blamed.map(mark => mark.name)
 }
@@ -329,8 +328,6 @@ proof fn clear_part_is_visible(choice: Choice, shape: Shape, rect: Rect) {
   require has_caption_strip(choice, shape), clear.has_some_of(rect)
 
   claim is_partly_visible(choice, rect)
-
-  prove is_visible(choice, max(clear.x, rect.left), max(clear.y, rect.top))
 }
 
 spec fn is_all_outside(choice: Choice, rect: Rect) -> Bool {
