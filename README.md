@@ -71,6 +71,7 @@ option or a file that can't be read, and with 3 if output was lost.
 | `shapes[].caption_percent` | The caption's share of the height, 0 to 90, rounded up to a pixel | 15 |
 | `shapes[].caption_edge` | `top` or `bottom` | `bottom` |
 | `shapes[].min_width` | The narrowest crop that's of any use | 1 |
+| `shapes[].max_width` | The widest crop that's wanted, no less than `min_width` | no limit |
 | `shapes[].min_margin_percent` | The margin to insist on, 0 to 100 | 0 |
 | `shapes[].margin_percent` | The margin to wish for, from that minimum to 100 | the minimum |
 
@@ -120,11 +121,22 @@ in the crop. Among the allowed crops, the first difference decides:
 
 So a crop may shrink a long way to lose a blemish. Set `min_width` to stop that.
 
-A few marks take milliseconds, blame included, whatever the image's size, the proportions and the
-margins. A thousand scattered marks take under a second, or about twice as long with margins. Time
-grows with the square of their number beyond that, and faster if hundreds of subjects force padding
-together: a mosaic of 400 subjects that all touch takes about 10 seconds. There's no limit on time
-or on the number of marks, so a service needs a timeout of its own.
+To get in closer, set `max_width`. Only the allowed crops that are no wider are then compared, and
+padding and blame are worked out among them. That may cost score or wished margin, or call for
+padding. The crop may be narrower than the limit: at 3:1, a `max_width` of 500 gives at most
+498x166.
+
+**If no allowed crop is that narrow, `max_width` is set aside,** and the shape gets the answer that
+it would get without it. That happens if a required subject or its minimum margin doesn't fit, if
+every such crop would slice an optional subject, or if no size in the exact proportions has both a
+width in range and room beside its caption. The report doesn't point this out, so check the crop's
+width if the limit is a hard one.
+
+A few marks take milliseconds, blame included, whatever the image's size, the proportions, the
+margins and `max_width`. A thousand scattered marks take under a second, or about twice as long with
+margins. Time grows with the square of their number beyond that, and faster if hundreds of subjects
+force padding together: a mosaic of 400 subjects that all touch takes about 10 seconds. There's no
+limit on time or on the number of marks, so a service needs a timeout of its own.
 
 ## What's proved, and what's tested
 
@@ -135,6 +147,10 @@ These are proved of every answer, up to the numbers and names that are to be pri
 - Some of the image shows clear of the caption.
 - The crop has exactly the requested proportions, is at least `min_width` wide, and has a caption
   strip of the requested height along the requested edge.
+- It's within `max_width` just when some allowed crop is. If so, only the crops within that count as
+  allowed in the rest of this list.
+- It's the crop that would be chosen without `max_width` if that one is within the limit, or if no
+  allowed crop is.
 - It's better than every other allowed crop, of any size and in any place, by the six steps above.
   So it has the least padding, none with the same padding, score and size has a greater margin, and
   none that's otherwise as good is nearer the exact centre.
@@ -156,16 +172,18 @@ These are proved of every answer, up to the numbers and names that are to be pri
   crash, unless it runs out of stack or memory, or the score doesn't fit in 64 bits. That would take
   trillions of marks, and is checked as it runs.
 
-Those claims are on `choose` and `wishing_is_free`, in src/choices.stet. They're worded there and in
-src/promises.stet, and use none of the search's own rules or measures, apart from one that only
-shows that blame ignores the wish. src/agreement.stet proves that the two agree.
+Those claims are on `choose`, `wishing_is_free` and `max_width_spares_narrow_crops`, in
+src/choices.stet. They're worded there and in src/promises.stet, and use none of the search's own
+rules or measures, apart from one that only shows that blame ignores the wish. src/agreement.stet
+proves that the two agree.
 
 These are proved of the input and the output, given that Stet's JSON library is right:
 
 - Once the JSON is decoded, the size and every mark and shape reach the request unchanged, apart
   from putting ratios in their lowest terms and taking the minimum for a missing `margin_percent`.
   It's refused just when it has no shapes, a repeated name, a mark outside the image, a ratio that
-  isn't two numbers in range or a `margin_percent` below its minimum.
+  isn't two numbers in range, a `max_width` below `min_width` or a `margin_percent` below its
+  minimum.
 - The line that's made for `--json` means exactly the answers that it was made from.
 
 These are only tested:
@@ -177,5 +195,5 @@ These are only tested:
   JSON on the largest image. The model also checks the crops, scores, margins, lists and blame a
   second way.
 - Which subjects are blamed, when more than one set of them would be fair.
-- That a few marks are quick to crop and to blame, at any size and with any margins.
+- That a few marks are quick to crop and to blame, at any size and with any margins or `max_width`.
 - That reading and printing don't crash, and that the search doesn't run out of stack.
