@@ -166,7 +166,7 @@ for x, width, expected in [(499_999, 2, 250_000), (500_000, 1, 250_000), (500_00
     [choice] = check(crowd + [child], [tall])
     assert choice["crop"] == {"x": expected, "y": 0, "width": SIDE // 2, "height": SIDE}
 
-# A crowd has room for a close crop, but no crop that narrow holds all who are required at the party.
+# A crowd has room for a close crop, but none that narrow holds all who are required at the party.
 close = [{**shape, "max_width": 300_000} for shape in roomy]
 street = scattered("optional", 500, 10_000) + scattered("blemish", 500, 10_000)
 assert all(choice["crop"]["width"] <= 300_000 for choice in check(street, close))
