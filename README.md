@@ -140,17 +140,16 @@ limit on time or on the number of marks, so a service needs a timeout of its own
 
 ## What's proved, and what's tested
 
-These are proved of every answer, up to the numbers and names that are to be printed:
+These are proved of every answer as it's worked out. Reading and printing are covered further down.
 
 - No pixel of a required subject is cut off or under the caption. The same goes for an optional
   subject, unless none of it is in the crop.
-- Some of the image shows clear of the caption.
+- At least one pixel of the image shows clear of the caption.
 - The crop has exactly the requested proportions, is at least `min_width` wide, and has a caption
   strip of the requested height along the requested edge.
-- It's within `max_width` just when some allowed crop is. If so, only the crops within that count as
-  allowed in the rest of this list.
-- It's the crop that would be chosen without `max_width` if that one is within the limit, or if no
-  allowed crop is.
+- It's within `max_width` if any allowed crop is. If none is, it's the crop that would be chosen
+  with no limit, which may be far wider.
+- If the crop that would be chosen with no limit is within `max_width`, it's still the one chosen.
 - It's better than every other allowed crop, of any size and in any place, by the six steps above.
   So it has the least padding, none with the same padding, score and size has a greater margin, and
   none that's otherwise as good is nearer the exact centre.
@@ -172,25 +171,29 @@ These are proved of every answer, up to the numbers and names that are to be pri
   crash, unless it runs out of stack or memory, or the score doesn't fit in 64 bits. That would take
   trillions of marks, and is checked as it runs.
 
+With a `max_width`, what's proved about the best crop, padding and blame goes by the crops within
+that limit. If the limit was set aside, it goes by crops of any width. Taking out the blamed
+subjects may then bring the limit back, and the other marks may force padding within it.
+
 Those claims are on `choose`, `wishing_is_free` and `max_width_spares_narrow_crops`, in
-src/choices.stet. They're worded there and in src/promises.stet, and use none of the search's own
-rules or measures, apart from one that only shows that blame ignores the wish. src/agreement.stet
-proves that the two agree.
+src/choices.stet. They're worded there and in src/promises.stet, separately from the search's own
+rules, and src/agreement.stet proves that the two wordings agree. Only the claim that a wish doesn't
+change who is blamed refers to the search's own code.
 
 These are proved of the input and the output, given that Stet's JSON library is right:
 
 - Once the JSON is decoded, the size and every mark and shape reach the request unchanged, apart
   from putting ratios in their lowest terms and taking the minimum for a missing `margin_percent`.
-  It's refused just when it has no shapes, a repeated name, a mark outside the image, a ratio that
-  isn't two numbers in range, a `max_width` below `min_width` or a `margin_percent` below its
-  minimum.
-- The line that's made for `--json` means exactly the answers that it was made from.
+- Input that can't be decoded is refused. Other input is refused just when it has an empty list of
+  shapes, a repeated name, a mark outside the image, a ratio that isn't two numbers in range, a
+  `max_width` below `min_width` or a `margin_percent` below its minimum.
+- The JSON that's made for `--json` gives the answers' numbers and names unchanged.
 
 These are only tested:
 
 - The JSON's field names, defaults and limits, the error messages and the exit codes.
-- That the command passes each shape and its wished margin to `choose`, and prints the answers in
-  order.
+- That the command passes the photo, each shape and its wished margin to `choose`, and prints the
+  answers in order.
 - The text report. It's compared with a model that tries every frame on tiny photos, and with the
   JSON on the largest image. The model also checks the crops, scores, margins, lists and blame a
   second way.
