@@ -53,3 +53,60 @@ hurt a user. The first three come from the open question in NOTES.md.
                      width=30, height=30) for i in range(n)]
        shape = dict(name="s", ratio="1:1", min_width=1080)
        print(json.dumps(dict(width=6000, height=4000, marks=marks, shapes=[shape])))
+
+## 2027-01-08, at 71d37cb: one small bug, of speed, and no wrong answer
+
+### What was tried
+- About 530 requests with 40 to 1,000 marks, in scenes that the last review didn't list: dust,
+  scratches, a blemish on every subject, the same rectangle twice, nested marks, weights of 0, and
+  crowds in perspective. Then a million marks (4 s) and 100,000 shapes (0.4 s). None panicked.
+- Over 600,000 requests with 3 to 40 marks, changed step by step to be slower. That found the bug.
+- Odd options and file names, pipes that don't block, a socket, a full disk, UTF-8 names with
+  joiners and direction marks, UTF-16, half a surrogate pair, escaped field names, and numbers that
+  are fractions or past 64 bits. Each was answered, or ended with the right exit code.
+- What the claims permit: the worst crop that's still the best, and the least useful fair blame.
+
+### The bug
+**A few marks can take over a second in a huge image.** The request that this prints has eight:
+
+    import json
+    f = 10_000
+    rects = [(24, 89, 17, 7), (99, 99, 1, 1), (42, 91, 1, 1), (12, 89, 1, 1),
+             (9, 81, 3, 7), (3, 82, 4, 8), (77, 92, 1, 1), (71, 92, 1, 7)]
+    marks = [dict(name=str(i), kind="optional" if i else "required", x=x * f, y=y * f,
+                  width=w * f, height=h * f) for i, (x, y, w, h) in enumerate(rects)]
+    shape = dict(name="s", ratio="1:2", caption_percent=50)
+    print(json.dumps(dict(width=100 * f, height=100 * f, marks=marks, shapes=[shape])))
+
+- It should take a fraction of a second, by NOTES.md. README.md says milliseconds, whatever the
+  image's size.
+- It takes 1.4 to 1.6 s of processor time on an idle machine, where test/quick.py allows 0.5 s for
+  as many marks. Without the second mark, which the crop leaves out, it takes 0.001 s.
+- Three marks take 0.6 s, with `rects = [(19, 95, 3, 3), (98, 99, 1, 1), (1, 95, 1, 1)]`. Eight
+  others took 0.9 s for the three usual shapes together.
+- The time grows with the image's side. At 6000x6000 (`f = 60`) it's 0.01 s, so nobody would notice
+  with an ordinary photo. It's counted because the owner has asked for this speed at any size.
+
+### For the owner to decide
+The first three follow from README.md or NOTES.md, and the last takes only seconds, so they aren't
+counted as bugs. Rectangles are x, y, width and height. The shape in 1 to 3 is the usual square.
+
+1. **The subject that causes nearly all of the padding may not be named.** In a 1200x900 photo, Ann
+   (150, 300, 100, 300) and Bob (951, 300, 100, 300) are required, and need 1 row of padding. Add an
+   optional train (0, 500, 1200, 80), and it's 300 rows, but still "forced by: Ann, Bob". Taking out
+   Bob leaves the same crop, and only then is the train named. NOTES.md favours required subjects,
+   but also says that an optional subject is named if it would have to be sliced.
+
+2. **An optional subject that fills the photo leaves a scrap of background, with no warning.** In a
+   1200x900 photo with one optional subject (20, 20, 1160, 880), of weight 1,000,000, the square is
+   20x20 at (590, 0). README.md's warning about shrinking only speaks of blemishes, and the usual
+   shapes have no `min_width`.
+
+3. **A slightly smaller share of padding outweighs any score.** In a 4000x3000 photo, Ann
+   (1900, 2600, 200, 400) is required and a dog (2600, 2000, 300, 300) is optional, of weight
+   1,000,000. The square is 3520x3520 and keeps the dog. Move Ann up one pixel, and it's 480x480
+   without the dog, to have 14.8% of padding in place of 15%.
+
+4. **A thousand scattered marks can take seconds with no padding at all.** Scatter 500 optional
+   30x30 faces over a 6000x4000 photo, with a 4x4 blemish on each, and leave the weights at 1. The
+   three usual shapes take 4 to 5 s together, where README.md says under a second.
