@@ -203,6 +203,43 @@ test "two subjects that only just force padding are blamed promptly" with scenar
   })
 }
 
+test "small subjects by the caption's edge of a huge image are cropped promptly" with scenarios {
+  input = `
+    {"width": 1000000, "height": 1000000,
+     "marks": [
+       {"name": "0", "kind": "required", "x": 240000, "y": 890000, "width": 170000,
+        "height": 70000},
+       {"name": "1", "kind": "optional", "x": 990000, "y": 990000, "width": 10000,
+        "height": 10000},
+       {"name": "2", "kind": "optional", "x": 420000, "y": 910000, "width": 10000,
+        "height": 10000},
+       {"name": "3", "kind": "optional", "x": 120000, "y": 890000, "width": 10000,
+        "height": 10000},
+       {"name": "4", "kind": "optional", "x": 90000, "y": 810000, "width": 30000,
+        "height": 70000},
+       {"name": "5", "kind": "optional", "x": 30000, "y": 820000, "width": 40000,
+        "height": 80000},
+       {"name": "6", "kind": "optional", "x": 770000, "y": 920000, "width": 10000,
+        "height": 10000},
+       {"name": "7", "kind": "optional", "x": 710000, "y": 920000, "width": 10000,
+        "height": 70000}],
+     "shapes": [
+       {"name": "s", "ratio": "1:2", "caption_percent": 50}]}
+    `
+  expected = """
+    s: 170000x340000 at (240000, 790000), score 0
+      padding: left 0, top 0, right 0, bottom 130000
+      forced by: 0
+      caption: 170000x170000 at (240000, 960000)
+      kept: 0
+      left out: 1, 2, 3, 4, 5, 6, 7
+
+    """
+  with_tool(() => {
+    expect run_command("", input: input) == CommandResult { stdout: expected }
+  })
+}
+
 test "a subject that nearly fills the photo is kept, sooner than crop to a caption" with scenarios {
   input = `
     {"width": 4000, "height": 3000,

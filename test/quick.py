@@ -6,7 +6,7 @@ import random
 import subprocess
 
 # This is processor time, so a busy machine doesn't count against it.
-MOST_SECONDS = 0.5
+MOST_SECONDS = 0.1
 LARGEST = 1_000_000
 rng = random.Random(1)
 
@@ -103,6 +103,14 @@ def check_max_width(width, height, shape):
         assert close["crop"]["width"] <= widest or close == free, case
 
 
+def subjects(rects):
+    """The first is required, and the rest are optional."""
+    return [
+        dict(name=f"{index}", kind="optional" if index else "required", x=x, y=y, width=w, height=h)
+        for index, (x, y, w, h) in enumerate(rects)
+    ]
+
+
 def costs(choice):
     crop = choice["crop"]
     padding = choice.get("padding", {})
@@ -115,6 +123,16 @@ ann = {"name": "Ann", "kind": "required", "x": 690001, "y": 400000, "width": 100
 tower = {"name": "tower", "kind": "optional", "x": 700000, "y": 0, "width": 100000, "height": 550000}
 square = check(800000, 600000, [ann, tower], {"name": "square", "ratio": "1:1"})
 assert square["padding"]["forced_by"] == ["Ann", "tower"]
+
+# Small subjects beside the caption's edge, in hundredths of the image.
+for rects in [
+    [(19, 95, 3, 3), (98, 99, 1, 1), (1, 95, 1, 1)],
+    [(24, 89, 17, 7), (99, 99, 1, 1), (42, 91, 1, 1), (12, 89, 1, 1),
+     (9, 81, 3, 7), (3, 82, 4, 8), (77, 92, 1, 1), (71, 92, 1, 7)],
+]:
+    marks = subjects([[number * LARGEST // 100 for number in rect] for rect in rects])
+    tall = check(LARGEST, LARGEST, marks, {"name": "tall", "ratio": "1:2", "caption_percent": 50})
+    assert tall["padding"]["forced_by"] == ["0"]
 
 for _ in range(5000):
     width, height = draw_length(LARGEST), draw_length(LARGEST)
