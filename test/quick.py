@@ -76,6 +76,23 @@ def draw_shape():
     }
 
 
+def draw_by_the_caption():
+    """Small subjects that push a caption into padding, by much the same share at every size."""
+    edge = rng.choice(["top", "bottom"])
+    rects = []
+    for _ in range(8):
+        width = draw_length(LARGEST // 20)
+        x = rng.choice([0, LARGEST - width] + 2 * [rng.randint(0, LARGEST - width)])
+        near, far = draw_extent(LARGEST // 10)
+        rects.append((x, near if edge == "top" else LARGEST - far, width, far - near))
+    return subjects(rects), {
+        "name": "it",
+        "ratio": rng.choice(["1:1", "1:2", "1:3"]),
+        "caption_percent": rng.choice([50, rng.randint(1, 90)]),
+        "caption_edge": edge,
+    }
+
+
 def check_margins(width, height, shape):
     """Checks too that a wish costs nothing, and doesn't change who is blamed."""
     least, wish = sorted([rng.choice([0, draw_length(100)]), rng.choice([100, draw_length(100)])])
@@ -157,3 +174,6 @@ for _ in range(750):
     width, height = rng.randint(LARGEST // 2, LARGEST), rng.randint(LARGEST // 2, LARGEST)
     shape = {**draw_shape(), "ratio": rng.choice(["1:1", "3:1", "2:3"]), "min_width": 1}
     check_max_width(width, height, shape)
+
+for _ in range(5000):
+    check(LARGEST, LARGEST, *draw_by_the_caption())
