@@ -10,7 +10,7 @@ import ./rules {
   outranks, ranks_are_ordered,
 }
 import ./shapes { Placement, Scale }
-import ./zones { Span, Zone }
+import ./zones { ExtraPadding, Span, Zone }
 
 // Returns none if no crop is allowed, which only `max_width` can bring about.
 pub fn best_crop(job: Job) -> Placement? {
@@ -152,7 +152,7 @@ fn find_fitting_in(job: Job, marks: [Mark], zone: Zone) -> Placement? {
     if not at_risk.any(mark => harms(crop, mark, margin)) { return at }
   }
 
-  (before, after) = try narrow.split(job.shape, job.photo.image(), at_risk)
+  (before, after) = try narrow.split(job.shape, job.photo.image(), at_risk, :ruled_out)
   find_fitting_in(job, at_risk, before) else find_fitting_in(job, at_risk, after)
 }
 
@@ -180,8 +180,11 @@ fn improve(job: Job, zone: Zone, prospect: Prospect?, edit best: Rank?) {
     if not improves_on(hope, best) { return }
   }
 
+  is_unpadded = best is some(rank) and not job.is_padded(rank.at)
+  extra: ExtraPadding = if is_unpadded { :ruled_out } else { :considered }
+  (before, after) = narrow.split(job.shape, job.photo.image(), job.photo.marks, extra) else return
+
   // The more promising part goes first, since what it finds may rule out the other.
-  (before, after) = narrow.split(job.shape, job.photo.image(), job.photo.marks) else return
   prospect_before = prospect_for(job, before)
   prospect_after = prospect_for(job, after)
   if prospect_before is some(a) and prospect_after is some(b) and b.hope.beats(a.hope) {

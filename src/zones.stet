@@ -222,8 +222,17 @@ fn Zone.with_span(self, field: Field, span: Span) -> Zone {
   }
 }
 
+// Whether a search still has a use for crops with more padding than the unmarked image needs.
+pub type ExtraPadding = considered | ruled_out
+
 // Divides a zone in two, unless it has only one size and position.
-pub fn Zone.split(self, shape: Shape, image: Rect, marks: [Mark]) -> (Zone, Zone)? {
+pub fn Zone.split(
+  self,
+  shape: Shape,
+  image: Rect,
+  marks: [Mark],
+  extra: ExtraPadding,
+) -> (Zone, Zone)? {
   claim if result is none { @region().first == @region().last }
   claim if result is some((before, after)) {
     every at: Placement {
@@ -235,7 +244,7 @@ pub fn Zone.split(self, shape: Shape, image: Rect, marks: [Mark]) -> (Zone, Zone
     [before, after].all(part => part.extent() < @extent() and part.scale.last <= @scale.last)
   }
 
-  (field, end) = try @choose_cut(shape, image, marks)
+  (field, end) = try @choose_cut(shape, image, marks, extra)
   span = @span(field)
   (
     @with_span(field, Span { ..span, last: end }),
@@ -247,7 +256,18 @@ pub fn Zone.split(self, shape: Shape, image: Rect, marks: [Mark]) -> (Zone, Zone
 // choice is only for speed. It takes the edge that crosses the most edges of marks, of their
 // surrounds and of the image. Sizes are only halved once there are none, when each mark is in every
 // crop or in none.
-fn Zone.choose_cut(self, shape: Shape, image: Rect, marks: [Mark]) -> (Field, Coordinate)? {
+//
+// While extra padding is considered, no cut may make a part need more of it than the subjects that
+// it keeps do. A part's smallest size is then its fullest, but for the caption's rounding, and its
+// hope is near enough to drop many sizes at once. A part that's held out in the padding can have
+// much the same share at every size, just short of its hope, so that each size has to be tried.
+fn Zone.choose_cut(
+  self,
+  shape: Shape,
+  image: Rect,
+  marks: [Mark],
+  extra: ExtraPadding,
+) -> (Field, Coordinate)? {
   claim if result is some((field, end)) {
     @span(field).first <= end < @span(field).last
   } else {
@@ -257,12 +277,15 @@ fn Zone.choose_cut(self, shape: Shape, image: Rect, marks: [Mark]) -> (Field, Co
   var left = @crossings(:left), right = @crossings(:right)
   var top = @crossings(:top), bottom = @crossings(:bottom)
   var line = @crossings(:line)
-  left.add(image.left - 1)
-  right.add(image.right)
-  top.add(image.top - 1)
-  bottom.add(image.bottom)
+  if extra is :ruled_out {
+    left.add(image.left - 1)
+    right.add(image.right)
+    top.add(image.top - 1)
+    bottom.add(image.bottom)
+  }
 
-  Bounds { outer, inner } = @bounds(shape)
+  bounds = @bounds(shape)
+  Bounds { outer, inner } = bounds
   margin = Margin { percent: shape.min_margin_percent, image }
   for mark in marks {
     if mark.kind is not :blemish
@@ -271,14 +294,15 @@ fn Zone.choose_cut(self, shape: Shape, image: Rect, marks: [Mark]) -> (Field, Co
       rect = margin.surround(mark)
       left.add(rect.left)
       right.add(rect.right - 1)
+      may_cut_line = extra is :ruled_out or bounds.has_to_keep(mark)
       match shape.caption_edge {
         :top => {
-          line.add(rect.top)
+          if may_cut_line { line.add(rect.top) }
           bottom.add(rect.bottom - 1)
         }
         :bottom => {
           top.add(rect.top)
-          line.add(rect.bottom - 1)
+          if may_cut_line { line.add(rect.bottom - 1) }
         }
       }
     }
