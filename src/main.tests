@@ -754,8 +754,136 @@ test "a required subject is kept whole, sooner than keep to the greatest width" 
     fits: 150x150 at (685, 250), score 0
       kept: Ann
 
-    too narrow: 900x900 at (300, 0), score 0
+    too narrow: 150x150 at (685, 250), score 0
+      over max_width by 1
       kept: Ann
+
+    """
+  with_tool(() => {
+    expect run_command("", input: input) == CommandResult { stdout: expected }
+  })
+}
+
+test "a greatest width that's a pixel too small is passed by a pixel" with scenarios {
+  input = `
+    {"width": 1200, "height": 900,
+     "marks": [
+       {"name": "Ann", "kind": "required", "x": 500, "y": 300, "width": 120, "height": 150}],
+     "shapes": [
+       {"name": "fits", "ratio": "1:1", "max_width": 177},
+       {"name": "close", "ratio": "1:1", "max_width": 176}]}
+    `
+  expected = """
+    fits: 177x177 at (471, 300), score 0
+      caption: 177x27 at (471, 450)
+      kept: Ann
+
+    close: 177x177 at (471, 300), score 0
+      over max_width by 1
+      caption: 177x27 at (471, 450)
+      kept: Ann
+
+    """
+  with_tool(() => {
+    expect run_command("", input: input) == CommandResult { stdout: expected }
+  })
+}
+
+test "--json says how far the narrowest exact size is over the greatest width" with scenarios {
+  input = `
+    {"width": 1200, "height": 900,
+     "shapes": [
+       {"name": "exact", "ratio": "16:9", "min_width": 1000, "max_width": 1000},
+       {"name": "sliver", "ratio": "3:1", "max_width": 2}]}
+    `
+  expected = `{"crops":[{"shape":"exact","crop":{"x":96,"y":209,"width":1008,"height":567},`
+    + `"caption":{"x":96,"y":690,"width":1008,"height":86},"score":0,"kept":[],"left_out":[],`
+    + `"blemishes":[],"over_max_width":8},`
+    + `{"shape":"sliver","crop":{"x":597,"y":449,"width":6,"height":2},`
+    + `"caption":{"x":597,"y":450,"width":6,"height":1},"score":0,"kept":[],"left_out":[],`
+    + `"blemishes":[],"over_max_width":4}]}`
+  with_tool(() => {
+    expect run_command("--json", input: input) == CommandResult { stdout: expected + "\n" }
+  })
+}
+
+test "a greatest width is raised sooner than slice a subject or lose its margin" with scenarios {
+  input = `
+    {"width": 1200, "height": 900,
+     "marks": [
+       {"name": "Ann", "kind": "required", "x": 500, "y": 300, "width": 120, "height": 150},
+       {"name": "Bob", "kind": "optional", "x": 600, "y": 250, "width": 150, "height": 400}],
+     "shapes": [
+       {"name": "avatar", "ratio": "1:1", "caption_percent": 0, "max_width": 300},
+       {"name": "roomy", "ratio": "1:1", "caption_percent": 0, "min_margin_percent": 10,
+        "margin_percent": 20, "max_width": 300}]}
+    `
+  expected = """
+    avatar: 400x400 at (360, 250), score 1
+      over max_width by 100
+      kept: Ann, Bob
+
+    roomy: 480x480 at (320, 210), score 1
+      over max_width by 180
+      margin: 10%
+      tight: Bob
+      kept: Ann, Bob
+
+    """
+  with_tool(() => {
+    expect run_command("", input: input) == CommandResult { stdout: expected }
+  })
+}
+
+test "padding and blame go by the raised limit" with scenarios {
+  input = `
+    {"width": 1200, "height": 900,
+     "marks": [
+       {"name": "Ann", "kind": "required", "x": 100, "y": 100, "width": 100, "height": 100},
+       {"name": "tree", "kind": "optional", "x": 210, "y": 0, "width": 700, "height": 700},
+       {"name": "bus", "kind": "required", "x": 100, "y": 710, "width": 950, "height": 50}],
+     "shapes": [
+       {"name": "square", "ratio": "1:1", "min_width": 300, "max_width": 400}]}
+    `
+  expected = """
+    square: 950x950 at (100, 0), score 1
+      over max_width by 550
+      padding: left 0, top 0, right 0, bottom 50
+      forced by: bus
+      caption: 950x143 at (100, 807)
+      kept: Ann, tree, bus
+
+    """
+  with_tool(() => {
+    expect run_command("", input: input) == CommandResult { stdout: expected }
+  })
+}
+
+test "a greatest width is raised only to the narrowest crop, even if it's padded" with scenarios {
+  input = `
+    {"width": 1200, "height": 900,
+     "marks": [
+       {"name": "Ann", "kind": "required", "x": 500, "y": 750, "width": 120, "height": 150},
+       {"name": "dog", "kind": "optional", "x": 700, "y": 700, "width": 100,
+        "height": 80, "weight": 5}],
+     "shapes": [
+       {"name": "low", "ratio": "1:1", "max_width": 100},
+       {"name": "headed", "ratio": "1:1", "caption_edge": "top", "max_width": 100}]}
+    `
+  expected = """
+    low: 177x177 at (471, 750), score 0
+      over max_width by 77
+      padding: left 0, top 0, right 0, bottom 27
+      forced by: Ann
+      caption: 177x27 at (471, 900)
+      kept: Ann
+      left out: dog
+
+    headed: 177x177 at (471, 723), score 0
+      over max_width by 77
+      caption: 177x27 at (471, 723)
+      kept: Ann
+      left out: dog
 
     """
   with_tool(() => {
