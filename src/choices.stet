@@ -10,9 +10,9 @@ import ./geometry { Rect }
 import ./margins { Margin, MarginPercent }
 import ./photos { Mark, Photo }
 import ./promises {
-  Frame, forces_padding, has_extra_padding, has_margin, is_allowed, is_best, is_cause,
-  is_fair_blame, is_kept, is_left_out, is_tight, is_visible_blemish, is_within_max_width, margin_of,
-  names_of, needs_padding, padding_pixels, required_of, score_of, shape_in_force,
+  Frame, allows_none_narrower, forces_padding, has_extra_padding, has_margin, is_allowed, is_best,
+  is_cause, is_fair_blame, is_kept, is_left_out, is_tight, is_visible_blemish, is_within_max_width,
+  margin_of, names_of, needs_padding, padding_pixels, required_of, score_of, shape_in_force,
 }
 import ./rules { Job, gives_room, keeps, shows }
 import ./search { whole_image }
@@ -78,6 +78,10 @@ pub fn choose(photo: Photo, name: Str, shape: Shape, wish: MarginPercent) -> Cho
   // It's only wider than `max_width` if no crop within that is allowed.
   claim is_within_max_width(shape, result.crop.width)
     == any frame: Frame { is_allowed(photo, shape, photo.marks, frame) }
+
+  // If it is wider, no crop that's narrower is allowed.
+  claim is_within_max_width(shape, result.crop.width)
+    or allows_none_narrower(photo, shape, result.crop.width)
 
   // Padding, blame and the best crop go by the crops within `max_width`, unless there are none.
   spec in_force = shape_in_force(photo, shape)

@@ -6,7 +6,7 @@ import ./shapes { Edge, Ratio, Shape }
 
 type Small = Int where 1 <= it <= 7
 type Term = Int where 1 <= it <= 4
-type Widest = Int where 1 <= it <= 9
+type Widest = Int where 1 <= it <= 56  // The largest scene fits beside any caption in this.
 type Light = Int where 0 <= it <= 3
 type Percent = Int where it is 0 | 15 | 25 | 34 | 50
 type Room = Int where it is 0 | 1 | 33 | 34 | 50 | 51 | 100
@@ -156,10 +156,11 @@ fn Scene.candidates(self, marks: [Mark]) -> List<Candidate> {
   found
 }
 
-// The scene that the answer is for. It has no `max_width` if no crop within that is allowed.
+// The scene that the answer is for. Its `max_width` is raised until some crop is allowed.
 pub fn Scene.in_force(self) -> Scene {
-  if @max_width is none or not @candidates(@photo().marks).is_empty() { return self }
-  Scene { ..self, max_width: none }
+  widest = @max_width else return self
+  if not @candidates(@photo().marks).is_empty() { return self }
+  Scene { ..self, max_width: widest + 1 }.in_force()
 }
 
 pub fn Scene.best(self) -> Candidate {

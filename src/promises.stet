@@ -114,6 +114,14 @@ pub spec fn is_allowed(photo: Photo, shape: Shape, marks: [Mark], frame: Frame) 
   }
 }
 
+// Whether every crop that would be allowed without `max_width` is at least this wide.
+pub spec fn allows_none_narrower(photo: Photo, shape: Shape, width: Int) -> Bool {
+  unlimited = Shape { ..shape, max_width: none }
+  every frame: Frame {
+    if is_allowed(photo, unlimited, photo.marks, frame) { frame.width >= width }
+  }
+}
+
 // The shape that crops are judged by. It only loses its `max_width` if that leaves no crop allowed.
 pub spec fn shape_in_force(photo: Photo, shape: Shape) -> Shape {
   has_crop = any frame: Frame { is_allowed(photo, shape, photo.marks, frame) }
