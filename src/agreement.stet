@@ -187,7 +187,7 @@ proof fn fitting_agrees(job: Job, marks: [Mark], at: Placement) {
   require job.has_a_size(), every mark in marks { job.photo.marks.has(mark) }
 
   spec frame = frame_at(job.shape, at)
-  claim job.fits(marks, at)
+  claim job.fits(:no_extra_padding, marks, at)
     == (is_allowed(job.photo, job.shape, marks, frame)
       and not has_extra_padding(job.photo, job.shape, frame))
 
@@ -231,7 +231,7 @@ pub proof fn forcing_agrees(job: Job, marks: [Mark]) {
   claim job.forces_padding(marks) == forces_padding(job.photo, job.shape, marks)
 
   prove every at: Placement {
-    if job.fits(marks, at) { not forces_padding(job.photo, job.shape, marks) }
+    if job.fits(:no_extra_padding, marks, at) { not forces_padding(job.photo, job.shape, marks) }
   } by {
     fitting_agrees(job, marks, at)
   }

@@ -22,7 +22,7 @@ pub fn cause_of_padding(job: Job) -> List<Mark>? {
     job.forces_padding(required_of(blamed))
   }
 
-  prove job.fits([], job.fullest())
+  prove job.fits(:no_extra_padding, [], job.fullest())
   found = conflicts(job)
   if found.is_empty() { return none }
   blamed = job.photo.marks.filter(mark => found.any(conflict => conflict.has(mark)))
@@ -99,12 +99,14 @@ fn find_conflict(job: Job, marks: [Mark]) -> List<Mark>? {
   // Crop for the suspects alone, and add a subject that this harms, until no crop is left. Taking
   // required subjects first leaves optional ones out of it unless they matter.
   var suspects = List<Mark>()
-  while find_fitting(job, suspects) is some(at) {
+  while find_fitting(job, :no_extra_padding, suspects) is some(at) {
     decreases marks.count(mark => not suspects.has(mark))
     invariant prefers_required(job, marks, suspects)
 
     crop = job.shape.crop(at)
     harmed = marks.filter(mark => harms(crop, mark, margin))
+    prove job.fits(:no_extra_padding, required_of(marks), at)
+      or harmed.any(mark => mark.kind is :required)
     suspects.push(
       try harmed.max_by(
         mark => (mark.kind is :required, overhang(crop.clear, margin.surround(mark)))
@@ -146,7 +148,11 @@ fn without_bystanders(job: Job, suspects: [Mark]) -> List<Mark> {
     }
 
     proof more_marks_never_help(job, conflict.filter(each => each != conflict[index]), others)
-    if find_fitting(job, others) is none { conflict = others } else { index += 1 }
+    if find_fitting(job, :no_extra_padding, others) is none {
+      conflict = others
+    } else {
+      index += 1
+    }
   }
 
   proof conflict_agrees(job, conflict)

@@ -64,17 +64,45 @@ pub fn Job.allows(self, at: Placement) -> Bool {
   @is_usable(at) and not @photo.marks.any(mark => harms(crop, mark, @min_margin()))
 }
 
-// Whether this crop would be allowed if these were the photo's marks, and has no greater share of
-// padding than the unmarked image needs.
-pub spec fn Job.fits(self, marks: [Mark], at: Placement) -> Bool {
+// How much padding a search will accept. Extra padding is a greater share than the unmarked image
+// needs.
+pub type Goal = any_padding | fuller_than(Fill) | no_extra_padding
+
+pub spec fn Goal.is_modest(self) -> Bool {
+  if self is :fuller_than(fill) { fill.is_modest() } else { true }
+}
+
+pub spec fn Job.meets(self, goal: Goal, fill: Fill) -> Bool {
+  match goal {
+    :any_padding => true
+    :fuller_than(other) => is_fuller(fill, other)
+    :no_extra_padding => not is_fuller(@fill(@fullest()), fill)
+  }
+}
+
+pub fn Job.accepts(self, goal: Goal, fill: Fill) -> Bool {
+  proved require goal.is_modest() and fill.is_modest()
+  claim result == @meets(goal, fill)
+
+  match goal {
+    :any_padding => true
+    :fuller_than(other) => fill.exceeds(other)
+    :no_extra_padding => not @fill(@fullest()).exceeds(fill)
+  }
+}
+
+// Whether this crop would be allowed if these were the photo's marks, and meets the goal.
+pub spec fn Job.fits(self, goal: Goal, marks: [Mark], at: Placement) -> Bool {
   @is_usable(at)
-    and not is_fuller(@fill(@fullest()), @fill(at))
+    and @meets(goal, @fill(at))
     and every mark in marks { not harms(@shape.crop(at), mark, @min_margin()) }
 }
 
-pub spec fn Job.forces_padding(self, marks: [Mark]) -> Bool {
-  every at: Placement { not @fits(marks, at) }
+pub spec fn Job.rules_out(self, goal: Goal, marks: [Mark]) -> Bool {
+  every at: Placement { not @fits(goal, marks, at) }
 }
+
+pub spec fn Job.forces_padding(self, marks: [Mark]) -> Bool { @rules_out(:no_extra_padding, marks) }
 
 // Whether `max_width` leaves any size of crop.
 pub spec fn Job.has_a_size(self) -> Bool { @shape.least_scale() <= @shape.greatest_scale() }
@@ -183,6 +211,15 @@ pub spec fn is_ahead_of(a: Rank, b: Rank) -> Bool {
 
 pub proof fn fills_are_ordered(a: Fill, b: Fill, c: Fill) {
   claim if not is_fuller(a, b) and not is_fuller(b, c) { not is_fuller(a, c) }
+}
+
+pub proof fn fuller_meets_goal(job: Job, goal: Goal, less: Fill, more: Fill) {
+  require job.meets(goal, less), not is_fuller(less, more)
+
+  claim job.meets(goal, more)
+
+  fills_are_ordered(job.fill(job.fullest()), less, more)
+  if goal is :fuller_than(other) { fills_are_ordered(less, more, other) }
 }
 
 // If a is no better than b, and b is no better than c, then a is no better than c.

@@ -6,8 +6,8 @@ import ./hopes { Prospect, is_prospect_for, is_unbeaten_in, prospect_for }
 import ./photos { Mark, Photo }
 import ./regions { Region }
 import ./rules {
-  Job, Rank, fill_has_limits, fills_are_ordered, frames_grow, harms, is_fuller, none_is_fuller,
-  outranks, ranks_are_ordered,
+  Goal, Job, Rank, fill_has_limits, frames_grow, fuller_meets_goal, harms, is_fuller, outranks,
+  ranks_are_ordered,
 }
 import ./shapes { Placement, Scale }
 import ./zones { ExtraPadding, Span, Zone }
@@ -24,7 +24,8 @@ pub fn best_crop(job: Job) -> Placement? {
   zone = try everywhere(job)
 
   // Starting from a crop that fits, if there is one, saves looking at any with more padding.
-  var best = (find_fitting(job, job.photo.marks) else last_resort(job)).map(at => job.rank(at))
+  fitting = find_fitting(job, :no_extra_padding, job.photo.marks)
+  var best = (fitting else last_resort(job)).map(at => job.rank(at))
   improve(job, zone, prospect_for(job, zone), edit best)
   found = try best
   prove every at: Placement {
@@ -54,23 +55,25 @@ pub fn best_of_size(job: Job, scale: Scale) -> Placement? {
   best?.at
 }
 
-// Finds any crop that has as little padding as the unmarked image needs, and harms none of these
-// marks, in place of the photo's own.
-pub fn find_fitting(job: Job, marks: [Mark]) -> Placement? {
+// Finds any crop that meets the goal and harms none of these marks, in place of all the photo's.
+pub fn find_fitting(job: Job, goal: Goal, marks: [Mark]) -> Placement? {
+  proved require goal.is_modest() and every mark in marks { job.photo.marks.has(mark) }
   claim if result is some(at) {
-    job.fits(marks, at) and job.shape.is_modest(at.scale)
+    job.fits(goal, marks, at) and job.shape.is_modest(at.scale)
   } else {
-    job.forces_padding(marks)
+    job.rules_out(goal, marks)
   }
 
   prove every at: Placement {
-    if job.fits(marks, at) { at.scale <= whole_image(job).scale }
+    if job.fits(goal, marks, at) and at.scale > whole_image(job).scale {
+      job.fits(goal, marks, whole_image(job))
+    }
   } by {
-    fitting_is_no_larger(job, marks, at)
+    whole_image_fits_too(job, goal, marks, at)
   }
 
   unmarked = Job { ..job, photo: Photo { ..job.photo, marks: [] } }
-  find_fitting_in(unmarked, marks, try everywhere(job))
+  find_fitting_in(unmarked, goal, marks, try everywhere(job))
 }
 
 // A crop with the whole image in its clear part, which harms nobody.
@@ -119,41 +122,42 @@ fn everywhere(job: Job) -> Zone? {
 }
 
 // The job has no marks of its own, so a zone's hope limits the fill of all its usable crops.
-fn find_fitting_in(job: Job, marks: [Mark], zone: Zone) -> Placement? {
+fn find_fitting_in(job: Job, goal: Goal, marks: [Mark], zone: Zone) -> Placement? {
   proved require job.photo.marks.is_empty() and job.shape.is_modest(zone.scale.last)
+  proved require goal.is_modest()
   decreases zone.extent()
-  claim if result is some(at) { zone.has(job.shape, at) and job.fits(marks, at) }
+  claim if result is some(at) { zone.has(job.shape, at) and job.fits(goal, marks, at) }
   claim if result is none {
     every at: Placement {
-      if zone.has(job.shape, at) { not job.fits(marks, at) }
+      if zone.has(job.shape, at) { not job.fits(goal, marks, at) }
     }
   }
 
   Prospect { zone: narrow, hope } = try prospect_for(job, zone)
-  wanted = job.fill(job.fullest())
   prove every at: Placement {
-    if narrow.has(job.shape, at) and job.fits(marks, at) { not is_fuller(wanted, hope.fill) }
+    if narrow.has(job.shape, at) and job.fits(goal, marks, at) { job.meets(goal, hope.fill) }
   } by {
     prove job.allows(at)
-    fills_are_ordered(wanted, job.fill(at), hope.fill)
+    fuller_meets_goal(job, goal, job.fill(at), hope.fill)
   }
 
   bounds = narrow.bounds(job.shape)
   margin = job.min_margin()
-  if wanted.exceeds(hope.fill) or marks.any(mark => bounds.always_harms(mark, margin)) {
+  if not job.accepts(goal, hope.fill) or marks.any(mark => bounds.always_harms(mark, margin)) {
     return none
   }
 
   // The hope's crop may be outside the zone, where it could harm marks that aren't at risk inside.
   at_risk = marks.filter(mark => bounds.may_harm(mark, margin))
   at = hope.at
-  if narrow.has(job.shape, at) and job.is_usable(at) and not wanted.exceeds(job.fill(at)) {
+  if narrow.has(job.shape, at) and job.is_usable(at) and job.accepts(goal, job.fill(at)) {
     crop = job.shape.crop(at)
     if not at_risk.any(mark => harms(crop, mark, margin)) { return at }
   }
 
-  (before, after) = try narrow.split(job.shape, job.photo.image(), at_risk, :ruled_out)
-  find_fitting_in(job, at_risk, before) else find_fitting_in(job, at_risk, after)
+  extra: ExtraPadding = if goal is :no_extra_padding { :ruled_out } else { :considered }
+  (before, after) = try narrow.split(job.shape, job.photo.image(), at_risk, extra)
+  find_fitting_in(job, goal, at_risk, before) else find_fitting_in(job, goal, at_risk, after)
 }
 
 // Replaces `best` with the zone's best crop, if that's better. It's none until a crop is found.

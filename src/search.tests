@@ -64,7 +64,8 @@ fn expect_as_model(drawn: Scene) {
   crop = job.shape.crop(allowed_crop(job))
   expected = Scene { ..scene, wish: 0 }.best()
   expect (crop.frame, crop.caption) == (expected.frame, expected.caption)
-  expect (find_fitting(job, job.photo.marks) is none) == scene.forces_padding(job.photo.marks)
+  expect (find_fitting(job, :no_extra_padding, job.photo.marks) is none)
+    == scene.forces_padding(job.photo.marks)
 }
 
 test "the search agrees with trying every frame" (scene: Scene) { expect_as_model(scene) }

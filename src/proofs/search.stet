@@ -13,19 +13,18 @@ proof fn larger_is_emptier(job: Job, at: Placement) {
   prove job.fill(whole).image_pixels == job.photo.width * job.photo.height
 }
 
-proof fn fitting_is_no_larger(job: Job, marks: [Mark], at: Placement) {
-  require job.fits(marks, at)
-
+// `whole_image` harms nobody, and is fuller than any larger crop.
+proof fn whole_image_fits_too(job: Job, goal: Goal, marks: [Mark], at: Placement) {
   spec whole = whole_image(job)
-  claim at.scale <= whole.scale
 
-  if at.scale > whole.scale {
-    larger_is_emptier(job, at)
-    none_is_fuller(job, whole)
+  require job.fits(goal, marks, at), at.scale > whole.scale
+  require every mark in marks { job.photo.marks.has(mark) }
 
-    // So the fullest crop would be fuller than this one, which then wouldn't fit.
-    fills_are_ordered(job.fill(whole), job.fill(job.fullest()), job.fill(at))
-  }
+  claim job.fits(goal, marks, whole)
+
+  larger_is_emptier(job, at)
+  fuller_meets_goal(job, goal, job.fill(at), job.fill(whole))
+  prove job.allows(whole)
 }
 
 // An allowed crop that isn't in `everywhere` is larger than `whole_image`, and shows no more.
