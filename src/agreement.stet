@@ -414,9 +414,7 @@ pub proof fn limited_best_agrees(
   require is_best(photo, shape_in_force(photo, unlimited), wish, free),
     is_best(photo, in_force, wish, limited)
 
-  claim if is_within_max_width(shape, free.width) or not is_within_max_width(shape, limited.width) {
-    limited == free
-  }
+  claim if is_within_max_width(shape, free.width) { limited == free }
 
   prove shape_in_force(photo, unlimited) == unlimited
   prove is_allowed(photo, unlimited, photo.marks, limited)

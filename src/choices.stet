@@ -3,10 +3,11 @@ import json { Json }
 import ./agreement {
   allowed_agrees, best_agrees, best_decides_padding, best_frames_are_level, forcing_agrees,
   frame_at, limit_is_kept_if_possible, limited_best_agrees, measures_ignore_max_width, lists_agree,
-  nothing_allowed_agrees, scores_agree, tight_lists_agree, too_small_agrees,
+  scores_agree, tight_lists_agree, too_small_agrees,
 }
 import ./causes { cause_of_padding }
 import ./geometry { Rect }
+import ./limits { with_raised_limit }
 import ./margins { Margin, MarginPercent }
 import ./photos { Mark, Photo }
 import ./promises {
@@ -15,7 +16,6 @@ import ./promises {
   margin_of, names_of, needs_padding, padding_pixels, required_of, score_of, shape_in_force,
 }
 import ./rules { Job, gives_room, keeps, shows }
-import ./search { whole_image }
 import ./shapes { Placement, Shape }
 import ./wishes { is_roomiest, roomiest_crop }
 
@@ -29,6 +29,7 @@ pub data Choice {
   blemishes: List<Text>,
   padding: Padding?,
   margin: Room?,
+  over_max_width: Int?,
 }
 
 pub Choice is Json
@@ -79,11 +80,16 @@ pub fn choose(photo: Photo, name: Str, shape: Shape, wish: MarginPercent) -> Cho
   claim is_within_max_width(shape, result.crop.width)
     == any frame: Frame { is_allowed(photo, shape, photo.marks, frame) }
 
-  // If it is wider, no crop that's narrower is allowed.
+  // If it is wider, no crop that's narrower is allowed, and the answer says how far over it is.
   claim is_within_max_width(shape, result.crop.width)
     or allows_none_narrower(photo, shape, result.crop.width)
+  claim if result.over_max_width is some(excess) {
+    excess > 0 and shape.max_width is some(widest) and result.crop.width == widest + excess
+  } else {
+    is_within_max_width(shape, result.crop.width)
+  }
 
-  // Padding, blame and the best crop go by the crops within `max_width`, unless there are none.
+  // Padding, blame and the best crop go by the crops within `max_width`, raised if it has to be.
   spec in_force = shape_in_force(photo, shape)
 
   // The padding is just what the crop reaches beyond the image, and there's none unless it's
@@ -126,13 +132,15 @@ pub fn choose(photo: Photo, name: Str, shape: Shape, wish: MarginPercent) -> Cho
   proof too_small_agrees(job)
   proof limit_is_kept_if_possible(photo, shape, frame_at(shape, at))
   proof measures_ignore_max_width(photo, shape, wish, frame_at(shape, at))
-  choice = describe(job, name, at, if wish > 0 { room_for(job, at, margin, wish) } else { none })
+  proof measures_ignore_max_width(photo, job.shape, wish, frame_at(shape, at))
+  room = if wish > 0 { some(room_for(job, at, margin, wish)) } else { none }
+  choice = describe(job, name, at, room, excess_width(shape, at))
   proof clear_part_is_visible(choice, shape, photo.image())
   choice
 }
 
 // Returns the best crop and its margin, after the job that they're for. If no crop within
-// `max_width` is allowed, that job has none, since the other rules matter more.
+// `max_width` is allowed, that job's is raised, since the other rules matter more.
 fn crop_in_force(
   photo: Photo,
   shape: Shape,
@@ -141,6 +149,7 @@ fn crop_in_force(
   proved require shape.min_margin_percent <= wish
   claim result.0 == Job(photo, shape_in_force(photo, shape)) and result.0.has_a_size()
   claim is_roomiest(result.0, wish, result.1, result.2)
+  claim result.0.shape == shape or allows_none_narrower(photo, shape, shape.width(result.1.scale))
 
   job = Job(photo, shape)
   if roomiest_crop(job, wish) is some((at, margin)) {
@@ -148,11 +157,14 @@ fn crop_in_force(
     return (job, at, margin)
   }
 
-  proof nothing_allowed_agrees(job)
-  unlimited = job.without_max_width()
-  prove unlimited.allows(whole_image(unlimited))
-  (at, margin) = roomiest_crop(unlimited, wish) else panic("the whole image is always allowed")
-  (unlimited, at, margin)
+  raised = with_raised_limit(job)
+  (at, margin) = roomiest_crop(raised, wish) else panic("the raised limit allows a crop")
+  (raised, at, margin)
+}
+
+fn excess_width(shape: Shape, at: Placement) -> Int? {
+  excess = shape.width(at.scale) - try shape.max_width
+  if excess > 0 { excess } else { none }
 }
 
 // Wishing for more than the minimum margin costs no padding, score or size, and blames nobody else.
@@ -196,16 +208,20 @@ pub proof fn max_width_spares_narrow_crops(
   spec limited = choose(photo, name, shape, wish)
   claim if is_within_max_width(shape, free.crop.width) { limited.crop == free.crop }
 
-  // And a crop that has to pass the limit is the one that's chosen without it.
-  claim is_within_max_width(shape, limited.crop.width) or limited.crop == free.crop
-
   limited_best_agrees(photo, shape, wish, free.crop.frame(), limited.crop.frame())
 }
 
-fn describe(job: Job, name: Str, at: Placement, take margin: Room?) -> Choice {
+fn describe(
+  job: Job,
+  name: Str,
+  at: Placement,
+  take margin: Room?,
+  over_max_width: Int?,
+) -> Choice {
   proved require job.has_a_size()
   claim result.crop.frame() == frame_at(job.shape, at)
   claim result.shape == name and result.margin == old margin
+  claim result.over_max_width == over_max_width
   claim has_caption_strip(result, job.shape)
   claim has_exact_padding(result, job.photo)
   claim (result.padding is not none) == job.is_padded(at)
@@ -231,6 +247,7 @@ fn describe(job: Job, name: Str, at: Placement, take margin: Room?) -> Choice {
     blemishes: names_where(photo.marks, mark => mark.kind is :blemish and shows(crop, mark)),
     padding: if job.is_padded(at) { padding_for(job, crop.frame) } else { none },
     margin,
+    over_max_width,
   }
 }
 

@@ -27,7 +27,7 @@ test "those who force padding are named, and not a required subject between them
   expect choice.padding is some(padding) and padding.forced_by == ["Ann", "Cy"]
 }
 
-test "a greatest width is set aside just when no crop within it is allowed" {
+test "a greatest width is raised just when no crop within it is allowed" {
   square = Shape { ratio: Ratio(1, 1) }
   ann = Mark { name: "Ann", kind: :required, rect: Rect.at(100, 100, 50, 50) }
   wall = Mark { name: "wall", kind: :optional, rect: Rect.at(0, 0, 400, 300) }
@@ -42,9 +42,12 @@ test "a greatest width is set aside just when no crop within it is allowed" {
 
   photo = Photo { width: 400, height: 300, marks: [mark] }
   wish = each(shape.min_margin_percent, 100)
-  expect choose(photo, "it", Shape { ..shape, max_width: narrowest }, wish).crop.width == narrowest
-  expect choose(photo, "it", Shape { ..shape, max_width: narrowest - 1 }, wish)
-    == choose(photo, "it", shape, wish)
+  within = choose(photo, "it", Shape { ..shape, max_width: narrowest }, wish)
+  expect within.crop.width == narrowest and within.over_max_width is none
+
+  excess = each(1, 2)
+  expect choose(photo, "it", Shape { ..shape, max_width: narrowest - excess }, wish)
+    == Choice { ..within, over_max_width: excess }
 }
 
 test "a crop is padded sooner than pass its greatest width, and those who force that are named" {

@@ -936,6 +936,10 @@ fn expected_report(drawn: Scene, name: Str) -> Text {
   scene = drawn.in_force()
   model.Candidate { frame, caption, score, padding, margin } = scene.best()
   var text = "{name}: {size_and_place(frame)}, score {score}\n"
+  if drawn.max_width is some(widest) and frame.right - frame.left > widest {
+    text += "  over max_width by {frame.right - frame.left - widest}\n"
+  }
+
   if padding > 0 {
     text += "  padding: left {max(-frame.left, 0)}, top {max(-frame.top, 0)}, "
     text += "right {max(frame.right - scene.width, 0)}, "

@@ -4,7 +4,7 @@
 // must never call the code that the search goes by, however alike the two look.
 import ./geometry { Rect }
 import ./photos { Mark, Photo }
-import ./shapes { Shape }
+import ./shapes { Shape, max_offset }
 
 // Any rectangle of whole pixels. Its numbers have no limit.
 pub spec data Frame { x: Int, y: Int, width: Int, height: Int }
@@ -122,10 +122,15 @@ pub spec fn allows_none_narrower(photo: Photo, shape: Shape, width: Int) -> Bool
   }
 }
 
-// The shape that crops are judged by. It only loses its `max_width` if that leaves no crop allowed.
+// The shape that crops are judged by. Its `max_width` is raised until some crop is allowed.
 pub spec fn shape_in_force(photo: Photo, shape: Shape) -> Shape {
+  decreases max_offset - (shape.max_width else 0)
+  claim result == Shape { ..shape, max_width: result.max_width }
+
+  widest = shape.max_width else return shape
   has_crop = any frame: Frame { is_allowed(photo, shape, photo.marks, frame) }
-  if has_crop { shape } else { Shape { ..shape, max_width: none } }
+  if has_crop or widest == max_offset { return shape }
+  shape_in_force(photo, Shape { ..shape, max_width: widest + 1 })
 }
 
 pub spec fn is_inside(photo: Photo, frame: Frame) -> Bool {

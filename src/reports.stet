@@ -18,6 +18,7 @@ pub fn as_text(choices: [Choice]) -> Text { choices.map(describe).join("\n") }
 fn describe(choice: Choice) -> Text {
   shape = printf.replace_control_chars(choice.shape)
   var text = "{shape}: {describe_area(choice.crop)}, score {choice.score}\n"
+  if choice.over_max_width is some(excess) { text.add("  over max_width by {excess}\n") }
   if choice.padding is some(padding) { text.add(describe_padding(padding)) }
   if choice.caption is some(caption) { text.add("  caption: {describe_area(caption)}\n") }
   if choice.margin is some(margin) {

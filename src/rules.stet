@@ -2,7 +2,7 @@
 import ./geometry { Coordinate, Side }
 import ./margins { Margin, MarginPercent }
 import ./photos { Focus, Mark, Photo, centre_of }
-import ./shapes { Crop, Placement, Shape }
+import ./shapes { Crop, Placement, Shape, Width }
 
 pub fn keeps(crop: Crop, mark: Mark) -> Bool { crop.clear.contains(mark.rect) }
 pub fn shows(crop: Crop, mark: Mark) -> Bool { crop.frame.overlaps(mark.rect) }
@@ -46,8 +46,8 @@ pub fn Job.insisting_on(self, percent: MarginPercent) -> Job {
   Job { ..self, shape: Shape { ..@shape, min_margin_percent: percent } }
 }
 
-pub fn Job.without_max_width(take self) -> Job {
-  Job { ..self, shape: Shape { ..@shape, max_width: none } }
+pub fn Job.with_max_width(take self, width: Width) -> Job {
+  Job { ..self, shape: Shape { ..@shape, max_width: width } }
 }
 
 // Whether this crop would be allowed if the photo had no marks.

@@ -49,7 +49,7 @@ pub data Shape {
   caption_percent: CaptionPercent = 0,
   caption_edge: Edge = :bottom,
   min_width: Side = 1,
-  max_width: Side? = none,
+  max_width: Width? = none,
   min_margin_percent: MarginPercent = 0,
 }
 
@@ -58,6 +58,7 @@ pub const max_scale = 10 * max_side
 pub const max_offset = max_scale * max_side
 
 pub type Scale = Int where 1 <= it <= max_scale
+pub type Width = Int where 1 <= it <= max_offset  // A raised `max_width` may pass any image's.
 pub type Offset = Int where -max_offset <= it <= max_offset
 
 // A crop's size, as a multiple of its shape's ratio, and its top left corner.

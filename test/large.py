@@ -72,6 +72,8 @@ def check_choice(marks, shape, choice):
     crop, caption = choice["crop"], choice["caption"]
     width, height = map(int, shape["ratio"].split(":"))
     assert crop["width"] * height == crop["height"] * width
+    excess = crop["width"] - shape.get("max_width", crop["width"])
+    assert choice.get("over_max_width") == (excess if excess > 0 else None)
     assert caption["height"] * 100 >= crop["height"] * shape["caption_percent"]
     assert shared(crop, IMAGE) > shared(caption, IMAGE)
     assert ("padding" in choice) == (shared(crop, IMAGE) < pixels(crop))
@@ -94,6 +96,8 @@ def as_text(choice):
         return f"  {label}: {', '.join(listed)}\n" if listed else ""
 
     text = f"{choice['shape']}: {area(choice['crop'])}, score {choice['score']}\n"
+    if excess := choice.get("over_max_width"):
+        text += f"  over max_width by {excess}\n"
     if padding := choice.get("padding"):
         sides = [f"{side} {padding[side]}" for side in ["left", "top", "right", "bottom"]]
         text += listing("padding", sides)
@@ -170,9 +174,11 @@ for x, width, expected in [(499_999, 2, 250_000), (500_000, 1, 250_000), (500_00
 close = [{**shape, "max_width": 300_000} for shape in roomy]
 street = scattered("optional", 500, 10_000) + scattered("blemish", 500, 10_000)
 assert all(choice["crop"]["width"] <= 300_000 for choice in check(street, close))
-assert check(party, close) == check(party, roomy)
+for raised, free in zip(check(party, close), check(party, roomy), strict=True):
+    assert 300_000 < raised["crop"]["width"] <= free["crop"]["width"]
+    assert raised["crop"]["width"] < free["crop"]["width"] or raised["crop"] == free["crop"]
 
 # The largest frames again, with the greatest limit that there can be.
 widest_extremes = [{**shape, "max_width": SIDE} for shape in extremes]
 choices = check([mark("all", "required", 0, 0, SIDE, SIDE)], widest_extremes)
-assert [choice["crop"]["width"] <= SIDE for choice in choices] == [True, False, False]
+assert [choice["crop"]["width"] for choice in choices] == [SIDE, 10 * SIDE * SIDE, 9_999_990]

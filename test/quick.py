@@ -106,7 +106,7 @@ def check_margins(width, height, shape):
 
 
 def check_max_width(width, height, shape):
-    """Checks too that a limit only changes a crop that's wider, and then to one that isn't."""
+    """Checks too that a limit only changes a crop that's wider, and is only passed if need be."""
     least, wish = sorted(rng.choice([0, draw_length(100)]) for _ in range(2))
     marks = list(draw_marks(width, height, least))
     shape = {**shape, "min_margin_percent": least, "margin_percent": wish}
@@ -117,7 +117,11 @@ def check_max_width(width, height, shape):
         close = check(width, height, marks, {**shape, "max_width": widest})
         case = (width, height, marks, shape, widest)
         assert free_width > widest or close["crop"] == free["crop"], case
-        assert close["crop"]["width"] <= widest or close == free, case
+        close_width = close["crop"]["width"]
+        assert close.pop("over_max_width", 0) == max(close_width - widest, 0), case
+        assert close_width <= max(widest, free_width), case
+        if widest < close_width <= LARGEST:
+            assert close == check(width, height, marks, {**shape, "max_width": close_width}), case
 
 
 def subjects(rects):
@@ -177,3 +181,8 @@ for _ in range(750):
 
 for _ in range(5000):
     check(LARGEST, LARGEST, *draw_by_the_caption())
+
+# A limit that nearly always has to be raised.
+for _ in range(1000):
+    marks, shape = draw_by_the_caption()
+    check(LARGEST, LARGEST, marks, {**shape, "max_width": 1})

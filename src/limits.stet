@@ -1,0 +1,117 @@
+// Raises a `max_width` that can't be met, by as little as will do.
+import ./agreement { allowed_agrees, nothing_allowed_agrees }
+import ./photos { Photo }
+import ./promises { Frame, allows_none_narrower, is_allowed, shape_in_force }
+import ./rules { Job }
+import ./search { find_fitting, whole_image }
+import ./shapes { Placement, Scale, Shape, Width, only_multiples_match }
+
+pub fn with_raised_limit(job: Job) -> Job {
+  proved require every at: Placement { not job.allows(at) }
+  claim result == Job { ..job, shape: shape_in_force(job.photo, job.shape) }
+  claim any at: Placement { result.allows(at) }
+  claim result.shape.max_width is some(width) and allows_none_narrower(job.photo, job.shape, width)
+
+  width = narrowest_width(job)
+  proof raising_agrees(job, width)
+  job.with_max_width(width)
+}
+
+// The width of the narrowest crop that would be allowed without `max_width`, padded or not.
+fn narrowest_width(job: Job) -> Width {
+  claim any at: Placement { job.with_max_width(result).allows(at) }
+  claim allows_none_narrower(job.photo, job.shape, result)
+
+  // A greater limit never allows less, so the least that will do is found by halving.
+  var too_few = 0, enough = whole_image(job).scale
+  prove within_scale(job, enough).allows(whole_image(within_scale(job, enough)))
+  while too_few + 1 < enough {
+    decreases enough - too_few
+    invariant any at: Placement { within_scale(job, enough).allows(at) }
+    invariant allows_none_narrower(job.photo, job.shape, job.shape.ratio.width * too_few + 1)
+
+    tried = (too_few + enough) / 2
+    if find_fitting(within_scale(job, tried), :any_padding, job.photo.marks) is some(at) {
+      prove within_scale(job, at.scale).allows(at)
+      enough = at.scale
+    } else {
+      proof none_is_within(job, tried)
+      too_few = tried
+    }
+  }
+
+  proof no_size_is_between(job, enough)
+  job.shape.width(enough)
+}
+
+fn within_scale(job: Job, scale: Scale) -> Job { job.with_max_width(job.shape.width(scale)) }
+
+proof fn none_is_within(job: Job, scale: Scale) {
+  spec limited = within_scale(job, scale)
+
+  require limited.rules_out(:any_padding, job.photo.marks)
+
+  claim allows_none_narrower(job.photo, job.shape, job.shape.width(scale) + 1)
+
+  prove every at: Placement { not limited.allows(at) } by {
+    prove not limited.fits(:any_padding, job.photo.marks, at)
+  }
+
+  nothing_allowed_agrees(limited)
+  prove every frame: Frame {
+    if is_allowed(job.photo, Shape { ..job.shape, max_width: none }, job.photo.marks, frame) {
+      frame.width > job.shape.width(scale)
+    }
+  } by {
+    prove not is_allowed(job.photo, limited.shape, job.photo.marks, frame)
+  }
+}
+
+// No frame in these proportions has a width between those of two scales.
+proof fn no_size_is_between(job: Job, scale: Scale) {
+  require allows_none_narrower(job.photo, job.shape, job.shape.ratio.width * (scale - 1) + 1)
+
+  claim allows_none_narrower(job.photo, job.shape, job.shape.width(scale))
+
+  prove every frame: Frame {
+    if is_allowed(job.photo, Shape { ..job.shape, max_width: none }, job.photo.marks, frame) {
+      frame.width >= job.shape.width(scale)
+    }
+  } by {
+    only_multiples_match(job.shape.ratio, frame.width, frame.height)
+  }
+}
+
+proof fn raising_agrees(job: Job, narrowest: Width) {
+  spec raised = job.with_max_width(narrowest)
+
+  require every at: Placement { not job.allows(at) }
+  require any at: Placement { raised.allows(at) }
+  require allows_none_narrower(job.photo, job.shape, narrowest)
+
+  claim shape_in_force(job.photo, job.shape) == raised.shape
+
+  prove not job.allows(whole_image(job))
+  prove every at: Placement {
+    if raised.allows(at) { shape_in_force(job.photo, job.shape) == raised.shape }
+  } by {
+    prove not job.allows(at)
+    allowed_agrees(raised, at)
+    if job.shape.max_width is some(widest) {
+      raising_stops_at(job.photo, job.shape, widest, narrowest)
+    }
+  }
+}
+
+// Raising a limit a pixel at a time stops at the narrowest width.
+proof fn raising_stops_at(photo: Photo, shape: Shape, widest: Width, narrowest: Width) {
+  spec raised = Shape { ..shape, max_width: narrowest }
+
+  require widest <= narrowest, allows_none_narrower(photo, shape, narrowest)
+  require any frame: Frame { is_allowed(photo, raised, photo.marks, frame) }
+  decreases narrowest - widest
+
+  claim shape_in_force(photo, Shape { ..shape, max_width: widest }) == raised
+
+  if widest < narrowest { raising_stops_at(photo, shape, widest + 1, narrowest) }
+}
