@@ -891,6 +891,54 @@ test "a greatest width is raised only to the narrowest crop, even if it's padded
   })
 }
 
+test "a subject that makes the padding worse is named, and a bystander isn't" with scenarios {
+  input = `
+    {"width": 1200, "height": 900,
+     "marks": [
+       {"name": "Ann", "kind": "required", "x": 150, "y": 300, "width": 100, "height": 300},
+       {"name": "Bob", "kind": "required", "x": 951, "y": 300, "width": 100, "height": 300},
+       {"name": "train", "kind": "optional", "x": 0, "y": 500, "width": 1200, "height": 80},
+       {"name": "kite", "kind": "optional", "x": 600, "y": 50, "width": 60, "height": 60}],
+     "shapes": [
+       {"name": "square", "ratio": "1:1"}]}
+    `
+  expected = """
+    square: 1200x1200 at (0, -60), score 2
+      padding: left 0, top 60, right 0, bottom 240
+      forced by: Ann, Bob
+      worsened by: train
+      caption: 1200x180 at (0, 960)
+      kept: Ann, Bob, train, kite
+
+    """
+  with_tool(() => {
+    expect run_command("", input: input) == CommandResult { stdout: expected }
+  })
+}
+
+test "--json names those who worsen the padding right after those who force it" with scenarios {
+  input = `
+    {"width": 1200, "height": 900,
+     "marks": [
+       {"name": "van", "kind": "optional", "x": 40, "y": 520, "width": 200, "height": 80},
+       {"name": "Ann", "kind": "required", "x": 200, "y": 300, "width": 100, "height": 300},
+       {"name": "kite", "kind": "optional", "x": 600, "y": 150, "width": 60, "height": 60},
+       {"name": "Bob", "kind": "required", "x": 900, "y": 300, "width": 100, "height": 300},
+       {"name": "cart", "kind": "optional", "x": 960, "y": 500, "width": 150, "height": 80}],
+     "shapes": [
+       {"name": "card", "ratio": "2:3", "min_width": 700, "max_width": 900, "margin_percent": 10}]}
+    `
+  expected = `{"crops":[{"shape":"card","crop":{"x":40,"y":-232,"width":1070,"height":1605},`
+    + `"caption":{"x":40,"y":1132,"width":1070,"height":241},`
+    + `"score":3,"kept":["van","Ann","kite","Bob","cart"],"left_out":[],"blemishes":[],`
+    + `"padding":{"left":0,"top":232,"right":0,"bottom":473,"forced_by":["Ann","Bob"],`
+    + `"worsened_by":["van","cart"],"too_small":true},`
+    + `"margin":{"percent":0,"tight":["van","cart"]},"over_max_width":170}]}`
+  with_tool(() => {
+    expect run_command("--json", input: input) == CommandResult { stdout: expected + "\n" }
+  })
+}
+
 fn mark_fields(rect: Rect) -> Text {
   Rect { left, top, right, bottom } = rect
   """
