@@ -13,7 +13,8 @@ import ./photos { Mark, Photo }
 import ./promises {
   Frame, allows_none_narrower, forces_padding, has_extra_padding, has_margin, is_allowed, is_best,
   is_cause, is_fair_blame, is_kept, is_left_out, is_tight, is_visible_blemish, is_within_max_width,
-  margin_of, names_of, needs_padding, padding_pixels, required_of, score_of, shape_in_force,
+  margin_of, names_of, needs_all_padding, needs_padding, padding_pixels, required_of, score_of,
+  shape_in_force,
 }
 import ./rules { Job, gives_room, keeps, shows }
 import ./shapes { Placement, Shape }
@@ -103,6 +104,11 @@ pub fn choose(photo: Photo, name: Str, shape: Shape, wish: MarginPercent) -> Cho
   // Somebody is named just when the image's size alone would have needed less padding than this.
   claim (result.padding is some(padding) and not padding.forced_by.is_empty())
     == has_extra_padding(photo, in_force, result.crop.frame())
+
+  // Those who are named need all of this crop's padding by themselves.
+  claim if result.padding is some(padding) {
+    needs_all_padding(photo, in_force, padding.named_in(photo), result.crop.frame())
+  }
 
   // Who is named doesn't depend on the wish. `wishing_is_free` builds on this.
   claim result.blamed() == names_to_blame(Job(photo, in_force))
@@ -312,6 +318,10 @@ spec fn Area.frame(self) -> Frame { Frame { x: @x, y: @y, width: @width, height:
 
 spec fn Choice.blamed(self) -> [Text] {
   if @padding is some(padding) { padding.forced_by } else { [] }
+}
+
+spec fn Padding.named_in(self, photo: Photo) -> [Mark] {
+  photo.marks.filter(mark => @forced_by.has(mark.name))
 }
 
 // The score and the lists of names are those of the crop. Names are in the order of the input.

@@ -74,6 +74,11 @@ fn expect_fair_blame(scene: Scene, names: [Text]) {
     == scene.forces_padding(marks.filter(mark => mark.kind is :required))
 }
 
+fn expect_whole_blame(scene: Scene, padding: Padding) {
+  named = scene.photo().marks.filter(mark => padding.forced_by.has(mark.name))
+  expect scene.needs_all_padding(named)
+}
+
 fn expect_as_model(drawn: Scene) {
   choice = choose(drawn.photo(), "it", drawn.shape(), drawn.margin_percent())
   scene = drawn.in_force()
@@ -86,7 +91,10 @@ fn expect_as_model(drawn: Scene) {
   expect choice.margin == if scene.margin_percent() > 0 { some(room) } else { none }
   expect (choice.padding is not none) == (best.padding > 0)
   expect (choice.padding?.too_small == true) == scene.is_too_small()
-  if choice.padding is some(padding) { expect_fair_blame(scene, padding.forced_by) }
+  if choice.padding is some(padding) {
+    expect_fair_blame(scene, padding.forced_by)
+    expect_whole_blame(scene, padding)
+  }
 }
 
 test "the answer agrees with trying every frame" (scene: Scene) { expect_as_model(scene) }

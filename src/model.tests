@@ -205,6 +205,10 @@ pub fn Scene.forces_padding(self, marks: [Mark]) -> Bool {
   @least_padding(marks) > @least_padding([])
 }
 
+pub fn Scene.needs_all_padding(self, marks: [Mark]) -> Bool {
+  @least_padding(marks) >= @least_padding(@photo().marks)
+}
+
 // Generated values lean toward the smallest, so this draws evenly, for scenes with more going on.
 pub fn draw_scene(edit rng: random.Rng) -> Scene {
   var sketches = List<Sketch>()

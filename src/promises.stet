@@ -256,3 +256,12 @@ pub spec fn favours_required(photo: Photo, shape: Shape, blamed: [Mark]) -> Bool
 }
 
 pub spec fn required_of(marks: [Mark]) -> [Mark] { marks.filter(mark => mark.kind is :required) }
+
+// With these marks alone, every allowed crop has at least this frame's share of padding.
+pub spec fn needs_all_padding(photo: Photo, shape: Shape, marks: [Mark], frame: Frame) -> Bool {
+  every other: Frame {
+    if is_allowed(photo, shape, marks, other) {
+      not has_smaller_share_of_padding(photo, other, frame)
+    }
+  }
+}
