@@ -3,7 +3,7 @@ import ./agreement { forcing_agrees }
 import ./geometry { Rect }
 import ./photos { Mark }
 import ./promises { are_all_to_blame, are_separate, forces_padding, is_conflict, required_of }
-import ./rules { Job, harms }
+import ./rules { Goal, Job, harms }
 import ./search { find_fitting }
 
 // These subjects force padding, and the rest of the photo's marks don't. Returns none if the marks
@@ -26,9 +26,10 @@ pub fn cause_of_padding(job: Job) -> List<Mark>? {
   found = conflicts(job)
   if found.is_empty() { return none }
   blamed = job.photo.marks.filter(mark => found.any(conflict => conflict.has(mark)))
-  proof more_marks_never_help(job, found[0], blamed)
+  proof more_marks_never_help(job, :no_extra_padding, found[0], blamed)
   proof more_marks_never_help(
     job,
+    :no_extra_padding,
     job.photo.marks.filter(mark => not blamed.has(mark)),
     job.photo.marks.filter(mark => not found.any(conflict => conflict.has(mark))),
   )
@@ -36,7 +37,7 @@ pub fn cause_of_padding(job: Job) -> List<Mark>? {
   prove if job.forces_padding(required_of(job.photo.marks)) {
     job.forces_padding(required_of(blamed))
   } by {
-    more_marks_never_help(job, found[0], required_of(blamed))
+    more_marks_never_help(job, :no_extra_padding, found[0], required_of(blamed))
   }
 
   blamed
@@ -94,19 +95,40 @@ fn find_conflict(job: Job, marks: [Mark]) -> List<Mark>? {
     not job.forces_padding(marks)
   }
 
+  conflict = try find_obstacles(job, :no_extra_padding, [], marks)
+  proof conflict_agrees(job, conflict)
+  conflict
+}
+
+// Adds some of `marks` to those that are given, so that together they rule out the goal, but
+// wouldn't without any one that was added.
+fn find_obstacles(job: Job, goal: Goal, given: [Mark], marks: [Mark]) -> List<Mark>? {
+  proved require goal.is_modest() and every mark in marks { job.photo.marks.has(mark) }
+  proved require every mark in given { marks.has(mark) }
+  claim if result is some(group) {
+    has_no_bystanders(job, goal, given, group) and every mark in group { marks.has(mark) }
+  } else {
+    not job.rules_out(goal, marks)
+  }
+
+  claim if result is some(group) and job.rules_out(goal, required_of(marks)) {
+    adds_only_required(given, group)
+  }
+
   margin = job.min_margin()
 
   // Crop for the suspects alone, and add a subject that this harms, until no crop is left. Taking
   // required subjects first leaves optional ones out of it unless they matter.
-  var suspects = List<Mark>()
-  while find_fitting(job, :no_extra_padding, suspects) is some(at) {
+  var suspects = copy given
+  while find_fitting(job, goal, suspects) is some(at) {
     decreases marks.count(mark => not suspects.has(mark))
-    invariant prefers_required(job, marks, suspects)
+    invariant every mark in given { suspects.has(mark) }
+    invariant every mark in suspects { marks.has(mark) }
+    invariant if job.rules_out(goal, required_of(marks)) { adds_only_required(given, suspects) }
 
     crop = job.shape.crop(at)
     harmed = marks.filter(mark => harms(crop, mark, margin))
-    prove job.fits(:no_extra_padding, required_of(marks), at)
-      or harmed.any(mark => mark.kind is :required)
+    prove job.fits(goal, required_of(marks), at) or harmed.any(mark => mark.kind is :required)
     suspects.push(
       try harmed.max_by(
         mark => (mark.kind is :required, overhang(crop.clear, margin.surround(mark)))
@@ -114,7 +136,11 @@ fn find_conflict(job: Job, marks: [Mark]) -> List<Mark>? {
     )
   }
 
-  without_bystanders(job, suspects)
+  without_bystanders(job, goal, given, suspects)
+}
+
+spec fn adds_only_required(given: [Mark], group: [Mark]) -> Bool {
+  every mark in group { given.has(mark) or mark.kind is :required }
 }
 
 // How far a surround sticks out. Going by this blames the people at the ends of a row first.
@@ -124,48 +150,62 @@ fn overhang(clear: Rect, surround: Rect) -> Int {
   max(across, down)
 }
 
-// Drops each suspect that the others force padding without.
-fn without_bystanders(job: Job, suspects: [Mark]) -> List<Mark> {
-  proved require job.has_a_size() and job.forces_padding(suspects)
+// Drops each suspect that the others rule out the goal without, unless it's given.
+fn without_bystanders(job: Job, goal: Goal, given: [Mark], suspects: [Mark]) -> List<Mark> {
+  proved require goal.is_modest() and job.rules_out(goal, suspects)
+  proved require every mark in given { suspects.has(mark) }
   proved require every mark in suspects { job.photo.marks.has(mark) }
-  claim is_conflict_in(job, suspects, result)
+  claim has_no_bystanders(job, goal, given, result)
+  claim every mark in result { suspects.has(mark) }
 
-  var conflict = copy suspects, index = 0
-  while index < conflict.size {
-    decreases conflict.size - index
-    invariant every i in 0..index { is_needed(job, conflict, conflict[i]) }
+  var group = copy suspects, index = 0
+  while index < group.size {
+    decreases group.size - index
+    invariant every mark in given { group.has(mark) }
+    invariant every mark in group { suspects.has(mark) }
+    invariant job.rules_out(goal, group)
+    invariant every i in 0..index { given.has(group[i]) or is_needed(job, goal, group, group[i]) }
 
-    var others = conflict
+    if given.has(group[index]) {
+      index += 1
+      continue
+    }
+
+    var others = group
     _ = others.remove(index)
-    prove every mark in conflict {
-      if is_needed(job, conflict, mark) { is_needed(job, others, mark) }
+    prove every mark in group {
+      if is_needed(job, goal, group, mark) { is_needed(job, goal, others, mark) }
     } by {
       more_marks_never_help(
         job,
+        goal,
         others.filter(each => each != mark),
-        conflict.filter(each => each != mark),
+        group.filter(each => each != mark),
       )
     }
 
-    proof more_marks_never_help(job, conflict.filter(each => each != conflict[index]), others)
-    if find_fitting(job, :no_extra_padding, others) is none {
-      conflict = others
-    } else {
-      index += 1
-    }
+    proof more_marks_never_help(job, goal, group.filter(each => each != group[index]), others)
+    if find_fitting(job, goal, others) is none { group = others } else { index += 1 }
   }
 
-  proof conflict_agrees(job, conflict)
-  conflict
+  group
 }
 
-spec fn is_needed(job: Job, group: [Mark], mark: Mark) -> Bool {
-  not job.forces_padding(group.filter(each => each != mark))
+spec fn has_no_bystanders(job: Job, goal: Goal, given: [Mark], group: [Mark]) -> Bool {
+  job.rules_out(goal, group)
+    and given.all(mark => group.has(mark))
+    and every mark in group { given.has(mark) or is_needed(job, goal, group, mark) }
+}
+
+spec fn is_needed(job: Job, goal: Goal, group: [Mark], mark: Mark) -> Bool {
+  not job.rules_out(goal, group.filter(each => each != mark))
 }
 
 proof fn conflict_agrees(job: Job, group: [Mark]) {
   require job.has_a_size(), job.forces_padding(group)
-  require every mark in group { job.photo.marks.has(mark) and is_needed(job, group, mark) }
+  require every mark in group {
+    job.photo.marks.has(mark) and is_needed(job, :no_extra_padding, group, mark)
+  }
 
   claim is_conflict(job.photo, job.shape, group)
 
@@ -176,8 +216,8 @@ proof fn conflict_agrees(job: Job, group: [Mark]) {
   }
 }
 
-proof fn more_marks_never_help(job: Job, few: [Mark], many: [Mark]) {
+proof fn more_marks_never_help(job: Job, goal: Goal, few: [Mark], many: [Mark]) {
   require every mark in few { many.has(mark) }
 
-  claim if job.forces_padding(few) { job.forces_padding(many) }
+  claim if job.rules_out(goal, few) { job.rules_out(goal, many) }
 }
