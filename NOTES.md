@@ -24,6 +24,8 @@ There are none.
     beyond 1,000,000. Rules 4 to 7, 9 and 12 go by the crops within the limit, raised or not.
 14. A shape without `max_width` has no limit on its width.
 15. If the crop that I'd get without `max_width` is no wider than it, I still get that crop.
+16. The subjects that I'm told of need all of my padding by themselves, and nobody is said to worsen
+    it needlessly.
 
 ## Rules that the owner has settled
 - The caption never covers an optional subject. It's wholly in the clear or wholly outside.
@@ -58,6 +60,6 @@ There are none.
 - A rectangle that only touches the edge of the frame or of the caption isn't cut or covered.
 - Where several sets of subjects could take the blame for padding, one is named. It favours required
   subjects, and those that stick out furthest, counting their minimum margin.
-- No bystander is blamed. Each blamed subject is one of a group that forces padding, and wouldn't
-  without that subject. No subject is counted in two groups.
+- No bystander is blamed. Each subject in `forced_by` is one of a group that forces padding, and
+  wouldn't without that subject. No subject is counted in two groups.
 - Names are listed in the order of the input.

@@ -5,12 +5,12 @@ import ./photos { Mark, Photo, centre_of, is_in_image }
 import ./promises {
   Frame, forces_padding, has_extra_padding, has_margin, has_shape, has_smaller_share_of_padding,
   is_allowed, is_best, is_better, is_inside, is_kept, is_left_out, is_tight, is_unharmed,
-  is_visible_blemish, margin_of, names_of, needs_padding, off_centre, padding_pixels, points_for,
-  is_within_max_width, score_of, shape_in_force, shows_image, would_do,
+  is_visible_blemish, margin_of, names_of, needs_all_padding, needs_padding, off_centre,
+  padding_pixels, points_for, is_within_max_width, score_of, shape_in_force, shows_image, would_do,
 }
 import ./rules {
-  Job, fill_has_limits, gives_room, harms, is_ahead_of, is_fuller, keeps, none_is_fuller, outranks,
-  shows, ties_are_level, worth,
+  Fill, Job, fill_has_limits, gives_room, harms, is_ahead_of, is_fuller, keeps, none_is_fuller,
+  outranks, shows, ties_are_level, worth,
 }
 import ./search { whole_image }
 import ./shapes { Placement, Shape, max_scale, only_multiples_match }
@@ -250,6 +250,71 @@ pub proof fn forcing_agrees(job: Job, marks: [Mark]) {
   }
 }
 
+pub spec fn has_fill(photo: Photo, frame: Frame, fill: Fill) -> Bool {
+  fill.frame_pixels == frame.pixels()
+    and fill.image_pixels == frame.pixels() - padding_pixels(photo, frame)
+}
+
+proof fn fuller_agrees(job: Job, marks: [Mark], frame: Frame, fill: Fill, at: Placement) {
+  require has_fill(job.photo, frame, fill), every mark in marks { job.photo.marks.has(mark) }
+
+  spec other = frame_at(job.shape, at)
+  claim job.fits(:fuller_than(fill), marks, at)
+    == (is_allowed(job.photo, job.shape, marks, other)
+      and has_smaller_share_of_padding(job.photo, other, frame))
+
+  marks_agree(job, at)
+  tightness_agrees(job, at, job.shape.min_margin_percent)
+  usable_agrees(job, at)
+  fill_agrees(job, at)
+}
+
+pub proof fn needing_all_agrees(job: Job, marks: [Mark], frame: Frame, fill: Fill) {
+  require has_fill(job.photo, frame, fill), every mark in marks { job.photo.marks.has(mark) }
+
+  claim job.rules_out(:fuller_than(fill), marks)
+    == needs_all_padding(job.photo, job.shape, marks, frame)
+
+  prove every at: Placement {
+    if job.fits(:fuller_than(fill), marks, at) {
+      not needs_all_padding(job.photo, job.shape, marks, frame)
+    }
+  } by {
+    fuller_agrees(job, marks, frame, fill, at)
+  }
+
+  prove every other: Frame {
+    if job.rules_out(:fuller_than(fill), marks) and is_allowed(job.photo, job.shape, marks, other) {
+      not has_smaller_share_of_padding(job.photo, other, frame)
+    }
+  } by {
+    if is_in_reach(job, other) {
+      fuller_agrees(job, marks, frame, fill, placement_of(job, other))
+    } else {
+      fuller_agrees(job, marks, frame, fill, whole_image(job))
+      whole_image_does_better(job, other, frame)
+    }
+  }
+}
+
+// If a frame is too large for the search, the whole image is allowed, and has less padding.
+proof fn whole_image_does_better(job: Job, huge: Frame, frame: Frame) {
+  require has_shape(job.shape, huge), huge.width > job.shape.ratio.width * max_scale
+  require frame.pixels() > 0
+
+  spec whole = frame_at(job.shape, whole_image(job))
+  claim is_allowed(job.photo, job.shape, job.photo.marks, whole)
+  claim if has_smaller_share_of_padding(job.photo, huge, frame) {
+    has_smaller_share_of_padding(job.photo, whole, frame)
+  }
+
+  allowed_agrees(job, whole_image(job))
+  huge_frames_lose(job, whole_image(job), huge)
+  padding_is_outside(job.photo, huge)
+  padding_is_outside(job.photo, whole)
+  paddings_are_ordered(job.photo, huge, whole, frame)
+}
+
 spec fn is_least_padded(photo: Photo, shape: Shape, marks: [Mark], frame: Frame) -> Bool {
   is_allowed(photo, shape, marks, frame) and every other: Frame {
     if is_allowed(photo, shape, marks, other) {
@@ -433,10 +498,8 @@ pub proof fn measures_ignore_max_width(photo: Photo, shape: Shape, wish: Int, fr
   claim margin_of(photo, shape, frame, wish) == margin_of(photo, unlimited, frame, wish)
 }
 
-proof fn fill_agrees(job: Job, at: Placement) {
-  spec frame = frame_at(job.shape, at)
-  claim job.fill(at).frame_pixels == frame.pixels()
-  claim job.fill(at).image_pixels == frame.pixels() - padding_pixels(job.photo, frame)
+pub proof fn fill_agrees(job: Job, at: Placement) {
+  claim has_fill(job.photo, frame_at(job.shape, at), job.fill(at))
 }
 
 proof fn shares_agree(job: Job, a: Placement, b: Placement) {

@@ -1,9 +1,12 @@
 // Works out which subjects force a photo to have more padding than its size alone calls for.
-import ./agreement { forcing_agrees }
+import ./agreement { forcing_agrees, has_fill, needing_all_agrees }
 import ./geometry { Rect }
 import ./photos { Mark }
-import ./promises { are_all_to_blame, are_separate, forces_padding, is_conflict, required_of }
-import ./rules { Goal, Job, harms }
+import ./promises {
+  Frame, are_all_to_blame, are_separate, forces_padding, is_conflict, needs_all_padding,
+  required_of, worsen_padding,
+}
+import ./rules { Fill, Goal, Job, harms }
 import ./search { find_fitting }
 
 // These subjects force padding, and the rest of the photo's marks don't. Returns none if the marks
@@ -41,6 +44,35 @@ pub fn cause_of_padding(job: Job) -> List<Mark>? {
   }
 
   blamed
+}
+
+// The other subjects that it takes, beside the blamed ones, to leave no crop fuller than `fill`.
+pub fn worsening_subjects(job: Job, blamed: [Mark], fill: Fill) -> List<Mark> {
+  proved require job.allows_none_fuller(fill) and every mark in blamed { job.photo.marks.has(mark) }
+  claim every frame: Frame {
+    if has_fill(job.photo, frame, fill) {
+      worsen_padding(job.photo, job.shape, frame, blamed, result)
+    }
+  }
+
+  group = find_obstacles(job, :fuller_than(fill), blamed, job.photo.marks)
+    else panic("no allowed crop is fuller")
+  others = job.photo.marks.filter(mark => group.has(mark) and not blamed.has(mark))
+  proof filter_same(
+    job.photo.marks,
+    mark => group.has(mark) and not blamed.has(mark),
+    mark => others.has(mark) and not blamed.has(mark),
+  )
+
+  prove every frame: Frame {
+    if has_fill(job.photo, frame, fill) {
+      worsen_padding(job.photo, job.shape, frame, blamed, others)
+    }
+  } by {
+    worsening_agrees(job, frame, fill, blamed, group, others)
+  }
+
+  others
 }
 
 spec fn is_conflict_in(job: Job, marks: [Mark], conflict: [Mark]) -> Bool {
@@ -213,6 +245,43 @@ proof fn conflict_agrees(job: Job, group: [Mark]) {
     not forces_padding(job.photo, job.shape, group.filter(mark => mark != spared))
   } by {
     forcing_agrees(job, group.filter(mark => mark != spared))
+  }
+}
+
+proof fn worsening_agrees(
+  job: Job,
+  frame: Frame,
+  fill: Fill,
+  blamed: [Mark],
+  group: [Mark],
+  others: [Mark],
+) {
+  spec goal = Goal.fuller_than(fill)
+
+  require has_fill(job.photo, frame, fill), has_no_bystanders(job, goal, blamed, group)
+  require every mark in group {
+    job.photo.marks.has(mark) and (blamed.has(mark) or others.has(mark))
+  }
+
+  require every mark in others { group.has(mark) and not blamed.has(mark) }
+  require others == job.photo.marks.filter(mark => others.has(mark) and not blamed.has(mark))
+
+  claim worsen_padding(job.photo, job.shape, frame, blamed, others)
+
+  // This is the group, in the order of the input.
+  spec named = job.photo.marks.filter(mark => blamed.has(mark) or others.has(mark))
+  more_marks_never_help(job, goal, group, named)
+  needing_all_agrees(job, named, frame, fill)
+  prove every spared in others {
+    not needs_all_padding(job.photo, job.shape, named.filter(mark => mark != spared), frame)
+  } by {
+    more_marks_never_help(
+      job,
+      goal,
+      named.filter(mark => mark != spared),
+      group.filter(mark => mark != spared),
+    )
+    needing_all_agrees(job, named.filter(mark => mark != spared), frame, fill)
   }
 }
 

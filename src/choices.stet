@@ -1,22 +1,22 @@
 // The answer for one shape, as it's reported.
 import json { Json }
 import ./agreement {
-  allowed_agrees, best_agrees, best_decides_padding, best_frames_are_level, forcing_agrees,
-  frame_at, limit_is_kept_if_possible, limited_best_agrees, measures_ignore_max_width, lists_agree,
-  scores_agree, tight_lists_agree, too_small_agrees,
+  allowed_agrees, best_agrees, best_decides_padding, best_frames_are_level, fill_agrees,
+  forcing_agrees, frame_at, has_fill, limit_is_kept_if_possible, limited_best_agrees,
+  measures_ignore_max_width, lists_agree, scores_agree, tight_lists_agree, too_small_agrees,
 }
-import ./causes { cause_of_padding }
+import ./causes { cause_of_padding, worsening_subjects }
 import ./geometry { Rect }
 import ./limits { with_raised_limit }
 import ./margins { Margin, MarginPercent }
 import ./photos { Mark, Photo }
 import ./promises {
   Frame, allows_none_narrower, forces_padding, has_extra_padding, has_margin, is_allowed, is_best,
-  is_cause, is_fair_blame, is_kept, is_left_out, is_tight, is_visible_blemish, is_within_max_width,
-  margin_of, names_of, needs_all_padding, needs_padding, padding_pixels, required_of, score_of,
-  shape_in_force,
+  is_cause, is_fair_blame, is_kept, is_left_out, is_tight, is_visible_blemish, is_whole_blame,
+  is_within_max_width, margin_of, names_of, needs_all_padding, needs_padding, padding_pixels,
+  required_of, score_of, shape_in_force,
 }
-import ./rules { Job, gives_room, keeps, shows }
+import ./rules { Fill, Job, gives_room, keeps, shows }
 import ./shapes { Placement, Shape }
 import ./wishes { is_roomiest, roomiest_crop }
 
@@ -44,8 +44,9 @@ pub data Padding {
   top: Int,
   right: Int,
   bottom: Int,
-  forced_by: List<Text>,    // These make its share greater than the image's size alone would.
-  too_small: Bool = false,  // The image would need padding with no marks at all.
+  forced_by: List<Text>,         // These make its share greater than the image's size would.
+  worsened_by: List<Text> = [],  // With those, these need all of it.
+  too_small: Bool = false,       // The image would need padding with no marks at all.
 }
 
 pub Padding is Json { omits_defaults = true }
@@ -105,13 +106,25 @@ pub fn choose(photo: Photo, name: Str, shape: Shape, wish: MarginPercent) -> Cho
   claim (result.padding is some(padding) and not padding.forced_by.is_empty())
     == has_extra_padding(photo, in_force, result.crop.frame())
 
-  // Those who are named need all of this crop's padding by themselves.
+  // Those who are named need all of this crop's padding by themselves, and nobody is said to worsen
+  // it needlessly.
   claim if result.padding is some(padding) {
     needs_all_padding(photo, in_force, padding.named_in(photo), result.crop.frame())
   }
 
-  // Who is named doesn't depend on the wish. `wishing_is_free` builds on this.
-  claim result.blamed() == names_to_blame(Job(photo, in_force))
+  claim if result.padding is some(padding) {
+    is_whole_blame(photo, in_force, result.crop.frame(), padding.forced_by, padding.worsened_by)
+  }
+
+  // Who is named depends on the amount of padding, and not on the wish. `wishing_is_free` builds on
+  // this.
+  claim any fill: Fill {
+    has_fill(photo, result.crop.frame(), fill)
+      and Job(photo, in_force).allows_none_fuller(fill)
+      and if result.padding is not none {
+        result.blamed() == names_to_blame(Job(photo, in_force), fill)
+      }
+  }
 
   // It's allowed, and is better than any other crop that is.
   claim is_best(photo, in_force, wish, result.crop.frame())
@@ -136,12 +149,17 @@ pub fn choose(photo: Photo, name: Str, shape: Shape, wish: MarginPercent) -> Cho
   proof best_agrees(job, wish, at, margin)
   proof best_decides_padding(photo, job.shape, wish, frame_at(shape, at))
   proof too_small_agrees(job)
+  proof fill_agrees(job, at)
   proof limit_is_kept_if_possible(photo, shape, frame_at(shape, at))
   proof measures_ignore_max_width(photo, shape, wish, frame_at(shape, at))
   proof measures_ignore_max_width(photo, job.shape, wish, frame_at(shape, at))
   room = if wish > 0 { some(room_for(job, at, margin, wish)) } else { none }
   choice = describe(job, name, at, room, excess_width(shape, at))
   proof clear_part_is_visible(choice, shape, photo.image())
+  proof if choice.padding is some(padding) {
+    names_find_the_blamed(photo, job.shape, frame_at(shape, at), padding)
+  }
+
   choice
 }
 
@@ -155,6 +173,7 @@ fn crop_in_force(
   proved require shape.min_margin_percent <= wish
   claim result.0 == Job(photo, shape_in_force(photo, shape)) and result.0.has_a_size()
   claim is_roomiest(result.0, wish, result.1, result.2)
+  claim result.0.allows_none_fuller(result.0.fill(result.1))
   claim result.0.shape == shape or allows_none_narrower(photo, shape, shape.width(result.1.scale))
 
   job = Job(photo, shape)
@@ -224,7 +243,7 @@ fn describe(
   take margin: Room?,
   over_max_width: Int?,
 ) -> Choice {
-  proved require job.has_a_size()
+  proved require job.has_a_size() and job.allows_none_fuller(job.fill(at))
   claim result.crop.frame() == frame_at(job.shape, at)
   claim result.shape == name and result.margin == old margin
   claim result.over_max_width == over_max_width
@@ -233,7 +252,14 @@ fn describe(
   claim (result.padding is not none) == job.is_padded(at)
   claim is_described(result, job.photo.marks, job.shape)
   claim if result.padding is some(padding) {
-    padding.forced_by == names_to_blame(job)
+    result.blamed() == names_to_blame(job, job.fill(at))
+      and is_whole_blame(
+        job.photo,
+        job.shape,
+        frame_at(job.shape, at),
+        padding.forced_by,
+        padding.worsened_by,
+      )
       and is_fair_blame(job.photo, job.shape, padding.forced_by)
       and padding.forced_by.is_empty() == not forces_padding(job.photo, job.shape, job.photo.marks)
       and padding.too_small == job.is_too_small()
@@ -243,6 +269,7 @@ fn describe(
   crop = shape.crop(at)
   proof lists_agree(job, at, area_of(crop.frame).frame())
   proof scores_agree(job, at)
+  proof fill_agrees(job, at)
   Choice {
     shape: name,
     crop: area_of(crop.frame),
@@ -251,7 +278,7 @@ fn describe(
     kept: names_where(photo.marks, mark => mark.kind is not :blemish and keeps(crop, mark)),
     left_out: names_where(photo.marks, mark => mark.kind is :optional and not shows(crop, mark)),
     blemishes: names_where(photo.marks, mark => mark.kind is :blemish and shows(crop, mark)),
-    padding: if job.is_padded(at) { padding_for(job, crop.frame) } else { none },
+    padding: if job.is_padded(at) { padding_for(job, crop.frame, job.fill(at)) } else { none },
     margin,
     over_max_width,
   }
@@ -288,40 +315,55 @@ fn names_where(marks: [Mark], is_wanted: fn(Mark) -> Bool) -> List<Text> {
   marks.filter(is_wanted).map(mark => mark.name)
 }
 
-fn padding_for(job: Job, frame: Rect) -> Padding {
-  proved require job.has_a_size()
+fn padding_for(job: Job, frame: Rect, fill: Fill) -> Padding {
+  proved require job.has_a_size() and job.allows_none_fuller(fill)
 
+  (forced_by, worsened_by) = names_to_blame(job, fill)
   Padding {
     left: max(-frame.left, 0),
     top: max(-frame.top, 0),
     right: max(frame.right - job.photo.width, 0),
     bottom: max(frame.bottom - job.photo.height, 0),
-    forced_by: names_to_blame(job),
+    forced_by,
+    worsened_by,
     too_small: job.is_too_small(),
   }
 }
 
-fn names_to_blame(job: Job) -> List<Text> {
-  proved require job.has_a_size()
-  claim is_fair_blame(job.photo, job.shape, result)
-  claim result.is_empty() == not forces_padding(job.photo, job.shape, job.photo.marks)
+// Returns those who force padding, and those who worsen it. `fill` is the best crop's.
+fn names_to_blame(job: Job, fill: Fill) -> (List<Text>, List<Text>) {
+  proved require job.has_a_size() and job.allows_none_fuller(fill)
+  claim is_fair_blame(job.photo, job.shape, result.0)
+  claim result.0.is_empty() == not forces_padding(job.photo, job.shape, job.photo.marks)
+  claim every frame: Frame {
+    if has_fill(job.photo, frame, fill) {
+      is_whole_blame(job.photo, job.shape, frame, result.0, result.1)
+    }
+  }
 
   proof forcing_agrees(job, job.photo.marks)
-  blamed = cause_of_padding(job) else return []
+  blamed = cause_of_padding(job) else []
   proof forcing_agrees(job, blamed)
   proof forcing_agrees(job, job.photo.marks.filter(mark => not blamed.has(mark)))
   proof forcing_agrees(job, required_of(blamed))
-  blamed.map(mark => mark.name)
+  others = worsening_subjects(job, blamed, fill)
+  (blamed.map(mark => mark.name), others.map(mark => mark.name))
 }
 
 spec fn Area.frame(self) -> Frame { Frame { x: @x, y: @y, width: @width, height: @height } }
 
-spec fn Choice.blamed(self) -> [Text] {
-  if @padding is some(padding) { padding.forced_by } else { [] }
+spec fn Choice.blamed(self) -> (List<Text>, List<Text>) {
+  if @padding is some(padding) { (padding.forced_by, padding.worsened_by) } else { ([], []) }
 }
 
 spec fn Padding.named_in(self, photo: Photo) -> [Mark] {
-  photo.marks.filter(mark => @forced_by.has(mark.name))
+  photo.marks.filter(mark => @forced_by.has(mark.name) or @worsened_by.has(mark.name))
+}
+
+proof fn names_find_the_blamed(photo: Photo, shape: Shape, frame: Frame, padding: Padding) {
+  require is_whole_blame(photo, shape, frame, padding.forced_by, padding.worsened_by)
+
+  claim needs_all_padding(photo, shape, padding.named_in(photo), frame)
 }
 
 // The score and the lists of names are those of the crop. Names are in the order of the input.

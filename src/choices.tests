@@ -75,8 +75,13 @@ fn expect_fair_blame(scene: Scene, names: [Text]) {
 }
 
 fn expect_whole_blame(scene: Scene, padding: Padding) {
-  named = scene.photo().marks.filter(mark => padding.forced_by.has(mark.name))
+  Padding { forced_by, worsened_by, .. } = padding
+  named = scene.photo().marks.filter(mark => forced_by.has(mark.name) or worsened_by.has(mark.name))
   expect scene.needs_all_padding(named)
+  expect worsened_by == named.map(mark => mark.name).filter(name => not forced_by.has(name))
+  for spared in worsened_by {
+    expect not scene.needs_all_padding(named.filter(mark => mark.name != spared))
+  }
 }
 
 fn expect_as_model(drawn: Scene) {

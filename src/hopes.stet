@@ -122,7 +122,8 @@ fn best_column_fill(job: Job, zone: Zone, at: Placement) -> Fill {
   }
 
   share = rows_of(job, zone).best_share(at.y)
-  if share_with_caption(job, zone) is some(less) and share.exceeds(less) {
+  less = share_with_caption(job, zone)
+  if share.exceeds(less) {
     proof product_grows(
       less.image_pixels,
       job.shape.height(zone.scale.first),
@@ -178,32 +179,21 @@ fn Axis.best_share(self, best_start: Offset) -> Fill {
 // A subject near the caption's edge of the image pushes the caption out into padding, by much the
 // same share at every size. Without this limit on a column's fill, each size would be tried by
 // itself.
-fn share_with_caption(job: Job, zone: Zone) -> Fill? {
-  claim if result is some(share) {
-    share.is_modest()
-      and share.frame_pixels == 100 * job.shape.height(zone.scale.first) <= 10 * share.image_pixels
-  }
-
-  claim if result is some(share) {
-    every at: Placement {
-      if zone.has(job.shape, at) and job.allows(at) { not is_fuller(column_fill(job, at), share) }
-    }
+fn share_with_caption(job: Job, zone: Zone) -> Fill {
+  claim result.is_modest()
+  claim result.frame_pixels == 100 * job.shape.height(zone.scale.first) <= 10 * result.image_pixels
+  claim every at: Placement {
+    if zone.has(job.shape, at) and job.allows(at) { not is_fuller(column_fill(job, at), result) }
   }
 
   bounds = zone.bounds(job.shape)
-  var room: Int? = none
+  var rows = rows_beyond_line(job, zone)
   for mark in job.photo.marks {
-    invariant if room is some(least) {
-      any each in job.photo.marks { bounds.has_to_keep(each) and rows_beyond(job, each) == least }
-    }
+    invariant limits_caption(job, zone, rows)
 
-    if not bounds.has_to_keep(mark) { continue }
-    beyond = rows_beyond(job, mark)
-    if room is some(least) and least <= beyond { continue }
-    room = beyond
+    if bounds.has_to_keep(mark) { rows = min(rows, rows_beyond(job, mark)) }
   }
 
-  rows = try room
   height = job.shape.height(zone.scale.first)
   share = Fill {
     image_pixels: (100 - job.shape.caption_percent) * height + 100 * rows,
@@ -217,6 +207,17 @@ fn share_with_caption(job: Job, zone: Zone) -> Fill? {
   }
 
   share
+}
+
+// The rows of the image that the zone's captions can cover. The search for blame has no marks in
+// its job, so it goes by this alone.
+fn rows_beyond_line(job: Job, zone: Zone) -> Int {
+  rows = match job.shape.caption_edge {
+    :top => zone.line.last
+    :bottom => job.photo.height - zone.line.first
+  }
+
+  rows.clamp(0, job.photo.height)
 }
 
 // The rows of the image that the caption can cover without reaching this mark's surround.

@@ -995,7 +995,7 @@ fn expected_report(drawn: Scene, name: Str) -> Text {
     chosen = choices.choose(scene.photo(), name, scene.shape(), scene.min_margin_percent).padding
       else panic("it's padded")
     if scene.is_too_small() { text += "  the image is too small for this shape\n" }
-    text += listing("forced by", chosen.forced_by)
+    text += listing("forced by", chosen.forced_by) + listing("worsened by", chosen.worsened_by)
   }
 
   if scene.caption_percent > 0 { text += "  caption: {size_and_place(caption)}\n" }

@@ -265,3 +265,36 @@ pub spec fn needs_all_padding(photo: Photo, shape: Shape, marks: [Mark], frame: 
     }
   }
 }
+
+// Rule 16.
+pub spec fn is_whole_blame(
+  photo: Photo,
+  shape: Shape,
+  frame: Frame,
+  forced_by: [Text],
+  worsened_by: [Text],
+) -> Bool {
+  any blamed: List<Mark>, others: List<Mark> {
+    forced_by == names_of(blamed)
+      and worsened_by == names_of(others)
+      and blamed.all(mark => photo.marks.has(mark))
+      and worsen_padding(photo, shape, frame, blamed, others)
+  }
+}
+
+// The others are marks that aren't blamed, in the order of the input. With those that are, they
+// need all of the frame's padding, and wouldn't without any one of the others.
+pub spec fn worsen_padding(
+  photo: Photo,
+  shape: Shape,
+  frame: Frame,
+  blamed: [Mark],
+  others: [Mark],
+) -> Bool {
+  named = photo.marks.filter(mark => blamed.has(mark) or others.has(mark))
+  others == photo.marks.filter(mark => others.has(mark) and not blamed.has(mark))
+    and needs_all_padding(photo, shape, named, frame)
+    and every spared in others {
+      not needs_all_padding(photo, shape, named.filter(mark => mark != spared), frame)
+    }
+}

@@ -35,10 +35,10 @@ fn describe(choice: Choice) -> Text {
 fn describe_area(area: Area) -> Text { "{area.width}x{area.height} at ({area.x}, {area.y})" }
 
 fn describe_padding(padding: Padding) -> Text {
-  Padding { left, top, right, bottom, forced_by, too_small } = padding
+  Padding { left, top, right, bottom, forced_by, worsened_by, too_small } = padding
   var text = "  padding: left {left}, top {top}, right {right}, bottom {bottom}\n"
   if too_small { text.add("  the image is too small for this shape\n") }
-  text + names_line("forced by", forced_by)
+  text + names_line("forced by", forced_by) + names_line("worsened by", worsened_by)
 }
 
 // Names may come from whoever uploaded the photo, so they mustn't control the terminal.

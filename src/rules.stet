@@ -104,6 +104,10 @@ pub spec fn Job.rules_out(self, goal: Goal, marks: [Mark]) -> Bool {
 
 pub spec fn Job.forces_padding(self, marks: [Mark]) -> Bool { @rules_out(:no_extra_padding, marks) }
 
+pub spec fn Job.allows_none_fuller(self, fill: Fill) -> Bool {
+  fill.is_modest() and @rules_out(:fuller_than(fill), @photo.marks)
+}
+
 // Whether `max_width` leaves any size of crop.
 pub spec fn Job.has_a_size(self) -> Bool { @shape.least_scale() <= @shape.greatest_scale() }
 

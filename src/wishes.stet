@@ -12,7 +12,7 @@ import ./shapes { Placement }
 pub fn roomiest_crop(job: Job, wish: MarginPercent) -> (Placement, MarginPercent)? {
   proved require job.shape.min_margin_percent <= wish
   claim if result is some((best, margin)) {
-    is_roomiest(job, wish, best, margin)
+    is_roomiest(job, wish, best, margin) and job.allows_none_fuller(job.fill(best))
   } else {
     every at: Placement { not job.allows(at) }
   }

@@ -4,6 +4,7 @@ import json
 import os
 import random
 import subprocess
+from fractions import Fraction
 
 SIDE = 1_000_000
 IMAGE = {"x": 0, "y": 0, "width": SIDE, "height": SIDE}
@@ -37,6 +38,10 @@ def shared(a, b):
     across = min(a["x"] + a["width"], b["x"] + b["width"]) - max(a["x"], b["x"])
     down = min(a["y"] + a["height"], b["y"] + b["height"]) - max(a["y"], b["y"])
     return max(across, 0) * max(down, 0)
+
+
+def fill(crop):
+    return Fraction(shared(crop, IMAGE), pixels(crop))
 
 
 def is_whole(each, choice):
@@ -104,6 +109,7 @@ def as_text(choice):
         if padding.get("too_small"):
             text += "  the image is too small for this shape\n"
         text += listing("forced by", padding["forced_by"])
+        text += listing("worsened by", padding.get("worsened_by"))
     text += f"  caption: {area(choice['caption'])}\n"
     if margin := choice.get("margin"):
         text += f"  margin: {margin['percent']}%\n" + listing("tight", margin["tight"])
@@ -131,11 +137,15 @@ check(scattered("required", 300, 30_000) + scattered("optional", 700, 30_000))
 at_the_edge = mark("Ann", "required", 500_000, 900_000, 50_000, 100_000)
 check([at_the_edge] + scattered("optional", 100, 10_000) + scattered("blemish", 100, 10_000))
 
-# This shape is taller than the image. Its least share of padding comes back without those blamed.
+# This shape is taller than the image. Those named need all of its padding, and its least share comes
+# back without those who force it.
 poster = {"name": "poster", "ratio": "1:2", "caption_percent": 15, "min_width": 600_000}
 party = scattered("required", 300, 30_000) + scattered("optional", 700, 30_000)
 [choice] = check(party, [poster])
 assert choice["padding"]["too_small"] and choice["crop"]["width"] > 600_000
+named = choice["padding"]["forced_by"] + choice["padding"].get("worsened_by", [])
+[alone] = check([m for m in party if m["name"] in named], [poster])
+assert fill(alone["crop"]) == fill(choice["crop"])
 [choice] = check([m for m in party if m["name"] not in choice["padding"]["forced_by"]], [poster])
 assert choice["padding"]["forced_by"] == [] and choice["crop"]["width"] == 600_000
 

@@ -137,7 +137,8 @@ def costs(choice):
     padding = choice.get("padding", {})
     columns = crop["width"] - padding.get("left", 0) - padding.get("right", 0)
     rows = crop["height"] - padding.get("top", 0) - padding.get("bottom", 0)
-    return columns * rows, choice["score"], crop["width"], padding.get("forced_by")
+    blame = padding.get("forced_by"), padding.get("worsened_by")
+    return columns * rows, choice["score"], crop["width"], blame
 
 
 ann = {"name": "Ann", "kind": "required", "x": 690001, "y": 400000, "width": 10000, "height": 10000}

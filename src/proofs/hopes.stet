@@ -153,12 +153,15 @@ proof fn same_frames_compare(a: Fill, b: Fill, limit: Fill) {
   claim if not is_fuller(limit, a) and limit.image_pixels > 0 { a.image_pixels > 0 }
 }
 
-// A crop that keeps a mark shows no more rows than its clear part and those beyond the mark.
-proof fn caption_limits_fill(job: Job, zone: Zone, at: Placement, room: Int) {
-  require zone.has(job.shape, at), job.allows(at)
-  require any mark in job.photo.marks {
-    zone.bounds(job.shape).has_to_keep(mark) and rows_beyond(job, mark) == room
+spec fn limits_caption(job: Job, zone: Zone, rows: Int) -> Bool {
+  rows == rows_beyond_line(job, zone) or any mark in job.photo.marks {
+    zone.bounds(job.shape).has_to_keep(mark) and rows_beyond(job, mark) == rows
   }
+}
+
+// A crop shows no more rows than its clear part and those that its caption can cover.
+proof fn caption_limits_fill(job: Job, zone: Zone, at: Placement, room: Int) {
+  require zone.has(job.shape, at), job.allows(at), limits_caption(job, zone, room)
 
   spec least = job.shape.height(zone.scale.first)
   spec height = job.shape.height(at.scale)
