@@ -340,6 +340,7 @@ proof fn fullest_agrees(job: Job) {
       none_is_fuller(job, placement_of(job, other))
       shares_agree(job, placement_of(job, other), job.fullest())
     } else {
+      none_is_fuller(job, whole_image(job))  // The next step needs this.
       huge_frames_lose(job, job.fullest(), other)
     }
   }
