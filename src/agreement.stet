@@ -275,14 +275,6 @@ pub proof fn needing_all_agrees(job: Job, marks: [Mark], frame: Frame, fill: Fil
   claim job.rules_out(:fuller_than(fill), marks)
     == needs_all_padding(job.photo, job.shape, marks, frame)
 
-  prove every at: Placement {
-    if job.fits(:fuller_than(fill), marks, at) {
-      not needs_all_padding(job.photo, job.shape, marks, frame)
-    }
-  } by {
-    fuller_agrees(job, marks, frame, fill, at)
-  }
-
   prove every other: Frame {
     if job.rules_out(:fuller_than(fill), marks) and is_allowed(job.photo, job.shape, marks, other) {
       not has_smaller_share_of_padding(job.photo, other, frame)
@@ -312,6 +304,8 @@ proof fn whole_image_does_better(job: Job, huge: Frame, frame: Frame) {
   huge_frames_lose(job, whole_image(job), huge)
   padding_is_outside(job.photo, huge)
   padding_is_outside(job.photo, whole)
+
+  // So whatever the huge frame beats, the whole image beats too.
   paddings_are_ordered(job.photo, huge, whole, frame)
 }
 
@@ -329,7 +323,6 @@ proof fn fullest_agrees(job: Job) {
   spec frame = frame_at(job.shape, job.fullest())
   claim is_least_padded(job.photo, job.shape, [], frame)
 
-  usable_agrees(job, job.fullest())
   prove every other: Frame {
     if is_allowed(job.photo, job.shape, [], other) {
       not has_smaller_share_of_padding(job.photo, other, frame)
@@ -482,7 +475,6 @@ pub proof fn limited_best_agrees(
 
   claim if is_within_max_width(shape, free.width) { limited == free }
 
-  prove shape_in_force(photo, unlimited) == unlimited
   prove is_allowed(photo, unlimited, photo.marks, limited)
   if limited != free and is_allowed(photo, in_force, photo.marks, free) {
     // Each would be better than the other, by the same measures.

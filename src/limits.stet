@@ -6,6 +6,7 @@ import ./rules { Job }
 import ./search { find_fitting, whole_image }
 import ./shapes { Placement, Scale, Shape, Width, only_multiples_match }
 
+// The job that crops and blame go by, in place of one that allows no crop.
 pub fn with_raised_limit(job: Job) -> Job {
   proved require every at: Placement { not job.allows(at) }
   claim result == Job { ..job, shape: shape_in_force(job.photo, job.shape) }
@@ -23,20 +24,22 @@ fn narrowest_width(job: Job) -> Width {
   claim allows_none_narrower(job.photo, job.shape, result)
 
   // A greater limit never allows less, so the least that will do is found by halving.
-  var too_few = 0, enough = whole_image(job).scale
+  var too_small = 0, enough = whole_image(job).scale
   prove within_scale(job, enough).allows(whole_image(within_scale(job, enough)))
-  while too_few + 1 < enough {
-    decreases enough - too_few
+  while too_small + 1 < enough {
+    decreases enough - too_small
     invariant any at: Placement { within_scale(job, enough).allows(at) }
-    invariant allows_none_narrower(job.photo, job.shape, job.shape.ratio.width * too_few + 1)
 
-    tried = (too_few + enough) / 2
+    // No crop is allowed at a scale of `too_small` or less.
+    invariant allows_none_narrower(job.photo, job.shape, job.shape.ratio.width * too_small + 1)
+
+    tried = (too_small + enough) / 2
     if find_fitting(within_scale(job, tried), :any_padding, job.photo.marks) is some(at) {
       prove within_scale(job, at.scale).allows(at)
       enough = at.scale
     } else {
       proof none_is_within(job, tried)
-      too_few = tried
+      too_small = tried
     }
   }
 
@@ -53,18 +56,7 @@ proof fn none_is_within(job: Job, scale: Scale) {
 
   claim allows_none_narrower(job.photo, job.shape, job.shape.width(scale) + 1)
 
-  prove every at: Placement { not limited.allows(at) } by {
-    prove not limited.fits(:any_padding, job.photo.marks, at)
-  }
-
   nothing_allowed_agrees(limited)
-  prove every frame: Frame {
-    if is_allowed(job.photo, Shape { ..job.shape, max_width: none }, job.photo.marks, frame) {
-      frame.width > job.shape.width(scale)
-    }
-  } by {
-    prove not is_allowed(job.photo, limited.shape, job.photo.marks, frame)
-  }
 }
 
 // No frame in these proportions has a width between those of two scales.
@@ -91,11 +83,9 @@ proof fn raising_agrees(job: Job, narrowest: Width) {
 
   claim shape_in_force(job.photo, job.shape) == raised.shape
 
-  prove not job.allows(whole_image(job))
   prove every at: Placement {
     if raised.allows(at) { shape_in_force(job.photo, job.shape) == raised.shape }
   } by {
-    prove not job.allows(at)
     allowed_agrees(raised, at)
     if job.shape.max_width is some(widest) {
       raising_stops_at(job.photo, job.shape, widest, narrowest)

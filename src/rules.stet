@@ -221,9 +221,6 @@ pub proof fn fuller_meets_goal(job: Job, goal: Goal, less: Fill, more: Fill) {
   require job.meets(goal, less), not is_fuller(less, more)
 
   claim job.meets(goal, more)
-
-  fills_are_ordered(job.fill(job.fullest()), less, more)
-  if goal is :fuller_than(other) { fills_are_ordered(less, more, other) }
 }
 
 // If a is no better than b, and b is no better than c, then a is no better than c.

@@ -138,7 +138,7 @@ fn find_fitting_in(job: Job, goal: Goal, marks: [Mark], zone: Zone) -> Placement
     if narrow.has(job.shape, at) and job.fits(goal, marks, at) { job.meets(goal, hope.fill) }
   } by {
     prove job.allows(at)
-    fuller_meets_goal(job, goal, job.fill(at), hope.fill)
+    fuller_meets_goal(job, goal, job.fill(at), hope.fill)  // The hope is at least as full.
   }
 
   bounds = narrow.bounds(job.shape)

@@ -23,8 +23,6 @@ proof fn whole_image_fits_too(job: Job, goal: Goal, marks: [Mark], at: Placement
   claim job.fits(goal, marks, whole)
 
   larger_is_emptier(job, at)
-  fuller_meets_goal(job, goal, job.fill(at), job.fill(whole))
-  prove job.allows(whole)
 }
 
 // An allowed crop that isn't in `everywhere` is larger than `whole_image`, and shows no more.
