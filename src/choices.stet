@@ -44,8 +44,8 @@ pub data Padding {
   top: Int,
   right: Int,
   bottom: Int,
-  forced_by: List<Text>,         // These make its share greater than the image's size would.
-  worsened_by: List<Text> = [],  // With those, these need all of it.
+  forced_by: List<Text>,         // These make its share greater than the image's size alone would.
+  worsened_by: List<Text> = [],  // Together with those, these need all of it.
   too_small: Bool = false,       // The image would need padding with no marks at all.
 }
 

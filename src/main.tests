@@ -1103,6 +1103,18 @@ test "a tight subject's name can't control the terminal" with scenarios {
   })
 }
 
+test "the name of a subject who worsens the padding can't control the terminal" with scenarios {
+  input = `
+    {"width": 30, "height": 10,
+     "marks": [
+       {"name": "Ann", "kind": "required", "x": 0, "y": 0, "width": 11, "height": 5},
+       {"name": "bus\u001b", "kind": "optional", "x": 0, "y": 0, "width": 30, "height": 5}]}
+    `
+  with_tool(() => {
+    expect run_command("", input: input).stdout.contains("  worsened by: bus\u{fffd}\n")
+  })
+}
+
 test "each kind of mistake has its exit code" with scenarios {
   with_tool(() => {
     expect run_command("", input: `{"width": 1}`)
