@@ -20,8 +20,8 @@ There are none.
     who is blamed.
 12. No allowed crop with the same padding share, score and size has a greater margin than mine.
 13. My crop is over `max_width` only if no allowed crop is within it. Then no allowed crop is
-    narrower than mine, and I'm told how far over it is. The limit is raised to my crop's width, even
-    beyond 1,000,000. Rules 4 to 7, 9 and 12 go by the crops within the limit, raised or not.
+    narrower than mine, and I'm told how far over it is. The limit is raised to my crop's width,
+    even beyond 1,000,000. Rules 4 to 7, 12 and 16 go by the crops within the limit, raised or not.
 14. A shape without `max_width` has no limit on its width.
 15. If the crop that I'd get without `max_width` is no wider than it, I still get that crop.
 16. The subjects that I'm told of need all of my padding by themselves, and nobody is said to worsen
@@ -43,8 +43,8 @@ There are none.
 - Keeping within `max_width` may cost score or wished margin. Padding and blame are worked out among
   the crops that are within it, so it may call for padding that a wider crop wouldn't need.
 - The best crop, padding and all blame go by a raised `max_width`, and the narrowest crop sets it
-  even if it's padded. Blame keeps that limit while it judges fewer subjects. Really taking a subject
-  out may lower the limit again, and then the others may force padding.
+  even if it's padded. Blame keeps that limit while it judges fewer subjects. Really taking a
+  subject out may lower the limit again, and then the others may force padding.
 - The three shapes are a square of 1:1, a banner of 3:1 and a card of 2:3, each with a caption over
   its bottom 15%, no `min_width` or `max_width` and no margin. The input can ask for others.
 - Sizes, weights and the terms of a ratio go up to 1,000,000, and a caption up to 90%, so that all

@@ -48,6 +48,11 @@ Padding has two causes, and both may be given:
   padding than the least that the unmarked image needs. `forced_by` names them, and is empty if the
   photo's marks force nothing.
 
+If the subjects in `forced_by` would by themselves allow a smaller share of padding than the crop
+has, `worsened by` names others. The two lists together need all of the padding, and wouldn't
+without any one subject of the second. In JSON, `"worsened_by"` directly follows `forced_by`. Both
+reports leave it out if it's empty.
+
 Programs must read `--json`, since the text report can be ambiguous: a subject named "Ann, Bob"
 reads as two, and control characters in names are replaced. `--json` gives names back exactly,
 including characters that could control a terminal, so it isn't meant to be shown on one.
@@ -126,11 +131,20 @@ padding and blame are worked out among them. That may cost score or wished margi
 padding. The crop may be narrower than the limit: at 3:1, a `max_width` of 500 gives at most
 498x166.
 
-**If no allowed crop is that narrow, `max_width` is set aside,** and the shape gets the answer that
-it would get without it. That happens if a required subject or its minimum margin doesn't fit, if
-every such crop would slice an optional subject, or if no size in the exact proportions has both a
-width in range and room beside its caption. The report doesn't point this out, so check the crop's
-width if the limit is a hard one.
+**If no allowed crop is that narrow, `max_width` is raised** to the width of the narrowest that is,
+padded or not, even beyond 1,000,000. That happens if a required subject or its minimum margin
+doesn't fit, if every such crop would slice an optional subject, or if no size in the exact
+proportions has both a width in range and room beside its caption. The report says how far the crop
+is over, and the exit code is still 0:
+
+    close: 177x177 at (471, 300), score 0
+      over max_width by 1
+      caption: 177x27 at (471, 450)
+      kept: Ann
+
+In JSON, that answer ends with `"over_max_width":1`, after any `margin`. The best crop, padding and
+all blame go by the raised limit. Taking out a subject may lower the limit again, and the others may
+then force padding, even more than before.
 
 A few marks take milliseconds, blame included, whatever the image's size, the proportions, the
 margins and `max_width`. A thousand scattered marks take under a second, or about twice as long with
@@ -147,8 +161,8 @@ These are proved of every answer as it's worked out. Reading and printing are co
 - At least one pixel of the image shows clear of the caption.
 - The crop has exactly the requested proportions, is at least `min_width` wide, and has a caption
   strip of the requested height along the requested edge.
-- It's within `max_width` if any allowed crop is. If none is, it's the crop that would be chosen
-  with no limit, which may be far wider.
+- It's within `max_width` if any allowed crop is. If none is, no allowed crop is narrower. The
+  answer says how far it's over, just when it is.
 - If the crop that would be chosen with no limit is within `max_width`, it's still the one chosen.
 - It's better than every other allowed crop, of any size and in any place, by the six steps above.
   So it has the least padding, none with the same padding, score and size has a greater margin, and
@@ -156,7 +170,7 @@ These are proved of every answer as it's worked out. Reading and printing are co
 - A margin is given just when `margin_percent` is above 0. It's exactly that crop's margin, so every
   kept subject has that much room, and it's never below the minimum.
 - Wishing for more than the minimum margin doesn't change the amount of padding, the score, the size
-  or who is blamed.
+  or who is in either list of blame.
 - There's padding only if no crop without padding is allowed, and it's exactly what the crop reaches
   beyond the image.
 - The score is that crop's. The lists of what's kept, what's left out, who is tight and which
@@ -167,13 +181,16 @@ These are proved of every answer as it's worked out. Reading and printing are co
   bystander: they make up separate groups, each of which forces padding, and wouldn't without any
   one of its members. If the required subjects force padding by themselves, so do those of them that
   are named.
+- With only the subjects in `forced_by` and `worsened_by`, every allowed crop has at least this
+  crop's share of padding. Without any one of those in `worsened_by`, that's no longer so. They're
+  in the order of the input, and none of them is in `forced_by`.
 - Choosing a crop comes to an end, though the proof doesn't say how soon. It doesn't overflow or
   crash, unless it runs out of stack or memory, or the score doesn't fit in 64 bits. That would take
   trillions of marks, and is checked as it runs.
 
 With a `max_width`, what's proved about the best crop, padding and blame goes by the crops within
-that limit. If the limit was set aside, it goes by crops of any width. Taking out the blamed
-subjects may then bring the limit back, and the other marks may force padding within it.
+that limit, or within the raised limit if it had to be raised. That same limit is used where blame
+speaks of only some of the marks.
 
 Those claims are on `choose`, `wishing_is_free` and `max_width_spares_narrow_crops`, in
 src/choices.stet. They're worded there and in src/promises.stet, separately from the search's own
