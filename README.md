@@ -146,11 +146,29 @@ In JSON, that answer ends with `"over_max_width":1`, after any `margin`. The bes
 all blame go by the raised limit. Taking out a subject may lower the limit again, and the others may
 then force padding, even more than before.
 
-A few marks take milliseconds, blame included, whatever the image's size, the proportions, the
-margins and `max_width`. A thousand scattered marks take under a second, or about twice as long with
-margins. Time grows with the square of their number beyond that, and faster if hundreds of subjects
-force padding together: a mosaic of 400 subjects that all touch takes about 10 seconds. There's no
-limit on time or on the number of marks, so a service needs a timeout of its own.
+## How long it takes
+
+A few marks take milliseconds a shape, with both lists of blame, whatever the image's size, the
+proportions, the margins and `max_width`, raised or not.
+
+Crowds can take many seconds, and each shape is worked out by itself. These times are for a
+6000x4000 photo, in which a face is an optional 30x30 subject, placed at random. slow/timings.py
+measures them. They're from one idle machine, and another has taken about twice as long.
+
+| Scene | One shape (square) | Three shapes (square, banner, card) |
+|-|-:|-:|
+| 1,000 faces | 0.3 s | 0.8 s |
+| 3,000 faces | 2.2 s | 6.8 s |
+| 1,000 faces, `margin_percent` 50 | 0.4 s | 1.3 s |
+| 1,000 faces, `min_width` 1080 | 11.8 s | 19.0 s |
+| 500 faces, with a blemish on each | 0.7 s | 2.1 s |
+| 1,000 faces, and two required people who force padding | 3.0 s | 4.5 s |
+| 1,000 faces, and one required person who raises `max_width` | 3.2 s | 4.8 s |
+| A mosaic of 400 subjects that all touch | 3.7 s | 9.2 s |
+
+These are examples, and not limits. Time grows about with the square of the number of faces, and
+faster where a hundred or more subjects are blamed together. There's no limit on time or on the
+number of marks, so a service needs a timeout of its own.
 
 ## What's proved, and what's tested
 
