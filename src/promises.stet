@@ -100,13 +100,13 @@ pub spec fn is_unharmed(shape: Shape, frame: Frame, mark: Mark) -> Bool {
   mark.kind is :blemish or is_kept(shape, frame, mark) or is_left_out(frame, mark)
 }
 
-// Rule 8.
+// Rule 7.
 pub spec fn shows_image(photo: Photo, shape: Shape, frame: Frame) -> Bool {
   image = Rect { left: 0, top: 0, right: photo.width, bottom: photo.height }
   frame.clear_part(shape).has_some_of(image)
 }
 
-// Rules 1 to 3, rule 8, the minimum margin and `max_width`, if these were the photo's marks.
+// Rules 1 to 3, rule 7, the minimum margin and `max_width`, if these were the photo's marks.
 pub spec fn is_allowed(photo: Photo, shape: Shape, marks: [Mark], frame: Frame) -> Bool {
   has_shape(shape, frame) and shows_image(photo, shape, frame) and every mark in marks {
     is_unharmed(shape, frame, mark)
@@ -122,7 +122,7 @@ pub spec fn allows_none_narrower(photo: Photo, shape: Shape, width: Int) -> Bool
   }
 }
 
-// The shape that crops are judged by. Its `max_width` is raised until some crop is allowed.
+// The shape that crops are judged by. Rule 11 raises its `max_width` until some crop is allowed.
 pub spec fn shape_in_force(photo: Photo, shape: Shape) -> Shape {
   decreases max_offset - (shape.max_width else 0)
   claim result == Shape { ..shape, max_width: result.max_width }
@@ -204,7 +204,7 @@ pub spec fn is_better(photo: Photo, shape: Shape, wish: Int, a: Frame, b: Frame)
   (off_centre(photo, shape, a), a.y, a.x) < (off_centre(photo, shape, b), b.y, b.x)
 }
 
-// Rules 5, 7, 12 and 13, and the least padding of rule 4. Only one frame can meet this.
+// Rule 5, and the least padding of rule 4. Only one frame can meet this.
 pub spec fn is_best(photo: Photo, shape: Shape, wish: Int, frame: Frame) -> Bool {
   is_allowed(photo, shape, photo.marks, frame) and every other: Frame {
     if is_allowed(photo, shape, photo.marks, other) and other != frame {
@@ -236,7 +236,7 @@ pub spec fn are_all_to_blame(photo: Photo, shape: Shape, blamed: [Mark]) -> Bool
   }
 }
 
-// Rule 6.
+// The part of rule 6 that's about those who force padding.
 pub spec fn is_fair_blame(photo: Photo, shape: Shape, names: [Text]) -> Bool {
   if not forces_padding(photo, shape, photo.marks) { return names.is_empty() }
   any blamed: List<Mark> { names == names_of(blamed) and is_cause(photo, shape, blamed) }
@@ -266,7 +266,7 @@ pub spec fn needs_all_padding(photo: Photo, shape: Shape, marks: [Mark], frame: 
   }
 }
 
-// Rule 16.
+// The part of rule 6 that's about those who worsen it.
 pub spec fn is_whole_blame(
   photo: Photo,
   shape: Shape,
