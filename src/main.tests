@@ -4,6 +4,8 @@ import server/scenarios { CommandResult, run_command, start_command }
 import ./geometry { Rect }
 import ./model { Scene }
 
+with scenarios
+
 const picnic: [u8] = embed "../examples/picnic.json"
 
 fn with_tool(scene: fn()) {
@@ -11,6 +13,24 @@ fn with_tool(scene: fn()) {
     scenarios.write_file("picnic.json", picnic)
     scene()
   })
+}
+
+fn run_tool(arguments: Str, input: Str) -> CommandResult {
+  var outcome = CommandResult {}
+  with_tool(() => { outcome = run_command(arguments, input: input) })
+  outcome
+}
+
+fn expect_report(input: Str, report: Str) {
+  expect run_tool("", input) == CommandResult { stdout: report }
+}
+
+fn expect_json(input: Str, line: Str) {
+  expect run_tool("--json", input) == CommandResult { stdout: "{line}\n" }
+}
+
+fn expect_mistake(input: Str, message: Str) {
+  expect run_tool("", input) == CommandResult { exit_code: 1, stderr: "safecrop: {message}\n" }
 }
 
 // The banner can't keep Ann without showing the bin, and the card can't hold her at all.
@@ -24,7 +44,7 @@ const crowded = `
      {"name": "card", "ratio": "2:3", "caption_edge": "top"}]}
   `
 
-test "the picnic is cropped to the three usual shapes" with scenarios {
+test "the picnic is cropped to the three usual shapes" {
   expected = """
     square: 3000x3000 at (650, 0), score 5
       caption: 3000x450 at (650, 2550)
@@ -50,19 +70,17 @@ test "the picnic is cropped to the three usual shapes" with scenarios {
   })
 }
 
-test "--json prints one line for a program to read" with scenarios {
+test "--json prints one line for a program to read" {
   expected = `{"crops":[{"shape":"banner","crop":{"x":0,"y":0,"width":30,"height":10},`
     + `"score":-2,"kept":["Ann"],"left_out":[],"blemishes":["bin"]},`
     + `{"shape":"card","crop":{"x":0,"y":-2,"width":8,"height":12},`
     + `"caption":{"x":0,"y":-2,"width":8,"height":2},`
     + `"score":-2,"kept":["Ann"],"left_out":[],"blemishes":["bin"],`
     + `"padding":{"left":0,"top":2,"right":0,"bottom":0,"forced_by":["Ann"]}}]}`
-  with_tool(() => {
-    expect run_command("--json", input: crowded) == CommandResult { stdout: expected + "\n" }
-  })
+  expect_json(crowded, expected)
 }
 
-test "an image that's too small is padded, and nobody is blamed" with scenarios {
+test "an image that's too small is padded, and nobody is blamed" {
   input = `{"width": 5, "height": 7, `
     + `"shapes": [{"name": "a", "ratio": "1:1", "min_width": 10, "caption_percent": 0}]}`
   expected = """
@@ -71,9 +89,7 @@ test "an image that's too small is padded, and nobody is blamed" with scenarios 
       the image is too small for this shape
 
     """
-  with_tool(() => {
-    expect run_command("", input: input) == CommandResult { stdout: expected }
-  })
+  expect_report(input, expected)
 }
 
 // Ann and Bob are both required. Each argument has the fields for a size, a place or a shape.
@@ -93,43 +109,39 @@ fn group_photo(
 }
 
 fn expect_square(input: Str, crop: Str, caption: Str) {
-  expected = "square: {crop}, score 0\n  caption: {caption}\n  kept: Ann, Bob\n"
-  expect run_command("", input: input) == CommandResult { stdout: expected }
+  expect_report(input, "square: {crop}, score 0\n  caption: {caption}\n  kept: Ann, Bob\n")
 }
 
-test "a group gets the crop that's nearest its centre, and a true tie goes left" with scenarios {
+test "a group gets the crop that's nearest its centre, and a true tie goes left" {
   size = `"width": 4000, "height": 3000`
   ann = `"x": 1500, "y": 900, "width": 400, "height": 500`
-  with_tool(() => {
-    // Their centre is 2000.75 across, and then 2000.5.
-    nearer = group_photo(size, ann, `"x": 2101, "y": 900, "width": 401, "height": 500`)
-    expect_square(nearer, "3000x3000 at (501, 0)", "3000x450 at (501, 2550)")
-    tied = group_photo(size, ann, `"x": 2101, "y": 900, "width": 400, "height": 500`)
-    expect_square(tied, "3000x3000 at (500, 0)", "3000x450 at (500, 2550)")
-  })
+
+  // Their centre is 2000.75 across, and then 2000.5.
+  nearer = group_photo(size, ann, `"x": 2101, "y": 900, "width": 401, "height": 500`)
+  expect_square(nearer, "3000x3000 at (501, 0)", "3000x450 at (501, 2550)")
+  tied = group_photo(size, ann, `"x": 2101, "y": 900, "width": 400, "height": 500`)
+  expect_square(tied, "3000x3000 at (500, 0)", "3000x450 at (500, 2550)")
 }
 
-test "a crop of an odd size is centred on a group" with scenarios {
+test "a crop of an odd size is centred on a group" {
   input = group_photo(
     `"width": 4000, "height": 2999`,
     `"x": 1500, "y": 900, "width": 400, "height": 500`,
     `"x": 2100, "y": 900, "width": 401, "height": 500`,
   )
-  with_tool(() => expect_square(input, "2999x2999 at (501, 0)", "2999x450 at (501, 2549)"))
+  expect_square(input, "2999x2999 at (501, 0)", "2999x450 at (501, 2549)")
 }
 
-test "the lightest subject settles a tie that the heaviest leaves" with scenarios {
+test "the lightest subject settles a tie that the heaviest leaves" {
   size = `"width": 4000, "height": 3000`
   ann = `"x": 1800, "y": 900, "width": 401, "height": 500, "weight": 1000000`
-  with_tool(() => {
-    right = group_photo(size, ann, `"x": 2400, "y": 900, "width": 400, "height": 500`)
-    expect_square(right, "3000x3000 at (501, 0)", "3000x450 at (501, 2550)")
-    left = group_photo(size, ann, `"x": 1200, "y": 900, "width": 400, "height": 500`)
-    expect_square(left, "3000x3000 at (500, 0)", "3000x450 at (500, 2550)")
-  })
+  right = group_photo(size, ann, `"x": 2400, "y": 900, "width": 400, "height": 500`)
+  expect_square(right, "3000x3000 at (501, 0)", "3000x450 at (501, 2550)")
+  left = group_photo(size, ann, `"x": 1200, "y": 900, "width": 400, "height": 500`)
+  expect_square(left, "3000x3000 at (500, 0)", "3000x450 at (500, 2550)")
 }
 
-test "a group with unequal weights is centred downward" with scenarios {
+test "a group with unequal weights is centred downward" {
   input = group_photo(
     `"width": 3000, "height": 4000`,
     `"x": 900, "y": 1500, "width": 400, "height": 500, "weight": 2`,
@@ -138,12 +150,10 @@ test "a group with unequal weights is centred downward" with scenarios {
   expected = `{"crops":[{"shape":"square","crop":{"x":0,"y":476,"width":3000,"height":3000},`
     + `"caption":{"x":0,"y":3026,"width":3000,"height":450},`
     + `"score":0,"kept":["Ann","Bob"],"left_out":[],"blemishes":[]}]}`
-  with_tool(() => {
-    expect run_command("--json", input: input) == CommandResult { stdout: expected + "\n" }
-  })
+  expect_json(input, expected)
 }
 
-test "a padded crop is centred on a group" with scenarios {
+test "a padded crop is centred on a group" {
   input = group_photo(
     `"width": 3, "height": 2`,
     `"x": 0, "y": 1, "width": 1, "height": 1, "weight": 3`,
@@ -158,12 +168,10 @@ test "a padded crop is centred on a group" with scenarios {
       kept: Ann, Bob
 
     """
-  with_tool(() => {
-    expect run_command("", input: input) == CommandResult { stdout: expected }
-  })
+  expect_report(input, expected)
 }
 
-test "a sliver of an image with one long subject is answered promptly" with scenarios {
+test "a sliver of an image with one long subject is answered promptly" {
   input = `
     {"width": 1, "height": 399964,
      "marks": [{"name": "pole", "kind": "optional", "x": 0, "y": 0, "width": 1, "height": 51569}],
@@ -177,12 +185,10 @@ test "a sliver of an image with one long subject is answered promptly" with scen
       left out: pole
 
     """
-  with_tool(() => {
-    expect run_command("", input: input) == CommandResult { stdout: expected }
-  })
+  expect_report(input, expected)
 }
 
-test "two subjects that only just force padding are blamed promptly" with scenarios {
+test "two subjects that only just force padding are blamed promptly" {
   input = `
     {"width": 800000, "height": 600000,
      "marks": [
@@ -198,12 +204,10 @@ test "two subjects that only just force padding are blamed promptly" with scenar
       kept: Ann, tower
 
     """
-  with_tool(() => {
-    expect run_command("", input: input) == CommandResult { stdout: expected }
-  })
+  expect_report(input, expected)
 }
 
-test "small subjects by the caption's edge of a huge image are cropped promptly" with scenarios {
+test "small subjects by the caption's edge of a huge image are cropped promptly" {
   input = `
     {"width": 1000000, "height": 1000000,
      "marks": [
@@ -235,12 +239,10 @@ test "small subjects by the caption's edge of a huge image are cropped promptly"
       left out: 1, 2, 3, 4, 5, 6, 7
 
     """
-  with_tool(() => {
-    expect run_command("", input: input) == CommandResult { stdout: expected }
-  })
+  expect_report(input, expected)
 }
 
-test "a subject that nearly fills the photo is kept, sooner than crop to a caption" with scenarios {
+test "a subject that nearly fills the photo is kept, sooner than crop to a caption" {
   input = `
     {"width": 4000, "height": 3000,
      "marks": [
@@ -255,12 +257,10 @@ test "a subject that nearly fills the photo is kept, sooner than crop to a capti
       kept: painting
 
     """
-  with_tool(() => {
-    expect run_command("", input: input) == CommandResult { stdout: expected }
-  })
+  expect_report(input, expected)
 }
 
-test "the caption never covers all that's left of the photo" with scenarios {
+test "the caption never covers all that's left of the photo" {
   input = `
     {"width": 4000, "height": 3000,
      "marks": [
@@ -275,12 +275,10 @@ test "the caption never covers all that's left of the photo" with scenarios {
       kept: tower
 
     """
-  with_tool(() => {
-    expect run_command("", input: input) == CommandResult { stdout: expected }
-  })
+  expect_report(input, expected)
 }
 
-test "a blemish isn't lost by cropping to a caption" with scenarios {
+test "a blemish isn't lost by cropping to a caption" {
   input = `
     {"width": 4000, "height": 3000,
      "marks": [
@@ -293,12 +291,10 @@ test "a blemish isn't lost by cropping to a caption" with scenarios {
       blemishes: haze
 
     """
-  with_tool(() => {
-    expect run_command("", input: input) == CommandResult { stdout: expected }
-  })
+  expect_report(input, expected)
 }
 
-test "an image with no room beside its caption is too small" with scenarios {
+test "an image with no room beside its caption is too small" {
   input = `
     {"width": 1, "height": 1,
      "shapes": [
@@ -320,12 +316,10 @@ test "an image with no room beside its caption is too small" with scenarios {
     bare: 1x1 at (0, 0), score 0
 
     """
-  with_tool(() => {
-    expect run_command("", input: input) == CommandResult { stdout: expected }
-  })
+  expect_report(input, expected)
 }
 
-test "subjects that add to a small image's padding are named" with scenarios {
+test "subjects that add to a small image's padding are named" {
   input = `
     {"width": 1920, "height": 1080,
      "marks": [
@@ -342,12 +336,10 @@ test "subjects that add to a small image's padding are named" with scenarios {
       kept: Ann, Bob
 
     """
-  with_tool(() => {
-    expect run_command("", input: input) == CommandResult { stdout: expected }
-  })
+  expect_report(input, expected)
 }
 
-test "--json says that the image is too small only for the shapes that it is" with scenarios {
+test "--json says that the image is too small only for the shapes that it is" {
   input = `
     {"width": 1920, "height": 1080,
      "marks": [
@@ -366,12 +358,10 @@ test "--json says that the image is too small only for the shapes that it is" wi
     + `"caption":{"x":100,"y":1156,"width":1720,"height":258},`
     + `"score":1,"kept":["Ann","Bob","dog"],"left_out":[],"blemishes":[],`
     + `"padding":{"left":0,"top":306,"right":0,"bottom":334,"forced_by":["Ann","Bob"]}}]}`
-  with_tool(() => {
-    expect run_command("--json", input: input) == CommandResult { stdout: expected + "\n" }
-  })
+  expect_json(input, expected)
 }
 
-test "a subject that leaves a small image's share of padding the same isn't named" with scenarios {
+test "a subject that leaves a small image's share of padding the same isn't named" {
   input = `
     {"width": 1024, "height": 768,
      "marks": [
@@ -388,9 +378,7 @@ test "a subject that leaves a small image's share of padding the same isn't name
     + `"caption":{"x":12,"y":775,"width":1000,"height":150},`
     + `"score":0,"kept":["bus"],"left_out":[],"blemishes":[],`
     + `"padding":{"left":0,"top":75,"right":0,"bottom":157,"forced_by":["bus"],"too_small":true}}]}`
-  with_tool(() => {
-    expect run_command("--json", input: input) == CommandResult { stdout: expected + "\n" }
-  })
+  expect_json(input, expected)
 }
 
 fn picnic_with(shapes: Str) -> Text {
@@ -398,7 +386,7 @@ fn picnic_with(shapes: Str) -> Text {
   fields.utf8_lossy() + `, "shapes": [` + shapes + "]}"
 }
 
-test "a wish moves the picnic's crops, and says who is tight" with scenarios {
+test "a wish moves the picnic's crops, and says who is tight" {
   input = picnic_with(`
     {"name": "square", "ratio": "1:1", "margin_percent": 20},
     {"name": "airy", "ratio": "1:1", "margin_percent": 30},
@@ -428,12 +416,10 @@ test "a wish moves the picnic's crops, and says who is tight" with scenarios {
       left out: dog, kite
 
     """
-  with_tool(() => {
-    expect run_command("", input: input) == CommandResult { stdout: expected }
-  })
+  expect_report(input, expected)
 }
 
-test "--json ends with the margin, after any padding" with scenarios {
+test "--json ends with the margin, after any padding" {
   input = picnic_with(`
     {"name": "card", "ratio": "2:3", "min_margin_percent": 10, "margin_percent": 20},
     {"name": "square", "ratio": "1:1", "min_margin_percent": 10}
@@ -447,12 +433,10 @@ test "--json ends with the margin, after any padding" with scenarios {
     + `"caption":{"x":700,"y":2550,"width":3000,"height":450},`
     + `"score":5,"kept":["Ann","Bob","dog"],"left_out":["kite"],"blemishes":[],`
     + `"margin":{"percent":10,"tight":[]}}]}`
-  with_tool(() => {
-    expect run_command("--json", input: input) == CommandResult { stdout: expected + "\n" }
-  })
+  expect_json(input, expected)
 }
 
-test "a minimum margin pads where a wish doesn't" with scenarios {
+test "a minimum margin pads where a wish doesn't" {
   input = `
     {"width": 1200, "height": 900,
      "marks": [
@@ -476,12 +460,10 @@ test "a minimum margin pads where a wish doesn't" with scenarios {
       kept: bus
 
     """
-  with_tool(() => {
-    expect run_command("", input: input) == CommandResult { stdout: expected }
-  })
+  expect_report(input, expected)
 }
 
-test "a subject needs no margin beyond the photo's edge" with scenarios {
+test "a subject needs no margin beyond the photo's edge" {
   input = `
     {"width": 1200, "height": 900,
      "marks": [
@@ -504,12 +486,10 @@ test "a subject needs no margin beyond the photo's edge" with scenarios {
       kept: Ann, Bob
 
     """
-  with_tool(() => {
-    expect run_command("", input: input) == CommandResult { stdout: expected }
-  })
+  expect_report(input, expected)
 }
 
-test "a minimum margin leaves out a subject that a wish keeps" with scenarios {
+test "a minimum margin leaves out a subject that a wish keeps" {
   input = `
     {"width": 1200, "height": 900,
      "marks": [
@@ -534,12 +514,10 @@ test "a minimum margin leaves out a subject that a wish keeps" with scenarios {
       left out: dog
 
     """
-  with_tool(() => {
-    expect run_command("", input: input) == CommandResult { stdout: expected }
-  })
+  expect_report(input, expected)
 }
 
-test "a minimum margin shows a blemish that a wish doesn't" with scenarios {
+test "a minimum margin shows a blemish that a wish doesn't" {
   input = `
     {"width": 600, "height": 900,
      "marks": [
@@ -563,13 +541,10 @@ test "a minimum margin shows a blemish that a wish doesn't" with scenarios {
       blemishes: bin
 
     """
-  with_tool(() => {
-    expect run_command("", input: input) == CommandResult { stdout: expected }
-  })
+  expect_report(input, expected)
 }
 
-test "a crop with nobody in it has all of its margin, and one that asks for none reports none"
-    with scenarios {
+test "a crop with nobody in it has all of its margin, and one that asks for none reports none" {
   input = `
     {"width": 1200, "height": 900,
      "marks": [
@@ -585,12 +560,10 @@ test "a crop with nobody in it has all of its margin, and one that asks for none
     + `{"shape":"plain","crop":{"x":300,"y":0,"width":900,"height":900},`
     + `"caption":{"x":300,"y":765,"width":900,"height":135},`
     + `"score":0,"kept":[],"left_out":["tower"],"blemishes":[]}]}`
-  with_tool(() => {
-    expect run_command("--json", input: input) == CommandResult { stdout: expected + "\n" }
-  })
+  expect_json(input, expected)
 }
 
-test "a greatest width gets in closer, for just its own shape" with scenarios {
+test "a greatest width gets in closer, for just its own shape" {
   input = `
     {"width": 1200, "height": 900,
      "marks": [
@@ -608,12 +581,10 @@ test "a greatest width gets in closer, for just its own shape" with scenarios {
       kept: Ann
 
     """
-  with_tool(() => {
-    expect run_command("", input: input) == CommandResult { stdout: expected }
-  })
+  expect_report(input, expected)
 }
 
-test "a crop is narrower than its greatest width if the proportions need that" with scenarios {
+test "a crop is narrower than its greatest width if the proportions need that" {
   input = `
     {"width": 1200, "height": 900,
      "marks": [
@@ -629,12 +600,10 @@ test "a crop is narrower than its greatest width if the proportions need that" w
     + `{"shape":"card","crop":{"x":0,"y":0,"width":300,"height":450},`
     + `"caption":{"x":0,"y":0,"width":300,"height":23},`
     + `"score":0,"kept":["Ann"],"left_out":[],"blemishes":[]}]}`
-  with_tool(() => {
-    expect run_command("--json", input: input) == CommandResult { stdout: expected + "\n" }
-  })
+  expect_json(input, expected)
 }
 
-test "getting closer may cost score" with scenarios {
+test "getting closer may cost score" {
   input = `
     {"width": 1200, "height": 900,
      "marks": [
@@ -664,12 +633,10 @@ test "getting closer may cost score" with scenarios {
       left out: dog, kite
 
     """
-  with_tool(() => {
-    expect run_command("", input: input) == CommandResult { stdout: expected }
-  })
+  expect_report(input, expected)
 }
 
-test "getting closer may cost margin that was only wished for" with scenarios {
+test "getting closer may cost margin that was only wished for" {
   input = `
     {"width": 1200, "height": 900,
      "marks": [
@@ -691,12 +658,10 @@ test "getting closer may cost margin that was only wished for" with scenarios {
       kept: Ann
 
     """
-  with_tool(() => {
-    expect run_command("", input: input) == CommandResult { stdout: expected }
-  })
+  expect_report(input, expected)
 }
 
-test "the greatest width may be the least, or more than the image's" with scenarios {
+test "the greatest width may be the least, or more than the image's" {
   input = `
     {"width": 1200, "height": 900,
      "shapes": [
@@ -709,12 +674,10 @@ test "the greatest width may be the least, or more than the image's" with scenar
     + `{"shape":"any","crop":{"x":0,"y":0,"width":1200,"height":900},`
     + `"caption":{"x":0,"y":765,"width":1200,"height":135},`
     + `"score":0,"kept":[],"left_out":[],"blemishes":[]}]}`
-  with_tool(() => {
-    expect run_command("--json", input: input) == CommandResult { stdout: expected + "\n" }
-  })
+  expect_json(input, expected)
 }
 
-test "a crop still shrinks below its greatest width to lose a blemish" with scenarios {
+test "a crop still shrinks below its greatest width to lose a blemish" {
   input = `
     {"width": 1200, "height": 900,
      "marks": [
@@ -736,12 +699,10 @@ test "a crop still shrinks below its greatest width to lose a blemish" with scen
       kept: Ann
 
     """
-  with_tool(() => {
-    expect run_command("", input: input) == CommandResult { stdout: expected }
-  })
+  expect_report(input, expected)
 }
 
-test "a required subject is kept whole, sooner than keep to the greatest width" with scenarios {
+test "a required subject is kept whole, sooner than keep to the greatest width" {
   input = `
     {"width": 1200, "height": 900,
      "marks": [
@@ -759,12 +720,10 @@ test "a required subject is kept whole, sooner than keep to the greatest width" 
       kept: Ann
 
     """
-  with_tool(() => {
-    expect run_command("", input: input) == CommandResult { stdout: expected }
-  })
+  expect_report(input, expected)
 }
 
-test "a greatest width that's a pixel too small is passed by a pixel" with scenarios {
+test "a greatest width that's a pixel too small is passed by a pixel" {
   input = `
     {"width": 1200, "height": 900,
      "marks": [
@@ -784,12 +743,10 @@ test "a greatest width that's a pixel too small is passed by a pixel" with scena
       kept: Ann
 
     """
-  with_tool(() => {
-    expect run_command("", input: input) == CommandResult { stdout: expected }
-  })
+  expect_report(input, expected)
 }
 
-test "--json says how far the narrowest exact size is over the greatest width" with scenarios {
+test "--json says how far the narrowest exact size is over the greatest width" {
   input = `
     {"width": 1200, "height": 900,
      "shapes": [
@@ -802,12 +759,10 @@ test "--json says how far the narrowest exact size is over the greatest width" w
     + `{"shape":"sliver","crop":{"x":597,"y":449,"width":6,"height":2},`
     + `"caption":{"x":597,"y":450,"width":6,"height":1},"score":0,"kept":[],"left_out":[],`
     + `"blemishes":[],"over_max_width":4}]}`
-  with_tool(() => {
-    expect run_command("--json", input: input) == CommandResult { stdout: expected + "\n" }
-  })
+  expect_json(input, expected)
 }
 
-test "a greatest width is raised sooner than slice a subject or lose its margin" with scenarios {
+test "a greatest width is raised sooner than slice a subject or lose its margin" {
   input = `
     {"width": 1200, "height": 900,
      "marks": [
@@ -830,12 +785,10 @@ test "a greatest width is raised sooner than slice a subject or lose its margin"
       kept: Ann, Bob
 
     """
-  with_tool(() => {
-    expect run_command("", input: input) == CommandResult { stdout: expected }
-  })
+  expect_report(input, expected)
 }
 
-test "padding and blame go by the raised limit" with scenarios {
+test "padding and blame go by the raised limit" {
   input = `
     {"width": 1200, "height": 900,
      "marks": [
@@ -854,12 +807,10 @@ test "padding and blame go by the raised limit" with scenarios {
       kept: Ann, tree, bus
 
     """
-  with_tool(() => {
-    expect run_command("", input: input) == CommandResult { stdout: expected }
-  })
+  expect_report(input, expected)
 }
 
-test "a greatest width is raised only to the narrowest crop, even if it's padded" with scenarios {
+test "a greatest width is raised only to the narrowest crop, even if it's padded" {
   input = `
     {"width": 1200, "height": 900,
      "marks": [
@@ -886,12 +837,10 @@ test "a greatest width is raised only to the narrowest crop, even if it's padded
       left out: dog
 
     """
-  with_tool(() => {
-    expect run_command("", input: input) == CommandResult { stdout: expected }
-  })
+  expect_report(input, expected)
 }
 
-test "a subject that makes the padding worse is named, and a bystander isn't" with scenarios {
+test "a subject that makes the padding worse is named, and a bystander isn't" {
   input = `
     {"width": 1200, "height": 900,
      "marks": [
@@ -911,12 +860,10 @@ test "a subject that makes the padding worse is named, and a bystander isn't" wi
       kept: Ann, Bob, train, kite
 
     """
-  with_tool(() => {
-    expect run_command("", input: input) == CommandResult { stdout: expected }
-  })
+  expect_report(input, expected)
 }
 
-test "--json names those who worsen the padding right after those who force it" with scenarios {
+test "--json names those who worsen the padding right after those who force it" {
   input = `
     {"width": 1200, "height": 900,
      "marks": [
@@ -934,9 +881,7 @@ test "--json names those who worsen the padding right after those who force it" 
     + `"padding":{"left":0,"top":232,"right":0,"bottom":473,"forced_by":["Ann","Bob"],`
     + `"worsened_by":["van","cart"],"too_small":true},`
     + `"margin":{"percent":0,"tight":["van","cart"]},"over_max_width":170}]}`
-  with_tool(() => {
-    expect run_command("--json", input: input) == CommandResult { stdout: expected + "\n" }
-  })
+  expect_json(input, expected)
 }
 
 fn mark_fields(rect: Rect) -> Text {
@@ -1016,7 +961,7 @@ fn expect_as_model(first: Scene, other: Scene) {
   expect run_command("", input: request_for([first, second])) == CommandResult { stdout }
 }
 
-test "all that's printed agrees with trying every frame, for each shape" with scenarios {
+test "all that's printed agrees with trying every frame, for each shape" {
   with_tool(() => {
     var rng = random.new(5)
     for _ in 0..200 {
@@ -1025,7 +970,7 @@ test "all that's printed agrees with trying every frame, for each shape" with sc
   })
 }
 
-test "all that's printed agrees with trying every frame, for shapes with margins" with scenarios {
+test "all that's printed agrees with trying every frame, for shapes with margins" {
   with_tool(() => {
     var rng = random.new(11)
     for _ in 0..300 {
@@ -1037,7 +982,7 @@ test "all that's printed agrees with trying every frame, for shapes with margins
   })
 }
 
-test "all that's printed agrees with trying every frame, with greatest widths" with scenarios {
+test "all that's printed agrees with trying every frame, with greatest widths" {
   with_tool(() => {
     var rng = random.new(16)
     for _ in 0..300 {
@@ -1049,20 +994,17 @@ test "all that's printed agrees with trying every frame, with greatest widths" w
   })
 }
 
-test "a wish below the minimum margin is a mistake in the input" with scenarios {
+test "a wish below the minimum margin is a mistake in the input" {
   input = `
     {"width": 1200, "height": 900,
      "shapes": [
        {"name": "square", "ratio": "1:1", "margin_percent": 10},
        {"name": "card", "ratio": "2:3", "min_margin_percent": 10, "margin_percent": 0}]}
     `
-  stderr = "safecrop: shapes[1].margin_percent: can't be below min_margin_percent\n"
-  with_tool(() => {
-    expect run_command("", input: input) == CommandResult { exit_code: 1, stderr }
-  })
+  expect_mistake(input, "shapes[1].margin_percent: can't be below min_margin_percent")
 }
 
-test "a greatest width below the least, or out of range, is a mistake in the input" with scenarios {
+test "a greatest width below the least, or out of range, is a mistake in the input" {
   below = `
     {"width": 1200, "height": 900,
      "shapes": [
@@ -1074,53 +1016,36 @@ test "a greatest width below the least, or out of range, is a mistake in the inp
      "shapes": [
        {"name": "a", "ratio": "1:1", "max_width": 1000001}]}
     `
-  with_tool(() => {
-    expect run_command("", input: below) == CommandResult {
-      exit_code: 1,
-      stderr: "safecrop: shapes[1].max_width: can't be below min_width\n",
-    }
-
-    expect run_command("", input: huge) == CommandResult {
-      exit_code: 1,
-      stderr: "safecrop: shapes[0].max_width: must be 1 to 1000000\n",
-    }
-  })
+  expect_mistake(below, "shapes[1].max_width: can't be below min_width")
+  expect_mistake(huge, "shapes[0].max_width: must be 1 to 1000000")
 }
 
-test "a name can't control the terminal" with scenarios {
+test "a name can't control the terminal" {
   input = crowded.replace("bin", `b\u001b[2J\n`).replace("card", `c\u001b`)
-  with_tool(() => {
-    stdout = run_command("", input: input).stdout
-    expect stdout.contains("  blemishes: b\u{fffd}[2J\u{fffd}\n")
-    expect stdout.contains("\nc\u{fffd}: 8x12")
-  })
+  stdout = run_tool("", input).stdout
+  expect stdout.contains("  blemishes: b\u{fffd}[2J\u{fffd}\n")
+  expect stdout.contains("\nc\u{fffd}: 8x12")
 }
 
-test "a tight subject's name can't control the terminal" with scenarios {
+test "a tight subject's name can't control the terminal" {
   input = crowded.replace("Ann", `A\u001b`).replace(`"top"`, `"top", "margin_percent": 50`)
-  with_tool(() => {
-    expect run_command("", input: input).stdout.contains("  margin: 0%\n  tight: A\u{fffd}\n")
-  })
+  expect run_tool("", input).stdout.contains("  margin: 0%\n  tight: A\u{fffd}\n")
 }
 
-test "the name of a subject who worsens the padding can't control the terminal" with scenarios {
+test "the name of a subject who worsens the padding can't control the terminal" {
   input = `
     {"width": 30, "height": 10,
      "marks": [
        {"name": "Ann", "kind": "required", "x": 0, "y": 0, "width": 11, "height": 5},
        {"name": "bus\u001b", "kind": "optional", "x": 0, "y": 0, "width": 30, "height": 5}]}
     `
-  with_tool(() => {
-    expect run_command("", input: input).stdout.contains("  worsened by: bus\u{fffd}\n")
-  })
+  expect run_tool("", input).stdout.contains("  worsened by: bus\u{fffd}\n")
 }
 
-test "each kind of mistake has its exit code" with scenarios {
+test "each kind of mistake has its exit code" {
+  expect_mistake(`{"width": 1}`, "height: is needed")
+  expect_mistake("", "must be JSON, but is empty")
   with_tool(() => {
-    expect run_command("", input: `{"width": 1}`)
-      == CommandResult { exit_code: 1, stderr: "safecrop: height: is needed\n" }
-    expect run_command("", input: "")
-      == CommandResult { exit_code: 1, stderr: "safecrop: must be JSON, but is empty\n" }
     expect run_command("x")
       == CommandResult { exit_code: 2, stderr: "safecrop: \"x\": no such file or folder\n" }
     expect run_command("--wrong").exit_code == 2
