@@ -1,5 +1,4 @@
-import random
-import ./model { Scene }
+import ./model { Scene, SceneKind, draw_scenes }
 import ./photos { Kind, Photo }
 import ./shapes { Ratio, Shape }
 
@@ -119,17 +118,7 @@ fn is_same_set(a: [Mark], b: [Mark]) -> Bool {
 
 test "blame agrees with trying every frame" (scene: Scene) { expect_fair_blame(scene) }
 
-test "blame agrees with trying every frame, on evenly drawn scenes" {
-  var rng = random.new(2)
-  for _ in 0..1000 { expect_fair_blame(model.draw_scene(edit rng)) }
-}
-
-test "blame agrees with trying every frame, on scenes with margins" {
-  var rng = random.new(9)
-  for _ in 0..1000 { expect_fair_blame(model.draw_scene_with_margin(edit rng)) }
-}
-
-test "blame agrees with trying every frame, on scenes with a greatest width" {
-  var rng = random.new(14)
-  for _ in 0..1000 { expect_fair_blame(model.draw_scene_with_max_width(edit rng)) }
+test "blame agrees with trying every frame, on drawn scenes" {
+  (kind, seed) = each<(SceneKind, Int)>((:plain, 2), (:with_margin, 9), (:with_max_width, 14))
+  for scene in draw_scenes(kind, seed, count: 1000) { expect_fair_blame(scene) }
 }

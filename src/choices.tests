@@ -1,5 +1,4 @@
-import random
-import ./model { Scene }
+import ./model { Scene, SceneKind, draw_scenes }
 import ./shapes { Ratio }
 
 test "a blemish is listed, and costs its weight, if any of it is in the frame" {
@@ -104,14 +103,9 @@ fn expect_as_model(drawn: Scene) {
 
 test "the answer agrees with trying every frame" (scene: Scene) { expect_as_model(scene) }
 
-test "the answer agrees with trying every frame, on evenly drawn scenes" {
-  var rng = random.new(3)
-  for _ in 0..500 { expect_as_model(model.draw_scene(edit rng)) }
-}
-
-test "the answer agrees with trying every frame, on scenes with a greatest width" {
-  var rng = random.new(15)
-  for _ in 0..500 { expect_as_model(model.draw_scene_with_max_width(edit rng)) }
+test "the answer agrees with trying every frame, on drawn scenes" {
+  (kind, seed) = each<(SceneKind, Int)>((:plain, 3), (:with_max_width, 15))
+  for scene in draw_scenes(kind, seed, count: 500) { expect_as_model(scene) }
 }
 
 // Whether this mark is the last straw for these others and some of the candidates.
@@ -127,9 +121,7 @@ fn is_last_straw(scene: Scene, mark: Mark, others: [Mark], candidates: [Mark]) -
 
 // This tries every subset of the blamed marks, so it's only for scenes that have few.
 test "each subject that's named is the last straw for some of the others" {
-  var rng = random.new(4)
-  for _ in 0..500 {
-    scene = model.draw_scene(edit rng)
+  for scene in draw_scenes(:plain, seed: 4, count: 500) {
     padding = choose(scene.photo(), "it", scene.shape(), 0).padding else continue
     blamed = scene.photo().marks.filter(mark => padding.forced_by.has(mark.name))
     for mark in blamed {

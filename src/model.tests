@@ -209,8 +209,19 @@ pub fn Scene.needs_all_padding(self, marks: [Mark]) -> Bool {
   @least_padding(marks) >= @least_padding(@photo().marks)
 }
 
+pub type SceneKind = plain | with_margin | with_max_width
+
 // Generated values lean toward the smallest, so this draws evenly, for scenes with more going on.
-pub fn draw_scene(edit rng: random.Rng) -> Scene {
+pub fn draw_scenes(kind: SceneKind, seed: Int, count: Int) -> List<Scene> {
+  var rng = random.new(seed)
+  List.filled_by(count, _ => match kind {
+    :plain => draw_plain_scene(edit rng)
+    :with_margin => draw_scene_with_margin(edit rng)
+    :with_max_width => draw_scene_with_max_width(edit rng)
+  })
+}
+
+fn draw_plain_scene(edit rng: random.Rng) -> Scene {
   var sketches = List<Sketch>()
   for _ in 0..rng.below(7) {
     sketches.push(Sketch {
@@ -237,16 +248,21 @@ pub fn draw_scene(edit rng: random.Rng) -> Scene {
   }
 }
 
-pub fn draw_scene_with_margin(edit rng: random.Rng) -> Scene {
+fn draw_scene_with_margin(edit rng: random.Rng) -> Scene {
   percents = [0, 1, 33, 34, 50, 51, 100]
   Scene {
-    ..draw_scene(edit rng),
+    ..draw_plain_scene(edit rng),
     min_margin_percent: if rng.below(2) == 0 { 0 } else { percents[rng.below(7)] },
     wish: percents[rng.below(7)],
   }
 }
 
-pub fn draw_scene_with_max_width(edit rng: random.Rng) -> Scene {
-  scene = if rng.below(2) == 0 { draw_scene(edit rng) } else { draw_scene_with_margin(edit rng) }
+fn draw_scene_with_max_width(edit rng: random.Rng) -> Scene {
+  scene = if rng.below(2) == 0 {
+    draw_plain_scene(edit rng)
+  } else {
+    draw_scene_with_margin(edit rng)
+  }
+
   Scene { ..scene, max_width: scene.min_width + rng.below(7) }
 }

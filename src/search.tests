@@ -1,6 +1,6 @@
 import random
 import ./geometry { Rect, max_side }
-import ./model { Scene }
+import ./model { Scene, SceneKind, draw_scenes }
 import ./photos { Kind, Photo }
 import ./shapes { Edge, Ratio, Shape }
 
@@ -70,19 +70,9 @@ fn expect_as_model(drawn: Scene) {
 
 test "the search agrees with trying every frame" (scene: Scene) { expect_as_model(scene) }
 
-test "the search agrees with trying every frame, on evenly drawn scenes" {
-  var rng = random.new(1)
-  for _ in 0..1000 { expect_as_model(model.draw_scene(edit rng)) }
-}
-
-test "the search agrees with trying every frame, on scenes with margins" {
-  var rng = random.new(7)
-  for _ in 0..1000 { expect_as_model(model.draw_scene_with_margin(edit rng)) }
-}
-
-test "the search agrees with trying every frame, on scenes with a greatest width" {
-  var rng = random.new(12)
-  for _ in 0..1000 { expect_as_model(model.draw_scene_with_max_width(edit rng)) }
+test "the search agrees with trying every frame, on drawn scenes" {
+  (kind, seed) = each<(SceneKind, Int)>((:plain, 1), (:with_margin, 7), (:with_max_width, 12))
+  for scene in draw_scenes(kind, seed, count: 1000) { expect_as_model(scene) }
 }
 
 // From 1 to `most`. Half of these are about as likely to have one number of digits as another.

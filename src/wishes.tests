@@ -1,6 +1,5 @@
-import random
 import ./geometry { Rect }
-import ./model { Scene }
+import ./model { Scene, SceneKind, draw_scenes }
 import ./photos { Mark, Photo }
 import ./shapes { Ratio, Shape }
 
@@ -36,12 +35,7 @@ fn expect_as_model(drawn: Scene) {
 
 test "the margin agrees with trying every frame" (scene: Scene) { expect_as_model(scene) }
 
-test "the margin agrees with trying every frame, on evenly drawn scenes" {
-  var rng = random.new(10)
-  for _ in 0..1000 { expect_as_model(model.draw_scene_with_margin(edit rng)) }
-}
-
-test "the margin agrees with trying every frame, on scenes with a greatest width" {
-  var rng = random.new(13)
-  for _ in 0..1000 { expect_as_model(model.draw_scene_with_max_width(edit rng)) }
+test "the margin agrees with trying every frame, on drawn scenes" {
+  (kind, seed) = each<(SceneKind, Int)>((:with_margin, 10), (:with_max_width, 13))
+  for scene in draw_scenes(kind, seed, count: 1000) { expect_as_model(scene) }
 }

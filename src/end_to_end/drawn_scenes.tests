@@ -1,10 +1,9 @@
 // Compares the whole text report with the model's, on tiny photos.
-import random
 import server/scenarios { CommandResult, run_command }
 import ../choices
 import ../geometry { Rect }
 import ../main { with_tool }
-import ../model { Scene }
+import ../model { Scene, SceneKind, draw_scenes }
 
 with scenarios
 
@@ -85,35 +84,15 @@ fn expect_as_model(first: Scene, other: Scene) {
   expect run_command("", input: request_for([first, second])) == CommandResult { stdout }
 }
 
-test "all that's printed agrees with trying every frame, for each shape" {
+test "all that's printed agrees with trying every frame, for each of two shapes" {
+  (kind, seed, requests) = each<(SceneKind, Int, Int)>(
+    (:plain, 5, 200),
+    (:with_margin, 11, 300),
+    (:with_max_width, 16, 300),
+  )
   with_tool(() => {
-    var rng = random.new(5)
-    for _ in 0..200 {
-      expect_as_model(model.draw_scene(edit rng), model.draw_scene(edit rng))
-    }
-  })
-}
-
-test "all that's printed agrees with trying every frame, for shapes with margins" {
-  with_tool(() => {
-    var rng = random.new(11)
-    for _ in 0..300 {
-      expect_as_model(
-        model.draw_scene_with_margin(edit rng),
-        model.draw_scene_with_margin(edit rng),
-      )
-    }
-  })
-}
-
-test "all that's printed agrees with trying every frame, with greatest widths" {
-  with_tool(() => {
-    var rng = random.new(16)
-    for _ in 0..300 {
-      expect_as_model(
-        model.draw_scene_with_max_width(edit rng),
-        model.draw_scene_with_max_width(edit rng),
-      )
+    for pair in draw_scenes(kind, seed, count: 2 * requests).chunks(2) {
+      expect_as_model(pair[0], pair[1])
     }
   })
 }
