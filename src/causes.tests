@@ -92,7 +92,8 @@ test "in an image that's too small, a subject is only blamed if it adds to the p
   if width > 101 { expect blamed == some([ann]) } else { expect blamed is none }
 }
 
-fn expect_fair_blame(drawn: Scene) {
+// The blamed marks are those of separate conflicts, and the model agrees that each is one.
+fn expect_true_conflicts(drawn: Scene) {
   scene = drawn.in_force()
   job = Job(scene.photo(), scene.shape())
   marks = job.photo.marks
@@ -116,9 +117,9 @@ fn is_same_set(a: [Mark], b: [Mark]) -> Bool {
   a.size == b.size and a.all(mark => b.has(mark)) and not a.is_empty()
 }
 
-test "blame agrees with trying every frame" (scene: Scene) { expect_fair_blame(scene) }
+test "blame agrees with trying every frame" (scene: Scene) { expect_true_conflicts(scene) }
 
 test "blame agrees with trying every frame, on drawn scenes" {
   (kind, seed) = each<(SceneKind, Int)>((:plain, 2), (:with_margin, 9), (:with_max_width, 14))
-  for scene in draw_scenes(kind, seed, count: 1000) { expect_fair_blame(scene) }
+  for scene in draw_scenes(kind, seed, count: 1000) { expect_true_conflicts(scene) }
 }

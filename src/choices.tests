@@ -26,7 +26,7 @@ test "those who force padding are named, and not a required subject between them
   expect choice.padding is some(padding) and padding.forced_by == ["Ann", "Cy"]
 }
 
-test "a greatest width is raised just when no crop within it is allowed" {
+test "max_width is raised just when no crop within it is allowed" {
   square = Shape { ratio: Ratio(1, 1) }
   ann = Mark { name: "Ann", kind: :required, rect: Rect.at(100, 100, 50, 50) }
   wall = Mark { name: "wall", kind: :optional, rect: Rect.at(0, 0, 400, 300) }
@@ -49,7 +49,7 @@ test "a greatest width is raised just when no crop within it is allowed" {
     == Choice { ..within, over_max_width: excess }
 }
 
-test "a crop is padded sooner than pass its greatest width, and those who force that are named" {
+test "a crop is padded sooner than pass max_width, and those who force that are named" {
   marks: List<Mark> = [
     Mark { name: "Ann", kind: :required, rect: Rect.at(0, 0, 20, 50) },
     Mark { name: "bus", kind: :optional, rect: Rect.at(30, 0, 60, 100) },
@@ -62,7 +62,7 @@ test "a crop is padded sooner than pass its greatest width, and those who force 
   expect choice.padding is some(padding) and padding.forced_by == ["Ann", "bus"]
 }
 
-fn expect_fair_blame(scene: Scene, names: [Text]) {
+fn expect_fair_forced_by(scene: Scene, names: [Text]) {
   marks = scene.photo().marks
   expect names.is_empty() == not scene.forces_padding(marks)
 
@@ -73,7 +73,7 @@ fn expect_fair_blame(scene: Scene, names: [Text]) {
     == scene.forces_padding(marks.filter(mark => mark.kind is :required))
 }
 
-fn expect_whole_blame(scene: Scene, padding: Padding) {
+fn expect_fair_worsened_by(scene: Scene, padding: Padding) {
   Padding { forced_by, worsened_by, .. } = padding
   named = scene.photo().marks.filter(mark => forced_by.has(mark.name) or worsened_by.has(mark.name))
   expect scene.needs_all_padding(named)
@@ -96,8 +96,8 @@ fn expect_as_model(drawn: Scene) {
   expect (choice.padding is not none) == (best.padding > 0)
   expect (choice.padding?.too_small == true) == scene.is_too_small()
   if choice.padding is some(padding) {
-    expect_fair_blame(scene, padding.forced_by)
-    expect_whole_blame(scene, padding)
+    expect_fair_forced_by(scene, padding.forced_by)
+    expect_fair_worsened_by(scene, padding)
   }
 }
 

@@ -37,13 +37,13 @@ test "a shape is read" {
 
 fn square_with(fields: Str) -> Text { with_shapes(`{"name": "a", "ratio": "1:1", ` + fields + "}") }
 
-test "the greatest width may equal the least, and may be more than the image's" {
+test "max_width may equal min_width, and may be more than the image's" {
   widest = each(9, 41, 1_000_000)
   request = parse(square_with(`"min_width": 9, "max_width": ` + "{widest}"))
   expect request.shapes[0].shape.max_width == widest
 }
 
-test "the greatest width is a whole number in range, and isn't below the least" {
+test "max_width is a whole number in range, and isn't below min_width" {
   expect mistake_in(square_with(`"max_width": ` + each("0", "-1", "1000001")))
     == "shapes[0].max_width: must be 1 to 1000000"
   expect mistake_in(square_with(`"max_width": ` + each("1.5", "null")))

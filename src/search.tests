@@ -28,7 +28,7 @@ test "the crop slides to keep an optional subject, and the heavier of two" {
   expect frame_for(square, [ann, mark(:optional, cat, 6), dog]) == Rect.at(10, 0, 300, 300)
 }
 
-test "the crop shrinks to lose a blemish, but not below the least width" {
+test "the crop shrinks to lose a blemish, but not below min_width" {
   marks: List<Mark> = [mark(:blemish, Rect.at(190, 140, 30, 20))]
   expect frame_for(square, marks) == Rect.at(0, 55, 190, 190)
   expect frame_for(Shape { ..square, min_width: 191 }, marks) == Rect.at(50, 0, 300, 300)
@@ -49,7 +49,7 @@ test "the caption moves into padding sooner than cover a subject" {
   expect frame_for(Shape { ..square, caption_percent: 10 }, [ann]) == Rect.at(45, 16, 310, 310)
 }
 
-test "the crop is the largest exact size that's within the greatest width" {
+test "the crop is the largest exact size that's within max_width" {
   expect frame_for(Shape { ratio: Ratio(3, 1), max_width: each(198, 200) }, [])
     == Rect.at(101, 117, 198, 66)
   expect frame_for(Shape { ..square, max_width: each(300, 301, max_side) }, [])

@@ -4,7 +4,7 @@ import ../main { expect_json, expect_mistake, expect_report }
 
 with scenarios
 
-test "a greatest width gets in closer, for just its own shape" {
+test "max_width gets in closer, for just its own shape" {
   input = `
     {"width": 1200, "height": 900,
      "marks": [
@@ -25,7 +25,7 @@ test "a greatest width gets in closer, for just its own shape" {
   expect_report(input, expected)
 }
 
-test "a crop is narrower than its greatest width if the proportions need that" {
+test "a crop is narrower than max_width if the proportions need that" {
   input = `
     {"width": 1200, "height": 900,
      "marks": [
@@ -102,7 +102,7 @@ test "getting closer may cost margin that was only wished for" {
   expect_report(input, expected)
 }
 
-test "the greatest width may be the least, or more than the image's" {
+test "max_width may equal min_width, or be more than the image's" {
   input = `
     {"width": 1200, "height": 900,
      "shapes": [
@@ -118,7 +118,7 @@ test "the greatest width may be the least, or more than the image's" {
   expect_json(input, expected)
 }
 
-test "a crop still shrinks below its greatest width to lose a blemish" {
+test "a crop still shrinks below max_width to lose a blemish" {
   input = `
     {"width": 1200, "height": 900,
      "marks": [
@@ -143,7 +143,7 @@ test "a crop still shrinks below its greatest width to lose a blemish" {
   expect_report(input, expected)
 }
 
-test "a required subject is kept whole, sooner than keep to the greatest width" {
+test "a required subject is kept whole, sooner than keep to max_width" {
   input = `
     {"width": 1200, "height": 900,
      "marks": [
@@ -164,7 +164,7 @@ test "a required subject is kept whole, sooner than keep to the greatest width" 
   expect_report(input, expected)
 }
 
-test "a greatest width that's a pixel too small is passed by a pixel" {
+test "a max_width that's a pixel too small is passed by a pixel" {
   input = `
     {"width": 1200, "height": 900,
      "marks": [
@@ -187,7 +187,7 @@ test "a greatest width that's a pixel too small is passed by a pixel" {
   expect_report(input, expected)
 }
 
-test "--json says how far the narrowest exact size is over the greatest width" {
+test "--json says how far the narrowest exact size is over max_width" {
   input = `
     {"width": 1200, "height": 900,
      "shapes": [
@@ -203,7 +203,7 @@ test "--json says how far the narrowest exact size is over the greatest width" {
   expect_json(input, expected)
 }
 
-test "a greatest width is raised sooner than slice a subject or lose its margin" {
+test "max_width is raised sooner than slice a subject or lose its margin" {
   input = `
     {"width": 1200, "height": 900,
      "marks": [
@@ -251,7 +251,7 @@ test "padding and blame go by the raised limit" {
   expect_report(input, expected)
 }
 
-test "a greatest width is raised only to the narrowest crop, even if it's padded" {
+test "max_width is raised only to the narrowest crop, even if it's padded" {
   input = `
     {"width": 1200, "height": 900,
      "marks": [
@@ -281,7 +281,7 @@ test "a greatest width is raised only to the narrowest crop, even if it's padded
   expect_report(input, expected)
 }
 
-test "a greatest width below the least, or out of range, is a mistake in the input" {
+test "a max_width below min_width, or out of range, is a mistake in the input" {
   below = `
     {"width": 1200, "height": 900,
      "shapes": [
