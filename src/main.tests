@@ -68,6 +68,36 @@ test "the picnic is cropped to the three usual shapes" {
   })
 }
 
+test "an upload is read from its file, and each shape keeps its subjects" {
+  input = `
+    {"width": 1200, "height": 900,
+     "marks": [
+       {"name": "Ann", "kind": "required", "x": 450, "y": 250, "width": 160, "height": 240},
+       {"name": "dog", "kind": "optional", "x": 700, "y": 380, "width": 150, "height": 110,
+        "weight": 3},
+       {"name": "bin", "kind": "blemish", "x": 1080, "y": 600, "width": 120, "height": 300,
+        "weight": 2}]}
+    `
+  expected = """
+    square: 900x900 at (80, 0), score 3
+      caption: 900x135 at (80, 765)
+      kept: Ann, dog
+
+    banner: 1200x400 at (0, 200), score 3
+      caption: 1200x60 at (0, 540)
+      kept: Ann, dog
+
+    card: 600x900 at (250, 0), score 3
+      caption: 600x135 at (250, 765)
+      kept: Ann, dog
+
+    """
+  with_tool(() => {
+    scenarios.write_file("upload.json", input)
+    expect run_command("upload.json") == CommandResult { stdout: expected }
+  })
+}
+
 test "--json prints one line for a program to read" {
   expected = `{"crops":[{"shape":"banner","crop":{"x":0,"y":0,"width":30,"height":10},`
     + `"score":-2,"kept":["Ann"],"left_out":[],"blemishes":["bin"]},`
@@ -76,6 +106,21 @@ test "--json prints one line for a program to read" {
     + `"score":-2,"kept":["Ann"],"left_out":[],"blemishes":["bin"],`
     + `"padding":{"left":0,"top":2,"right":0,"bottom":0,"forced_by":["Ann"]}}]}`
   expect_json(crowded, expected)
+}
+
+test "--json gives names back exactly" {
+  input = `
+    {"width": 1200, "height": 900,
+     "marks": [
+       {"name": "Ann, Bob", "kind": "required", "x": 100, "y": 300, "width": 200, "height": 200,
+        "weight": 0},
+       {"name": "Zo\u00eb\t\"Z\"", "kind": "optional", "x": 900, "y": 350, "width": 100,
+        "height": 100, "weight": 0}],
+     "shapes": [{"name": "wide", "ratio": "32:18", "caption_percent": 0}]}
+    `
+  expected = `{"crops":[{"shape":"wide","crop":{"x":0,"y":112,"width":1200,"height":675},`
+    + `"score":0,"kept":["Ann, Bob","Zoë\t\"Z\""],"left_out":[],"blemishes":[]}]}`
+  expect run_tool("--json -", input) == CommandResult { stdout: "{expected}\n" }
 }
 
 test "a name can't control the terminal" {
@@ -90,6 +135,25 @@ test "a tight subject's name can't control the terminal" {
   expect run_tool("", input).stdout.contains("  margin: 0%\n  tight: A\u{fffd}\n")
 }
 
+test "the name of a subject who forces padding can't control the terminal" {
+  input = `
+    {"width": 600, "height": 400,
+     "marks": [
+       {"name": "bus\u001b[2J", "kind": "required", "x": 20, "y": 40, "width": 450, "height": 80},
+       {"name": "kite", "kind": "optional", "x": 300, "y": 5, "width": 20, "height": 20},
+       {"name": "tram", "kind": "required", "x": 20, "y": 200, "width": 450, "height": 80}],
+     "shapes": [{"name": "square", "ratio": "1:1", "caption_percent": 0}]}
+    `
+  expected = """
+    square: 450x450 at (20, -50), score 1
+      padding: left 0, top 50, right 0, bottom 0
+      forced by: bus\u{fffd}[2J, tram
+      kept: bus\u{fffd}[2J, kite, tram
+
+    """
+  expect_report(input, expected)
+}
+
 test "the name of a subject who worsens the padding can't control the terminal" {
   input = `
     {"width": 30, "height": 10,
@@ -98,6 +162,21 @@ test "the name of a subject who worsens the padding can't control the terminal" 
        {"name": "bus\u001b", "kind": "optional", "x": 0, "y": 0, "width": 30, "height": 5}]}
     `
   expect run_tool("", input).stdout.contains("  worsened by: bus\u{fffd}\n")
+}
+
+test "a mark that's a pixel outside the image is a mistake in the input" {
+  input = `
+    {"width": 1200, "height": 900,
+     "marks": [
+       {"name": "Ann", "kind": "required", "x": 1100, "y": 800, "width": 100, "height": 100},
+       {"name": "dog", "kind": "optional", "x": 1101, "y": 0, "width": 100, "height": 100}]}
+    `
+  expect_mistake(input, "marks[1]: reaches outside the image")
+}
+
+test "a file that's missing is named" {
+  stderr = "safecrop: \"missing.json\": no such file or folder\n"
+  expect run_tool("missing.json", "") == CommandResult { exit_code: 2, stderr }
 }
 
 test "each kind of mistake has its exit code" {

@@ -281,6 +281,25 @@ test "max_width is raised only to the narrowest crop, even if it's padded" {
   expect_report(input, expected)
 }
 
+test "max_width is raised beyond the greatest that can be asked for" {
+  input = `
+    {"width": 1000000, "height": 1000000,
+     "marks": [
+       {"name": "mural", "kind": "required", "x": 0, "y": 0, "width": 1000000, "height": 1000000}],
+     "shapes": [{"name": "square", "ratio": "1:1", "caption_percent": 50, "max_width": 1000000}]}
+    `
+  expected = """
+    square: 2000000x2000000 at (-500000, 0), score 0
+      over max_width by 1000000
+      padding: left 500000, top 0, right 500000, bottom 1000000
+      forced by: mural
+      caption: 2000000x1000000 at (-500000, 1000000)
+      kept: mural
+
+    """
+  expect_report(input, expected)
+}
+
 test "a max_width below min_width, or out of range, is a mistake in the input" {
   below = `
     {"width": 1200, "height": 900,

@@ -16,6 +16,60 @@ test "an image that's too small is padded, and nobody is blamed" {
   expect_report(input, expected)
 }
 
+test "a crop shrinks to avoid padding at any cost in score, but not below min_width" {
+  input = `
+    {"width": 1200, "height": 900,
+     "marks": [
+       {"name": "painting", "kind": "optional", "x": 20, "y": 20, "width": 1160, "height": 880,
+        "weight": 1000000}],
+     "shapes": [
+       {"name": "scrap", "ratio": "1:1"},
+       {"name": "usable", "ratio": "1:1", "min_width": 300}]}
+    `
+  expected = """
+    scrap: 20x20 at (590, 0), score 0
+      caption: 20x3 at (590, 17)
+      left out: painting
+
+    usable: 1160x1160 at (20, -43), score 1000000
+      padding: left 0, top 43, right 0, bottom 217
+      forced by: painting
+      caption: 1160x174 at (20, 943)
+      kept: painting
+
+    """
+  expect_report(input, expected)
+}
+
+test "a crop shrinks to lessen padding at any cost in score, but not below min_width" {
+  input = `
+    {"width": 1200, "height": 900,
+     "marks": [
+       {"name": "Ann", "kind": "required", "x": 570, "y": 779, "width": 60, "height": 120},
+       {"name": "dog", "kind": "optional", "x": 780, "y": 600, "width": 90, "height": 90,
+        "weight": 1000000}],
+     "shapes": [
+       {"name": "small", "ratio": "1:1"},
+       {"name": "large", "ratio": "1:1", "min_width": 600}]}
+    `
+  expected = """
+    small: 160x160 at (520, 763), score 0
+      padding: left 0, top 0, right 0, bottom 23
+      forced by: Ann
+      caption: 160x24 at (520, 899)
+      kept: Ann
+      left out: dog
+
+    large: 600x600 at (300, 389), score 1000000
+      padding: left 0, top 0, right 0, bottom 89
+      forced by: Ann
+      caption: 600x90 at (300, 899)
+      kept: Ann, dog
+
+    """
+  expect_report(input, expected)
+}
+
 test "a subject that nearly fills the photo is kept, sooner than crop to a caption" {
   input = `
     {"width": 4000, "height": 3000,
