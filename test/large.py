@@ -1,5 +1,6 @@
 #!/usr/bin/env python3
 """Runs the built program on the largest image, with a crowd of marks, and checks the rules."""
+import functools
 import json
 import os
 import random
@@ -12,6 +13,12 @@ SHAPES = [
     {"name": "square", "ratio": "1:1", "caption_percent": 15},
     {"name": "banner", "ratio": "1200:628", "caption_percent": 90, "caption_edge": "top"},
     {"name": "card", "ratio": "2:3", "caption_percent": 15, "min_width": 1080},
+]
+
+# These make the largest frames that there can be.
+EXTREME_SHAPES = [
+    {"name": ratio, "ratio": ratio, "caption_percent": 90, "min_width": SIDE}
+    for ratio in ["1:1000000", "1000000:1", "999999:1000000"]
 ]
 rng = random.Random(1)
 
@@ -28,6 +35,34 @@ def scattered(kind, count, largest):
         x, y = rng.randint(0, SIDE - width), rng.randint(0, SIDE - height)
         marks.append(mark(f"{kind} {index}", kind, x, y, width, height))
     return marks
+
+
+def draw_street():
+    return scattered("optional", 500, 10_000) + scattered("blemish", 500, 10_000)
+
+
+def draw_party():
+    return scattered("required", 300, 30_000) + scattered("optional", 700, 30_000)
+
+
+@functools.cache
+def same_party():
+    """One party, for the tests that crop it in different ways."""
+    return draw_party()
+
+
+def with_margins(shapes):
+    """Gives three shapes a wish, a minimum and both."""
+    margins = [
+        {"margin_percent": 100},
+        {"min_margin_percent": 100},
+        {"min_margin_percent": 10, "margin_percent": 60},
+    ]
+    return [{**shape, **margin} for shape, margin in zip(shapes, margins, strict=True)]
+
+
+def with_max_width(shapes, widest):
+    return [{**shape, "max_width": widest} for shape in shapes]
 
 
 def pixels(area):
@@ -130,65 +165,80 @@ def check(marks, shapes=SHAPES):
     return choices
 
 
-check(scattered("optional", 500, 10_000) + scattered("blemish", 500, 10_000))
-check(scattered("required", 300, 30_000) + scattered("optional", 700, 30_000))
+def test_crowds():
+    check(draw_street())
+    check(draw_party())
 
-# Someone at the bottom edge needs the same share of padding at nearly every size.
-at_the_edge = mark("Ann", "required", 500_000, 900_000, 50_000, 100_000)
-check([at_the_edge] + scattered("optional", 100, 10_000) + scattered("blemish", 100, 10_000))
 
-# This shape is taller than the image. Those named need all of its padding, and its least share comes
-# back without those who force it.
-poster = {"name": "poster", "ratio": "1:2", "caption_percent": 15, "min_width": 600_000}
-party = scattered("required", 300, 30_000) + scattered("optional", 700, 30_000)
-[choice] = check(party, [poster])
-assert choice["padding"]["too_small"] and choice["crop"]["width"] > 600_000
-named = choice["padding"]["forced_by"] + choice["padding"].get("worsened_by", [])
-[alone] = check([m for m in party if m["name"] in named], [poster])
-assert fill(alone["crop"]) == fill(choice["crop"])
-[choice] = check([m for m in party if m["name"] not in choice["padding"]["forced_by"]], [poster])
-assert choice["padding"]["forced_by"] == [] and choice["crop"]["width"] == 600_000
+def test_subject_at_the_bottom_edge():
+    """She needs the same share of padding at nearly every size."""
+    ann = mark("Ann", "required", 500_000, 900_000, 50_000, 100_000)
+    check([ann] + scattered("optional", 100, 10_000) + scattered("blemish", 100, 10_000))
 
-# These make the largest frames that there can be.
-extremes = [
-    {"name": ratio, "ratio": ratio, "caption_percent": 90, "min_width": SIDE}
-    for ratio in ["1:1000000", "1000000:1", "999999:1000000"]
-]
-check([mark("all", "required", 0, 0, SIDE, SIDE)], extremes)
 
-# Crowds again, and the largest frames, with a wish, a minimum and both.
-margins = [
-    {"margin_percent": 100},
-    {"min_margin_percent": 100},
-    {"min_margin_percent": 10, "margin_percent": 60},
-]
-roomy = [{**shape, **margin} for shape, margin in zip(SHAPES, margins)]
-check(scattered("optional", 500, 10_000) + scattered("blemish", 500, 10_000), roomy)
-check(party, roomy)
-roomy_extremes = [{**shape, **margin} for shape, margin in zip(extremes, margins)]
-check([mark("most", "required", 1, 1, SIDE - 2, SIDE - 2)], roomy_extremes)
+def test_blame_for_a_shape_that_is_taller_than_the_image():
+    poster = {"name": "poster", "ratio": "1:2", "caption_percent": 15, "min_width": 600_000}
+    party = same_party()
+    [choice] = check(party, [poster])
+    padding = choice["padding"]
+    assert padding["too_small"] and choice["crop"]["width"] > 600_000
 
-# The heaviest crowd is centred midway between two crops, and the lightest subject tips the balance
-# by less than a float could tell.
-crowd = [
-    {**mark(f"guest {index}", "required", 500_000, 400_000, 1, 1), "weight": 1_000_000}
-    for index in range(50_000)
-]
-tall = {"name": "tall", "ratio": "1:2", "caption_percent": 15}
-for x, width, expected in [(499_999, 2, 250_000), (500_000, 1, 250_000), (500_000, 2, 250_001)]:
-    child = {**mark("child", "required", x, 400_000, width, 1), "weight": 1}
-    [choice] = check(crowd + [child], [tall])
-    assert choice["crop"] == {"x": expected, "y": 0, "width": SIDE // 2, "height": SIDE}
+    # Those who are named need all of the padding.
+    named = padding["forced_by"] + padding.get("worsened_by", [])
+    [alone] = check([m for m in party if m["name"] in named], [poster])
+    assert fill(alone["crop"]) == fill(choice["crop"])
 
-# A crowd has room for a close crop, but none that narrow holds all who are required at the party.
-close = [{**shape, "max_width": 300_000} for shape in roomy]
-street = scattered("optional", 500, 10_000) + scattered("blemish", 500, 10_000)
-assert all(choice["crop"]["width"] <= 300_000 for choice in check(street, close))
-for raised, free in zip(check(party, close), check(party, roomy), strict=True):
-    assert 300_000 < raised["crop"]["width"] <= free["crop"]["width"]
-    assert raised["crop"]["width"] < free["crop"]["width"] or raised["crop"] == free["crop"]
+    # The least share comes back without those who force it.
+    [rest] = check([m for m in party if m["name"] not in padding["forced_by"]], [poster])
+    assert rest["padding"]["forced_by"] == [] and rest["crop"]["width"] == 600_000
 
-# The largest frames again, with the greatest limit that there can be.
-widest_extremes = [{**shape, "max_width": SIDE} for shape in extremes]
-choices = check([mark("all", "required", 0, 0, SIDE, SIDE)], widest_extremes)
-assert [choice["crop"]["width"] for choice in choices] == [SIDE, 10 * SIDE * SIDE, 9_999_990]
+
+def test_largest_frames():
+    check([mark("all", "required", 0, 0, SIDE, SIDE)], EXTREME_SHAPES)
+
+
+def test_crowds_with_margins():
+    check(draw_street(), with_margins(SHAPES))
+    check(same_party(), with_margins(SHAPES))
+
+
+def test_largest_frames_with_margins():
+    check([mark("most", "required", 1, 1, SIDE - 2, SIDE - 2)], with_margins(EXTREME_SHAPES))
+
+
+def test_lightest_subject_tips_the_heaviest_crowd():
+    """The crowd is centred midway between two crops, and moves by less than a float could tell."""
+    crowd = [
+        {**mark(f"guest {index}", "required", 500_000, 400_000, 1, 1), "weight": 1_000_000}
+        for index in range(50_000)
+    ]
+    tall = {"name": "tall", "ratio": "1:2", "caption_percent": 15}
+    for x, width, expected in [(499_999, 2, 250_000), (500_000, 1, 250_000), (500_000, 2, 250_001)]:
+        child = {**mark("child", "required", x, 400_000, width, 1), "weight": 1}
+        [choice] = check(crowd + [child], [tall])
+        assert choice["crop"] == {"x": expected, "y": 0, "width": SIDE // 2, "height": SIDE}
+
+
+def test_crowd_with_room_for_a_close_crop():
+    close = with_max_width(with_margins(SHAPES), 300_000)
+    assert all(choice["crop"]["width"] <= 300_000 for choice in check(draw_street(), close))
+
+
+def test_crowd_that_raises_max_width():
+    roomy = with_margins(SHAPES)
+    close = with_max_width(roomy, 300_000)
+    for raised, free in zip(check(same_party(), close), check(same_party(), roomy), strict=True):
+        assert 300_000 < raised["crop"]["width"] <= free["crop"]["width"]
+        assert raised["crop"]["width"] < free["crop"]["width"] or raised["crop"] == free["crop"]
+
+
+def test_largest_frames_with_the_largest_max_width():
+    shapes = with_max_width(EXTREME_SHAPES, SIDE)
+    choices = check([mark("all", "required", 0, 0, SIDE, SIDE)], shapes)
+    assert [choice["crop"]["width"] for choice in choices] == [SIDE, 10 * SIDE * SIDE, 9_999_990]
+
+
+# Runs each test above, in order. They all draw from one generator.
+for name, test in list(globals().items()):
+    if name.startswith("test_"):
+        test()

@@ -76,6 +76,26 @@ def draw_shape():
     }
 
 
+def draw_any_image():
+    """A width, a height and a shape."""
+    return draw_length(LARGEST), draw_length(LARGEST), draw_shape()
+
+
+def draw_huge_image():
+    """The same for a huge image and a plain ratio, which leave the most sizes to choose from."""
+    width, height = rng.randint(LARGEST // 2, LARGEST), rng.randint(LARGEST // 2, LARGEST)
+    shape = {**draw_shape(), "ratio": rng.choice(["1:1", "3:1", "2:3"]), "min_width": 1}
+    return width, height, shape
+
+
+def subjects(rects):
+    """The first is required, and the rest are optional."""
+    return [
+        dict(name=f"{index}", kind="optional" if index else "required", x=x, y=y, width=w, height=h)
+        for index, (x, y, w, h) in enumerate(rects)
+    ]
+
+
 def draw_by_the_caption():
     """Small subjects that push a caption into padding, by much the same share at every size."""
     edge = rng.choice(["top", "bottom"])
@@ -91,6 +111,15 @@ def draw_by_the_caption():
         "caption_percent": rng.choice([50, rng.randint(1, 90)]),
         "caption_edge": edge,
     }
+
+
+def costs(choice):
+    crop = choice["crop"]
+    padding = choice.get("padding", {})
+    columns = crop["width"] - padding.get("left", 0) - padding.get("right", 0)
+    rows = crop["height"] - padding.get("top", 0) - padding.get("bottom", 0)
+    blame = padding.get("forced_by"), padding.get("worsened_by")
+    return columns * rows, choice["score"], crop["width"], blame
 
 
 def check_margins(width, height, shape):
@@ -124,66 +153,61 @@ def check_max_width(width, height, shape):
             assert close == check(width, height, marks, {**shape, "max_width": close_width}), case
 
 
-def subjects(rects):
-    """The first is required, and the rest are optional."""
-    return [
-        dict(name=f"{index}", kind="optional" if index else "required", x=x, y=y, width=w, height=h)
-        for index, (x, y, w, h) in enumerate(rects)
-    ]
+def test_subjects_that_only_just_force_padding():
+    ann = dict(name="Ann", kind="required", x=690001, y=400000, width=10000, height=10000)
+    tower = dict(name="tower", kind="optional", x=700000, y=0, width=100000, height=550000)
+    square = check(800000, 600000, [ann, tower], {"name": "square", "ratio": "1:1"})
+    assert square["padding"]["forced_by"] == ["Ann", "tower"]
 
 
-def costs(choice):
-    crop = choice["crop"]
-    padding = choice.get("padding", {})
-    columns = crop["width"] - padding.get("left", 0) - padding.get("right", 0)
-    rows = crop["height"] - padding.get("top", 0) - padding.get("bottom", 0)
-    blame = padding.get("forced_by"), padding.get("worsened_by")
-    return columns * rows, choice["score"], crop["width"], blame
+def test_known_subjects_by_the_caption():
+    """These rectangles are in hundredths of the image."""
+    tall = {"name": "tall", "ratio": "1:2", "caption_percent": 50}
+    for rects in [
+        [(19, 95, 3, 3), (98, 99, 1, 1), (1, 95, 1, 1)],
+        [(24, 89, 17, 7), (99, 99, 1, 1), (42, 91, 1, 1), (12, 89, 1, 1),
+         (9, 81, 3, 7), (3, 82, 4, 8), (77, 92, 1, 1), (71, 92, 1, 7)],
+    ]:
+        marks = subjects([[number * LARGEST // 100 for number in rect] for rect in rects])
+        assert check(LARGEST, LARGEST, marks, tall)["padding"]["forced_by"] == ["0"]
 
 
-ann = {"name": "Ann", "kind": "required", "x": 690001, "y": 400000, "width": 10000, "height": 10000}
-tower = {"name": "tower", "kind": "optional", "x": 700000, "y": 0, "width": 100000, "height": 550000}
-square = check(800000, 600000, [ann, tower], {"name": "square", "ratio": "1:1"})
-assert square["padding"]["forced_by"] == ["Ann", "tower"]
+def test_images_of_any_size():
+    for _ in range(5000):
+        width, height = draw_length(LARGEST), draw_length(LARGEST)
+        check(width, height, list(draw_marks(width, height)), draw_shape())
 
-# Small subjects beside the caption's edge, in hundredths of the image.
-for rects in [
-    [(19, 95, 3, 3), (98, 99, 1, 1), (1, 95, 1, 1)],
-    [(24, 89, 17, 7), (99, 99, 1, 1), (42, 91, 1, 1), (12, 89, 1, 1),
-     (9, 81, 3, 7), (3, 82, 4, 8), (77, 92, 1, 1), (71, 92, 1, 7)],
-]:
-    marks = subjects([[number * LARGEST // 100 for number in rect] for rect in rects])
-    tall = check(LARGEST, LARGEST, marks, {"name": "tall", "ratio": "1:2", "caption_percent": 50})
-    assert tall["padding"]["forced_by"] == ["0"]
 
-for _ in range(5000):
-    width, height = draw_length(LARGEST), draw_length(LARGEST)
-    check(width, height, list(draw_marks(width, height)), draw_shape())
+def test_huge_images():
+    for _ in range(5000):
+        width, height, shape = draw_huge_image()
+        check(width, height, list(draw_marks(width, height)), shape)
 
-# A huge image and a plain ratio leave the most sizes to choose from.
-for _ in range(5000):
-    width, height = rng.randint(LARGEST // 2, LARGEST), rng.randint(LARGEST // 2, LARGEST)
-    shape = {**draw_shape(), "ratio": rng.choice(["1:1", "3:1", "2:3"]), "min_width": 1}
-    check(width, height, list(draw_marks(width, height)), shape)
 
-# The same two kinds of request, with margins.
-for _ in range(1500):
-    check_margins(draw_length(LARGEST), draw_length(LARGEST), draw_shape())
-    width, height = rng.randint(LARGEST // 2, LARGEST), rng.randint(LARGEST // 2, LARGEST)
-    shape = {**draw_shape(), "ratio": rng.choice(["1:1", "3:1", "2:3"]), "min_width": 1}
-    check_margins(width, height, shape)
+def test_margins():
+    for _ in range(1500):
+        check_margins(*draw_any_image())
+        check_margins(*draw_huge_image())
 
-# And with a greatest width.
-for _ in range(750):
-    check_max_width(draw_length(LARGEST), draw_length(LARGEST), draw_shape())
-    width, height = rng.randint(LARGEST // 2, LARGEST), rng.randint(LARGEST // 2, LARGEST)
-    shape = {**draw_shape(), "ratio": rng.choice(["1:1", "3:1", "2:3"]), "min_width": 1}
-    check_max_width(width, height, shape)
 
-for _ in range(5000):
-    check(LARGEST, LARGEST, *draw_by_the_caption())
+def test_max_width():
+    for _ in range(750):
+        check_max_width(*draw_any_image())
+        check_max_width(*draw_huge_image())
 
-# A limit that nearly always has to be raised.
-for _ in range(1000):
-    marks, shape = draw_by_the_caption()
-    check(LARGEST, LARGEST, marks, {**shape, "max_width": 1})
+
+def test_drawn_subjects_by_the_caption():
+    for _ in range(5000):
+        check(LARGEST, LARGEST, *draw_by_the_caption())
+
+
+def test_max_width_that_nearly_always_has_to_be_raised():
+    for _ in range(1000):
+        marks, shape = draw_by_the_caption()
+        check(LARGEST, LARGEST, marks, {**shape, "max_width": 1})
+
+
+# Runs each test above, in order. They all draw from one generator.
+for name, test in list(globals().items()):
+    if name.startswith("test_"):
+        test()
