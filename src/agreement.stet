@@ -1,16 +1,16 @@
 // Proofs that the rules which the search goes by mean just what promises.stet says.
 import ./geometry { Rect }
 import ./margins { Margin, MarginPercent }
-import ./photos { Mark, Photo, centre_of, is_in_image }
+import ./photos { Mark, Photo, is_in_image }
 import ./promises {
   Frame, forces_padding, has_extra_padding, has_margin, has_shape, has_smaller_share_of_padding,
-  is_allowed, is_best, is_better, is_inside, is_kept, is_left_out, is_tight, is_unharmed,
-  is_visible_blemish, margin_of, names_of, needs_all_padding, needs_padding, off_centre,
-  padding_pixels, points_for, is_within_max_width, score_of, shape_in_force, shows_image, would_do,
+  is_allowed, is_best, is_better, is_inside, is_kept, is_left_out, is_tight, is_visible_blemish,
+  is_within_max_width, margin_of, names_of, needs_all_padding, needs_padding, off_centre,
+  padding_pixels, score_of, shape_in_force, shows_image, would_do,
 }
 import ./rules {
-  Fill, Job, fill_has_limits, gives_room, harms, is_ahead_of, is_fuller, keeps, none_is_fuller,
-  outranks, shows, ties_are_level, worth,
+  Fill, Job, gives_room, is_ahead_of, is_fuller, keeps, none_is_fuller, outranks, shows,
+  ties_are_level,
 }
 import ./search { whole_image }
 import ./shapes { Placement, Shape, max_scale, only_multiples_match }

@@ -1,10 +1,16 @@
-// The answer for one shape, as it's reported.
-import json { Json }
+// Chooses the answer for one shape. The claims here are what README.md says is proved of it.
+part proofs/choices
+
 import ./agreement {
   allowed_agrees, best_agrees, best_decides_padding, best_frames_are_level, fill_agrees,
-  forcing_agrees, frame_at, has_fill, limit_is_kept_if_possible, limited_best_agrees,
-  measures_ignore_max_width, lists_agree, scores_agree, tight_lists_agree, too_small_agrees,
+  forcing_agrees, frame_at, has_fill, limit_is_kept_if_possible, limited_best_agrees, lists_agree,
+  measures_ignore_max_width, scores_agree, tight_lists_agree, too_small_agrees,
 }
+import ./answer_promises {
+  blame_in, has_caption_strip, has_exact_padding, is_all_outside, is_all_visible, is_described,
+  is_partly_visible, marks_named, tight_names,
+}
+import ./answers { Area, Choice, Padding, Room }
 import ./causes { cause_of_padding, worsening_subjects }
 import ./geometry { Rect }
 import ./limits { with_raised_limit }
@@ -12,47 +18,12 @@ import ./margins { Margin, MarginPercent }
 import ./photos { Mark, Photo }
 import ./promises {
   Frame, allows_none_narrower, forces_padding, has_extra_padding, has_margin, is_allowed, is_best,
-  is_cause, is_fair_blame, is_kept, is_left_out, is_tight, is_visible_blemish, is_whole_blame,
-  is_within_max_width, margin_of, names_of, needs_all_padding, needs_padding, padding_pixels,
-  required_of, score_of, shape_in_force,
+  is_fair_blame, is_whole_blame, is_within_max_width, margin_of, names_of, needs_all_padding,
+  needs_padding, padding_pixels, required_of, shape_in_force,
 }
 import ./rules { Fill, Job, gives_room, keeps, shows }
 import ./shapes { Placement, Shape }
 import ./wishes { is_roomiest, roomiest_crop }
-
-pub data Choice {
-  shape: Text,
-  crop: Area,
-  caption: Area?,
-  score: Int,
-  kept: List<Text>,
-  left_out: List<Text>,
-  blemishes: List<Text>,
-  padding: Padding?,
-  margin: Room?,
-  over_max_width: Int?,
-}
-
-pub Choice is Json
-
-// These are the unpadded image's coordinates, so x and y are negative in padding.
-pub data Area { x: Int, y: Int, width: Int, height: Int }
-
-// The pixels to add on each side of the image, and why. Both reasons may apply.
-pub data Padding {
-  left: Int,
-  top: Int,
-  right: Int,
-  bottom: Int,
-  forced_by: List<Text>,         // These make its share greater than the image's size alone would.
-  worsened_by: List<Text> = [],  // Together with those, these need all of it.
-  too_small: Bool = false,       // The image would need padding with no marks at all.
-}
-
-pub Padding is Json { omits_defaults = true }
-
-// Every kept subject has a margin of `percent`. The tight ones have less than was wished for.
-pub data Room { percent: Int, tight: List<Text> }
 
 // `wish` is the margin to give if it costs nothing.
 pub fn choose(photo: Photo, name: Str, shape: Shape, wish: MarginPercent) -> Choice {
@@ -109,7 +80,7 @@ pub fn choose(photo: Photo, name: Str, shape: Shape, wish: MarginPercent) -> Cho
   // Those who are named need all of this crop's padding by themselves, and nobody is said to worsen
   // it needlessly.
   claim if result.padding is some(padding) {
-    needs_all_padding(photo, in_force, padding.named_in(photo), result.crop.frame())
+    needs_all_padding(photo, in_force, marks_named(padding, photo), result.crop.frame())
   }
 
   claim if result.padding is some(padding) {
@@ -122,7 +93,7 @@ pub fn choose(photo: Photo, name: Str, shape: Shape, wish: MarginPercent) -> Cho
     has_fill(photo, result.crop.frame(), fill)
       and Job(photo, in_force).allows_none_fuller(fill)
       and if result.padding is not none {
-        result.blamed() == names_to_blame(Job(photo, in_force), fill)
+        blame_in(result) == names_to_blame(Job(photo, in_force), fill)
       }
   }
 
@@ -203,7 +174,7 @@ pub proof fn wishing_is_free(photo: Photo, name: Str, shape: Shape, wish: Margin
   claim padding_pixels(photo, wished.crop.frame()) == padding_pixels(photo, plain.crop.frame())
   claim wished.score == plain.score
   claim wished.crop.width == plain.crop.width and wished.crop.height == plain.crop.height
-  claim wished.blamed() == plain.blamed()
+  claim blame_in(wished) == blame_in(plain)
 
   best_frames_are_level(
     photo,
@@ -252,7 +223,7 @@ fn describe(
   claim (result.padding is not none) == job.is_padded(at)
   claim is_described(result, job.photo.marks, job.shape)
   claim if result.padding is some(padding) {
-    result.blamed() == names_to_blame(job, job.fill(at))
+    blame_in(result) == names_to_blame(job, job.fill(at))
       and is_whole_blame(
         job.photo,
         job.shape,
@@ -348,82 +319,4 @@ fn names_to_blame(job: Job, fill: Fill) -> (List<Text>, List<Text>) {
   proof forcing_agrees(job, required_of(blamed))
   others = worsening_subjects(job, blamed, fill)
   (blamed.map(mark => mark.name), others.map(mark => mark.name))
-}
-
-spec fn Area.frame(self) -> Frame { Frame { x: @x, y: @y, width: @width, height: @height } }
-
-spec fn Choice.blamed(self) -> (List<Text>, List<Text>) {
-  if @padding is some(padding) { (padding.forced_by, padding.worsened_by) } else { ([], []) }
-}
-
-spec fn Padding.named_in(self, photo: Photo) -> [Mark] {
-  photo.marks.filter(mark => @forced_by.has(mark.name) or @worsened_by.has(mark.name))
-}
-
-proof fn names_find_the_blamed(photo: Photo, shape: Shape, frame: Frame, padding: Padding) {
-  require is_whole_blame(photo, shape, frame, padding.forced_by, padding.worsened_by)
-
-  claim needs_all_padding(photo, shape, padding.named_in(photo), frame)
-}
-
-// The score and the lists of names are those of the crop. Names are in the order of the input.
-spec fn is_described(choice: Choice, marks: [Mark], shape: Shape) -> Bool {
-  frame = choice.crop.frame()
-  choice.score == score_of(marks, shape, frame)
-    and choice.kept == names_of(marks.filter(mark => is_kept(shape, frame, mark)))
-    and choice.left_out == names_of(marks.filter(mark => is_left_out(frame, mark)))
-    and choice.blemishes == names_of(marks.filter(mark => is_visible_blemish(frame, mark)))
-}
-
-spec fn tight_names(photo: Photo, shape: Shape, frame: Frame, wish: Int) -> [Text] {
-  names_of(photo.marks.filter(mark => is_tight(photo, shape, frame, mark, wish)))
-}
-
-spec fn Area.has_pixel(self, x: Int, y: Int) -> Bool {
-  @x <= x < @x + @width and @y <= y < @y + @height
-}
-
-spec fn is_visible(choice: Choice, x: Int, y: Int) -> Bool {
-  choice.crop.has_pixel(x, y) and not (choice.caption is some(strip) and strip.has_pixel(x, y))
-}
-
-spec fn is_all_visible(choice: Choice, rect: Rect) -> Bool {
-  every x in rect.left..rect.right, y in rect.top..rect.bottom { is_visible(choice, x, y) }
-}
-
-spec fn is_partly_visible(choice: Choice, rect: Rect) -> Bool {
-  any x in rect.left..rect.right, y in rect.top..rect.bottom { is_visible(choice, x, y) }
-}
-
-proof fn clear_part_is_visible(choice: Choice, shape: Shape, rect: Rect) {
-  spec clear = choice.crop.frame().clear_part(shape)
-
-  require has_caption_strip(choice, shape), clear.has_some_of(rect)
-
-  claim is_partly_visible(choice, rect)
-}
-
-spec fn is_all_outside(choice: Choice, rect: Rect) -> Bool {
-  every x in rect.left..rect.right, y in rect.top..rect.bottom { not choice.crop.has_pixel(x, y) }
-}
-
-spec fn has_caption_strip(choice: Choice, shape: Shape) -> Bool {
-  crop = choice.crop
-  strip = choice.caption else return shape.caption_percent == 0
-  shape.caption_percent > 0
-    and strip.x == crop.x
-    and strip.width == crop.width
-    and 0 <= 100 * strip.height - shape.caption_percent * crop.height < 100
-    and strip.y
-      == if shape.caption_edge is :top { crop.y } else { crop.y + crop.height - strip.height }
-}
-
-spec fn has_exact_padding(choice: Choice, photo: Photo) -> Bool {
-  Area { x, y, width, height } = choice.crop
-  beyond = [-x, -y, x + width - photo.width, y + height - photo.height]
-  padding = choice.padding else return beyond.all(pixels => pixels <= 0)
-  padding.left == max(beyond[0], 0)
-    and padding.top == max(beyond[1], 0)
-    and padding.right == max(beyond[2], 0)
-    and padding.bottom == max(beyond[3], 0)
 }

@@ -1,7 +1,7 @@
 // Writes the choices out, for a person or for a program.
 import json { Json }
 import printf
-import ./choices { Area, Choice, Padding }
+import ./answers { Area, Choice, Padding }
 
 data Report { crops: List<Choice> }
 
