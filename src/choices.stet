@@ -2,9 +2,9 @@
 part proofs/choices
 
 import ./agreement {
-  allowed_agrees, best_agrees, best_decides_padding, best_frames_are_level, fill_agrees,
-  forcing_agrees, frame_at, has_fill, limit_is_kept_if_possible, limited_best_agrees, lists_agree,
-  measures_ignore_max_width, scores_agree, tight_lists_agree, too_small_agrees,
+  best_agrees, best_decides_padding, best_frames_are_level, fill_agrees, forcing_agrees, frame_at,
+  has_fill, limit_is_kept_if_possible, limited_best_agrees, lists_agree, measures_ignore_max_width,
+  scores_agree, tight_lists_agree, too_small_agrees,
 }
 import ./answer_promises {
   blame_in, has_caption_strip, has_exact_padding, is_all_outside, is_all_visible, is_described,
@@ -13,7 +13,7 @@ import ./answer_promises {
 import ./answers { Area, Choice, Padding, Room }
 import ./causes { cause_of_padding, worsening_subjects }
 import ./geometry { Rect }
-import ./limits { with_raised_limit }
+import ./limits { CropInForce, crop_in_force, excess_width }
 import ./margins { Margin, MarginPercent }
 import ./photos { Mark, Photo }
 import ./promises {
@@ -23,7 +23,6 @@ import ./promises {
 }
 import ./rules { Fill, Job, gives_room, keeps, shows }
 import ./shapes { Placement, Shape }
-import ./wishes { is_roomiest, roomiest_crop }
 
 // `wish` is the margin to give if it costs nothing.
 pub fn choose(photo: Photo, name: Str, shape: Shape, wish: MarginPercent) -> Choice {
@@ -116,7 +115,7 @@ pub fn choose(photo: Photo, name: Str, shape: Shape, wish: MarginPercent) -> Cho
   claim terminates
   claim never panics except ["deep recursion", narrowed]
 
-  (job, at, margin) = crop_in_force(photo, shape, wish)
+  CropInForce { job, at, margin } = crop_in_force(photo, shape, wish)
   proof best_agrees(job, wish, at, margin)
   proof best_decides_padding(photo, job.shape, wish, frame_at(shape, at))
   proof too_small_agrees(job)
@@ -132,35 +131,6 @@ pub fn choose(photo: Photo, name: Str, shape: Shape, wish: MarginPercent) -> Cho
   }
 
   choice
-}
-
-// Returns the best crop and its margin, after the job that they're for. If no crop within
-// `max_width` is allowed, that job's is raised, since the other rules matter more.
-fn crop_in_force(
-  photo: Photo,
-  shape: Shape,
-  wish: MarginPercent,
-) -> (Job, Placement, MarginPercent) {
-  proved require shape.min_margin_percent <= wish
-  claim result.0 == Job(photo, shape_in_force(photo, shape)) and result.0.has_a_size()
-  claim is_roomiest(result.0, wish, result.1, result.2)
-  claim result.0.allows_none_fuller(result.0.fill(result.1))
-  claim result.0.shape == shape or allows_none_narrower(photo, shape, shape.width(result.1.scale))
-
-  job = Job(photo, shape)
-  if roomiest_crop(job, wish) is some((at, margin)) {
-    proof allowed_agrees(job, at)
-    return (job, at, margin)
-  }
-
-  raised = with_raised_limit(job)
-  (at, margin) = roomiest_crop(raised, wish) else panic("the raised limit allows a crop")
-  (raised, at, margin)
-}
-
-fn excess_width(shape: Shape, at: Placement) -> Int? {
-  excess = shape.width(at.scale) - try shape.max_width
-  if excess > 0 { excess } else { none }
 }
 
 // Wishing for more than the minimum margin costs no padding, score or size, and blames nobody else.

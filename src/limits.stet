@@ -1,13 +1,44 @@
-// Raises a `max_width` that can't be met, by as little as will do.
+// Finds the best crop within `max_width`, and raises one that can't be met by as little as will do.
 import ./agreement { allowed_agrees, nothing_allowed_agrees }
+import ./margins { MarginPercent }
 import ./photos { Photo }
 import ./promises { Frame, allows_none_narrower, is_allowed, shape_in_force }
 import ./rules { Job }
 import ./search { find_fitting, whole_image }
 import ./shapes { Placement, Scale, Shape, Width, only_multiples_match }
+import ./wishes { is_roomiest, roomiest_crop }
+
+// The best crop and its margin, and the job that they're for, whose `max_width` may be raised.
+pub data CropInForce { job: Job, at: Placement, margin: MarginPercent }
+
+// If no crop within `max_width` is allowed, this raises it, since the other rules matter more.
+pub fn crop_in_force(photo: Photo, shape: Shape, wish: MarginPercent) -> CropInForce {
+  proved require shape.min_margin_percent <= wish
+  claim result.job == Job(photo, shape_in_force(photo, shape)) and result.job.has_a_size()
+  claim is_roomiest(result.job, wish, result.at, result.margin)
+  claim result.job.allows_none_fuller(result.job.fill(result.at))
+  claim result.job.shape == shape
+    or allows_none_narrower(photo, shape, shape.width(result.at.scale))
+
+  job = Job(photo, shape)
+  if roomiest_crop(job, wish) is some((at, margin)) {
+    proof allowed_agrees(job, at)
+    return CropInForce { job, at, margin }
+  }
+
+  raised = with_raised_limit(job)
+  (at, margin) = roomiest_crop(raised, wish) else panic("the raised limit allows a crop")
+  CropInForce { job: raised, at, margin }
+}
+
+// How far a crop is over the `max_width` that was asked for, if it is.
+pub fn excess_width(shape: Shape, at: Placement) -> Int? {
+  excess = shape.width(at.scale) - try shape.max_width
+  if excess > 0 { excess } else { none }
+}
 
 // The job that crops and blame go by, in place of one that allows no crop.
-pub fn with_raised_limit(job: Job) -> Job {
+fn with_raised_limit(job: Job) -> Job {
   proved require every at: Placement { not job.allows(at) }
   claim result == Job { ..job, shape: shape_in_force(job.photo, job.shape) }
   claim any at: Placement { result.allows(at) }
