@@ -1,14 +1,15 @@
 // What's promised of an answer's own fields, for the claims on `choose` to use.
 //
 // Like promises.stet, these must never call the code that they judge, however alike the two look.
-import ./answers { Area, Choice, Padding }
+import ./answers { Area, Blame, Choice, Padding }
 import ./geometry { Rect }
 import ./photos { Mark, Photo }
 import ./promises { Frame, is_kept, is_left_out, is_tight, is_visible_blemish, names_of, score_of }
 import ./shapes { Shape }
 
-pub spec fn blame_in(choice: Choice) -> (List<Text>, List<Text>) {
-  if choice.padding is some(padding) { (padding.forced_by, padding.worsened_by) } else { ([], []) }
+pub spec fn blame_in(choice: Choice) -> Blame {
+  padding = choice.padding else return Blame {}
+  Blame { forced_by: padding.forced_by, worsened_by: padding.worsened_by }
 }
 
 pub spec fn marks_named(padding: Padding, photo: Photo) -> [Mark] {

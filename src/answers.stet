@@ -33,6 +33,9 @@ pub data Padding {
 
 pub Padding is Json { omits_defaults = true }
 
+// The two lists of names that a Padding gives.
+pub data Blame { forced_by: List<Text> = [], worsened_by: List<Text> = [] }
+
 // Every kept subject has a margin of `percent`. The tight ones have less than was wished for.
 pub data Room { percent: Int, tight: List<Text> }
 

@@ -1,17 +1,40 @@
-// Works out which subjects force a photo to have more padding than its size alone calls for.
+// Works out who is blamed for padding: the subjects that force a photo to have more than its size
+// alone calls for, and the others that worsen it.
 import ./agreement { forcing_agrees, has_fill, needing_all_agrees }
+import ./answers { Blame }
 import ./geometry { Rect }
 import ./photos { Mark }
 import ./promises {
-  Frame, are_all_to_blame, are_separate, forces_padding, is_conflict, needs_all_padding,
-  required_of, worsen_padding,
+  Frame, are_all_to_blame, are_separate, forces_padding, is_conflict, is_fair_blame, is_whole_blame,
+  needs_all_padding, required_of, worsen_padding,
 }
 import ./rules { Fill, Goal, Job, harms }
 import ./search { find_fitting }
 
+// `fill` is the best crop's. This runs many searches, so it can take far longer than finding that
+// crop did.
+pub fn find_blame(job: Job, fill: Fill) -> Blame {
+  proved require job.has_a_size() and job.allows_none_fuller(fill)
+  claim is_fair_blame(job.photo, job.shape, result.forced_by)
+  claim result.forced_by.is_empty() == not forces_padding(job.photo, job.shape, job.photo.marks)
+  claim every frame: Frame {
+    if has_fill(job.photo, frame, fill) {
+      is_whole_blame(job.photo, job.shape, frame, result.forced_by, result.worsened_by)
+    }
+  }
+
+  proof forcing_agrees(job, job.photo.marks)
+  blamed = cause_of_padding(job) else []
+  proof forcing_agrees(job, blamed)
+  proof forcing_agrees(job, job.photo.marks.filter(mark => not blamed.has(mark)))
+  proof forcing_agrees(job, required_of(blamed))
+  others = worsening_subjects(job, blamed, fill)
+  Blame { forced_by: blamed.map(mark => mark.name), worsened_by: others.map(mark => mark.name) }
+}
+
 // These subjects force padding, and the rest of the photo's marks don't. Returns none if the marks
 // force nothing.
-pub fn cause_of_padding(job: Job) -> List<Mark>? {
+fn cause_of_padding(job: Job) -> List<Mark>? {
   proved require job.has_a_size()
   claim (result is not none) == job.forces_padding(job.photo.marks)
   claim if result is some(blamed) {
@@ -47,7 +70,7 @@ pub fn cause_of_padding(job: Job) -> List<Mark>? {
 }
 
 // The other subjects that it takes, beside the blamed ones, to leave no crop fuller than `fill`.
-pub fn worsening_subjects(job: Job, blamed: [Mark], fill: Fill) -> List<Mark> {
+fn worsening_subjects(job: Job, blamed: [Mark], fill: Fill) -> List<Mark> {
   proved require job.allows_none_fuller(fill) and every mark in blamed { job.photo.marks.has(mark) }
   claim every frame: Frame {
     if has_fill(job.photo, frame, fill) {

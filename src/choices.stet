@@ -2,24 +2,24 @@
 part proofs/choices
 
 import ./agreement {
-  best_agrees, best_decides_padding, best_frames_are_level, fill_agrees, forcing_agrees, frame_at,
-  has_fill, limit_is_kept_if_possible, limited_best_agrees, lists_agree, measures_ignore_max_width,
+  best_agrees, best_decides_padding, best_frames_are_level, fill_agrees, frame_at, has_fill,
+  limit_is_kept_if_possible, limited_best_agrees, lists_agree, measures_ignore_max_width,
   scores_agree, tight_lists_agree, too_small_agrees,
 }
 import ./answer_promises {
   blame_in, has_caption_strip, has_exact_padding, is_all_outside, is_all_visible, is_described,
   is_partly_visible, marks_named, tight_names,
 }
-import ./answers { Area, Choice, Padding, Room }
-import ./causes { cause_of_padding, worsening_subjects }
+import ./answers { Area, Blame, Choice, Padding, Room }
+import ./causes { find_blame }
 import ./geometry { Rect }
 import ./limits { CropInForce, crop_in_force, excess_width }
 import ./margins { Margin, MarginPercent }
 import ./photos { Mark, Photo }
 import ./promises {
-  Frame, allows_none_narrower, forces_padding, has_extra_padding, has_margin, is_allowed, is_best,
-  is_fair_blame, is_whole_blame, is_within_max_width, margin_of, names_of, needs_all_padding,
-  needs_padding, padding_pixels, required_of, shape_in_force,
+  Frame, allows_none_narrower, has_extra_padding, has_margin, is_allowed, is_best, is_fair_blame,
+  is_whole_blame, is_within_max_width, margin_of, names_of, needs_all_padding, needs_padding,
+  padding_pixels, shape_in_force,
 }
 import ./rules { Fill, Job, gives_room, keeps, shows }
 import ./shapes { Placement, Shape }
@@ -92,7 +92,7 @@ pub fn choose(photo: Photo, name: Str, shape: Shape, wish: MarginPercent) -> Cho
     has_fill(photo, result.crop.frame(), fill)
       and Job(photo, in_force).allows_none_fuller(fill)
       and if result.padding is not none {
-        blame_in(result) == names_to_blame(Job(photo, in_force), fill)
+        blame_in(result) == find_blame(Job(photo, in_force), fill)
       }
   }
 
@@ -123,11 +123,14 @@ pub fn choose(photo: Photo, name: Str, shape: Shape, wish: MarginPercent) -> Cho
   proof limit_is_kept_if_possible(photo, shape, frame_at(shape, at))
   proof measures_ignore_max_width(photo, shape, wish, frame_at(shape, at))
   proof measures_ignore_max_width(photo, job.shape, wish, frame_at(shape, at))
+
+  blame = if job.is_padded(at) { some(find_blame(job, job.fill(at))) } else { none }
+  padding = blame.map(names => padding_for(job, at, names))
   room = if wish > 0 { some(room_for(job, at, margin, wish)) } else { none }
-  choice = describe(job, name, at, room, excess_width(shape, at))
+  choice = describe(job, name, at, padding, room, excess_width(shape, at))
   proof clear_part_is_visible(choice, shape, photo.image())
-  proof if choice.padding is some(padding) {
-    names_find_the_blamed(photo, job.shape, frame_at(shape, at), padding)
+  proof if choice.padding is some(added) {
+    names_find_the_blamed(photo, job.shape, frame_at(shape, at), added)
   }
 
   choice
@@ -177,40 +180,25 @@ pub proof fn max_width_spares_narrow_crops(
   limited_best_agrees(photo, shape, wish, free.crop.frame(), limited.crop.frame())
 }
 
+// Puts a crop in the answer's terms. It searches for nothing.
 fn describe(
   job: Job,
   name: Str,
   at: Placement,
+  take padding: Padding?,
   take margin: Room?,
   over_max_width: Int?,
 ) -> Choice {
-  proved require job.has_a_size() and job.allows_none_fuller(job.fill(at))
   claim result.crop.frame() == frame_at(job.shape, at)
-  claim result.shape == name and result.margin == old margin
+  claim result.shape == name and result.padding == old padding and result.margin == old margin
   claim result.over_max_width == over_max_width
   claim has_caption_strip(result, job.shape)
-  claim has_exact_padding(result, job.photo)
-  claim (result.padding is not none) == job.is_padded(at)
   claim is_described(result, job.photo.marks, job.shape)
-  claim if result.padding is some(padding) {
-    blame_in(result) == names_to_blame(job, job.fill(at))
-      and is_whole_blame(
-        job.photo,
-        job.shape,
-        frame_at(job.shape, at),
-        padding.forced_by,
-        padding.worsened_by,
-      )
-      and is_fair_blame(job.photo, job.shape, padding.forced_by)
-      and padding.forced_by.is_empty() == not forces_padding(job.photo, job.shape, job.photo.marks)
-      and padding.too_small == job.is_too_small()
-  }
 
   Job { photo, shape, .. } = job
   crop = shape.crop(at)
   proof lists_agree(job, at, area_of(crop.frame).frame())
   proof scores_agree(job, at)
-  proof fill_agrees(job, at)
   Choice {
     shape: name,
     crop: area_of(crop.frame),
@@ -219,9 +207,23 @@ fn describe(
     kept: names_where(photo.marks, mark => mark.kind is not :blemish and keeps(crop, mark)),
     left_out: names_where(photo.marks, mark => mark.kind is :optional and not shows(crop, mark)),
     blemishes: names_where(photo.marks, mark => mark.kind is :blemish and shows(crop, mark)),
-    padding: if job.is_padded(at) { padding_for(job, crop.frame, job.fill(at)) } else { none },
+    padding,
     margin,
     over_max_width,
+  }
+}
+
+fn padding_for(job: Job, at: Placement, take blame: Blame) -> Padding {
+  frame = job.shape.crop(at).frame
+  Blame { forced_by, worsened_by } = take blame
+  Padding {
+    left: max(-frame.left, 0),
+    top: max(-frame.top, 0),
+    right: max(frame.right - job.photo.width, 0),
+    bottom: max(frame.bottom - job.photo.height, 0),
+    forced_by,
+    worsened_by,
+    too_small: job.is_too_small(),
   }
 }
 
@@ -254,39 +256,4 @@ fn names_where(marks: [Mark], is_wanted: fn(Mark) -> Bool) -> List<Text> {
   claim result == names_of(marks.filter(is_wanted))
 
   marks.filter(is_wanted).map(mark => mark.name)
-}
-
-fn padding_for(job: Job, frame: Rect, fill: Fill) -> Padding {
-  proved require job.has_a_size() and job.allows_none_fuller(fill)
-
-  (forced_by, worsened_by) = names_to_blame(job, fill)
-  Padding {
-    left: max(-frame.left, 0),
-    top: max(-frame.top, 0),
-    right: max(frame.right - job.photo.width, 0),
-    bottom: max(frame.bottom - job.photo.height, 0),
-    forced_by,
-    worsened_by,
-    too_small: job.is_too_small(),
-  }
-}
-
-// Returns those who force padding, and those who worsen it. `fill` is the best crop's.
-fn names_to_blame(job: Job, fill: Fill) -> (List<Text>, List<Text>) {
-  proved require job.has_a_size() and job.allows_none_fuller(fill)
-  claim is_fair_blame(job.photo, job.shape, result.0)
-  claim result.0.is_empty() == not forces_padding(job.photo, job.shape, job.photo.marks)
-  claim every frame: Frame {
-    if has_fill(job.photo, frame, fill) {
-      is_whole_blame(job.photo, job.shape, frame, result.0, result.1)
-    }
-  }
-
-  proof forcing_agrees(job, job.photo.marks)
-  blamed = cause_of_padding(job) else []
-  proof forcing_agrees(job, blamed)
-  proof forcing_agrees(job, job.photo.marks.filter(mark => not blamed.has(mark)))
-  proof forcing_agrees(job, required_of(blamed))
-  others = worsening_subjects(job, blamed, fill)
-  (blamed.map(mark => mark.name), others.map(mark => mark.name))
 }
