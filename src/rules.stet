@@ -68,6 +68,8 @@ pub fn Job.allows(self, at: Placement) -> Bool {
 // needs.
 pub type Goal = any_padding | fuller_than(Fill) | no_extra_padding
 
+pub fn Goal.rules_out_extra_padding(self) -> Bool { self is :no_extra_padding }
+
 pub spec fn Goal.is_modest(self) -> Bool {
   if self is :fuller_than(fill) { fill.is_modest() } else { true }
 }

@@ -10,7 +10,7 @@ import ./rules {
   ranks_are_ordered,
 }
 import ./shapes { Placement, Scale }
-import ./zones { ExtraPadding, Span, Zone }
+import ./zones { Span, Zone }
 
 // Returns none if no crop is allowed, which only `max_width` can bring about.
 pub fn best_crop(job: Job) -> Placement? {
@@ -155,8 +155,7 @@ fn find_fitting_in(job: Job, goal: Goal, marks: [Mark], zone: Zone) -> Placement
     if not at_risk.any(mark => harms(crop, mark, margin)) { return at }
   }
 
-  extra: ExtraPadding = if goal is :no_extra_padding { :ruled_out } else { :considered }
-  (before, after) = try narrow.split(job.shape, job.photo.image(), at_risk, extra)
+  (before, after) = try narrow.split(job.shape, job.photo.image(), at_risk, goal)
   find_fitting_in(job, goal, at_risk, before) else find_fitting_in(job, goal, at_risk, after)
 }
 
@@ -184,9 +183,8 @@ fn improve(job: Job, zone: Zone, prospect: Prospect?, edit best: Rank?) {
     if not improves_on(hope, best) { return }
   }
 
-  is_unpadded = best is some(rank) and not job.is_padded(rank.at)
-  extra: ExtraPadding = if is_unpadded { :ruled_out } else { :considered }
-  (before, after) = narrow.split(job.shape, job.photo.image(), job.photo.marks, extra) else return
+  goal = goal_after(job, best)
+  (before, after) = narrow.split(job.shape, job.photo.image(), job.photo.marks, goal) else return
 
   // The more promising part goes first, since what it finds may rule out the other.
   prospect_before = prospect_for(job, before)
@@ -198,6 +196,11 @@ fn improve(job: Job, zone: Zone, prospect: Prospect?, edit best: Rank?) {
     improve(job, before, prospect_before, edit best)
     improve(job, after, prospect_after, edit best)
   }
+}
+
+// How much padding is still of use. Only a crop with none can beat a crop that has none.
+fn goal_after(job: Job, best: Rank?) -> Goal {
+  if best is some(rank) and not job.is_padded(rank.at) { :no_extra_padding } else { :any_padding }
 }
 
 fn improves_on(rank: Rank, best: Rank?) -> Bool {

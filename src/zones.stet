@@ -7,7 +7,7 @@ import ./geometry { Coordinate, Rect, Side }
 import ./margins { Margin }
 import ./photos { Mark }
 import ./regions { Bounds, Region }
-import ./rules { gives_room, shows }
+import ./rules { Goal, gives_room, shows }
 import ./shapes {
   Crop, Edge, Placement, Scale, Shape, edges_grow, max_offset, max_scale, parts_grow,
 }
@@ -222,17 +222,8 @@ fn Zone.with_span(self, field: Field, span: Span) -> Zone {
   }
 }
 
-// Whether a search still has a use for crops with more padding than the unmarked image needs.
-pub type ExtraPadding = considered | ruled_out
-
 // Divides a zone in two, unless it has only one size and position.
-pub fn Zone.split(
-  self,
-  shape: Shape,
-  image: Rect,
-  marks: [Mark],
-  extra: ExtraPadding,
-) -> (Zone, Zone)? {
+pub fn Zone.split(self, shape: Shape, image: Rect, marks: [Mark], goal: Goal) -> (Zone, Zone)? {
   claim if result is none { @region().first == @region().last }
   claim if result is some((before, after)) {
     every at: Placement {
@@ -244,7 +235,7 @@ pub fn Zone.split(
     [before, after].all(part => part.extent() < @extent() and part.scale.last <= @scale.last)
   }
 
-  (field, end) = try @choose_cut(shape, image, marks, extra)
+  (field, end) = try @choose_cut(shape, image, marks, goal)
   span = @span(field)
   (
     @with_span(field, Span { ..span, last: end }),
@@ -257,16 +248,17 @@ pub fn Zone.split(
 // surrounds and of the image. Sizes are only halved once there are none, when each mark is in every
 // crop or in none.
 //
-// While extra padding is considered, no cut may make a part need more of it than the subjects that
-// it keeps do. A part's smallest size is then its fullest, but for the caption's rounding, and its
-// hope is near enough to drop many sizes at once. A part that's held out in the padding can have
-// much the same share at every size, just short of its hope, so that each size has to be tried.
+// While the goal leaves extra padding open, no cut may make a part need more of it than the
+// subjects that it keeps do. A part's smallest size is then its fullest, but for the caption's
+// rounding, and its hope is near enough to drop many sizes at once. A part that's held out in the
+// padding can have much the same share at every size, just short of its hope, so that each size has
+// to be tried.
 fn Zone.choose_cut(
   self,
   shape: Shape,
   image: Rect,
   marks: [Mark],
-  extra: ExtraPadding,
+  goal: Goal,
 ) -> (Field, Coordinate)? {
   claim if result is some((field, end)) {
     @span(field).first <= end < @span(field).last
@@ -277,7 +269,7 @@ fn Zone.choose_cut(
   var left = @crossings(:left), right = @crossings(:right)
   var top = @crossings(:top), bottom = @crossings(:bottom)
   var line = @crossings(:line)
-  if extra is :ruled_out {
+  if goal.rules_out_extra_padding() {
     left.add(image.left - 1)
     right.add(image.right)
     top.add(image.top - 1)
@@ -294,7 +286,7 @@ fn Zone.choose_cut(
       rect = margin.surround(mark)
       left.add(rect.left)
       right.add(rect.right - 1)
-      may_cut_line = extra is :ruled_out or bounds.has_to_keep(mark)
+      may_cut_line = goal.rules_out_extra_padding() or bounds.has_to_keep(mark)
       match shape.caption_edge {
         :top => {
           if may_cut_line { line.add(rect.top) }

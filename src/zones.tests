@@ -20,7 +20,7 @@ fn safe_ranges(within: Zone, mark: Mark, percent: Int = 0) -> List<(Int, Int)> {
 
   shape = Shape { ..square, min_margin_percent: percent }
   (before, after) =
-    zone.split(shape, image, [mark], :ruled_out) else panic("one crop is never in doubt")
+    zone.split(shape, image, [mark], :no_extra_padding) else panic("one crop is never in doubt")
   safe_ranges(before, mark, percent) + safe_ranges(after, mark, percent)
 }
 
@@ -45,26 +45,27 @@ test "the bounds take in the caption of the smallest and the largest crop" {
 test "one cut at the right edge decides a mark for every size" {
   pole = Mark { name: "pole", kind: :blemish, rect: Rect.at(50, 0, 1, 100) }
   zone = squares(span(10, 40), span(0, 40), span(0, 0))
-  expect zone.split(square, image, [pole], :ruled_out)
+  expect zone.split(square, image, [pole], :no_extra_padding)
     == (Zone { ..zone, right: span(10, 50) }, Zone { ..zone, right: span(51, 80) })
 }
 
 test "sizes are halved when no mark is in doubt" {
   zone = squares(span(10, 19), span(0, 50), span(0, 50))
-  expect zone.split(square, image, [], :ruled_out)
+  expect zone.split(square, image, [], :no_extra_padding)
     == (Zone { ..zone, scale: span(10, 14) }, Zone { ..zone, scale: span(15, 19) })
 }
 
 test "a zone is only cut at the image's edge once extra padding is ruled out" {
   zone = squares(span(10, 19), span(-5, 50), span(0, 50))
-  expect zone.split(square, image, [], :ruled_out)
+  expect zone.split(square, image, [], :no_extra_padding)
     == (Zone { ..zone, left: span(-5, -1) }, Zone { ..zone, left: span(0, 50) })
-  expect zone.split(square, image, [], :considered)
+  expect zone.split(square, image, [], :any_padding)
     == (Zone { ..zone, scale: span(10, 14) }, Zone { ..zone, scale: span(15, 19) })
 }
 
 test "a single crop can't be split" {
-  expect squares(span(10, 10), span(5, 5), span(5, 5)).split(square, image, [], :ruled_out) is none
+  expect squares(span(10, 10), span(5, 5), span(5, 5)).split(square, image, [], :no_extra_padding)
+    is none
 }
 
 test "narrowing a zone of one size leaves just its positions" {
