@@ -3,6 +3,8 @@
 // A Region only has ranges for the left and top edges. It can't hold just the crops whose right
 // edge is past some line, since their x differs for each size. So where marks' edges are close
 // together, it has to be divided into single sizes. A zone is divided at the line itself.
+part cuts
+
 import ./geometry { Coordinate, Rect, Side }
 import ./margins { Margin }
 import ./photos { Mark }
@@ -196,139 +198,4 @@ fn kept_apart(start: Span, end: Span, least: Int, most: Int) -> (Span, Span)? {
     try start.within(end.first - most, end.last - least),
     try end.within(start.first + least, start.last + most),
   )
-}
-
-type Field = scale | left | right | top | line | bottom
-
-fn Zone.span(self, field: Field) -> Span {
-  match field {
-    :scale => @scale
-    :left => @left
-    :right => @right
-    :top => @top
-    :line => @line
-    :bottom => @bottom
-  }
-}
-
-fn Zone.with_span(self, field: Field, span: Span) -> Zone {
-  match field {
-    :scale => Zone { ..self, scale: span }
-    :left => Zone { ..self, left: span }
-    :right => Zone { ..self, right: span }
-    :top => Zone { ..self, top: span }
-    :line => Zone { ..self, line: span }
-    :bottom => Zone { ..self, bottom: span }
-  }
-}
-
-// Divides a zone in two, unless it has only one size and position.
-pub fn Zone.split(self, shape: Shape, image: Rect, marks: [Mark], goal: Goal) -> (Zone, Zone)? {
-  claim if result is none { @region().first == @region().last }
-  claim if result is some((before, after)) {
-    every at: Placement {
-      @has(shape, at) == (before.has(shape, at) or after.has(shape, at))
-    }
-  }
-
-  claim if result is some((before, after)) {
-    [before, after].all(part => part.extent() < @extent() and part.scale.last <= @scale.last)
-  }
-
-  (field, end) = try @choose_cut(shape, image, marks, goal)
-  span = @span(field)
-  (
-    @with_span(field, Span { ..span, last: end }),
-    @with_span(field, Span { ..span, first: end + 1 }),
-  )
-}
-
-// Which span to divide, and where its first part ends. Any cut gives the right answer, and this
-// choice is only for speed. It takes the edge that crosses the most edges of marks, of their
-// surrounds and of the image. Sizes are only halved once there are none, when each mark is in every
-// crop or in none.
-//
-// While the goal leaves extra padding open, no cut may make a part need more of it than the
-// subjects that it keeps do. A part's smallest size is then its fullest, but for the caption's
-// rounding, and its hope is near enough to drop many sizes at once. A part that's held out in the
-// padding can have much the same share at every size, just short of its hope, so that each size has
-// to be tried.
-fn Zone.choose_cut(
-  self,
-  shape: Shape,
-  image: Rect,
-  marks: [Mark],
-  goal: Goal,
-) -> (Field, Coordinate)? {
-  claim if result is some((field, end)) {
-    @span(field).first <= end < @span(field).last
-  } else {
-    @region().first == @region().last
-  }
-
-  var left = @crossings(:left), right = @crossings(:right)
-  var top = @crossings(:top), bottom = @crossings(:bottom)
-  var line = @crossings(:line)
-  if goal.rules_out_extra_padding() {
-    left.add(image.left - 1)
-    right.add(image.right)
-    top.add(image.top - 1)
-    bottom.add(image.bottom)
-  }
-
-  bounds = @bounds(shape)
-  Bounds { outer, inner } = bounds
-  margin = Margin { percent: shape.min_margin_percent, image }
-  for mark in marks {
-    if mark.kind is not :blemish
-        and gives_room(outer, mark, margin)
-        and not gives_room(inner, mark, margin) {
-      rect = margin.surround(mark)
-      left.add(rect.left)
-      right.add(rect.right - 1)
-      may_cut_line = goal.rules_out_extra_padding() or bounds.has_to_keep(mark)
-      match shape.caption_edge {
-        :top => {
-          if may_cut_line { line.add(rect.top) }
-          bottom.add(rect.bottom - 1)
-        }
-        :bottom => {
-          top.add(rect.top)
-          if may_cut_line { line.add(rect.bottom - 1) }
-        }
-      }
-    }
-
-    if mark.kind is not :required and shows(outer, mark) and not shows(inner, mark) {
-      rect = mark.rect
-      left.add(rect.right - 1)
-      right.add(rect.left)
-      top.add(rect.bottom - 1)
-      bottom.add(rect.top)
-    }
-  }
-
-  busiest = [left, right, top, bottom, line].max_by(each => each.count) else never
-  if busiest.best is some(end) { return (busiest.field, end) }
-
-  field = try [Field.scale, :left, :top].first_where(each => @span(each).length() > 0)
-  (field, (@span(field).first + @span(field).last).floor_div(2))
-}
-
-// Counts the places in a span where something changes, and finds the one that's nearest its middle.
-type Crossings { field: Field, span: Span, count: Size = 0, best: Coordinate? = none }
-  where if best is some(end) { span.first <= end < span.last }
-
-fn Zone.crossings(self, field: Field) -> Crossings { Crossings { field, span: @span(field) } }
-
-// It matters whether the edge is past `position`.
-fn Crossings.add(edit self, position: Int) {
-  if not @span.first <= position < @span.last { return }
-  @count += 1
-  if @best is some(best) and @off_middle(best) <= @off_middle(position) { return }
-  @best = position
-}
-
-fn Crossings.off_middle(self, position: Coordinate) -> Int {
-  (2 * position + 1 - @span.first - @span.last).abs()
 }
