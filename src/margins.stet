@@ -1,4 +1,6 @@
 // The room that's left around a subject.
+part proofs/margins
+
 import ./geometry { Rect }
 import ./photos { Mark }
 
@@ -19,15 +21,6 @@ pub fn Margin.surround(self, mark: Mark) -> Rect {
     right: min(rect.right + across, @image.right),
     bottom: min(rect.bottom + down, @image.bottom),
   }
-}
-
-pub proof fn surrounds_grow(less: Margin, more: Margin, mark: Mark) {
-  require less.percent <= more.percent, less.image == more.image, less.image.contains(mark.rect)
-
-  claim more.surround(mark).contains(less.surround(mark))
-
-  product_grows(mark.rect.width(), less.percent, mark.rect.width(), more.percent)
-  product_grows(mark.rect.height(), less.percent, mark.rect.height(), more.percent)
 }
 
 test "a surround is rounded up to whole pixels, and cut back to the image" {

@@ -27,18 +27,6 @@ pub fn Ratio.new(width: Side, height: Side) -> Ratio {
   ratio
 }
 
-// No size in whole pixels has these proportions, other than a multiple of them.
-pub proof fn only_multiples_match(ratio: Ratio, width: Int, height: Int) {
-  require width * ratio.height == height * ratio.width
-
-  spec scale = width / ratio.width
-  claim width == ratio.width * scale and height == ratio.height * scale
-
-  // This only holds because a Ratio is in its lowest terms.
-  lowest_terms(ratio.width, ratio.height, 1, ratio.width, ratio.height)
-  is_multiple(ratio.width, ratio.height, width, height)
-}
-
 pub type Edge = top | bottom
 pub type CaptionPercent = Int where 0 <= it <= 90
 
@@ -144,26 +132,4 @@ pub fn Shape.scale_to_hold(self, width: Side, height: Side) -> Scale {
   across = max(width, @min_width).ceil_div(@ratio.width)
   down = (100 * height).ceil_div((100 - @caption_percent) * @ratio.height)
   max(across, down)
-}
-
-// Each edge of a crop moves right or down as its scale, x or y grows.
-pub proof fn edges_grow(shape: Shape, a: Placement, b: Placement) {
-  require is_at_most(a, b)
-
-  claim edges_are_at_most(shape.crop(a).frame, shape.crop(b).frame)
-  claim edges_are_at_most(shape.crop(a).clear, shape.crop(b).clear)
-}
-
-// Neither the caption nor the clear part gets shorter as the scale grows, in spite of rounding.
-pub proof fn parts_grow(shape: Shape, a: Placement, b: Placement) {
-  require a.scale <= b.scale
-
-  claim shape.crop(a).caption.height() <= shape.crop(b).caption.height()
-  claim shape.crop(a).clear.height() <= shape.crop(b).clear.height()
-
-  prove shape.height(a.scale) <= shape.height(b.scale)
-}
-
-pub spec fn edges_are_at_most(a: Rect, b: Rect) -> Bool {
-  a.left <= b.left and a.top <= b.top and a.right <= b.right and a.bottom <= b.bottom
 }

@@ -3,7 +3,7 @@
 // A Region only has ranges for the left and top edges. It can't hold just the crops whose right
 // edge is past some line, since their x differs for each size. So where marks' edges are close
 // together, it has to be divided into single sizes. A zone is divided at the line itself.
-part cuts
+part cuts, proofs/zones
 
 import ./geometry { Coordinate, Rect, Side }
 import ./margins { Margin }
@@ -166,25 +166,6 @@ fn gaps_of(crop: Crop, caption_edge: Edge) -> Gaps {
 
 fn gaps_at(shape: Shape, scale: Scale) -> Gaps {
   gaps_of(shape.crop(Placement { scale, x: 0, y: 0 }), shape.caption_edge)
-}
-
-spec fn are_between(gaps: Gaps, least: Gaps, most: Gaps) -> Bool {
-  least.across <= gaps.across <= most.across
-    and least.above_line <= gaps.above_line <= most.above_line
-    and least.below_line <= gaps.below_line <= most.below_line
-}
-
-proof fn gaps_grow(shape: Shape, small: Scale, at: Placement, large: Scale) {
-  require small <= at.scale <= large
-
-  claim are_between(
-    gaps_of(shape.crop(at), shape.caption_edge),
-    gaps_at(shape, small),
-    gaps_at(shape, large),
-  )
-
-  parts_grow(shape, Placement { scale: small, x: 0, y: 0 }, at)
-  parts_grow(shape, at, Placement { scale: large, x: 0, y: 0 })
 }
 
 // The scales at which a side can reach from `start` to `end`, if it grows by `step` at each.
