@@ -212,7 +212,7 @@ speaks of only some of the marks.
 
 Those claims are on `choose`, `wishing_is_free` and `max_width_spares_narrow_crops`, in
 src/choices.stet. They're worded there and in src/promises.stet, separately from the search's own
-rules, and src/agreement.stet proves that the two wordings agree. Only the claim that a wish doesn't
+rules, and src/proofs/agreement.stet proves that the two wordings agree. Only the claim that a wish doesn't
 change who is blamed refers to the search's own code.
 
 These are proved of the input and the output, given that Stet's JSON library is right:

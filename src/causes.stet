@@ -2,7 +2,6 @@
 // alone calls for, and the others that worsen it.
 part proofs/causes
 
-import ./agreement { forcing_agrees, has_fill, needing_all_agrees }
 import ./answers { Blame }
 import ./geometry { Rect }
 import ./photos { Mark }
@@ -10,6 +9,7 @@ import ./promises {
   Frame, are_all_to_blame, are_separate, forces_padding, is_conflict, is_fair_blame, is_whole_blame,
   needs_all_padding, required_of, worsen_padding,
 }
+import ./proofs/agreement { forcing_agrees, has_fill, needing_all_agrees }
 import ./rules { Fill, Goal, Job, harms }
 import ./search { find_fitting }
 

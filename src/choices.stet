@@ -1,11 +1,6 @@
 // Chooses the answer for one shape. The claims here are what README.md says is proved of it.
 part proofs/choices
 
-import ./agreement {
-  best_agrees, best_decides_padding, best_frames_are_level, fill_agrees, frame_at, has_fill,
-  limit_is_kept_if_possible, limited_best_agrees, lists_agree, measures_ignore_max_width,
-  scores_agree, tight_lists_agree, too_small_agrees,
-}
 import ./answer_promises {
   blame_in, has_caption_strip, has_exact_padding, is_all_outside, is_all_visible, is_described,
   is_partly_visible, marks_named, tight_names,
@@ -17,9 +12,14 @@ import ./limits { CropInForce, crop_in_force, excess_width }
 import ./margins { Margin, MarginPercent }
 import ./photos { Mark, Photo }
 import ./promises {
-  Frame, allows_none_narrower, has_extra_padding, has_margin, is_allowed, is_best, is_fair_blame,
-  is_whole_blame, is_within_max_width, margin_of, names_of, needs_all_padding, needs_padding,
-  padding_pixels, shape_in_force,
+  Frame, allows_none_narrower, best_decides_padding, best_frames_are_level, has_extra_padding,
+  has_margin, is_allowed, is_best, is_fair_blame, is_whole_blame, is_within_max_width,
+  limit_is_kept_if_possible, limited_best_agrees, margin_of, measures_ignore_max_width, names_of,
+  needs_all_padding, needs_padding, padding_pixels, shape_in_force,
+}
+import ./proofs/agreement {
+  best_agrees, fill_agrees, frame_at, has_fill, lists_agree, scores_agree, tight_lists_agree,
+  too_small_agrees,
 }
 import ./rules { Fill, Job, gives_room, keeps, shows }
 import ./shapes { Placement, Shape }

@@ -1,10 +1,10 @@
 // Finds the best crop within `max_width`, and raises one that can't be met by as little as will do.
 part proofs/limits
 
-import ./agreement { allowed_agrees, nothing_allowed_agrees }
 import ./margins { MarginPercent }
 import ./photos { Photo }
-import ./promises { Frame, allows_none_narrower, is_allowed, shape_in_force }
+import ./promises { Frame, allows_none_narrower, is_allowed, raising_stops_at, shape_in_force }
+import ./proofs/agreement { allowed_agrees, nothing_allowed_agrees }
 import ./rules { Job }
 import ./search { find_fitting, whole_image }
 import ./shapes { Placement, Scale, Shape, Width, only_multiples_match }

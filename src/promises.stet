@@ -2,9 +2,11 @@
 //
 // These are what the search is judged by. So they only read a photo's and a shape's fields, and
 // must never call the code that the search goes by, however alike the two look.
+part proofs/promises
+
 import ./geometry { Rect }
 import ./photos { Mark, Photo }
-import ./shapes { Shape, max_offset }
+import ./shapes { Shape, Width, max_offset }
 
 // Any rectangle of whole pixels. Its numbers have no limit.
 pub spec data Frame { x: Int, y: Int, width: Int, height: Int }

@@ -43,16 +43,3 @@ proof fn raising_agrees(job: Job, narrowest: Width) {
     }
   }
 }
-
-// Raising a limit a pixel at a time stops at the narrowest width.
-proof fn raising_stops_at(photo: Photo, shape: Shape, widest: Width, narrowest: Width) {
-  spec raised = Shape { ..shape, max_width: narrowest }
-
-  require widest <= narrowest, allows_none_narrower(photo, shape, narrowest)
-  require any frame: Frame { is_allowed(photo, raised, photo.marks, frame) }
-  decreases narrowest - widest
-
-  claim shape_in_force(photo, Shape { ..shape, max_width: widest }) == raised
-
-  if widest < narrowest { raising_stops_at(photo, shape, widest + 1, narrowest) }
-}
