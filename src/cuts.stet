@@ -4,7 +4,7 @@ part of zones
 
 // Divides a zone in two, unless it has only one size and position.
 pub fn Zone.split(self, shape: Shape, image: Rect, marks: [Mark], goal: Goal) -> (Zone, Zone)? {
-  claim if result is none { @region().first == @region().last }
+  claim if result is none { @has_one_placement() }
   claim if result is some((before, after)) {
     every at: Placement {
       @has(shape, at) == (before.has(shape, at) or after.has(shape, at))
@@ -60,7 +60,7 @@ fn Zone.choose_cut(
   claim if result is some((field, end)) {
     @span(field).first <= end < @span(field).last
   } else {
-    @region().first == @region().last
+    @has_one_placement()
   }
 
   busiest = @survey(shape, image, marks, goal).busiest()

@@ -3,7 +3,6 @@ part proofs/hopes
 
 import ./geometry { Coordinate, Side, max_side }
 import ./photos { Mark, centre_of }
-import ./regions { Region }
 import ./rules { Fill, Job, Rank, equal_products, is_fuller, length_inside, outranks, worth }
 import ./shapes { Offset, Placement, Scale }
 import ./zones { Span, Zone }
@@ -19,7 +18,7 @@ spec fn allows_nothing_in(job: Job, zone: Zone) -> Bool {
 }
 
 spec fn is_hope_for(job: Job, zone: Zone, hope: Rank) -> Bool {
-  zone.region().has(hope.at) and hope.fill.is_modest() and is_unbeaten_in(job, zone, hope)
+  zone.is_in_range(hope.at) and hope.fill.is_modest() and is_unbeaten_in(job, zone, hope)
 }
 
 // A zone that's been narrowed, and a rank that no allowed crop in it beats.
@@ -54,7 +53,7 @@ fn best_hope(job: Job, zone: Zone) -> Rank? {
   margin = job.min_margin()
   if job.photo.marks.any(mark => bounds.always_harms(mark, margin)) { return none }
 
-  at = favourite(job, zone.region())
+  at = favourite(job, zone)
   fill = best_fill(job, zone, at)
   if fill.image_pixels == 0 {
     prove every other: Placement {
@@ -78,7 +77,7 @@ fn best_hope(job: Job, zone: Zone) -> Rank? {
       mark => worth(job.shape.crop(other), mark),
       mark => bounds.best_worth(mark, margin),
     )
-    hope_holds(job, zone.region(), hope, other)
+    hope_holds(job, zone, hope, other)
   }
 
   hope
@@ -87,7 +86,7 @@ fn best_hope(job: Job, zone: Zone) -> Rank? {
 // No allowed crop in the zone is fuller than this. It's the greatest share of a row that the image
 // can fill, times the greatest share of a column. `at` is the zone's favourite.
 fn best_fill(job: Job, zone: Zone, at: Placement) -> Fill {
-  proved require job.shape.is_modest(zone.scale.last) and at == favourite(job, zone.region())
+  proved require job.shape.is_modest(zone.scale.last) and at == favourite(job, zone)
   claim result.is_modest()
   claim every other: Placement {
     if zone.has(job.shape, other) and job.allows(other) { not is_fuller(job.fill(other), result) }
@@ -104,7 +103,7 @@ fn best_fill(job: Job, zone: Zone, at: Placement) -> Fill {
   prove every other: Placement {
     if zone.has(job.shape, other) and job.allows(other) { not is_fuller(job.fill(other), fill) }
   } by {
-    favourite_shows_most(job, zone.region(), other)
+    favourite_shows_most(job, zone, other)
     row_share_holds(job, zone, at, other)
     fills_multiply(job, other, across, down, fill)
   }
@@ -113,7 +112,7 @@ fn best_fill(job: Job, zone: Zone, at: Placement) -> Fill {
 }
 
 fn best_column_fill(job: Job, zone: Zone, at: Placement) -> Fill {
-  proved require at == favourite(job, zone.region())
+  proved require at == favourite(job, zone)
   claim is_small_column(job, zone.scale.last, result)
   claim every other: Placement {
     if zone.has(job.shape, other) and job.allows(other) {
@@ -138,7 +137,7 @@ fn best_column_fill(job: Job, zone: Zone, at: Placement) -> Fill {
       not is_fuller(column_fill(job, other), share)
     }
   } by {
-    favourite_shows_most(job, zone.region(), other)
+    favourite_shows_most(job, zone, other)
     column_share_holds(job, zone, at, other)
   }
 
@@ -229,17 +228,21 @@ fn rows_beyond(job: Job, mark: Mark) -> Int {
   }
 }
 
-// The crop of the region's largest size that would be best if there were no marks.
-fn favourite(job: Job, region: Region) -> Placement {
+// The crop of the zone's largest size that would be best if there were no marks.
+fn favourite(job: Job, zone: Zone) -> Placement {
   // The point midway between two crops is a whole number of half pixels, and the later crop only
   // wins if the focus is past it. Rounding up never changes whether it is.
   aim = job.focus.rounded_up()
-  Region { first, last } = region
-  crop = job.shape.crop(Placement { scale: last.scale, x: 0, y: 0 })
+  scale = zone.scale.last
+  crop = job.shape.crop(Placement { scale, x: 0, y: 0 })
   centre = centre_of(crop.clear)
   x = least_padded((aim.x - centre.x).floor_div(2), crop.frame.width(), job.photo.width)
   y = least_padded((aim.y - centre.y).floor_div(2), crop.frame.height(), job.photo.height)
-  Placement { scale: last.scale, x: x.clamp(first.x, last.x), y: y.clamp(first.y, last.y) }
+  Placement {
+    scale,
+    x: x.clamp(zone.left.first, zone.left.last),
+    y: y.clamp(zone.top.first, zone.top.last),
+  }
 }
 
 // The position nearest to `wanted` at which a frame of this length covers the most of a side.

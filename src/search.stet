@@ -4,7 +4,6 @@ part proofs/search
 
 import ./hopes { Prospect, is_prospect_for, is_unbeaten_in, prospect_for }
 import ./photos { Mark, Photo }
-import ./regions { Region }
 import ./rules {
   Goal, Job, Rank, fill_has_limits, frames_grow, fuller_meets_goal, harms, is_fuller, outranks,
   ranks_are_ordered,
@@ -110,7 +109,7 @@ fn everywhere(job: Job) -> Zone? {
   }
 
   last = Placement { scale, x: job.photo.width - 1, y: job.photo.height - 1 }
-  zone = Zone(Region { first, last }, job.shape)
+  zone = Zone(first, last, job.shape)
 
   // The clear part has to reach the image.
   line = match job.shape.caption_edge {

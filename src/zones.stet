@@ -1,17 +1,16 @@
 // Sets of crops with a range for each edge, which the searches divide.
 //
-// A Region only has ranges for the left and top edges. It can't hold just the crops whose right
-// edge is past some line, since their x differs for each size. So where marks' edges are close
-// together, it has to be divided into single sizes. A zone is divided at the line itself.
+// A scale and a top left corner are enough to fix a crop, but the other edges have ranges too. So
+// one cut can set apart the crops whose right edge is past some mark, for every size at once.
 part cuts, proofs/zones
 
+import ./bounds { Bounds }
 import ./geometry { Coordinate, Rect, Side }
 import ./margins { Margin }
 import ./photos { Mark }
-import ./regions { Bounds, Region }
 import ./rules { Goal, gives_room, shows }
 import ./shapes {
-  Crop, Edge, Placement, Scale, Shape, edges_grow, max_offset, max_scale, parts_grow,
+  Crop, Edge, Placement, Scale, Shape, edges_grow, is_at_most, max_offset, max_scale, parts_grow,
 }
 
 // This includes both ends.
@@ -44,6 +43,15 @@ pub fn Zone.has(self, shape: Shape, at: Placement) -> Bool {
     and @bottom.has(crop.frame.bottom)
 }
 
+// This only goes by the scale, x and y. So it's true of all the zone's crops, and maybe of others.
+pub spec fn Zone.is_in_range(self, at: Placement) -> Bool {
+  @scale.has(at.scale) and @left.has(at.x) and @top.has(at.y)
+}
+
+pub spec fn Zone.has_one_placement(self) -> Bool {
+  @scale.length() == 0 and @left.length() == 0 and @top.length() == 0
+}
+
 // Splitting makes this smaller, so a search ends.
 pub spec fn Zone.extent(self) -> Int {
   @scale.length()
@@ -58,36 +66,32 @@ fn line_of(crop: Crop, caption_edge: Edge) -> Coordinate {
   if caption_edge is :top { crop.clear.top } else { crop.clear.bottom }
 }
 
-pub fn Zone.new(region: Region, shape: Shape) -> Zone {
-  claim result.region() == region
-  claim every at: Placement { result.has(shape, at) == region.has(at) } by {
-    if region.has(at) {
-      edges_grow(shape, region.first, at)
-      edges_grow(shape, at, region.last)
+// Every crop whose scale, x and y are each from `first`'s to `last`'s.
+pub fn Zone.new(first: Placement, last: Placement, shape: Shape) -> Zone {
+  require is_at_most(first, last)
+  claim result.scale == Span { first: first.scale, last: last.scale }
+  claim result.left == Span { first: first.x, last: last.x }
+  claim result.top == Span { first: first.y, last: last.y }
+  claim every at: Placement { result.has(shape, at) == result.is_in_range(at) } by {
+    if result.is_in_range(at) {
+      edges_grow(shape, first, at)
+      edges_grow(shape, at, last)
     }
   }
 
-  first = shape.crop(region.first)
-  last = shape.crop(region.last)
-  proof edges_grow(shape, region.first, region.last)
+  least = shape.crop(first)
+  most = shape.crop(last)
+  proof edges_grow(shape, first, last)
   Zone {
-    scale: Span { first: region.first.scale, last: region.last.scale },
-    left: Span { first: first.frame.left, last: last.frame.left },
-    right: Span { first: first.frame.right, last: last.frame.right },
-    top: Span { first: first.frame.top, last: last.frame.top },
+    scale: Span { first: first.scale, last: last.scale },
+    left: Span { first: least.frame.left, last: most.frame.left },
+    right: Span { first: least.frame.right, last: most.frame.right },
+    top: Span { first: least.frame.top, last: most.frame.top },
     line: Span {
-      first: line_of(first, shape.caption_edge),
-      last: line_of(last, shape.caption_edge),
+      first: line_of(least, shape.caption_edge),
+      last: line_of(most, shape.caption_edge),
     },
-    bottom: Span { first: first.frame.bottom, last: last.frame.bottom },
-  }
-}
-
-// This has all of the zone's crops, and may have others.
-pub fn Zone.region(self) -> Region {
-  Region {
-    first: Placement { scale: @scale.first, x: @left.first, y: @top.first },
-    last: Placement { scale: @scale.last, x: @left.last, y: @top.last },
+    bottom: Span { first: least.frame.bottom, last: most.frame.bottom },
   }
 }
 

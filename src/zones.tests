@@ -7,7 +7,7 @@ fn span(first: Int, last: Int) -> Span { Span { first, last } }
 
 fn squares(scale: Span, x: Span, y: Span) -> Zone {
   first = Placement { scale: scale.first, x: x.first, y: y.first }
-  Zone(Region { first, last: Placement { scale: scale.last, x: x.last, y: y.last } }, square)
+  Zone(first, Placement { scale: scale.last, x: x.last, y: y.last }, square)
 }
 
 // Splits as far as the search would, and lists the ranges of x in which the mark is unharmed.

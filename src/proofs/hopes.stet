@@ -11,10 +11,10 @@ spec fn rows_shown(job: Job, at: Placement) -> Int {
 
 // Along each axis, the favourite covers the most of the image, and of the positions that cover as
 // much it's the first that's nearest the focus.
-proof fn favourite_is_best(job: Job, region: Region, other: Placement) {
-  require region.has(other), other.scale == region.last.scale
+proof fn favourite_is_best(job: Job, zone: Zone, other: Placement) {
+  require zone.is_in_range(other), other.scale == zone.scale.last
 
-  spec at = favourite(job, region)
+  spec at = favourite(job, zone)
   claim job.fill(other).image_pixels <= job.fill(at).image_pixels
   claim if job.fill(other).image_pixels == job.fill(at).image_pixels > 0 {
     (job.off_centre(at), at.y, at.x) <= (job.off_centre(other), other.y, other.x)
@@ -73,11 +73,11 @@ proof fn share_holds(axis: Axis, best_start: Offset, start: Coordinate, end: Coo
   prove share.frame_pixels <= share.image_pixels + padding
 }
 
-proof fn favourite_shows_most(job: Job, region: Region, other: Placement) {
-  require region.has(other)
+proof fn favourite_shows_most(job: Job, zone: Zone, other: Placement) {
+  require zone.is_in_range(other)
 
-  spec at = favourite(job, region)
-  claim at.scale == region.last.scale
+  spec at = favourite(job, zone)
+  claim at.scale == zone.scale.last
   claim columns_shown(job, other) <= columns_shown(job, at)
   claim rows_shown(job, other) <= rows_shown(job, at)
 }
@@ -131,16 +131,16 @@ proof fn product_is_modest(job: Job, scale: Scale, across: Fill, down: Fill) {
   claim across.frame_pixels * down.frame_pixels <= 10.power(22)
 }
 
-proof fn hope_holds(job: Job, region: Region, hope: Rank, other: Placement) {
-  require region.has(other), hope.at == favourite(job, region), hope.fill.image_pixels > 0
+proof fn hope_holds(job: Job, zone: Zone, hope: Rank, other: Placement) {
+  require zone.is_in_range(other), hope.at == favourite(job, zone), hope.fill.image_pixels > 0
   require not is_fuller(job.fill(other), hope.fill), job.score(other) <= hope.score
   require hope.off_centre
     == if is_fuller(job.fill(hope.at), hope.fill) { -1 } else { job.off_centre(hope.at) }
 
   claim not outranks(job.rank(other), hope)
 
-  if other.scale == region.last.scale {
-    favourite_is_best(job, region, other)
+  if other.scale == zone.scale.last {
+    favourite_is_best(job, zone, other)
     same_frames_compare(job.fill(other), job.fill(hope.at), hope.fill)
   }
 }

@@ -1,17 +1,10 @@
-// Ranges of crop sizes and positions, and what can be said about all of their crops at once.
+// What can be said about all of a zone's crops at once.
 import ./margins { Margin }
 import ./photos { Mark }
 import ./rules { gives_room, shows }
-import ./shapes { Crop, Placement, is_at_most }
+import ./shapes { Crop }
 
-// Every placement whose scale, x and y are each from `first`'s to `last`'s.
-pub data Region { first: Placement, last: Placement } where is_at_most(first, last)
-
-pub spec fn Region.has(self, at: Placement) -> Bool {
-  is_at_most(@first, at) and is_at_most(at, @last)
-}
-
-// The edges of every crop in a set lie between those of these two.
+// The edges of every crop in a zone lie between those of these two. `Zone.bounds` makes them.
 pub data Bounds {
   outer: Crop,  // This contains every crop, so no crop keeps or shows what it doesn't.
   inner: Crop,  // Every crop keeps and shows what this does. Its edges may have crossed.
