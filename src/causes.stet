@@ -160,7 +160,7 @@ fn find_conflict(job: Job, marks: [Mark]) -> List<Mark>? {
 // Adds some of `marks` to those that are given, so that together they rule out the goal, but
 // wouldn't without any one that was added.
 fn find_obstacles(job: Job, goal: Goal, given: [Mark], marks: [Mark]) -> List<Mark>? {
-  proved require goal.is_modest() and every mark in marks { job.photo.marks.has(mark) }
+  proved require goal.has_comparable_fill() and every mark in marks { job.photo.marks.has(mark) }
   proved require every mark in given { marks.has(mark) }
   claim if result is some(group) {
     has_no_bystanders(job, goal, given, group) and every mark in group { marks.has(mark) }
@@ -207,7 +207,7 @@ fn overhang(clear: Rect, surround: Rect) -> Int {
 
 // Drops each suspect that the others rule out the goal without, unless it's given.
 fn without_bystanders(job: Job, goal: Goal, given: [Mark], suspects: [Mark]) -> List<Mark> {
-  proved require goal.is_modest() and job.rules_out(goal, suspects)
+  proved require goal.has_comparable_fill() and job.rules_out(goal, suspects)
   proved require every mark in given { suspects.has(mark) }
   proved require every mark in suspects { job.photo.marks.has(mark) }
   claim has_no_bystanders(job, goal, given, result)

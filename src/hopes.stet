@@ -3,7 +3,10 @@ part proofs/hopes
 
 import ./geometry { Coordinate, Side, max_side }
 import ./photos { Mark, centre_of }
-import ./rules { Fill, Job, Rank, equal_products, is_fuller, length_inside, outranks, worth }
+import ./rules {
+  Fill, Job, Rank, equal_products, is_fuller, length_inside, max_frame_pixels, max_image_pixels,
+  outranks, worth,
+}
 import ./shapes { Offset, Placement, Scale }
 import ./zones { Span, Zone }
 
@@ -18,7 +21,7 @@ spec fn allows_nothing_in(job: Job, zone: Zone) -> Bool {
 }
 
 spec fn is_hope_for(job: Job, zone: Zone, hope: Rank) -> Bool {
-  zone.is_in_range(hope.at) and hope.fill.is_modest() and is_unbeaten_in(job, zone, hope)
+  zone.is_in_range(hope.at) and hope.fill.is_comparable() and is_unbeaten_in(job, zone, hope)
 }
 
 // A zone that's been narrowed, and a rank that no allowed crop in it beats.
@@ -34,7 +37,7 @@ pub spec fn is_prospect_for(job: Job, zone: Zone, prospect: Prospect?) -> Bool {
 
 // Returns none if it's plain that the zone has no allowed crop.
 pub fn prospect_for(job: Job, zone: Zone) -> Prospect? {
-  proved require job.shape.is_modest(zone.scale.last)
+  proved require job.shape.has_short_side(zone.scale.last)
   claim is_prospect_for(job, zone, result)
 
   narrow = try zone.narrowed(job.shape)
@@ -42,7 +45,7 @@ pub fn prospect_for(job: Job, zone: Zone) -> Prospect? {
 }
 
 fn best_hope(job: Job, zone: Zone) -> Rank? {
-  proved require job.shape.is_modest(zone.scale.last)
+  proved require job.shape.has_short_side(zone.scale.last)
   claim if result is some(hope) {
     is_hope_for(job, zone, hope)
   } else {
@@ -86,15 +89,15 @@ fn best_hope(job: Job, zone: Zone) -> Rank? {
 // No allowed crop in the zone is fuller than this. It's the greatest share of a row that the image
 // can fill, times the greatest share of a column. `at` is the zone's favourite.
 fn best_fill(job: Job, zone: Zone, at: Placement) -> Fill {
-  proved require job.shape.is_modest(zone.scale.last) and at == favourite(job, zone)
-  claim result.is_modest()
+  proved require job.shape.has_short_side(zone.scale.last) and at == favourite(job, zone)
+  claim result.is_comparable()
   claim every other: Placement {
     if zone.has(job.shape, other) and job.allows(other) { not is_fuller(job.fill(other), result) }
   }
 
   across = columns_of(job, zone).best_share(at.x)
   down = best_column_fill(job, zone, at)
-  proof product_is_modest(job, zone.scale.last, across, down)
+  proof product_is_comparable(job, zone.scale.last, across, down)
   fill = Fill {
     image_pixels: across.image_pixels * down.image_pixels,
     frame_pixels: across.frame_pixels * down.frame_pixels,
@@ -179,7 +182,7 @@ fn Axis.best_share(self, best_start: Offset) -> Fill {
 // same share at every size. Without this limit on a column's fill, each size would be tried by
 // itself.
 fn share_with_caption(job: Job, zone: Zone) -> Fill {
-  claim result.is_modest()
+  claim result.is_comparable()
   claim result.frame_pixels == 100 * job.shape.height(zone.scale.first) <= 10 * result.image_pixels
   claim every at: Placement {
     if zone.has(job.shape, at) and job.allows(at) { not is_fuller(column_fill(job, at), result) }

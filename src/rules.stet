@@ -1,10 +1,10 @@
 // Which crops are allowed, and which of two is the better.
 part proofs/rules
 
-import ./geometry { Coordinate, Side }
+import ./geometry { Coordinate, Side, max_side }
 import ./margins { Margin, MarginPercent }
 import ./photos { Focus, Mark, Photo, centre_of }
-import ./shapes { Crop, Placement, Shape, Width }
+import ./shapes { Crop, Placement, Shape, Width, max_offset }
 
 pub fn keeps(crop: Crop, mark: Mark) -> Bool { crop.clear.contains(mark.rect) }
 pub fn shows(crop: Crop, mark: Mark) -> Bool { crop.frame.overlaps(mark.rect) }
@@ -72,8 +72,8 @@ pub type Goal = any_padding | fuller_than(Fill) | no_extra_padding
 
 pub fn Goal.rules_out_extra_padding(self) -> Bool { self is :no_extra_padding }
 
-pub spec fn Goal.is_modest(self) -> Bool {
-  if self is :fuller_than(fill) { fill.is_modest() } else { true }
+pub spec fn Goal.has_comparable_fill(self) -> Bool {
+  if self is :fuller_than(fill) { fill.is_comparable() } else { true }
 }
 
 pub spec fn Job.meets(self, goal: Goal, fill: Fill) -> Bool {
@@ -85,7 +85,7 @@ pub spec fn Job.meets(self, goal: Goal, fill: Fill) -> Bool {
 }
 
 pub fn Job.accepts(self, goal: Goal, fill: Fill) -> Bool {
-  proved require goal.is_modest() and fill.is_modest()
+  proved require goal.has_comparable_fill() and fill.is_comparable()
   claim result == @meets(goal, fill)
 
   match goal {
@@ -109,7 +109,7 @@ pub spec fn Job.rules_out(self, goal: Goal, marks: [Mark]) -> Bool {
 pub spec fn Job.forces_padding(self, marks: [Mark]) -> Bool { @rules_out(:no_extra_padding, marks) }
 
 pub spec fn Job.allows_none_fuller(self, fill: Fill) -> Bool {
-  fill.is_modest() and @rules_out(:fuller_than(fill), @photo.marks)
+  fill.is_comparable() and @rules_out(:fuller_than(fill), @photo.marks)
 }
 
 // Whether `max_width` leaves any size of crop.
@@ -119,7 +119,7 @@ pub spec fn Job.has_a_size(self) -> Bool { @shape.least_scale() <= @shape.greate
 // size, with its clear part in a corner of the image.
 pub fn Job.fullest(self) -> Placement {
   claim @is_usable(result) == @has_a_size()
-  claim @shape.is_modest(result.scale)
+  claim @shape.has_short_side(result.scale)
 
   scale = @shape.least_scale()
   y = if @shape.caption_edge is :top { @photo.height - @shape.height(scale) } else { 0 }
@@ -140,13 +140,21 @@ pub fn Job.score(self, at: Placement) -> i128 {
 // The share of a frame that the image fills. The rest is padding.
 pub data Fill { image_pixels: Int, frame_pixels: i128 } where 0 <= image_pixels and 0 < frame_pixels
 
+// The most pixels are in a hope's fill, which may count a column in hundredths. Its frame is then
+// up to `max_offset` across and 1000 * `max_side` down, which makes 10^22.
+pub const max_frame_pixels = i128(max_offset) * 1000 * max_side
+
+// Comparing two fills multiplies one's image pixels by the other's frame pixels. This keeps that to
+// 10^38, which is the greatest power of ten in an i128.
+pub const max_image_pixels = 10.pow(16)
+
 // Two such fills can be compared without overflow.
-pub spec fn Fill.is_modest(self) -> Bool {
-  @image_pixels <= 10.power(16) and @frame_pixels <= 10.power(22)
+pub spec fn Fill.is_comparable(self) -> Bool {
+  @image_pixels <= max_image_pixels and @frame_pixels <= max_frame_pixels
 }
 
 pub fn Fill.exceeds(self, other: Fill) -> Bool {
-  proved require @is_modest() and other.is_modest()
+  proved require @is_comparable() and other.is_comparable()
   claim result == is_fuller(self, other)
 
   other.frame_pixels * @image_pixels > @frame_pixels * other.image_pixels
@@ -158,7 +166,7 @@ pub fn length_inside(start: Int, end: Int, side: Side) -> Int {
 }
 
 pub fn Job.fill(self, at: Placement) -> Fill {
-  claim if @shape.is_modest(at.scale) { result.is_modest() }
+  claim if @shape.has_short_side(at.scale) { result.is_comparable() }
 
   frame = @shape.crop(at).frame
   Fill {
@@ -183,7 +191,7 @@ pub fn Job.rank(self, at: Placement) -> Rank {
 // The first difference decides: less padding, a higher score, a larger size, better centring, and
 // then higher up and further left. So two different crops never tie.
 pub fn Rank.beats(self, other: Rank) -> Bool {
-  proved require @fill.is_modest() and other.fill.is_modest()
+  proved require @fill.is_comparable() and other.fill.is_comparable()
   claim result == outranks(self, other)
 
   if @fill.exceeds(other.fill) { return true }

@@ -56,9 +56,9 @@ pub fn best_of_size(job: Job, scale: Scale) -> Placement? {
 
 // Finds any crop that meets the goal and harms none of these marks, in place of all the photo's.
 pub fn find_fitting(job: Job, goal: Goal, marks: [Mark]) -> Placement? {
-  proved require goal.is_modest() and every mark in marks { job.photo.marks.has(mark) }
+  proved require goal.has_comparable_fill() and every mark in marks { job.photo.marks.has(mark) }
   claim if result is some(at) {
-    job.fits(goal, marks, at) and job.shape.is_modest(at.scale)
+    job.fits(goal, marks, at) and job.shape.has_short_side(at.scale)
   } else {
     job.rules_out(goal, marks)
   }
@@ -93,7 +93,7 @@ fn last_resort(job: Job) -> Placement? {
 // The crops that are worth trying. Any that's larger than `whole_image` has more padding. Returns
 // none if even the smallest is too wide.
 fn everywhere(job: Job) -> Zone? {
-  claim if result is some(zone) { job.shape.is_modest(zone.scale.last) }
+  claim if result is some(zone) { job.shape.has_short_side(zone.scale.last) }
   claim every at: Placement {
     if job.is_usable(at) and at.scale <= whole_image(job).scale {
       result is some(zone) and zone.has(job.shape, at)
@@ -122,8 +122,8 @@ fn everywhere(job: Job) -> Zone? {
 
 // The job has no marks of its own, so a zone's hope limits the fill of all its usable crops.
 fn find_fitting_in(job: Job, goal: Goal, marks: [Mark], zone: Zone) -> Placement? {
-  proved require job.photo.marks.is_empty() and job.shape.is_modest(zone.scale.last)
-  proved require goal.is_modest()
+  proved require job.photo.marks.is_empty() and job.shape.has_short_side(zone.scale.last)
+  proved require goal.has_comparable_fill()
   decreases zone.extent()
   claim if result is some(at) { zone.has(job.shape, at) and job.fits(goal, marks, at) }
   claim if result is none {
@@ -160,7 +160,7 @@ fn find_fitting_in(job: Job, goal: Goal, marks: [Mark], zone: Zone) -> Placement
 
 // Replaces `best` with the zone's best crop, if that's better. It's none until a crop is found.
 fn improve(job: Job, zone: Zone, prospect: Prospect?, edit best: Rank?) {
-  proved require is_prospect_for(job, zone, prospect) and job.shape.is_modest(zone.scale.last)
+  proved require is_prospect_for(job, zone, prospect) and job.shape.has_short_side(zone.scale.last)
   proved require if best is some(rank) { is_allowed_rank(job, rank) }
   decreases zone.extent()
   claim if best is some(rank) { is_allowed_rank(job, rank) }
@@ -203,7 +203,7 @@ fn goal_after(job: Job, best: Rank?) -> Goal {
 }
 
 fn improves_on(rank: Rank, best: Rank?) -> Bool {
-  proved require rank.fill.is_modest() and if best is some(other) { other.fill.is_modest() }
+  proved require rank.fill.is_comparable() and if best is some(other) { other.fill.is_comparable() }
 
   rank.beats(best else return true)
 }
@@ -213,5 +213,5 @@ spec fn is_no_worse(best: Rank?, other: Rank) -> Bool {
 }
 
 spec fn is_allowed_rank(job: Job, rank: Rank) -> Bool {
-  job.allows(rank.at) and rank == job.rank(rank.at) and rank.fill.is_modest()
+  job.allows(rank.at) and rank == job.rank(rank.at) and rank.fill.is_comparable()
 }

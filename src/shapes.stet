@@ -92,9 +92,14 @@ pub fn Shape.greatest_scale(self) -> Int {
   if @max_width is some(widest) { widest / @ratio.width } else { max_scale }
 }
 
-// Whether one side, at least, is within reach of an image's. This limits a frame's area.
-pub spec fn Shape.is_modest(self, scale: Scale) -> Bool {
-  @width(scale) <= 11 * max_side or @height(scale) <= 11 * max_side
+// The smallest crop that holds a whole image has a side that's no longer than this, and the search
+// tries none larger. Beside a caption of 90%, its height is 10 times the image's, and rounding that
+// up to the proportions can add one more `max_side`.
+const max_short_side = 11 * max_side
+
+// This limits a frame's area, so that shares of padding can be compared without overflow.
+pub spec fn Shape.has_short_side(self, scale: Scale) -> Bool {
+  @width(scale) <= max_short_side or @height(scale) <= max_short_side
 }
 
 // This rounds up, so that the caption never gets less room than was asked for.
@@ -127,7 +132,7 @@ pub fn Shape.least_scale(self) -> Scale {
 pub fn Shape.scale_to_hold(self, width: Side, height: Side) -> Scale {
   claim @width(result) >= max(width, @min_width)
   claim @height(result) - @caption_height(result) >= height
-  claim @is_modest(result)
+  claim @has_short_side(result)
 
   across = max(width, @min_width).ceil_div(@ratio.width)
   down = (100 * height).ceil_div((100 - @caption_percent) * @ratio.height)

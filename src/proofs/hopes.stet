@@ -123,12 +123,12 @@ spec fn is_small_column(job: Job, scale: Scale, down: Fill) -> Bool {
     and down.frame_pixels <= max(job.shape.height(scale), 1000 * max_side)
 }
 
-proof fn product_is_modest(job: Job, scale: Scale, across: Fill, down: Fill) {
-  require job.shape.is_modest(scale), is_small_column(job, scale, down)
+proof fn product_is_comparable(job: Job, scale: Scale, across: Fill, down: Fill) {
+  require job.shape.has_short_side(scale), is_small_column(job, scale, down)
   require across.image_pixels <= max_side, across.frame_pixels <= job.shape.width(scale)
 
-  claim across.image_pixels * down.image_pixels <= 10.power(16)
-  claim across.frame_pixels * down.frame_pixels <= 10.power(22)
+  claim across.image_pixels * down.image_pixels <= max_image_pixels
+  claim across.frame_pixels * down.frame_pixels <= max_frame_pixels
 }
 
 proof fn hope_holds(job: Job, zone: Zone, hope: Rank, other: Placement) {
