@@ -1,5 +1,5 @@
-// Divides a zone in two. Any cut gives the best crop, so the choice of cut is for speed. But it can
-// change which crop is found first, and so which of several fair sets of subjects is blamed.
+// Where the searches cut a zone. Any cut leads to the best crop, so the choice is for speed. But it
+// can change which crop is found first, and so which of several fair sets of subjects is blamed.
 part of zones
 
 // Divides a zone in two, unless it has only one size and position.
@@ -37,6 +37,8 @@ fn Zone.span(self, field: Field) -> Span {
 }
 
 fn Zone.with_span(self, field: Field, span: Span) -> Zone {
+  proved require @span(field).has(span.first) and @span(field).has(span.last)
+
   match field {
     :scale => Zone { ..self, scale: span }
     :left => Zone { ..self, left: span }
@@ -85,7 +87,10 @@ inline fn Zone.survey(self, shape: Shape, image: Rect, marks: [Mark], goal: Goal
   bounds = @bounds(shape)
   Bounds { outer, inner } = bounds
   margin = Margin { percent: shape.min_margin_percent, image }
-  for mark in marks {
+  for index, mark in marks {
+    // So the counts can't overflow.
+    invariant survey.counts_at_most(2 * index + 1)
+
     if mark.kind is not :blemish
         and gives_room(outer, mark, margin)
         and not gives_room(inner, mark, margin) {
@@ -157,6 +162,10 @@ inline fn Survey.add_mark(edit self, rect: Rect) {
   @bottom.add_at_most(rect.top)
 }
 
+spec fn Survey.counts_at_most(self, most: Int) -> Bool {
+  [@left, @right, @top, @bottom, @line].all(each => each.count <= most)
+}
+
 inline fn Survey.busiest(self) -> Crossings {
   [@left, @right, @top, @bottom, @line].max_by(each => each.count) else never
 }
@@ -168,11 +177,12 @@ type Crossings { field: Field, span: Span, count: Size = 0, best: Coordinate? = 
 
 fn Zone.crossings(self, field: Field) -> Crossings { Crossings { field, span: @span(field) } }
 
-// It matters whether the edge is at most `limit`, so that would end the first part.
-fn Crossings.add_at_most(edit self, limit: Int) { @add(limit) }
+// It matters whether the edge is at most `limit`, so that would end the first part. This and the
+// next are inline so that the prover sees the survey's limit on the count.
+inline fn Crossings.add_at_most(edit self, limit: Coordinate) { @add(limit) }
 
 // It matters whether the edge is at least `limit`, so that would start the second part.
-fn Crossings.add_at_least(edit self, limit: Int) { @add(limit - 1) }
+inline fn Crossings.add_at_least(edit self, limit: Coordinate) { @add(limit - 1) }
 
 fn Crossings.add(edit self, end: Int) {
   if not @span.first <= end < @span.last { return }
