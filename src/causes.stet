@@ -179,6 +179,8 @@ fn find_obstacles(job: Job, goal: Goal, given: [Mark], marks: [Mark]) -> List<Ma
   var suspects = copy given
   while find_fitting(job, goal, suspects) is some(at) {
     decreases marks.count(mark => not suspects.has(mark))
+
+    // If the required subjects are enough, every crop harms one of them, so no other is taken.
     invariant if job.rules_out(goal, required_of(marks)) { adds_only_required(given, suspects) }
 
     crop = job.shape.crop(at)
@@ -216,7 +218,7 @@ fn without_bystanders(job: Job, goal: Goal, given: [Mark], suspects: [Mark]) -> 
   var group = copy suspects, index = 0
   while index < group.size {
     decreases group.size - index
-    invariant every mark in group { suspects.has(mark) }
+    invariant every mark in group { suspects.has(mark) }  // Suspects are only ever dropped.
     invariant every i in 0..index { given.has(group[i]) or is_needed(job, goal, group, group[i]) }
 
     if given.has(group[index]) {

@@ -61,6 +61,8 @@ fn narrowest_width(job: Job) -> Width {
   prove within_scale(job, enough).allows(whole_image(within_scale(job, enough)))
   while too_small + 1 < enough {
     decreases enough - too_small
+
+    // Some crop is allowed at a scale of `enough` or less.
     invariant any at: Placement { within_scale(job, enough).allows(at) }
 
     // No crop is allowed at a scale of `too_small` or less.

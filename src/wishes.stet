@@ -22,7 +22,7 @@ pub fn roomiest_crop(job: Job, wish: MarginPercent) -> (Placement, MarginPercent
   var best = try best_crop(job), margin = job.shape.min_margin_percent, most = wish
   while margin < most {
     decreases most - margin
-    invariant job.shape.min_margin_percent <= margin <= most <= wish
+    invariant job.shape.min_margin_percent <= margin <= most <= wish  // The answer is in here.
     invariant best.scale <= whole_image(job).scale
     invariant is_best_with(job, margin, best)
     invariant has_no_more_than(job, wish, most, best)
