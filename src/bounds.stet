@@ -10,13 +10,10 @@ pub data Bounds {
   inner: Crop,  // Every crop keeps and shows what this does. Its edges may have crossed.
 }
 
-// Whether each crop either keeps this mark or harms it.
+// Whether each crop either keeps this mark or harms it. A crowd spends much of its time here, and
+// measured a few percent slower with a `match`.
 pub fn Bounds.has_to_keep(self, mark: Mark) -> Bool {
-  match mark.kind {
-    :required => true
-    :optional => shows(@inner, mark)
-    :blemish => false
-  }
+  if mark.kind is :optional { shows(@inner, mark) } else { mark.kind is :required }
 }
 
 pub fn Bounds.always_harms(self, mark: Mark, margin: Margin) -> Bool {
